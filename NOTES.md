@@ -1,0 +1,44 @@
+# Notes
+
+## Open questions
+The brief leaves these open. Each says what the app does today.
+
+- **Which words are disputed?** Any that isn't in the app's list of common words. It waits for the host before anything is announced, since a clue can't be taken back. A listed word can't be disputed.
+- **Does a destination have to be a real word?** No. The host can't rule on a word that's hidden from them, and the list is too short to be the judge. The page warns whoever picks an unlisted one, and everyone sees it when the game ends.
+- **Does the host play?** Yes, since the brief counts them among the rivals. They rule on their own words too, but can't allow one until a rival has had their say.
+- **When may you guess, and who sees it?** At any time during play, without using your turn. Everyone sees whose word you tried and whether you were right, but not the word.
+- **What if two people pick the same destination?** That's allowed, since a refusal would give the word away. If it's reached, they both win.
+
+## Rules that always hold
+Who may see and do what:
+- A visitor sees only how to play, and the forms to sign in and join.
+- Anyone who is signed in can host a game. Whoever has its link can see the starting word and who has joined, and can join, until it starts.
+- Once a game has started, only its players can see it or change it. Staff and admins look after accounts, and have no powers in a game.
+- Only the host starts a game, rules on a disputed word, removes someone from the lobby or calls the game off.
+
+Destinations:
+- Nobody else, not even the host, sees your destination or the words that you guessed until the game is over. They learn only what the announcements and their guesses tell them.
+- Only you choose your destination. It has four letters, and shares no position with the starting word.
+- Once the game starts, no destination changes, and nobody joins. The starting word never changes.
+
+Play:
+- Only the player whose turn it is can put a word forward.
+- Every move changes exactly one letter, and never repeats an earlier word, including the starting word.
+- Every move says truly who got warmer and who got colder. Warmth counts only letters that match in the same position.
+- A disputed word reveals nothing unless the host allows it.
+- Nobody gets more than three guesses, or spends someone else's.
+- You win when your word is reached, whoever played it, or when you've named two different rivals' words. There's no other way to win.
+- What's been played is never rewritten, and a finished game never changes.
+
+## Other rules
+- A game has 3 to 8 players, since each needs two rivals to name. It can start once all of them have picked a destination, which they can change until then.
+- Turns go in the order of joining. The host, who chose the starting word, goes last.
+- A word has only the letters A to Z. Case, and spaces around it, don't matter.
+- Rivals can back a disputed word or object to it, which only advises the host. Its player can take it back until the host rules.
+- If the host rejects a word, its player keeps the turn, with a fresh clock. That word can't be tried again in that game.
+- A turn lasts two minutes or a day, as the host chose. After that any rival may skip it, and until one does it can still be played.
+- You can pass only when no listed word can be played. If everyone in turn passes or is skipped at such a dead end, nobody wins.
+- You can't guess at a word that you've already named, or make the same guess twice. Neither costs a guess.
+- Someone who bows out takes no more turns or guesses, and can't win. Their word still gives clues, and can still be named. A host who bows out still rules. If only one player is left, nobody wins.
+- A game that's called off has no winner, and its words are revealed. One that hadn't started is deleted.
+- Any player of a finished game can host its one rematch, which seats the same people in a new lobby.
