@@ -1,0 +1,25 @@
+// Four-letter words, and how near one is to another.
+
+pub const word_size = 4
+
+// Words are kept in capitals, so that each has just one spelling.
+pub type Word = Text where is_word(it), "Enter a word of four letters, from A to Z."
+
+pub fn is_word(text: Str) -> Bool {
+  text.size == word_size and text.bytes.all(letter => letter is 'A'..='Z')
+}
+
+// Reads a word as someone might type it.
+pub fn parse(typed: Str) -> Word? { Word.of(typed.trim().upper_ascii()) }
+
+// How many letters match in the same position.
+pub fn warmth(word: Word, destination: Word) -> Int {
+  claim result == range_list(0, word_size).count(at => word[at] == destination[at])
+
+  var matches = 0
+  for at in 0..word_size {
+    if word[at] == destination[at] { matches += 1 }
+  }
+
+  matches
+}

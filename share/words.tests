@@ -1,0 +1,12 @@
+test "a word is four letters from A to Z, in any case" {
+  expect parse(each("cold", " Cold ", "COLD")) == some("COLD")
+  expect parse(each("", "col", "colds", "c0ld", "c ld", "café", "éé")) is none
+}
+
+test "warmth counts only letters that match in the same position" {
+  expect warmth("COLD", "WARM") == 0
+  expect warmth("STOP", "POTS") == 0
+  expect warmth("CARD", "WARM") == 2
+  expect warmth("NOON", "MOON") == 3
+  expect warmth("WARM", "WARM") == 4
+}
