@@ -23,3 +23,5 @@ pub fn warmth(word: Word, destination: Word) -> Int {
 
   matches
 }
+
+pub fn is_one_change(from: Word, to: Word) -> Bool { warmth(from, to) == word_size - 1 }

@@ -10,3 +10,8 @@ test "warmth counts only letters that match in the same position" {
   expect warmth("NOON", "MOON") == 3
   expect warmth("WARM", "WARM") == 4
 }
+
+test "a move changes exactly one letter, and leaves the others in place" {
+  expect is_one_change("COLD", each("BOLD", "CORD", "COLT"))
+  expect not is_one_change("COLD", each("COLD", "CARD", "CLOD", "OLDS"))
+}

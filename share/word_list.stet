@@ -1,0 +1,20 @@
+// Common words, which can be played without a ruling from the host.
+import ./words { Word }
+
+const listing: Str = embed "word_list.txt"
+
+// In alphabetical order.
+pub const common_words: List<Word> = read_words(listing)
+
+fn read_words(text: Str) -> List<Word> {
+  text.words().list().map(word => Word.of(word) else panic("{word} can't be in the word list"))
+}
+
+pub fn is_listed(word: Word) -> Bool {
+  common_words.get(common_words.partition_point(listed => listed < word)) == word
+}
+
+// The listed words that could follow `word`, apart from those that are `used`.
+pub fn next_words(word: Word, used: [Word]) -> List<Word> {
+  common_words.filter(next => words.is_one_change(word, next) and not used.has(next))
+}
