@@ -1,11 +1,14 @@
 // Who may see and do what. Queries and mutations get their rows from these functions, and don't
 // test the user themselves.
+import calls
 import server/backend { User }
-import ./game { Game }
+import server/private_rows
+import ../share/words { Word }
+import ./game { Game, Seat, host_seat }
 import ./state { State }
 
 // A game, and the place that the user has in it.
-pub check Seated { pub readonly id: Text, pub readonly game: Game, pub readonly seat: Size }
+pub check Seated { pub readonly id: Text, pub readonly game: Game, pub readonly seat: Seat }
 
 // Returns none unless the user is one of the game's players.
 pub fn find_seat(db: State, user: User, game_id: Str) -> Seated? {
@@ -16,4 +19,30 @@ pub fn find_seat(db: State, user: User, game_id: Str) -> Seated? {
 
 pub fn own_games(db: State, user: User) -> List<Seated> {
   db.games.all_with_key(it => it.player, user.id).keys().filter_map(id => find_seat(db, user, id))
+}
+
+// A stranger gets the same refusal whether or not there's such a game.
+pub fn as_player(db: State, user: User, game_id: Str) -> Seated {
+  find_seat(db, user, game_id) else fail calls.not_found("You aren't in that game.")
+}
+
+pub fn as_host(db: State, user: User, game_id: Str) -> Seated {
+  seated = as_player(db, user, game_id)
+  if seated.seat != host_seat { fail calls.forbidden("Only the host can do that.") }
+  seated
+}
+
+// A game's id can't be guessed, so it serves as the invitation until the game starts.
+pub fn invitation(db: State, game_id: Str) -> Game? {
+  game = try db.games.get(game_id)
+  if game.phase is :lobby { game } else { none }
+}
+
+// Returns a player's destination, if they've picked one and the user may see it.
+pub fn destination(db: State, user: User, game_id: Str, owner_id: Str) -> Word? {
+  claim if result is not none { owner_id == user.id }
+
+  if owner_id != user.id { return none }
+  stored = try db.destinations.get((game_id, owner_id))
+  stored.read(private_rows.read_as(owner_id))?.word
 }

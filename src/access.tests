@@ -1,7 +1,8 @@
 import server/access_test { Customer }
-import server/scenarios { anonymous }
+import server/scenarios { TestClient, anonymous }
 import server/two_worlds
 import ./account { joined, signed_in }
+import ./friends { Friends, in_lobby }
 import ./main { play }
 import ./people { invited }
 import ./lobby
@@ -13,12 +14,14 @@ test "each route keeps users apart" with scenarios {
   access_test.run(play, set_up_users, [
     :shared("/_calls/account/join"),
     :shared("/_calls/reset/*"),
+    // A lobby's link is meant to work for whoever has it.
+    :shared("/_calls/lobby/invitation"),
+    :shared("/_calls/lobby/join"),
   ])
 }
 
-// The test above lets a `:shared` route send anything. This one plays a scene twice, changing only
-// a secret, and fails if any route then sends an outsider something different. Copy it for each
-// thing that your app hides, such as a private title or a bid.
+// The test above lets a `:shared` route send anything. The next ones play a scene twice, changing
+// only a secret, and fail if any route then sends an outsider something different.
 test "only staff can tell what a member's email address is" with scenarios {
   set_time_limit(5m)
   two_worlds.run(play, worlds => {
@@ -29,6 +32,23 @@ test "only staff can tell what a member's email address is" with scenarios {
       () => admin.post_call(Server.people.invite("Ann", "ann@example.com", :member)),
       () => admin.post_call(Server.people.invite("Ann", "amy@example.com", :member)),
     )
+  })
+}
+
+test "nobody can tell which destination a rival has picked" with scenarios {
+  set_time_limit(5m)
+  two_worlds.run(play, worlds => {
+    Friends { id, ann, bo, cy } = in_lobby()
+    _ = worlds.secretly_either(
+      owner: bo,
+      outsiders: [ann, cy, signed_in("admin")],
+      () => bo.post_call(Server.lobby.pick(id, "bake")),
+      () => bo.post_call(Server.lobby.pick(id, "warm")),
+    )
+
+    // Ann's word is the same as Bo's in one world, and she mustn't be able to tell.
+    ann.send(Server.lobby.pick(id, "warm"))
+    cy.send(Server.lobby.pick(id, "mint"))
   })
 }
 
@@ -45,12 +65,32 @@ fn set_up_users(name: Str) -> Customer {
   expect signed_out.post("/_calls/sign_out", "").status() == 204
   ((clerk, _), (leaver, leaver_id)) =
     (invited("clerk-{name}", :staff), invited("left-{name}", :staff))
-  _ = user.send(Server.lobby.create("cold", :quick))
+  friends = [copy user, joined("bo-{name}"), joined("cy-{name}")]
+  set_up_games(friends)
   Customer {
-    people: [user],
+    people: friends,
     staff: [copy admin, copy clerk],  // They may see every user's data.
     staff_only: ["/_calls/people/*"],
     refused: [(signed_out, "/_calls/account/my_name"), (clerk, only_for_admins)],
     leavers: [(leaver, admin.new_call(Server.people.set_disabled(leaver_id, true)))],
   }
+}
+
+// The test can't guess at words, so this sends each call that needs one, or that needs a game to be
+// at a certain point.
+fn set_up_games(friends: [TestClient]) {
+  [ann, _, cy] = friends else panic("there are three")
+  _ = ready_lobby(friends)
+  cy.send(Server.lobby.leave(ready_lobby(friends)))
+  ann.send(Server.lobby.start(ready_lobby(friends)))
+}
+
+fn ready_lobby(friends: [TestClient]) -> Text {
+  id = friends[0].send(Server.lobby.create("cold", :quick))
+  for friend in friends {
+    friend.send(Server.lobby.join(id))
+    friend.send(Server.lobby.pick(id, "warm"))
+  }
+
+  id
 }

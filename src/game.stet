@@ -1,20 +1,44 @@
-// One game, as all of its players may know it.
-import ../share/setup { Pace }
+// One game, as all of its players may know it. Its secrets are in tables of their own, so nothing
+// that's worked out from a Game can give one away. Its parts have the changes that it allows.
+part game_seats
+
+import calls
+import server/store
+import ../share/setup { Pace, max_players, min_players }
 import ../share/words { Word }
 
-pub data Player { user_id: Text }
-
-// A player's position in `players` is their seat. The host has the first.
-pub data Game { start: Word, pace: Pace, players: List<Player>, updated: Moment }
+// A position in a game's list of players.
+pub type Seat = Size
 
 pub const host_seat = 0
+
+// A player is ready once they've picked a destination.
+pub data Player { user_id: Text, is_ready: Bool = false }
+
+pub data Turn { seat: Seat, began: Moment }
+
+pub type Phase = lobby | playing(Turn)
+
+pub type Game {
+  pub readonly start: Word,
+  pub readonly pace: Pace,
+  pub readonly players: List<Player>,
+  pub readonly phase: Phase = :lobby,
+  pub readonly updated: Moment,
+}
+  claim 1 <= @players.size <= max_players
+
+pub Game is store.Row
 
 pub fn Game.new(host_id: Str, start: Word, pace: Pace, now: Moment) -> Game {
   Game { start, pace, players: [Player { user_id: host_id }], updated: now }
 }
 
-pub fn Game.seat_of(self, user_id: Str) -> Size? {
+pub fn Game.seat_of(self, user_id: Str) -> Seat? {
+  claim if result is some(seat) { seat < @players.size and @players[seat].user_id == user_id }
+  claim (result is none) == @players.all(player => player.user_id != user_id)
+
   @players.find_where(player => player.user_id == user_id)
 }
 
-pub fn Game.is_hosted_by(self, user_id: Str) -> Bool { @players.get(host_seat)?.user_id == user_id }
+pub fn Game.host_id(self) -> Text { @players[host_seat].user_id }

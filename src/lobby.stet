@@ -1,10 +1,13 @@
-// Setting a game up.
+// Setting a game up, from its invitation to its start.
 import calls
 import server/backend { Tx, User }
-import ../share/setup { Pace }
+import server/private_rows { Private }
+import ../share/setup { Pace, max_players }
 import ../share/words { Word }
+import ./access
+import ./account
 import ./game { Game }
-import ./state { State }
+import ./state { Destination, State }
 
 // Reads the word that was typed in a form's field.
 pub fn read_word(typed: Str, field: Str) -> Word {
@@ -17,4 +20,63 @@ export mutation create(user: User, edit db: State, edit tx: Tx, start: Text, pac
   game_id = tx.new_id()
   db.games.insert(game_id, Game(user.id, read_word(start, "start"), pace, tx.now))
   game_id
+}
+
+// `players` has their names, with the host's first.
+pub data Invitation { start: Word, pace: Pace, players: List<Text>, is_full: Bool }
+
+// Gives none once the game has started.
+export query invitation(_user: User, db: State, game_id: Text) -> Invitation? {
+  game = try access.invitation(db, game_id)
+  Invitation {
+    start: game.start,
+    pace: game.pace,
+    players: game.players.map(player => account.name_of(db, player.user_id)),
+    is_full: game.players.size == max_players,
+  }
+}
+
+export mutation join(user: User, edit db: State, edit tx: Tx, game_id: Text) {
+  var game = access.invitation(db, game_id)
+    else fail calls.not_found("That game has started, or has been called off.")
+  game.join(user.id, tx.now)
+  db.games.put(game_id, game)
+}
+
+export mutation pick(user: User, edit db: State, edit tx: Tx, game_id: Text, destination: Text) {
+  seated = access.as_player(db, user, game_id)
+  word = read_word(destination, "destination")
+  var game = seated.game
+  game.accept_destination(seated.seat, word, tx.now)
+  db.games.put(game_id, game)
+  db.destinations.put((game_id, user.id), Private(user.id, Destination { word }))
+}
+
+export mutation leave(user: User, edit db: State, edit tx: Tx, game_id: Text) {
+  unseat(edit db, access.as_player(db, user, game_id), user.id, tx.now)
+}
+
+export mutation remove(user: User, edit db: State, edit tx: Tx, game_id: Text, player_id: Text) {
+  unseat(edit db, access.as_host(db, user, game_id), player_id, tx.now)
+}
+
+fn unseat(edit db: State, seated: access.Seated, player_id: Str, now: Moment) {
+  var game = seated.game
+  game.unseat(player_id, now)
+  db.games.put(seated.id, game)
+  db.destinations.remove((seated.id, player_id))
+}
+
+// Deletes a game that hasn't started.
+export mutation cancel(user: User, edit db: State, game_id: Text) {
+  game = access.as_host(db, user, game_id).game
+  game.check_not_started()
+  for player in game.players { db.destinations.remove((game_id, player.user_id)) }
+  db.games.remove(game_id)
+}
+
+export mutation start(user: User, edit db: State, edit tx: Tx, game_id: Text) {
+  var game = access.as_host(db, user, game_id).game
+  game.begin(tx.now)
+  db.games.put(game_id, game)
 }

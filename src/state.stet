@@ -1,10 +1,13 @@
 // What the server saves, and the rules that it follows. Rows are held in memory, and each change is
 // synced to a log on disk before the reply is sent.
 import server/members
+import server/private_rows { Private }
 import server/saved_state
 import server/store
+import ../share/words { Word }
 import ./game { Game }
 import ./roles { Role }
+import ./rules
 
 // A form shows the message that follows each `where`.
 pub type UserName = Text
@@ -18,10 +21,15 @@ pub GameIndexes is store.Indexes<Text, Game> {
   }
 }
 
+pub data Destination { word: Word }
+
 pub type State {
   // By user id. Show these to others, and not email addresses.
   pub names: store.Table<Text, UserName> = store.Table(),
   pub games: store.Table<Text, Game, store.InMemory, GameIndexes> = store.Table(),  // by id
+
+  // By game id and user id.
+  pub destinations: store.Table<(Text, Text), Private<Destination>> = store.Table(),
 }
 
 pub State is store.Tables
@@ -47,7 +55,7 @@ pub State is saved_state.Stored {
   // This runs after every change, whichever mutation, job or sign-up made it. If a rule is broken,
   // nothing is saved.
   fn rules(before: State, after: State, edit tx: saved_state.Tx) {
-    State { names, games } = after
+    State { names, games: _, destinations: _ } = after
 
     only_own_name = names.all_changes(before.names, (member_id, _, _) => member_id == tx.user_id)
     tx.guard_rule(
@@ -55,10 +63,64 @@ pub State is saved_state.Stored {
       only_own_name or tx.role >= Role.staff.rank(),
     )
 
-    hosts_own = games.all_changes(before.games, (_, old_game, new_game) => {
-      old_game is not none or new_game?.is_hosted_by(tx.user_id) != false
+    guard_games(before, after, edit tx)
+    guard_destinations(before, after, edit tx)
+
+    // This one looks inside private rows, so it stays here, where no query can call it.
+    start_cold = after.destinations.all_changes(before.destinations, ((game_id, _), _, row) => {
+      stored = row else return true
+      picked = stored.read(private_rows.read_as(stored.owner)) else return false
+      after.games.get(game_id) is some(game) and words.warmth(game.start, picked.word) == 0
     })
 
-    tx.guard_rule("nobody hosts a game in someone else's name", hosts_own)
+    tx.guard_rule("a destination shares no position with the starting word", start_cold)
   }
+}
+
+// Whether `holds` is true of each game that was edited, given it as it was and as it is.
+fn all_edits(before: State, after: State, holds: fn(Game, Game) -> Bool) -> Bool {
+  after.games.all_changes(before.games, (_, old_game, new_game) => {
+    (some(was), some(now)) = (old_game, new_game) else return true
+    holds(was, now)
+  })
+}
+
+fn guard_games(before: State, after: State, edit tx: saved_state.Tx) {
+  user_id = copy tx.user_id
+  hosts_own = after.games.all_changes(before.games, (_, old_game, new_game) => {
+    match (old_game, new_game) {
+      (none, some(lobby)) | (some(lobby), none) =>
+        lobby.phase is :lobby and lobby.host_id() == user_id
+      else => true
+    }
+  })
+
+  tx.guard_rule("only its host opens or deletes a game, and only as a lobby", hosts_own)
+
+  by_players = all_edits(before, after, (was, now) => rules.is_made_by_a_player(was, now, user_id))
+  tx.guard_rule("all that a stranger can do to a game is join it", by_players)
+
+  by_host = all_edits(before, after, (was, now) => rules.is_run_by_its_host(was, now, user_id))
+  tx.guard_rule("only the host starts a game or removes someone", by_host)
+
+  same_setup = all_edits(before, after, rules.keeps_its_setup)
+  tx.guard_rule("the starting word and the host never change", same_setup)
+
+  closed = all_edits(before, after, rules.stays_closed)
+  tx.guard_rule("once a game has started, nobody joins and it never reopens", closed)
+}
+
+fn guard_destinations(before: State, after: State, edit tx: saved_state.Tx) {
+  only_own = after.destinations.all_changes(before.destinations, ((_, owner_id), _, row) => {
+    stored = row else return true
+    owner_id == tx.user_id and stored.owner == owner_id
+  })
+
+  tx.guard_rule("only you choose your destination", only_own)
+
+  locked = after.destinations.all_changes(before.destinations, ((game_id, _), _, _) => {
+    before.games.get(game_id) is some(game) and game.phase is :lobby
+  })
+
+  tx.guard_rule("destinations are locked once the game starts", locked)
 }

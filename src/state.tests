@@ -1,23 +1,86 @@
 // These tests break each rule in `State.rules` on purpose. The mutations never do, so nothing else
 // would notice if a rule were weakened or removed.
 
-// Returns whether the rules let `user_id` make this edit.
-fn is_allowed(user_id: Str, role: Int = 0, make_edit: fn(edit State)) -> Bool {
-  before = State {}
-  var after = copy before, tx = saved_state.fake_tx(user_id, Moment.epoch(), role)
+const noon = Moment.epoch()
+
+// Ann hosts two games from COLD, for Bo and Cy. Everyone is ready in both, and one has started.
+fn sample_state() -> State {
+  var sample = State {}, game = Game("ann", "COLD", :quick, noon)
+  for seat, id in ["ann", "bo", "cy"] {
+    game.join(id, noon)
+    game.accept_destination(seat, "WARM", noon)
+    for game_id in ["lobby", "started"] { set_destination(edit sample, game_id, id, "WARM") }
+  }
+
+  sample.games.insert("lobby", game)
+  game.begin(noon)
+  sample.games.insert("started", game)
+  sample
+}
+
+fn set_destination(edit current: State, game_id: Str, owner_id: Str, word: Word) {
+  current.destinations.put((game_id, owner_id), Private(owner_id, Destination { word }))
+}
+
+// Returns the name of the rule that stops `user_id` from making this edit, or "" if none does.
+fn broken_rule<E>(user_id: Str, role: Int = 0, make_edit: fn(edit State) fails E) -> Text {
+  before = sample_state()
+  var after = copy before, tx = saved_state.fake_tx(user_id, noon, role)
   make_edit(edit after)
   saved_state.run_rules(before, after, edit tx)
-  tx.broken_rule is none  // It's an Error, whose text() is the rule's message, or else its name.
+  if tx.broken_rule is some(rule) { "{rule.text()}" } else { "" }
+}
+
+fn broken_by_edit<E>(user_id: Str, game_id: Str, make_edit: fn(edit Game) fails E) -> Text {
+  broken_rule(user_id, current => {
+    var game = current.games.get(game_id) else panic("the sample has that game")
+    make_edit(edit game)
+    current.games.put(game_id, game)
+  })
 }
 
 test "only staff can set someone else's name" {
-  expect is_allowed("ann", current => current.names.put("ann", "Ann"))
-  expect not is_allowed("bo", current => current.names.put("ann", "Ann"))
-  expect is_allowed("bo", Role.staff.rank(), current => current.names.put("ann", "Ann"))
+  expect broken_rule("ann", current => current.names.put("ann", "Ann")) == ""
+  expect broken_rule("bo", current => current.names.put("ann", "Ann")).starts_with("only staff")
+  expect broken_rule("bo", Role.staff.rank(), current => current.names.put("ann", "Ann")) == ""
 }
 
-test "nobody hosts a game in someone else's name" {
-  anns_game = Game("ann", "COLD", :quick, Moment.epoch())
-  expect is_allowed("ann", current => current.games.put("new", anns_game))
-  expect not is_allowed("bo", current => current.games.put("new", anns_game))
+test "only its host opens or deletes a game, and only as a lobby" {
+  (anns_game, rule) = (Game("ann", "COLD", :quick, noon), "only its host opens or deletes")
+  expect broken_rule("ann", current => current.games.put("new", anns_game)) == ""
+  expect broken_rule("bo", current => current.games.put("new", anns_game)).starts_with(rule)
+  expect broken_rule("ann", current => current.games.remove("lobby")) == ""
+  expect broken_rule("bo", current => current.games.remove("lobby")).starts_with(rule)
+  expect broken_rule("ann", current => current.games.remove("started")).starts_with(rule)
+}
+
+test "all that a stranger can do to a game is join it" {
+  expect broken_by_edit("di", "lobby", game => game.join("di", noon)) == ""
+  expect broken_by_edit("di", "lobby", game => game.join("ed", noon)).contains("a stranger")
+}
+
+test "only the host starts a game or removes someone" {
+  expect broken_by_edit("ann", "lobby", game => game.begin(noon)) == ""
+  expect broken_by_edit("bo", "lobby", game => game.begin(noon)).starts_with("only the host")
+  expect broken_by_edit(each("ann", "cy"), "lobby", game => game.unseat("cy", noon)) == ""
+  expect broken_by_edit("bo", "lobby", game => game.unseat("cy", noon)).starts_with("only the host")
+}
+
+test "the starting word never changes, and a game that has started never reopens" {
+  (other_word, reopened) = (Game("ann", "MILD", :quick, noon), Game("ann", "COLD", :quick, noon))
+  expect broken_rule("ann", current => current.games.put("lobby", other_word))
+    .contains("never change")
+  expect broken_rule("ann", current => current.games.put("started", reopened)).contains("reopens")
+}
+
+test "only you choose your destination, from those that share no position, until the start" {
+  expect broken_rule("bo", current => set_destination(edit current, "lobby", "bo", "HEAT")) == ""
+  expect broken_rule("ann", current => set_destination(edit current, "lobby", "bo", "HEAT"))
+    .starts_with("only you choose")
+  expect broken_rule("bo", current => set_destination(edit current, "lobby", "bo", "HEAD"))
+    .contains("shares no position")
+  expect broken_rule("bo", current => set_destination(edit current, "started", "bo", "HEAT"))
+    .contains("locked")
+  expect broken_rule("bo", current => current.destinations.remove(("started", "bo")))
+    .contains("locked")
 }

@@ -1,0 +1,44 @@
+// What the scenes share: three friends, and a game that they're playing.
+import calls { ExportCall }
+import server/scenarios { TestClient }
+import ../share/setup { Pace }
+import ./account { joined }
+import ./game_view { GameView }
+import ./lobby
+
+// Ann is the host, so the turns go Bo, Cy, Ann.
+pub data Friends { id: Text, ann: TestClient, bo: TestClient, cy: TestClient }
+
+// Everyone has joined, and nobody has picked a destination.
+pub fn in_lobby(start: Str = "COLD", pace: Pace = :quick) -> Friends {
+  (ann, bo, cy) = (joined("Ann"), joined("Bo"), joined("Cy"))
+  id = ann.send(Server.lobby.create(start, pace))
+  bo.send(Server.lobby.join(id))
+  cy.send(Server.lobby.join(id))
+  Friends { id, ann, bo, cy }
+}
+
+pub fn playing(
+  start: Str = "COLD",
+  ann: Str = "WARM",
+  bo: Str = "BAKE",
+  cy: Str = "MINT",
+  pace: Pace = :quick,
+) -> Friends {
+  friends = in_lobby(start, pace)
+  friends.ann.send(Server.lobby.pick(friends.id, ann))
+  friends.bo.send(Server.lobby.pick(friends.id, bo))
+  friends.cy.send(Server.lobby.pick(friends.id, cy))
+  friends.ann.send(Server.lobby.start(friends.id))
+  friends
+}
+
+pub fn seen_by(player: TestClient, game_id: Str) -> GameView {
+  player.send(Server.game_view.get(game_id)) else panic("they aren't in that game")
+}
+
+// Sends a call, and returns what its sender is told is wrong, or "" if it worked.
+pub fn refusal(sender: TestClient, call: ExportCall<()>) -> Text {
+  sender.send(call) catch error { return "{error.message}" }
+  ""
+}

@@ -1,0 +1,67 @@
+// Who sits where, before a game starts.
+part of game
+
+pub fn Game.check_not_started(self) {
+  claim succeeds == (@phase is :lobby)
+
+  if @phase is not :lobby { fail calls.invalid("This game has already started.") }
+}
+
+// Joining twice changes nothing.
+pub fn Game.join(edit self, user_id: Str, now: Moment) {
+  if @seat_of(user_id) is not none { return }
+  @check_not_started()
+  if @players.size == max_players { fail calls.invalid("All {max_players} seats are taken.") }
+  @players.push(Player { user_id })
+  @updated = now
+}
+
+pub fn Game.unseat(edit self, user_id: Str, now: Moment) {
+  @check_not_started()
+  seat = @seat_of(user_id) else return
+  if seat == host_seat {
+    fail calls.invalid("The host can't leave, but can call the game off.")
+  }
+
+  _ = @players.remove(seat)
+  @updated = now
+}
+
+// Checks a destination without keeping it, and marks its player as ready.
+pub fn Game.accept_destination(edit self, seat: Seat, destination: Word, now: Moment) {
+  claim succeeds == (@phase is :lobby and words.warmth(@start, destination) == 0)
+
+  if @phase is not :lobby {
+    fail calls.invalid("The game has started, so your word is locked.")
+  }
+
+  if words.warmth(@start, destination) > 0 {
+    reason =
+      "{destination} has a letter in the same position as {@start}. Pick a word that doesn't."
+    fail calls.invalid(reason, field: "destination")
+  }
+
+  // A change of mind leaves no trace, even in the time.
+  if not @players[seat].is_ready {
+    @players[seat].is_ready = true
+    @updated = now
+  }
+}
+
+// The host chose the starting word, so the player after them goes first.
+pub fn Game.begin(edit self, now: Moment) {
+  claim succeeds
+    == (old @phase is :lobby and @players.size >= min_players and @players.all(it => it.is_ready))
+
+  @check_not_started()
+  if @players.size < min_players {
+    fail calls.invalid("A game needs at least {min_players} players.")
+  }
+
+  if not @players.all(player => player.is_ready) {
+    fail calls.invalid("Someone still has to pick a destination.")
+  }
+
+  @phase = :playing(Turn { seat: host_seat + 1, began: now })
+  @updated = now
+}
