@@ -4,6 +4,9 @@
 pub const min_players = 3
 pub const max_players = 8
 
+// Seats count from 0, in the order that people joined.
+pub const host_seat = 0
+
 // How long a player has before a rival may skip their turn.
 pub table Pace | turn_time: Duration | label: Str {
   quick        | 2m                  | "Two minutes a turn"

@@ -25,3 +25,13 @@ pub fn warmth(word: Word, destination: Word) -> Int {
 }
 
 pub fn is_one_change(from: Word, to: Word) -> Bool { warmth(from, to) == word_size - 1 }
+
+// The positions at which two words have the same letter. Either may be only partly typed.
+pub fn shared_positions(a: Str, b: Str) -> List<Int> {
+  var positions = List<Int>()
+  for at in 0..min(a.size, b.size) {
+    if a[at] == b[at] { positions.push(at) }
+  }
+
+  positions
+}

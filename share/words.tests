@@ -15,3 +15,5 @@ test "a move changes exactly one letter, and leaves the others in place" {
   expect is_one_change("COLD", each("BOLD", "CORD", "COLT"))
   expect not is_one_change("COLD", each("COLD", "CARD", "CLOD", "OLDS"))
 }
+
+expect shared_positions("CAL", "COLD") == [0, 2] and shared_positions("", "COLD").is_empty()

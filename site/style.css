@@ -1,7 +1,66 @@
 @import "stet/look";
 
-/* The build works out the page's colors from this one. `stet doc PAGE-PARTS.look` has the other settings, and the classes. */
+/* The build works out the page's colors from this one. */
 @palette { color: #d9480f; gray: warm }
+
+:root {
+  --font-heading: ui-rounded, "SF Pro Rounded", var(--font-sans);
+  --warm: #b8400b;
+  --warm-wash: #ffedd5;
+  --cold: #1d5fbf;
+  --cold-wash: #dfecfd;
+  --tile-face: #fffaf2;
+}
+
+@media screen and (prefers-color-scheme: dark) {
+  :root {
+    --warm: #ffa94d;
+    --warm-wash: #46260f;
+    --cold: #8ec5ff;
+    --cold-wash: #15304f;
+    --tile-face: #2e2722;
+  }
+}
+
+.brand svg { color: var(--warm) }
+.account { display: flex; align-items: center; gap: .5rem; color: inherit; text-decoration: none }
+.centered { align-items: center; justify-items: center; text-align: center }
+.row.bottom { align-items: end }
+.name { overflow-wrap: anywhere }
+
+/* Tiles */
+
+.tiles { --tile: 2.6rem; display: inline-flex; gap: calc(var(--tile) * .12); flex: none }
+.tiles-small { --tile: 1.9rem }
+.tiles-large { --tile: 3.6rem }
+
+.tile {
+  display: grid;
+  place-items: center;
+  width: var(--tile);
+  height: var(--tile);
+  border: 1px solid var(--border);
+  border-bottom-width: calc(var(--tile) * .07);
+  border-radius: calc(var(--tile) * .2);
+  background: var(--tile-face);
+  color: var(--foreground);
+  font: 750 calc(var(--tile) * .54) / 1 var(--font-heading);
+}
+
+.tile.marked { border-color: #9a3412; background: #d9480f; color: white }
+
+.word-field { position: relative; display: flex; width: fit-content }
+.word-field input { position: absolute; inset: 0; width: 100%; height: 100%; opacity: 0; font-size: 16px }
+.word-field .tile { border-color: var(--input) }
+.word-field .tile.marked { border-color: var(--destructive); background: none; color: var(--destructive) }
+
+/* The tile that the next letter will go in stands in for the caret. */
+.word-field:focus-within.typed-0 .tile:nth-child(1),
+.word-field:focus-within.typed-1 .tile:nth-child(2),
+.word-field:focus-within.typed-2 .tile:nth-child(3),
+.word-field:focus-within.typed-3 .tile:nth-child(4) { outline: 2px solid var(--ring); outline-offset: 1px }
+
+/* Signing in */
 
 .sign-in { width: 100%; max-width: 24rem; margin-inline: auto }
 .signed-out { visibility: hidden }

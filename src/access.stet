@@ -3,8 +3,9 @@
 import calls
 import server/backend { User }
 import server/private_rows
+import ../share/setup { host_seat }
 import ../share/words { Word }
-import ./game { Game, Seat, host_seat }
+import ./game { Game, Seat }
 import ./state { State }
 
 // A game, and the place that the user has in it.

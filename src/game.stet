@@ -4,13 +4,11 @@ part game_seats
 
 import calls
 import server/store
-import ../share/setup { Pace, max_players, min_players }
+import ../share/setup { Pace, host_seat, max_players, min_players }
 import ../share/words { Word }
 
 // A position in a game's list of players.
 pub type Seat = Size
-
-pub const host_seat = 0
 
 // A player is ready once they've picked a destination.
 pub data Player { user_id: Text, is_ready: Bool = false }

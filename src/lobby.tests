@@ -1,6 +1,7 @@
 import tasks
-import server/scenarios { anonymous }
-import ./account { joined, signed_in }
+import test_tabs { css, open_tab }
+import server/scenarios { anonymous, becomes_true, wait }
+import ./account { join_by_form, joined, signed_in }
 import ./friends { Friends, in_lobby, playing, refusal, seen_by }
 import ./main { play }
 import ./game_view
@@ -93,5 +94,53 @@ test "seven people race for the last five seats, and five get one" {
     replies = tasks.map_index(racers.size, i => racers[i].post_call(Server.lobby.join(id)))
     expect replies.count(reply => reply.contains("All 8 seats are taken.")) == 2
     expect seen_by(ann, id).players.size == 8
+  })
+}
+
+// ## Through the page
+
+test "a newcomer follows the link, makes an account, takes a seat and picks a word" with test_tabs {
+  play(() => {
+    Friends { id, ann, .. } = in_lobby()
+    host = ann.open_tab("/games/{id}")
+    host.click("Copy the invitation")
+    expect host.copied()?.ends_with("/games/{id}") == true
+
+    tab = open_tab("/games/{id}", browser: "phone")
+    join_by_form(tab, "Di")
+    expect tab.is_visible("With Ann, Bo and Cy. Two minutes a turn.")
+    tab.click("Take a seat")
+    tab.type("Your secret destination", "milk")
+    expect tab.texts(css(".word-field .marked")) == ["L"]
+    tab.click("Pick this word")
+    expect tab.has_text(css("form"), "MILK has a letter in the same position as COLD.")
+    tab.type("Your secret destination", "zzzz")
+    expect tab.has_text(css("form"), "ZZZZ isn't in our list")
+    tab.type("Your secret destination", "quiz")
+    expect tab.is_visible("QUIZ can be reached from 3 common words.")
+    tab.click("Pick this word")
+    expect tab.texts(css(".own-word .tiles")) == ["Q U I Z"]
+    tab.click("Cover")
+    expect tab.texts(css(".own-word .tiles")) == ["* * * *"]
+
+    expect becomes_true(2s, () => host.count(css(".players .success")) == 1)
+    expect host.texts(css(".players .badge")) == ["Choosing", "Choosing", "Choosing", "Ready"]
+    expect host.is_visible("Waiting for Ann, Bo and Cy to pick a word.")
+    expect host.is_disabled("Start the game") and not tab.is_visible("Start the game")
+    expect not host.received_text().contains("QUIZ")
+  })
+}
+
+test "someone who is removed sees the invitation, and then that the lobby has gone" with test_tabs {
+  play(() => {
+    Friends { id, ann, cy, .. } = in_lobby()
+    (host, guest) = (ann.open_tab("/games/{id}"), cy.open_tab("/games/{id}"))
+    host.click("Remove Cy")
+    expect becomes_true(2s, () => guest.is_visible("Take a seat"))
+    wait(1s)
+    host.click("Call it off")
+    host.click("Delete")
+    expect host.address() == "/"
+    expect becomes_true(2s, () => guest.is_visible("This game isn't open"))
   })
 }

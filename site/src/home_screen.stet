@@ -1,28 +1,25 @@
-// The first screen has the user's games, and the form that hosts another.
-import ../../share/setup { Pace }
+// The first screen has the user's games.
 import ../../src/home
-import ../../src/lobby
-import ./layout { Field, Shell }
+import ./layout { Shell }
+import ./tiles { Tiles }
+import ./wording
 
 view HomeScreen() at "/" in Shell {
   live games = await Server.home.games()
 
   <title>"Getting Warmer"</title>
   <main class="flow">
-    <h1>"Your games"</h1>
+    <header>
+      <h1>"Your games"</h1>
+      <a class="button primary" href="/new">"Host a game"</a>
+    </header>
     <ul class="list games">
       for game in @games {
-        <li><span class="word">{game.word}</span>{game.players.join(", ")}</li>
+        <li>
+          <Tiles word={game.word} size={:small}/>
+          <a href="/games/{game.id}">{wording.listed(game.players)}</a>
+        </li>
       }
     </ul>
-    <form class="card" on.submit={_ = await Server.lobby.create(form)}>
-      <Field label="Starting word" name="start" required/>
-      <select name="pace" aria-label="Pace">
-        for pace in Pace.all {
-          <option value={pace.name}>{pace.label}</option>
-        }
-      </select>
-      <button class="primary">"Host a game"</button>
-    </form>
   </main>
 }

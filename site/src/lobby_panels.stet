@@ -1,0 +1,180 @@
+// A game that hasn't started: the user's destination, the link to send, and who is ready.
+import avatar { Avatar }
+import browser
+import icons { Icon }
+import router
+import widgets/dialog
+import widgets/toasts
+import ../../share/setup { host_seat, max_players, min_players }
+import ../../share/word_list
+import ../../share/words { Word }
+import ../../src/game_view { GameView, PlayerView }
+import ../../src/lobby
+import ./secret { OwnWord }
+import ./seats
+import ./tiles { Tiles, WordField }
+import ./wording
+
+pub view Lobby(game: GameView) {
+  <title>"Lobby · Getting Warmer"</title>
+  <main class="flow">
+    <header>
+      <hgroup>
+        <h1>"{seats.host_name(game)}'s game"</h1>
+        <p>"{game.pace.label}. {min_players} to {max_players} players."</p>
+      </hgroup>
+      if seats.is_host(game) {
+        <button class="ghost" on.click={await call_off(game.id)}>"Call it off"</button>
+      } else {
+        <button class="ghost" on.click={await leave(game.id)}>"Leave"</button>
+      }
+    </header>
+    <div class="columns">
+      <DestinationCard game={game}/>
+      <PlayersCard game={game}/>
+    </div>
+  </main>
+}
+
+fn call_off(game_id: Text) {
+  if await dialog.confirm("Delete this lobby?", accept: "Delete", is_destructive: true) {
+    await Server.lobby.cancel(game_id)
+    router.push("/")
+  }
+}
+
+fn leave(game_id: Text) {
+  await Server.lobby.leave(game_id)
+  router.push("/")
+}
+
+view DestinationCard(game: GameView) {
+  var is_changing = false
+
+  <div class="card stack">
+    <h2>"The ladder starts from"</h2>
+    <Tiles word={game.start} size={:large}/>
+    <h2>"Where do you want it to go?"</h2>
+    if seats.my_word(game) is some(word) and not @is_changing {
+      <OwnWord word={word}/>
+      <p class="muted">"Only you can see this. It's locked when the game starts."</p>
+      <div><button on.click={@is_changing = true}>"Change my word"</button></div>
+    } else {
+      <DestinationForm game={game} on.done={@is_changing = false}/>
+    }
+  </div>
+}
+
+view DestinationForm(game: GameView, on.done) {
+  var typed = ""
+
+  <form
+    data-never-store=""
+    on.submit={
+      await Server.lobby.pick(game.id, @typed)
+      await on.done()
+    }
+  >
+    <WordField
+      label="Your secret destination"
+      typed={edit @typed}
+      name="destination"
+      marked={words.shared_positions(@typed.upper_ascii(), game.start)}
+      autofocus
+    />
+    <p class="muted" role="status">{advice_on(@typed, game.start)}</p>
+    <footer>
+      <button class="primary">"Pick this word"</button>
+      if seats.my_word(game) is not none {
+        <button type="button" on.click={on.done()}>"Cancel"</button>
+      }
+    </footer>
+  </form>
+}
+
+fn advice_on(typed: Str, start: Word) -> Text {
+  rule = "No letter may be in the same position as in {start}."
+  word = words.parse(typed) else return rule
+  if words.warmth(word, start) > 0 { return rule }
+  if not word_list.is_listed(word) {
+    return "{word} isn't in our list, so it can only be played if the host allows it."
+  }
+
+  match word_list.next_words(word, []).size {
+    0 => "No common word leads to {word}, so you'd probably have to win by guessing."
+    count => "{word} can be reached from {count.with_noun("common word", "common words")}."
+  }
+}
+
+view PlayersCard(game: GameView) {
+  live holdup = what_is_missing(game)
+
+  <div class="card stack">
+    <h2>"Players"</h2>
+    <ul class="list players" tabindex="-1">
+      for player in game.players { <PlayerRow game={game} player={player}/> }
+    </ul>
+    <div class="row">
+      if seats.is_host(game) {
+        <button
+          class.primary={@holdup is none}
+          disabled={@holdup is not none}
+          on.click={await Server.lobby.start(game.id)}
+        >
+          "Start the game"
+        </button>
+      }
+      if game.players.size < max_players {
+        <button on.click={await copy_link(game.id)}>
+          <Icon name={icons.link}/>"Copy the invitation"
+        </button>
+      }
+    </div>
+    <p class="muted" role="status">
+      {@holdup else "Everyone is ready for {seats.host_name(game)} to start the game."}
+    </p>
+  </div>
+}
+
+fn what_is_missing(game: GameView) -> Text? {
+  short_by = min_players - game.players.size
+  if short_by > 0 {
+    return "Send this page's link to at least {short_by.with_noun("more friend", "more friends")}."
+  }
+
+  choosing = game.players.filter(player => not player.is_ready).map(player => player.name)
+  if choosing.is_empty() { none } else { "Waiting for {wording.listed(choosing)} to pick a word." }
+}
+
+fn copy_link(game_id: Text) {
+  link = "{window.location.origin}/games/{game_id}"
+  if await Clipboard.write(link) {
+    toasts.show("Copied. Anyone with the link can take a seat.", kind: :success)
+  } else {
+    toasts.show("This browser wouldn't copy it. The link is {link}", duration: 0s)
+  }
+}
+
+view PlayerRow(game: GameView, player: PlayerView) {
+  <li>
+    <Avatar name={player.name}/>
+    <div>
+      <span class="name">{player.name}</span>
+      if player.seat == host_seat { <small>"Host"</small> }
+    </div>
+    if player.is_ready {
+      <span class="badge success">"Ready"</span>
+    } else {
+      <span class="badge">"Choosing"</span>
+    }
+    if seats.is_host(game) and player.seat != game.my_seat {
+      <button
+        class="ghost icon small"
+        aria-label="Remove {player.name}"
+        on.click={await Server.lobby.remove(game.id, player.id)}
+      >
+        <Icon name={icons.x}/>
+      </button>
+    }
+  </li>
+}

@@ -1,0 +1,10 @@
+// Phrases that several screens use.
+
+// Gives "Ann", "Ann and Bo" or "Ann, Bo and Cy".
+pub fn listed(names: [Text]) -> Text {
+  last = names.last() else return ""
+  if names.size == 1 { last } else { "{names[..names.size - 1].join(", ")} and {last}" }
+}
+
+expect listed([]) == "" and listed(["Ann"]) == "Ann"
+expect listed(["Ann", "Bo", "Cy"]) == "Ann, Bo and Cy"
