@@ -39,11 +39,20 @@ pub fn invitation(db: State, game_id: Str) -> Game? {
   if game.phase is :lobby { game } else { none }
 }
 
+// Whether the user may see a player's secrets: always their own, and a rival's once it's all over.
+fn may_see_secrets(db: State, user: User, game_id: Str, owner_id: Str) -> Bool {
+  owner_id == user.id or find_seat(db, user, game_id)?.game.phase is some(:over(_))
+}
+
 // Returns a player's destination, if they've picked one and the user may see it.
 pub fn destination(db: State, user: User, game_id: Str, owner_id: Str) -> Word? {
-  claim if result is not none { owner_id == user.id }
+  claim if result is not none and owner_id != user.id {
+    db.games.row(game_id) is some(game)
+      and game.phase is :over(_)
+      and game.seat_of(user.id) is not none
+  }
 
-  if owner_id != user.id { return none }
+  if not may_see_secrets(db, user, game_id, owner_id) { return none }
   stored = try db.destinations.get((game_id, owner_id))
   stored.read(private_rows.read_as(owner_id))?.word
 }

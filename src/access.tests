@@ -6,6 +6,7 @@ import ./friends { Friends, in_lobby }
 import ./main { play }
 import ./people { invited }
 import ./lobby
+import ./turns
 
 // This fails if a user can see or change what's another's, or use what's only for staff. It finds
 // each export by itself. What the app is meant to share is listed here.
@@ -79,10 +80,12 @@ fn set_up_users(name: Str) -> Customer {
 // The test can't guess at words, so this sends each call that needs one, or that needs a game to be
 // at a certain point.
 fn set_up_games(friends: [TestClient]) {
-  [ann, _, cy] = friends else panic("there are three")
+  [ann, bo, cy] = friends else panic("there are three")
   _ = ready_lobby(friends)
   cy.send(Server.lobby.leave(ready_lobby(friends)))
-  ann.send(Server.lobby.start(ready_lobby(friends)))
+  id = ready_lobby(friends)
+  ann.send(Server.lobby.start(id))
+  bo.send(Server.turns.move(id, "COLD", "CORD"))
 }
 
 fn ready_lobby(friends: [TestClient]) -> Text {

@@ -1,10 +1,12 @@
 // What the scenes share: three friends, and a game that they're playing.
 import calls { ExportCall }
 import server/scenarios { TestClient }
+import ../share/ladder
 import ../share/setup { Pace }
 import ./account { joined }
 import ./game_view { GameView }
 import ./lobby
+import ./turns
 
 // Ann is the host, so the turns go Bo, Cy, Ann.
 pub data Friends { id: Text, ann: TestClient, bo: TestClient, cy: TestClient }
@@ -41,4 +43,14 @@ pub fn seen_by(player: TestClient, game_id: Str) -> GameView {
 pub fn refusal(sender: TestClient, call: ExportCall<()>) -> Text {
   sender.send(call) catch error { return "{error.message}" }
   ""
+}
+
+// Plays each word for whoever has the turn.
+pub fn Friends.climb(self, next_words: [Str]) {
+  for word in next_words {
+    game = seen_by(@ann, @id)
+    :playing(turn) = game.phase else panic("the game isn't being played")
+    from = ladder.current_word(game.start, game.rungs)
+    [copy @ann, copy @bo, copy @cy][turn.seat].send(Server.turns.move(@id, from, word))
+  }
 }

@@ -1,9 +1,11 @@
 // One game, as all of its players may know it. Its secrets are in tables of their own, so nothing
 // that's worked out from a Game can give one away. Its parts have the changes that it allows.
 part game_seats
+part game_turns
 
 import calls
 import server/store
+import ../share/ladder { Rung }
 import ../share/setup { Pace, host_seat, max_players, min_players }
 import ../share/words { Word }
 
@@ -15,16 +17,33 @@ pub data Player { user_id: Text, is_ready: Bool = false }
 
 pub data Turn { seat: Seat, began: Moment }
 
-pub type Phase = lobby | playing(Turn)
+pub type Ending = reached(winners: List<Seat>)
+
+pub type Phase = lobby | playing(Turn) | over(Ending)
 
 pub type Game {
   pub readonly start: Word,
   pub readonly pace: Pace,
   pub readonly players: List<Player>,
   pub readonly phase: Phase = :lobby,
+  pub readonly rungs: List<Rung> = [],
   pub readonly updated: Moment,
 }
   claim 1 <= @players.size <= max_players
+  // Every move changes exactly one letter.
+  claim every i in 0..@rungs.size {
+    differs_in_one_position(if i == 0 { @start } else { @rungs[i - 1].word }, @rungs[i].word)
+  }
+  // No word comes twice.
+  // allow(slow-guard): a Game is only read from the store, and a ladder has dozens of words.
+  claim every i in 0..@rungs.size {
+    @rungs[i].word != @start and every j in 0..i { @rungs[j].word != @rungs[i].word }
+  }
+
+// The claims use this, and not the code's own test, so that one slip can't change both.
+fn differs_in_one_position(a: Word, b: Word) -> Bool {
+  [a[0] != b[0], a[1] != b[1], a[2] != b[2], a[3] != b[3]].count(differs => differs) == 1
+}
 
 pub Game is store.Row
 

@@ -1,5 +1,6 @@
 // A game, as one of its players sees it.
 import server/backend { User }
+import ../share/ladder { Rung }
 import ../share/setup { Pace }
 import ../share/words { Word }
 import ./access
@@ -16,6 +17,7 @@ pub data GameView {
   pace: Pace,
   phase: Phase,
   players: List<PlayerView>,
+  rungs: List<Rung>,
   my_seat: Seat,
 }
 
@@ -40,6 +42,7 @@ export query get(user: User, db: State, game_id: Text) -> GameView? {
     pace: game.pace,
     phase: game.phase,
     players,
+    rungs: game.rungs,
     my_seat: seated.seat,
   }
 }

@@ -14,11 +14,16 @@ import server/private_rows
 import server/saved_state
 import ./access
 import ./people
+import ./referee
 import ./routes
 import ./state { database }
 
 // These are the only ways to look inside a saved secret.
-claim never uses private_rows.read_as except [access.destination, state.State.rules]
+claim never uses private_rows.read_as except [
+  access.destination,
+  referee.play_word,
+  state.State.rules,
+]
 
 fn main() {
   system.private_file_modes()  // so that this machine's other users can't read what it saves

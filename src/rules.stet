@@ -1,8 +1,10 @@
 // What `State.rules` asks of each change to a game. `was` and `now` are the game before and after
 // it, and `user_id` is who made it. These don't share code with the changes that they judge.
-import ./game { Game }
+import ../share/ladder { Rung }
+import ../share/words { Word }
+import ./game { Game, Seat }
 
-pub fn player_ids(game: Game) -> List<Text> { game.players.map(player => player.user_id) }
+fn player_ids(game: Game) -> List<Text> { game.players.map(player => player.user_id) }
 
 pub fn is_made_by_a_player(was: Game, now: Game, user_id: Str) -> Bool {
   was.seat_of(user_id) is not none or player_ids(now) == player_ids(was) + [user_id]
@@ -20,4 +22,52 @@ pub fn is_run_by_its_host(was: Game, now: Game, user_id: Str) -> Bool {
   is_started = was.phase is :lobby and now.phase is not :lobby
   removes_another = player_ids(was).any(id => id != user_id and now.seat_of(id) is none)
   user_id == was.host_id() or not (is_started or removes_another)
+}
+
+pub fn keeps_its_past(was: Game, now: Game) -> Bool {
+  if was.phase is :over(_) { return now == was }
+  was.rungs.size <= now.rungs.size and now.rungs[..was.rungs.size] == was.rungs
+}
+
+fn new_rungs(was: Game, now: Game) -> [Rung] { now.rungs[min(was.rungs.size, now.rungs.size)..] }
+
+pub fn is_played_in_turn(was: Game, now: Game, user_id: Str) -> Bool {
+  match new_rungs(was, now) {
+    [] => true
+    [rung] =>
+      was.phase is :playing(turn) and rung.seat == turn.seat and was.seat_of(user_id) == turn.seat
+    else => false
+  }
+}
+
+// `destinations` has one for each seat, once the game has started.
+pub fn announces_the_truth(was: Game, now: Game, destinations: [Word]) -> Bool {
+  new_rungs(was, now).all(rung => {
+    rung.shifts
+      == destinations.map(destination => true_shift(was.current_word(), rung.word, destination))
+  })
+}
+
+// Only one letter has changed, so it's enough to ask whether that one was right or now is.
+fn true_shift(from: Word, to: Word, destination: Word) -> ladder.Shift {
+  for at in 0..words.word_size {
+    if from[at] == to[at] { continue }
+    if to[at] == destination[at] { return :warmer }
+    if from[at] == destination[at] { return :colder }
+  }
+
+  :same
+}
+
+pub fn has_the_right_winners(now: Game, destinations: [Word]) -> Bool {
+  if now.phase is :lobby { return true }
+  var arrived = List<Seat>()
+  for seat, destination in destinations {
+    if destination == now.current_word() { arrived.push(seat) }
+  }
+
+  match now.phase {
+    :over(:reached(winners)) => winners == arrived and not arrived.is_empty()
+    else => arrived.is_empty()
+  }
 }

@@ -66,7 +66,7 @@ pub State is saved_state.Stored {
     guard_games(before, after, edit tx)
     guard_destinations(before, after, edit tx)
 
-    // This one looks inside private rows, so it stays here, where no query can call it.
+    // The rest look inside private rows, so they stay here, where no query can call them.
     start_cold = after.destinations.all_changes(before.destinations, ((game_id, _), _, row) => {
       stored = row else return true
       picked = stored.read(private_rows.read_as(stored.owner)) else return false
@@ -74,6 +74,19 @@ pub State is saved_state.Stored {
     })
 
     tx.guard_rule("a destination shares no position with the starting word", start_cold)
+
+    is_fair = after.games.all_changes(before.games, (game_id, old_game, new_game) => {
+      (some(was), some(now)) = (old_game, new_game) else return true
+      destinations = now.players.filter_map(player => {
+        stored = try after.destinations.get((game_id, player.user_id))
+        stored.read(private_rows.read_as(player.user_id))?.word
+      })
+
+      rules.announces_the_truth(was, now, destinations)
+        and rules.has_the_right_winners(now, destinations)
+    })
+
+    tx.guard_rule("every announcement is true, and so is every win", is_fair)
   }
 }
 
@@ -108,6 +121,12 @@ fn guard_games(before: State, after: State, edit tx: saved_state.Tx) {
 
   closed = all_edits(before, after, rules.stays_closed)
   tx.guard_rule("once a game has started, nobody joins and it never reopens", closed)
+
+  same_past = all_edits(before, after, rules.keeps_its_past)
+  tx.guard_rule("what's been played is never rewritten", same_past)
+
+  in_turn = all_edits(before, after, (was, now) => rules.is_played_in_turn(was, now, user_id))
+  tx.guard_rule("only the player whose turn it is can move", in_turn)
 }
 
 fn guard_destinations(before: State, after: State, edit tx: saved_state.Tx) {

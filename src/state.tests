@@ -3,18 +3,25 @@
 
 const noon = Moment.epoch()
 
-// Ann hosts two games from COLD, for Bo and Cy. Everyone is ready in both, and one has started.
+const all_warm: List<Word> = ["WARM", "WARM", "WARM"]
+
+// Ann hosts three games from COLD, for Bo and Cy, and everyone has picked WARM. One has just
+// started, so it's Bo's turn, and in another Bo could win.
 fn sample_state() -> State {
   var sample = State {}, game = Game("ann", "COLD", :quick, noon)
   for seat, id in ["ann", "bo", "cy"] {
     game.join(id, noon)
     game.accept_destination(seat, "WARM", noon)
-    for game_id in ["lobby", "started"] { set_destination(edit sample, game_id, id, "WARM") }
+    for game_id in ["lobby", "started", "close"] {
+      set_destination(edit sample, game_id, id, "WARM")
+    }
   }
 
   sample.games.insert("lobby", game)
   game.begin(noon)
   sample.games.insert("started", game)
+  for word in ["CORD", "CARD", "WARD"] { game.climb(word, all_warm, noon) }
+  sample.games.insert("close", game)
   sample
 }
 
@@ -83,4 +90,29 @@ test "only you choose your destination, from those that share no position, until
     .contains("locked")
   expect broken_rule("bo", current => current.destinations.remove(("started", "bo")))
     .contains("locked")
+}
+
+test "only the player whose turn it is can move, and only once" {
+  expect broken_by_edit("bo", "started", game => game.climb("CORD", all_warm, noon)) == ""
+  expect broken_by_edit(each("ann", "cy"), "started", game => game.climb("CORD", all_warm, noon))
+    .contains("whose turn it is")
+  expect broken_by_edit("bo", "started", game => {
+    for word in ["BOLD", "BOLT"] { game.climb(word, all_warm, noon) }
+  }).contains("whose turn it is")
+}
+
+test "every announcement is true, and so is every win" {
+  expect broken_by_edit("bo", "close", game => game.climb("WARM", all_warm, noon)) == ""
+  expect broken_by_edit("bo", "started", game => game.climb("CORD", ["WARM", "BAKE", "WARM"], noon))
+    .starts_with("every announcement")
+
+  // Cy gets warmer either way, but would miss the win.
+  expect broken_by_edit("bo", "close", game => game.climb("WARM", ["WARM", "WARM", "FARM"], noon))
+    .starts_with("every announcement")
+}
+
+test "what's been played is never rewritten" {
+  expect broken_rule("ann", current => {
+    current.games.put("close", current.games.get("started") else panic("the sample has that game"))
+  }).contains("never rewritten")
 }

@@ -1,0 +1,66 @@
+// Taking turns, and climbing the ladder.
+part of game
+
+pub fn Game.current_word(self) -> Word { ladder.current_word(@start, @rungs) }
+
+fn Game.turn(self) -> Turn {
+  match @phase {
+    :lobby => fail calls.invalid("This game hasn't started yet.")
+    :playing(turn) => turn
+    :over(_) => fail calls.invalid("This game is over.")
+  }
+}
+
+pub fn Game.check_turn(self, seat: Seat) {
+  claim succeeds == (@phase is :playing(current) and current.seat == seat)
+
+  if @turn().seat != seat { fail calls.invalid("It isn't your turn.") }
+}
+
+pub fn Game.check_next_word(self, word: Word) {
+  claim succeeds
+    == (differs_in_one_position(@current_word(), word)
+      and word != @start
+      and @rungs.all(rung => rung.word != word))
+
+  if not words.is_one_change(@current_word(), word) {
+    fail calls.invalid("Change exactly one letter of {@current_word()}.")
+  }
+
+  if word == @start or @rungs.any(rung => rung.word == word) {
+    fail calls.invalid("{word} is already on the ladder.")
+  }
+}
+
+// Plays a word for whoever has the turn. `destinations` has one for each seat.
+pub fn Game.climb(edit self, word: Word, destinations: [Word], now: Moment) {
+  require destinations.size == @players.size
+
+  turn = @turn()
+  @check_next_word(word)
+  from = @current_word()
+  shifts = destinations.map(destination => ladder.shift(from, word, destination))
+  @rungs.push(Rung { word, seat: turn.seat, shifts })
+
+  winners = @arrivals(word, destinations)
+  @phase = if winners.is_empty() {
+    :playing(@turn_after(turn, now))
+  } else {
+    :over(:reached(winners))
+  }
+
+  @updated = now
+}
+
+fn Game.arrivals(self, word: Word, destinations: [Word]) -> List<Seat> {
+  var seats = List<Seat>()
+  for seat, destination in destinations {
+    if destination == word { seats.push(seat) }
+  }
+
+  seats
+}
+
+fn Game.turn_after(self, turn: Turn, now: Moment) -> Turn {
+  Turn { seat: (turn.seat + 1) % @players.size, began: now }
+}

@@ -1,0 +1,94 @@
+import tasks
+import server/scenarios { kill, start }
+import ./account { joined }
+import ./friends { Friends, in_lobby, playing, refusal, seen_by }
+import ./main { play }
+import ./game_view
+
+with scenarios
+
+test "each move says who got warmer and who got colder" {
+  play(() => {
+    friends = playing(ann: "WARM", bo: "BAKE", cy: "MINT")
+    friends.climb(["BOLD", "BALD", "BAND", "WAND", "WIND"])
+    rungs = seen_by(friends.cy, friends.id).rungs
+    expect rungs.map(rung => rung.seat) == [1, 2, 0, 1, 2]
+    expect rungs[0].shifts == [:same, :warmer, :same]
+    expect rungs[1].shifts == [:warmer, :warmer, :same]
+    expect rungs[2].shifts == [:same, :same, :warmer]
+    expect rungs[3].shifts == [:warmer, :colder, :same]
+    expect rungs[4].shifts == [:colder, :colder, :warmer]
+  })
+}
+
+test "a move changes exactly one letter, and never repeats a word" {
+  play(() => {
+    friends = playing()
+    Friends { id, ann, .. } = friends
+    friends.climb(["BOLD", "GOLD"])
+    for word in ["GOLD", "GILT", "LODG"] {
+      expect refusal(ann, Server.turns.move(id, "GOLD", word))
+        == "Change exactly one letter of GOLD."
+    }
+
+    for word in ["COLD", "BOLD"] {
+      expect refusal(ann, Server.turns.move(id, "GOLD", word)) == "{word} is already on the ladder."
+    }
+
+    expect refusal(ann, Server.turns.move(id, "GOLD", "GOLDS")).contains("four letters")
+    expect refusal(ann, Server.turns.move(id, "BOLD", "FOLD")).contains("has moved on to GOLD")
+    expect refusal(ann, Server.turns.move(id, "GOLD", "golf")) == ""
+  })
+}
+
+test "nobody moves out of turn, from outside the game, or before it starts" {
+  play(() => {
+    Friends { id, ann, bo, cy } = playing()
+    moving = Server.turns.move(id, "COLD", "BOLD")
+    expect refusal(ann, moving) == "It isn't your turn."
+      and refusal(cy, moving) == "It isn't your turn."
+    expect refusal(joined("Di"), moving) == "You aren't in that game."
+    lobby_id = bo.send(Server.lobby.create("cold", :quick))
+    expect refusal(bo, Server.turns.move(lobby_id, "COLD", "BOLD"))
+      == "This game hasn't started yet."
+  })
+}
+
+test "whoever's word is reached wins, even by a rival's move, and every word is revealed" {
+  play(() => {
+    friends = playing(ann: "WARM", bo: "BAKE", cy: "WARM")
+    Friends { id, bo, cy, .. } = friends
+    friends.climb(["CORD", "CARD", "WARD"])
+    expect seen_by(bo, id).players[0].destination is none
+    friends.climb(["WARM"])
+    game = seen_by(bo, id)
+    expect game.phase == :over(:reached([0, 2]))
+    expect game.players.filter_map(player => player.destination) == ["WARM", "BAKE", "WARM"]
+    expect refusal(cy, Server.turns.move(id, "WARM", "WORM")) == "This game is over."
+    expect joined("Di").send(Server.game_view.get(id)) is none
+  })
+}
+
+test "of several moves that are sent at once for one turn, one is played" {
+  play(() => {
+    simulate(only: [], () => {
+      Friends { id, bo, .. } = playing()
+      choices = ["BOLD", "CORD", "COLT"]
+      replies = tasks.map_index(3, i => bo.post_call(Server.turns.move(id, "COLD", choices[i])))
+      expect replies.count(reply => reply.contains("It isn't your turn.")) == 2
+      expect seen_by(bo, id).rungs.size == 1
+    })
+  })
+}
+
+test "a move is played once, and the secrets last, through a crash and a restart" {
+  play(() => {
+    Friends { id, bo, .. } = playing()
+    same_call = bo.with_header("idempotency-key", "first-move")
+    _ = simulate(() => same_call.post_call(Server.turns.move(id, "COLD", "BOLD")))
+    kill()
+    start([])
+    same_call.send(Server.turns.move(id, "COLD", "BOLD"))
+    expect seen_by(bo, id).rungs.map(rung => rung.shifts) == [[:same, :warmer, :same]]
+  })
+}
