@@ -35,3 +35,19 @@ pub fn shared_positions(a: Str, b: Str) -> List<Int> {
 
   positions
 }
+
+// The position of the letter that a move changed.
+pub fn changed_position(from: Word, to: Word) -> Size {
+  for at in 0..word_size {
+    if from[at] != to[at] { return at }
+  }
+
+  panic("a move changes a letter")
+}
+
+// Gives none unless `letter` is one letter.
+pub fn with_letter(word: Word, at: Size, letter: Str) -> Word? {
+  require at < word_size
+
+  parse("{word[..at]}{letter}{word[at + 1..]}")
+}

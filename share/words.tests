@@ -17,3 +17,6 @@ test "a move changes exactly one letter, and leaves the others in place" {
 }
 
 expect shared_positions("CAL", "COLD") == [0, 2] and shared_positions("", "COLD").is_empty()
+expect changed_position("COLD", "CORD") == 2
+expect with_letter("COLD", 3, "t") == some("COLT")
+expect with_letter("COLD", 0, each("Enter", "1", " ", "")) is none

@@ -1,9 +1,11 @@
 @import "stet/look";
+@import "./board.css";
 
 /* The build works out the page's colors from this one. */
 @palette { color: #d9480f; gray: warm }
 
 :root {
+  --font-size: 15px;
   --font-heading: ui-rounded, "SF Pro Rounded", var(--font-sans);
   --warm: #b8400b;
   --warm-wash: #ffedd5;
@@ -22,7 +24,6 @@
   }
 }
 
-.brand svg { color: var(--warm) }
 .account { display: flex; align-items: center; gap: .5rem; color: inherit; text-decoration: none }
 .centered { align-items: center; justify-items: center; text-align: center }
 .row.bottom { align-items: end }
@@ -33,6 +34,7 @@
 .tiles { --tile: 2.6rem; display: inline-flex; gap: calc(var(--tile) * .12); flex: none }
 .tiles-small { --tile: 1.9rem }
 .tiles-large { --tile: 3.6rem }
+.tiles-huge { --tile: min(5rem, 17vw) }
 
 .tile {
   display: grid;
@@ -49,6 +51,7 @@
 
 .tile.marked { border-color: #9a3412; background: #d9480f; color: white }
 
+label:has(.word-field) { display: grid; grid-template-columns: none; gap: .5rem }
 .word-field { position: relative; display: flex; width: fit-content }
 .word-field input { position: absolute; inset: 0; width: 100%; height: 100%; opacity: 0; font-size: 16px }
 .word-field .tile { border-color: var(--input) }

@@ -1,5 +1,6 @@
 import tasks
-import server/scenarios { kill, start }
+import test_tabs { css }
+import server/scenarios { becomes_true, kill, start, wait }
 import ./account { joined }
 import ./friends { Friends, in_lobby, playing, refusal, seen_by }
 import ./main { play }
@@ -90,5 +91,64 @@ test "a move is played once, and the secrets last, through a crash and a restart
     start([])
     same_call.send(Server.turns.move(id, "COLD", "BOLD"))
     expect seen_by(bo, id).rungs.map(rung => rung.shifts) == [[:same, :warmer, :same]]
+  })
+}
+
+// ## Through the page
+
+test "a player builds a move, and everyone's screen announces it" with test_tabs {
+  play(() => {
+    Friends { id, ann, bo, .. } = playing()
+    (mover, rival) = (bo.open_tab("/games/{id}"), ann.open_tab("/games/{id}"))
+    expect mover.title() == "Your turn · Getting Warmer" and mover.is_disabled("Play")
+    expect rival.is_visible("Bo's turn") and rival.count(css(".move")) == 0
+
+    mover.click("B")
+    expect mover.is_visible("You'd get warmer, and everyone would know.")
+    mover.click("Letter 3")
+    mover.press("r")
+    expect mover.is_visible("You'd stay as warm as you are.")
+    mover.click("Play CORD")
+    expect becomes_true(2s, () => rival.is_visible("Cy's turn"))
+    expect rival.texts(css(".latest")) == ["Bo played CORD. You got warmer"]
+    expect mover.texts(css(".latest")) == ["You played CORD. Ann got warmer"]
+    expect rival.texts(css(".own-word .marked")) == ["R"]
+  })
+}
+
+test "the ladder lists each word, its player and its announcement, newest first" with test_tabs {
+  play(() => {
+    friends = playing()
+    friends.climb(["BOLD", "BALD", "BALL", "WALL"])
+    tab = friends.cy.open_tab("/games/{friends.id}")
+    expect tab.texts(css(".rung")) == [
+      "4 W A L L Bo Ann got warmer Bo got colder",
+      "3 B A L L Ann No change for anyone",
+      "2 B A L D You Ann got warmer Bo got warmer",
+      "1 B O L D Bo Bo got warmer",
+      "C O L D Ann's starting word",
+    ]
+    expect tab.texts(css(".rung .marked")) == ["W", "L", "A", "B"]
+
+    tab.click("B")
+    expect tab.is_visible("BALL is already on the ladder.") and tab.is_disabled("Play BALL")
+    tab.click("Show me some words")
+    expect tab.texts(css(".ideas button")).join(" ")
+      == "CALL FALL GALL HALL MALL PALL TALL WAIL WALK WELL WILL"
+    tab.click("WILL")
+    expect tab.is_enabled("Play WILL")
+  })
+}
+
+test "a move is played once, whatever the network does" with test_tabs {
+  play(() => {
+    Friends { id, bo, .. } = playing()
+    tab = bo.open_tab("/games/{id}")
+    tab.click("B")
+    tab.set_network(each(:lost_request(1), :lost_reply(1), :repeat(5s)))
+    tab.click("Play BOLD")
+    wait(45s)
+    expect seen_by(bo, id).rungs.size == 1
+    expect tab.is_visible("Cy's turn") and not tab.screen().contains("isn't your turn")
   })
 }

@@ -1,6 +1,7 @@
 // A game has one address, which is its invitation, then its lobby, and then its board.
 import ../../src/game_view
 import ../../src/lobby
+import ./board { Board }
 import ./invitation { InvitationCard }
 import ./layout { Shell }
 import ./lobby_panels { Lobby }
@@ -10,7 +11,7 @@ view GameScreen(game_id: Text) at "/games/{game_id}" in Shell {
   live invited = await Server.lobby.invitation(game_id)
 
   if @seated is some(game) {
-    if game.phase is :lobby { <Lobby game={game}/> } else { <main class="flow">"Started"</main> }
+    if game.phase is :lobby { <Lobby game={game}/> } else { <Board game={game}/> }
   } else if @invited is some(invitation) {
     <InvitationCard game_id={game_id} invitation={invitation}/>
   } else {

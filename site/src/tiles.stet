@@ -1,7 +1,7 @@
 // Words, drawn as a tile for each letter.
 import ../../share/words { word_size }
 
-pub type TileSize = small | medium | large
+pub type TileSize = small | medium | large | huge
 
 // Gives "" if the word is too short.
 pub fn letter_at(word: Str, at: Int) -> Text {

@@ -1,0 +1,50 @@
+// Every word so far, with the newest at the top, and what each did to whom.
+import icons { Icon }
+import ../../share/ladder { Rung }
+import ../../share/words
+import ../../src/game_view { GameView }
+import ./seats
+import ./tiles { Tiles }
+
+pub view LadderList(game: GameView) {
+  <div class="card stack ladder">
+    <h2>"The ladder"</h2>
+    <ol reversed>
+      for index, rung in game.rungs.reversed() key rung.word {
+        <RungRow game={game} rung={rung} number={game.rungs.size - index}/>
+      }
+      <li class="rung">
+        <span class="step"></span>
+        <Tiles word={game.start} size={:small}/>
+        <span class="muted">"{seats.host_name(game)}'s starting word"</span>
+      </li>
+    </ol>
+  </div>
+}
+
+view RungRow(game: GameView, rung: Rung, number: Int) {
+  live before = ladder.word_after(game.start, game.rungs, number - 1)
+
+  <li class="rung">
+    <span class="step">"{number}"</span>
+    <Tiles word={rung.word} size={:small} marked={[words.changed_position(@before, rung.word)]}/>
+    <span class="mover">{seats.you_or_name(game, rung.seat)}</span>
+    <Shifts game={game} rung={rung}/>
+  </li>
+}
+
+// The announcement that followed a move.
+pub view Shifts(game: GameView, rung: Rung) {
+  <span class="shifts">
+    for seat, shift in rung.shifts key seat {
+      if shift is :same { continue }
+      <span class="shift {shift.name}">
+        <Icon name={if shift is :warmer { icons.flame } else { icons.snowflake }}/>
+        "{seats.you_or_name(game, seat)} got {shift.name}"
+      </span>
+    }
+    if rung.shifts.all(shift => shift is :same) {
+      <span class="shift">"No change for anyone"</span>
+    }
+  </span>
+}

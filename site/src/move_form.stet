@@ -1,0 +1,110 @@
+// Where a player chooses a tile, and a letter to put on it.
+import icons { Icon }
+import ../../share/ladder
+import ../../share/word_list
+import ../../share/words { Word, word_size }
+import ../../src/game_view { GameView }
+import ../../src/turns
+import ./secret
+import ./seats
+import ./tiles { letter_at }
+
+const keyboard_rows: List<Text> = ["QWERTYUIOP", "ASDFGHJKL", "ZXCVBNM"]
+
+pub view MoveForm(game: GameView) {
+  live from = seats.current_word(game)
+  live used = ladder.used_words(game.start, game.rungs)
+  var position: Size = 0
+  var draft: Word? = none
+
+  fn choose_tile(at: Size) { (@position, @draft) = (at, none) }
+
+  fn choose_letter(letter: Str) {
+    word = words.with_letter(@from, @position, letter) else return
+    @draft = if word == @from { none } else { word }
+  }
+
+  fn choose_word(word: Word) {
+    (@position, @draft) = (words.changed_position(@from, word), word)
+  }
+
+  <form
+    class="move"
+    on.submit={if @draft is some(word) { await Server.turns.move(game.id, @from, word) }}
+    on.keydown={
+      if event.ctrl or event.meta or event.alt { return }
+      if event.key == "Backspace" { @draft = none } else { choose_letter(event.key) }
+    }
+  >
+    <div class="tiles tiles-huge" role="radiogroup" aria-label="The letter to change">
+      for at in 0..word_size {
+        <label class="tile" class.marked={at == @position and @draft is not none}>
+          <input
+            type="radio"
+            name="position"
+            aria-label="Letter {at + 1}"
+            checked={at == @position}
+            autofocus={at == @position}
+            on.change={choose_tile(at)}
+          />
+          <span>{letter_at(@draft else @from, at)}</span>
+        </label>
+      }
+    </div>
+    <p class="advice" role="status">{advice_on(game, @draft)}</p>
+    <Keyboard on.press={choose_letter(value)}/>
+    <button class="primary" disabled={@draft is none or @draft is some(word) and @used.has(word)}>
+      if @draft is some(word) { "Play {word}" } else { "Play" }
+    </button>
+    <Ideas choices={word_list.next_words(@from, @used)} on.choose={choose_word(value)}/>
+  </form>
+}
+
+fn advice_on(game: GameView, draft: Word?) -> Text {
+  word = draft else return "Choose a tile, and then its new letter."
+  if ladder.used_words(game.start, game.rungs).has(word) {
+    return "{word} is already on the ladder."
+  }
+
+  if not word_list.is_listed(word) { return "{word} isn't in our list." }
+  destination = seats.my_word(game) else return ""
+  if secret.is_covered { return "{word} can be played." }
+  if word == destination { return "That's your destination!" }
+  match ladder.shift(seats.current_word(game), word, destination) {
+    :warmer => "You'd get warmer, and everyone would know."
+    :colder => "You'd get colder."
+    :same => "You'd stay as warm as you are."
+  }
+}
+
+// A real keyboard works too, so these keys stay out of the Tab order.
+view Keyboard(on.press: Text) {
+  <div class="keyboard" role="group" aria-label="The new letter">
+    for row in keyboard_rows {
+      <div>
+        for at in 0..row.size {
+          letter = letter_at(row, at)
+          <button type="button" tabindex="-1" on.click={on.press(letter)}>{letter}</button>
+        }
+      </div>
+    }
+  </div>
+}
+
+// Finding a word is part of the fun, so these wait to be asked for.
+view Ideas(choices: List<Word>, on.choose: Word) {
+  var is_open = false
+
+  if @is_open {
+    <div class="ideas" role="group" aria-label="Words that you could play">
+      for word in choices {
+        <button type="button" class="small" on.click={on.choose(word)}>{word}</button>
+      }
+    </div>
+  } else if not choices.is_empty() {
+    <button type="button" class="ghost small" on.click={@is_open = true}>
+      <Icon name={icons.lightbulb}/>
+      "Show me some words"
+    </button>
+  }
+}
