@@ -140,6 +140,23 @@ test "the ladder lists each word, its player and its announcement, newest first"
   })
 }
 
+test "each card has its player's warmth, and only what's been given away" with test_tabs {
+  play(() => {
+    friends = playing(ann: "WARM", bo: "BAKE", cy: "MINT")
+    friends.climb(["BOLD", "BALD", "BALL", "WALL"])
+    tab = friends.cy.open_tab("/games/{friends.id}")
+    expect tab.texts(css(".player h2")) == ["You", "Ann", "Bo"]
+    expect tab.texts(css(".thermometer")) == ["Stone cold", "Warm", "Cool"]
+    expect tab.count(css(".lit")) == 3
+    expect tab.texts(css(".clues")) == ["W A ? not L ? not DL", "B A ? not L ? not DL"]
+    expect tab.texts(css(".clues .marked")) == ["W", "A", "A"]
+    expect not tab.received_text().contains("WARM") and not tab.received_text().contains("BAKE")
+
+    friends.climb(["WILL"])
+    expect becomes_true(2s, () => tab.is_visible("Your rivals know ?I??"))
+  })
+}
+
 test "a move is played once, whatever the network does" with test_tabs {
   play(() => {
     Friends { id, bo, .. } = playing()

@@ -1,4 +1,5 @@
 // Questions about a game, from the user's seat.
+import ../../share/clues { Clue }
 import ../../share/ladder
 import ../../share/setup { host_seat }
 import ../../share/words { Word }
@@ -16,4 +17,8 @@ pub fn you_or_name(game: GameView, seat: Int) -> Text {
 
 pub fn has_turn(game: GameView) -> Bool {
   game.phase is :playing(turn) and turn.seat == game.my_seat
+}
+
+pub fn clues_about(game: GameView, seat: Size) -> List<Clue> {
+  clues.about(game.start, game.rungs, seat)
 }

@@ -1,0 +1,23 @@
+/* Each player's card on the board. */
+
+.board > aside { --gap: .75rem }
+.player { display: grid; grid-template-columns: minmax(0, 1fr); gap: .65rem; padding: .9rem 1rem }
+.player .heading { display: flex; align-items: center; gap: .6rem }
+.player .heading h2 { flex: 1; min-width: 0 }
+.pattern { color: var(--foreground); letter-spacing: .25em }
+
+.clues > div { display: grid; align-content: start; gap: .2rem; width: var(--tile) }
+.clues small { color: var(--muted-foreground); font-size: .72rem; line-height: 1.25; letter-spacing: .03em; text-align: center; overflow-wrap: anywhere }
+.tile.unknown { border-style: dashed; border-width: 1px; border-color: var(--input); background: none; color: var(--muted-foreground); font-weight: 400 }
+
+.thermometer { display: flex; align-items: center; gap: .5rem; flex: none; color: var(--cold); font-size: .85rem; font-weight: 600 }
+.segments { display: flex; gap: 2px; overflow: hidden; border-radius: 1rem }
+.segments > span { width: 1.1rem; height: .65rem; background: var(--border); transition: background .5s }
+.segments > .lit { background: var(--heat) }
+
+.heat-0 { --heat: #b8d7f7 }
+.heat-1 { --heat: #4c9be8 }
+.heat-2 { --heat: #f5a524 }
+.heat-3 { --heat: #ee6a1a }
+.heat-4 { --heat: #d62d20 }
+.thermometer:is(.heat-2, .heat-3, .heat-4) { color: var(--warm) }
