@@ -4,6 +4,9 @@
 pub const min_players = 3
 pub const max_players = 8
 
+pub const max_guesses = 3
+pub const guesses_to_win = 2
+
 // Seats count from 0, in the order that people joined.
 pub const host_seat = 0
 

@@ -46,13 +46,25 @@ fn may_see_secrets(db: State, user: User, game_id: Str, owner_id: Str) -> Bool {
 
 // Returns a player's destination, if they've picked one and the user may see it.
 pub fn destination(db: State, user: User, game_id: Str, owner_id: Str) -> Word? {
-  claim if result is not none and owner_id != user.id {
-    db.games.row(game_id) is some(game)
-      and game.phase is :over(_)
-      and game.seat_of(user.id) is not none
-  }
+  claim if result is not none and owner_id != user.id { has_finished(db, user, game_id) }
 
   if not may_see_secrets(db, user, game_id, owner_id) { return none }
   stored = try db.destinations.get((game_id, owner_id))
   stored.read(private_rows.read_as(owner_id))?.word
+}
+
+// Returns the words that a player has guessed, in order, or nothing if the user may not see them.
+pub fn guessed_words(db: State, user: User, game_id: Str, owner_id: Str) -> List<Word> {
+  claim if not result.is_empty() and owner_id != user.id { has_finished(db, user, game_id) }
+
+  if not may_see_secrets(db, user, game_id, owner_id) { return [] }
+  stored = db.guessed_words.get((game_id, owner_id)) else return []
+  stored.read(private_rows.read_as(owner_id))?.words else []
+}
+
+// Whether the user played in this game, and it's over.
+spec fn has_finished(db: State, user: User, game_id: Str) -> Bool {
+  db.games.row(game_id) is some(game)
+    and game.phase is :over(_)
+    and game.players.any(player => player.user_id == user.id)
 }

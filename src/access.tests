@@ -2,11 +2,12 @@ import server/access_test { Customer }
 import server/scenarios { TestClient, anonymous }
 import server/two_worlds
 import ./account { joined, signed_in }
-import ./friends { Friends, in_lobby }
+import ./friends { Friends, in_lobby, playing }
 import ./main { play }
 import ./people { invited }
 import ./lobby
 import ./turns
+import ./guesses
 
 // This fails if a user can see or change what's another's, or use what's only for staff. It finds
 // each export by itself. What the app is meant to share is listed here.
@@ -38,7 +39,10 @@ test "only staff can tell what a member's email address is" with scenarios {
 
 test "nobody can tell which destination a rival has picked" with scenarios {
   set_time_limit(5m)
-  two_worlds.run(play, worlds => {
+  is_started = each(false, true)
+
+  // A guess is meant to tell whether it's right.
+  two_worlds.run(play, except: ["POST /_calls/guesses/make"], worlds => {
     Friends { id, ann, bo, cy } = in_lobby()
     _ = worlds.secretly_either(
       owner: bo,
@@ -50,6 +54,29 @@ test "nobody can tell which destination a rival has picked" with scenarios {
     // Ann's word is the same as Bo's in one world, and she mustn't be able to tell.
     ann.send(Server.lobby.pick(id, "warm"))
     cy.send(Server.lobby.pick(id, "mint"))
+    if not is_started { return }
+
+    // These moves are no nearer to either of Bo's words, and this guess is wrong in both worlds.
+    ann.send(Server.lobby.start(id))
+    bo.send(Server.turns.move(id, "COLD", "COLT"))
+    cy.send(Server.turns.move(id, "COLT", "MOLT"))
+    ann.send(Server.turns.move(id, "MOLT", "MELT"))
+    _ = ann.send(Server.guesses.make(id, 1, "bare"))
+  })
+}
+
+test "nobody can tell which word a rival has guessed" with scenarios {
+  set_time_limit(5m)
+  two_worlds.run(play, worlds => {
+    Friends { id, ann, bo, cy } = playing()
+    _ = worlds.secretly_either(
+      owner: bo,
+      outsiders: [ann, cy, signed_in("admin")],
+      () => bo.post_call(Server.guesses.make(id, 2, "mist")),
+      () => bo.post_call(Server.guesses.make(id, 2, "heat")),
+    )
+
+    _ = ann.send(Server.guesses.make(id, 2, "mist"))
   })
 }
 
@@ -86,6 +113,7 @@ fn set_up_games(friends: [TestClient]) {
   id = ready_lobby(friends)
   ann.send(Server.lobby.start(id))
   bo.send(Server.turns.move(id, "COLD", "CORD"))
+  _ = cy.send(Server.guesses.make(id, 0, "heat"))
 }
 
 fn ready_lobby(friends: [TestClient]) -> Text {

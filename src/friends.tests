@@ -40,8 +40,8 @@ pub fn seen_by(player: TestClient, game_id: Str) -> GameView {
 }
 
 // Sends a call, and returns what its sender is told is wrong, or "" if it worked.
-pub fn refusal(sender: TestClient, call: ExportCall<()>) -> Text {
-  sender.send(call) catch error { return "{error.message}" }
+pub fn refusal<T: Owned>(sender: TestClient, call: ExportCall<T>) -> Text {
+  _ = sender.send(call) catch error { return "{error.message}" }
   ""
 }
 

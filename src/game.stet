@@ -1,25 +1,33 @@
 // One game, as all of its players may know it. Its secrets are in tables of their own, so nothing
 // that's worked out from a Game can give one away. Its parts have the changes that it allows.
+part game_guesses
 part game_seats
 part game_turns
 
 import calls
 import server/store
 import ../share/ladder { Rung }
-import ../share/setup { Pace, host_seat, max_players, min_players }
+import ../share/setup { Pace, guesses_to_win, host_seat, max_guesses, max_players, min_players }
 import ../share/words { Word }
 
 // A position in a game's list of players.
 pub type Seat = Size
 
+pub data Guess { rival: Seat, is_right: Bool }
+
 // A player is ready once they've picked a destination.
-pub data Player { user_id: Text, is_ready: Bool = false }
+pub data Player { user_id: Text, is_ready: Bool = false, guesses: List<Guess> = [] }
 
 pub data Turn { seat: Seat, began: Moment }
 
-pub type Ending = reached(winners: List<Seat>)
+pub type Ending = reached(winners: List<Seat>) | named(winner: Seat)
 
 pub type Phase = lobby | playing(Turn) | over(Ending)
+
+pub type Event = guessed(Guess)
+
+// Something other than a move that a player did, once the ladder had `after_rungs` moves.
+pub data Remark { seat: Seat, event: Event, after_rungs: Size }
 
 pub type Game {
   pub readonly start: Word,
@@ -27,6 +35,7 @@ pub type Game {
   pub readonly players: List<Player>,
   pub readonly phase: Phase = :lobby,
   pub readonly rungs: List<Rung> = [],
+  pub readonly remarks: List<Remark> = [],
   pub readonly updated: Moment,
 }
   claim 1 <= @players.size <= max_players
@@ -39,6 +48,19 @@ pub type Game {
   claim every i in 0..@rungs.size {
     @rungs[i].word != @start and every j in 0..i { @rungs[j].word != @rungs[i].word }
   }
+  claim every player in @players { player.guesses.size <= 3 }
+  // A win by guessing takes the words of two different rivals.
+  claim if @phase is :over(:named(winner)) {
+    winner < @players.size and names_two_rivals(@players[winner].guesses, winner)
+  }
+
+fn names_two_rivals(guesses: [Guess], seat: Seat) -> Bool {
+  guesses.any(a => {
+    guesses.any(
+      b => a.is_right and b.is_right and a.rival != b.rival and a.rival != seat and b.rival != seat
+    )
+  })
+}
 
 // The claims use this, and not the code's own test, so that one slip can't change both.
 fn differs_in_one_position(a: Word, b: Word) -> Bool {
@@ -59,3 +81,8 @@ pub fn Game.seat_of(self, user_id: Str) -> Seat? {
 }
 
 pub fn Game.host_id(self) -> Text { @players[host_seat].user_id }
+
+fn Game.remark(edit self, seat: Seat, event: Event, now: Moment) {
+  @remarks.push(Remark { seat, event, after_rungs: @rungs.size })
+  @updated = now
+}

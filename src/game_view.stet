@@ -5,11 +5,20 @@ import ../share/setup { Pace }
 import ../share/words { Word }
 import ./access
 import ./account
-import ./game { Phase, Seat }
+import ./game { Phase, Player, Remark, Seat }
 import ./state { State }
 
-// `destination` is none if it's hidden from the user, or hasn't been picked.
-pub data PlayerView { key id: Text, seat: Seat, name: Text, is_ready: Bool, destination: Word? }
+// `word` is none if it's hidden from the user.
+pub data GuessView { rival: Seat, is_right: Bool, word: Word? }
+
+pub data PlayerView {
+  key id: Text,
+  seat: Seat,
+  name: Text,
+  is_ready: Bool,
+  destination: Word?,  // This is none if it's hidden from the user, or hasn't been picked.
+  guesses: List<GuessView>,
+}
 
 pub data GameView {
   id: Text,
@@ -18,6 +27,7 @@ pub data GameView {
   phase: Phase,
   players: List<PlayerView>,
   rungs: List<Rung>,
+  remarks: List<Remark>,
   my_seat: Seat,
 }
 
@@ -25,17 +35,10 @@ pub data GameView {
 export query get(user: User, db: State, game_id: Text) -> GameView? {
   seated = try access.find_seat(db, user, game_id)
   game = seated.game
-  players = List.filled_by(game.players.size, seat => {
-    player = game.players[seat]
-    PlayerView {
-      id: player.user_id,
-      seat,
-      name: account.name_of(db, player.user_id),
-      is_ready: player.is_ready,
-      destination: access.destination(db, user, game_id, player.user_id),
-    }
-  })
-
+  players = List.filled_by(
+    game.players.size,
+    seat => show_player(db, user, game_id, seat, game.players[seat]),
+  )
   GameView {
     id: game_id,
     start: game.start,
@@ -43,6 +46,24 @@ export query get(user: User, db: State, game_id: Text) -> GameView? {
     phase: game.phase,
     players,
     rungs: game.rungs,
+    remarks: game.remarks,
     my_seat: seated.seat,
+  }
+}
+
+fn show_player(db: State, user: User, game_id: Str, seat: Seat, player: Player) -> PlayerView {
+  tried = access.guessed_words(db, user, game_id, player.user_id)
+  guesses = List.filled_by(player.guesses.size, index => {
+    guess = player.guesses[index]
+    GuessView { rival: guess.rival, is_right: guess.is_right, word: tried.get(index) }
+  })
+
+  PlayerView {
+    id: player.user_id,
+    seat,
+    name: account.name_of(db, player.user_id),
+    is_ready: player.is_ready,
+    destination: access.destination(db, user, game_id, player.user_id),
+    guesses,
   }
 }

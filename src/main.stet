@@ -21,6 +21,8 @@ import ./state { database }
 // These are the only ways to look inside a saved secret.
 claim never uses private_rows.read_as except [
   access.destination,
+  access.guessed_words,
+  referee.judge_guess,
   referee.play_word,
   state.State.rules,
 ]

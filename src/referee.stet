@@ -1,8 +1,9 @@
-// The changes that depend on everyone's secrets. They return nothing, so all that a player learns
-// from one is what it announces in the game.
+// The changes that depend on other people's secrets. All that a player learns from one is what it
+// announces in the game.
 import server/private_rows
 import ../share/words { Word }
-import ./game { Game }
+import ./access { Seated }
+import ./game { Game, Guess, Seat }
 import ./state { State }
 
 // Plays a word for whoever has the turn, and saves the game.
@@ -10,6 +11,15 @@ pub fn play_word(edit db: State, game_id: Str, take game: Game, word: Word, now:
   destinations = game.players.map(player => destination_of(db, game_id, player.user_id))
   game.climb(word, destinations, now)
   db.games.put(game_id, game)
+}
+
+// Spends one of a player's guesses, saves the game, and returns whether they were right.
+pub fn judge_guess(edit db: State, guesser: Seated, rival: Seat, word: Word, now: Moment) -> Bool {
+  var game = guesser.game
+  is_right = word == destination_of(db, guesser.id, game.players[rival].user_id)
+  game.record_guess(guesser.seat, Guess { rival, is_right }, now)
+  db.games.put(guesser.id, game)
+  is_right
 }
 
 fn destination_of(db: State, game_id: Str, user_id: Str) -> Word {

@@ -71,3 +71,23 @@ pub fn has_the_right_winners(now: Game, destinations: [Word]) -> Bool {
     else => arrived.is_empty()
   }
 }
+
+pub fn spends_only_own_guesses(was: Game, now: Game, user_id: Str) -> Bool {
+  now.players.all(player => {
+    earlier = was.players.first_where(it => it.user_id == player.user_id)?.guesses else []
+    if player.user_id != user_id { return player.guesses == earlier }
+    earlier.size <= player.guesses.size and player.guesses[..earlier.size] == earlier
+  })
+}
+
+// `tried` is the words that this user has guessed.
+pub fn judges_guesses_truly(now: Game, user_id: Str, tried: [Word], destinations: [Word]) -> Bool {
+  seat = now.seat_of(user_id) else return true
+  for index, guess in now.players[seat].guesses {
+    (some(word), some(destination)) =
+      (tried.get(index), destinations.get(guess.rival)) else return false
+    if guess.is_right != (word == destination) { return false }
+  }
+
+  true
+}

@@ -23,13 +23,17 @@ pub GameIndexes is store.Indexes<Text, Game> {
 
 pub data Destination { word: Word }
 
+// One for each of a player's guesses, in the same order.
+pub data GuessedWords { words: List<Word> }
+
 pub type State {
   // By user id. Show these to others, and not email addresses.
   pub names: store.Table<Text, UserName> = store.Table(),
   pub games: store.Table<Text, Game, store.InMemory, GameIndexes> = store.Table(),  // by id
 
-  // By game id and user id.
+  // These are by game id and user id.
   pub destinations: store.Table<(Text, Text), Private<Destination>> = store.Table(),
+  pub guessed_words: store.Table<(Text, Text), Private<GuessedWords>> = store.Table(),
 }
 
 pub State is store.Tables
@@ -55,13 +59,19 @@ pub State is saved_state.Stored {
   // This runs after every change, whichever mutation, job or sign-up made it. If a rule is broken,
   // nothing is saved.
   fn rules(before: State, after: State, edit tx: saved_state.Tx) {
-    State { names, games: _, destinations: _ } = after
+    State { names, games: _, destinations: _, guessed_words } = after
 
     only_own_name = names.all_changes(before.names, (member_id, _, _) => member_id == tx.user_id)
     tx.guard_rule(
       "only staff can set someone else's name",
       only_own_name or tx.role >= Role.staff.rank(),
     )
+
+    only_own_words = guessed_words.all_changes(before.guessed_words, ((_, owner_id), _, row) => {
+      owner_id == tx.user_id and row?.owner == owner_id
+    })
+
+    tx.guard_rule("only you add to the words that you've guessed", only_own_words)
 
     guard_games(before, after, edit tx)
     guard_destinations(before, after, edit tx)
@@ -82,7 +92,10 @@ pub State is saved_state.Stored {
         stored.read(private_rows.read_as(player.user_id))?.word
       })
 
+      own_row = guessed_words.get((game_id, tx.user_id))
+      tried = own_row?.read(private_rows.read_as(tx.user_id))?.words else []
       rules.announces_the_truth(was, now, destinations)
+        and rules.judges_guesses_truly(now, tx.user_id, tried, destinations)
         and rules.has_the_right_winners(now, destinations)
     })
 
@@ -127,6 +140,10 @@ fn guard_games(before: State, after: State, edit tx: saved_state.Tx) {
 
   in_turn = all_edits(before, after, (was, now) => rules.is_played_in_turn(was, now, user_id))
   tx.guard_rule("only the player whose turn it is can move", in_turn)
+
+  own_guesses =
+    all_edits(before, after, (was, now) => rules.spends_only_own_guesses(was, now, user_id))
+  tx.guard_rule("nobody spends someone else's guess, or gets one back", own_guesses)
 }
 
 fn guard_destinations(before: State, after: State, edit tx: saved_state.Tx) {

@@ -1,5 +1,6 @@
 // These tests break each rule in `State.rules` on purpose. The mutations never do, so nothing else
 // would notice if a rule were weakened or removed.
+import ./game { Guess }
 
 const noon = Moment.epoch()
 
@@ -115,4 +116,28 @@ test "what's been played is never rewritten" {
   expect broken_rule("ann", current => {
     current.games.put("close", current.games.get("started") else panic("the sample has that game"))
   }).contains("never rewritten")
+}
+
+// Records a guess of Bo's at Cy's word, without asking the referee.
+fn force_guess(edit current: State, word: Word, is_right: Bool) {
+  var game = current.games.get("started") else panic("the sample has that game")
+  game.record_guess(1, Guess { rival: 2, is_right }, noon)
+  current.games.put("started", game)
+  current.guessed_words.put(("started", "bo"), Private("bo", GuessedWords { words: [word] }))
+}
+
+test "a guess is judged truly, and only its player can make it" {
+  expect broken_rule("bo", current => force_guess(edit current, "WARM", true)) == ""
+  expect broken_rule("bo", current => force_guess(edit current, "WARP", false)) == ""
+  expect broken_rule("bo", current => force_guess(edit current, "WARP", true))
+    .starts_with("every announcement")
+  expect broken_rule("bo", current => force_guess(edit current, "WARM", false))
+    .starts_with("every announcement")
+  expect broken_rule("cy", current => force_guess(edit current, "WARP", false))
+    .starts_with("only you add")
+  expect broken_by_edit(
+    "cy",
+    "started",
+    game => game.record_guess(1, Guess { rival: 0, is_right: false }, noon),
+  ).contains("someone else's guess")
 }

@@ -38,7 +38,11 @@ fn turn_heading(game: GameView, turn: Turn) -> Text {
 }
 
 fn ending_heading(game: GameView, ending: Ending) -> Text {
-  :reached(winners) = ending
+  winners = match ending {
+    :reached(arrived) => arrived
+    :named(seat) => [seat]
+  }
+
   names = wording.listed(winners.map(seat => seats.you_or_name(game, seat)))
   if winners.size > 1 or winners.has(game.my_seat) { "{names} win!" } else { "{names} wins!" }
 }

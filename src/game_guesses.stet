@@ -1,0 +1,27 @@
+// Naming rivals' words.
+part of game
+
+pub fn Game.check_guess(self, seat: Seat, rival: Seat) {
+  require seat < @players.size
+
+  _ = @turn()
+  guesses = @players[seat].guesses
+  if rival == seat or rival >= @players.size { fail calls.invalid("Choose one of your rivals.") }
+  if guesses.size >= max_guesses { fail calls.invalid("You've used all your guesses.") }
+  if guesses.any(guess => guess.rival == rival and guess.is_right) {
+    fail calls.invalid("You've already named their word.")
+  }
+}
+
+// The word itself isn't kept here, since a right one would tell everyone.
+pub fn Game.record_guess(edit self, seat: Seat, guess: Guess, now: Moment) {
+  require seat < @players.size
+
+  @check_guess(seat, guess.rival)
+  @players[seat].guesses.push(guess)
+  if @players[seat].guesses.count(made => made.is_right) >= guesses_to_win {
+    @phase = :over(:named(seat))
+  }
+
+  @remark(seat, :guessed(guess), now)
+}

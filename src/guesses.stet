@@ -1,0 +1,33 @@
+// Guessing at a rival's destination, which doesn't take a turn.
+import calls
+import server/backend { Tx, User }
+import server/private_rows { Private }
+import ./access
+import ./game { Seat }
+import ./lobby { read_word }
+import ./referee
+import ./state { GuessedWords, State }
+
+// Returns whether the guess was right.
+export mutation make(
+  user: User,
+  edit db: State,
+  edit tx: Tx,
+  game_id: Text,
+  rival: Seat,
+  guess: Text,
+) -> Bool {
+  seated = access.as_player(db, user, game_id)
+  seated.game.check_guess(seated.seat, rival)
+  word = read_word(guess, "guess")
+  var tried = access.guessed_words(db, user, game_id, user.id)
+  for index, earlier in seated.game.players[seated.seat].guesses {
+    if earlier.rival == rival and tried[index] == word {
+      fail calls.invalid("You've already tried {word} on them.", field: "guess")
+    }
+  }
+
+  tried.push(word)
+  db.guessed_words.put((game_id, user.id), Private(user.id, GuessedWords { words: tried }))
+  referee.judge_guess(edit db, seated, rival, word, tx.now)
+}
