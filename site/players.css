@@ -6,6 +6,13 @@
 .player .heading h2 { flex: 1; min-width: 0 }
 .pattern { color: var(--foreground); letter-spacing: .25em }
 
+.suspect { align-items: start }
+.guesses { display: flex; flex-wrap: wrap; align-items: center; gap: .35rem; font-size: .85rem }
+.guesses:empty { display: none }
+.guesses .badge { white-space: normal; overflow-wrap: anywhere }
+.guess-dialog { width: 24rem }
+.guess-dialog .clues { --tile: 3.6rem }
+
 .clues > div { display: grid; align-content: start; gap: .2rem; width: var(--tile) }
 .clues small { color: var(--muted-foreground); font-size: .72rem; line-height: 1.25; letter-spacing: .03em; text-align: center; overflow-wrap: anywhere }
 .tile.unknown { border-style: dashed; border-width: 1px; border-color: var(--input); background: none; color: var(--muted-foreground); font-weight: 400 }

@@ -1,5 +1,6 @@
 import tasks
-import server/scenarios
+import test_tabs { css }
+import server/scenarios { becomes_true, wait }
 import ./account { joined }
 import ./friends { Friends, playing, refusal, seen_by }
 import ./main { play }
@@ -79,5 +80,63 @@ test "when two people make their winning guess at once, one of them wins" {
         replies.find_where(reply => reply.contains("This game is over.")) else panic("both won")
       expect seen_by(ann, id).phase == :over(:named(2 - late))
     })
+  })
+}
+
+// ## Through the page
+
+test "a player misses, names two words and wins, while a rival watches" with test_tabs {
+  play(() => {
+    friends = playing(ann: "WARM", bo: "BAKE", cy: "MINT")
+    friends.climb(["BOLD"])
+    address = "/games/{friends.id}"
+    (tab, rival) = (friends.cy.open_tab(address), friends.ann.open_tab(address))
+    tab.click("Guess Bo's word")
+    expect tab.has_text(css("dialog"), "You have 3 guesses left. Name 2 more words to win.")
+    tab.type("Your guess", "cake")
+    expect tab.is_visible("The clues have already ruled that out.")
+    tab.type("Your guess", "bare")
+    tab.click("Use a guess")
+    expect tab.is_visible("No, Bo's word isn't BARE.") and tab.count(css("dialog")) == 0
+
+    wait(1s)
+    tab.click("Guess Bo's word")
+    tab.type("Your guess", "bake")
+    tab.click("Use a guess")
+    expect tab.texts(css(".own .guesses > *"))
+      == ["Missed Bo's word: BARE", "Named Bo's word: BAKE", "1 guess left"]
+    expect tab.texts(css(".rival > .tiles")) == ["B A K E"]
+      and not tab.is_visible("Guess Bo's word")
+    expect becomes_true(2s, () => rival.count(css(".aside")) == 2)
+    expect rival.texts(css(".ladder li"))[..3] == [
+      "Cy named Bo's word.",
+      "Cy guessed at Bo's word, and missed.",
+      "1 B O L D Bo Bo got warmer",
+    ]
+    expect not rival.received_text().contains("BAKE") and not rival.received_text().contains("BARE")
+
+    wait(1s)
+    tab.click("Guess Ann's word")
+    expect tab.has_text(css("dialog"), "You have 1 guess left. Name 1 more word to win.")
+    tab.type("Your guess", "warm")
+    tab.click("Use a guess")
+    expect tab.is_visible("You win!") and becomes_true(2s, () => rival.is_visible("Cy wins!"))
+    expect rival.texts(css(".rival > .tiles")) == ["B A K E", "M I N T"]
+    expect rival.texts(css(".guesses > *"))
+      == ["Missed Bo's word: BARE", "Named Bo's word: BAKE", "Named your word: WARM"]
+  })
+}
+
+test "after two misses the page says that guessing can't win, and after three it isn't offered"
+    with test_tabs {
+  play(() => {
+    Friends { id, cy, .. } = playing()
+    for word in ["bare", "base"] { _ = cy.send(Server.guesses.make(id, 1, word)) }
+    tab = cy.open_tab("/games/{id}")
+    tab.click("Guess Ann's word")
+    expect tab.has_text(css("dialog"), "That's too few to win with.")
+    tab.type("Your guess", "heat")
+    tab.click("Use a guess")
+    expect tab.is_visible("0 guesses left") and tab.count(css(".suspect button")) == 0
   })
 }

@@ -153,7 +153,7 @@ test "each card has its player's warmth, and only what's been given away" with t
     expect not tab.received_text().contains("WARM") and not tab.received_text().contains("BAKE")
 
     friends.climb(["WILL"])
-    expect becomes_true(2s, () => tab.is_visible("Your rivals know ?I??"))
+    expect becomes_true(2s, () => tab.is_visible("The clues give away ?I??"))
   })
 }
 

@@ -3,16 +3,20 @@ import icons { Icon }
 import ../../share/ladder { Rung }
 import ../../share/words
 import ../../src/game_view { GameView }
+import ./remarks { RemarkText }
 import ./seats
 import ./tiles { Tiles }
 
 pub view LadderList(game: GameView) {
   <div class="card stack ladder">
     <h2>"The ladder"</h2>
-    <ol reversed>
+    <ol>
       for index, rung in game.rungs.reversed() key rung.word {
-        <RungRow game={game} rung={rung} number={game.rungs.size - index}/>
+        number = game.rungs.size - index
+        <RemarkRows game={game} after_rungs={number}/>
+        <RungRow game={game} rung={rung} number={number}/>
       }
+      <RemarkRows game={game} after_rungs={0}/>
       <li class="rung">
         <span class="step"></span>
         <Tiles word={game.start} size={:small}/>
@@ -20,6 +24,12 @@ pub view LadderList(game: GameView) {
       </li>
     </ol>
   </div>
+}
+
+view RemarkRows(game: GameView, after_rungs: Int) {
+  for index, remark in remarks.after(game, after_rungs) key index {
+    <li class="aside"><RemarkText game={game} remark={remark}/></li>
+  }
 }
 
 view RungRow(game: GameView, rung: Rung, number: Int) {

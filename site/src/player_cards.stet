@@ -1,10 +1,14 @@
 // A card for each player, with how warm they are and what's known of their word.
 import avatar { Avatar }
+import icons { Icon }
 import ../../share/clues { Clue }
+import ../../share/setup { max_guesses }
 import ../../share/words { word_size }
 import ../../src/game_view { GameView, PlayerView }
+import ./guess_dialog { GuessDialog }
 import ./secret { OwnWord }
 import ./seats
+import ./tiles { Tiles }
 
 pub view PlayerCards(game: GameView) {
   <aside class="stack" aria-label="Players">
@@ -19,18 +23,58 @@ view OwnCard(game: GameView) {
   live leaked = clues.pattern(seats.clues_about(game, game.my_seat))
 
   <div class="card player own">
-    <CardHeading game={game} player={game.players[game.my_seat]}/>
+    <CardHeading game={game} player={seats.me(game)}/>
     if seats.my_word(game) is some(word) {
       <OwnWord word={word} matched={words.shared_positions(word, seats.current_word(game))}/>
     }
-    <p class="muted">"Your rivals know " <b class="pattern">{@leaked}</b></p>
+    <p class="muted">"The clues give away " <b class="pattern">{@leaked}</b></p>
+    <Guesses game={game} player={seats.me(game)}/>
   </div>
 }
 
 view RivalCard(game: GameView, rival: PlayerView) {
-  <div class="card player rival">
+  var is_guessing = false
+
+  <div class="card player rival" tabindex="-1">
     <CardHeading game={game} player={rival}/>
-    <ClueTiles game={game} seat={rival.seat}/>
+    if seats.known_word(game, rival) is some(word) {
+      is_hidden = secret.is_covered and game.phase is :playing(_)
+      <Tiles
+        word={if is_hidden { "****" } else { word }}
+        marked={if is_hidden { [] } else { words.shared_positions(word, seats.current_word(game)) }}
+      />
+    } else {
+      <div class="row suspect">
+        <ClueTiles game={game} seat={rival.seat}/>
+        if seats.may_guess(game) {
+          <button class="end" aria-label="Guess {rival.name}'s word" on.click={@is_guessing = true}>
+            "Guess"
+          </button>
+          if @is_guessing {
+            <GuessDialog game={game} rival={rival} on.close={@is_guessing = false}/>
+          }
+        }
+      </div>
+    }
+    <Guesses game={game} player={rival}/>
+  </div>
+}
+
+view Guesses(game: GameView, player: PlayerView) {
+  live left = max_guesses - player.guesses.size
+  live shows_words = game.phase is :over(_) or not secret.is_covered
+
+  <div class="guesses">
+    for index, guess in player.guesses key index {
+      <span class="badge" class.success={guess.is_right}>
+        <Icon name={if guess.is_right { icons.check } else { icons.x }}/>
+        "{if guess.is_right { "Named" } else { "Missed" }} {seats.whose(game, guess.rival)} word"
+        if guess.word is some(word) and @shows_words { ": {word}" }
+      </span>
+    }
+    if game.phase is :playing(_) {
+      <span class="muted">"{@left.with_noun("guess", "guesses")} left"</span>
+    }
   </div>
 }
 

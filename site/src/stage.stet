@@ -3,6 +3,7 @@ import ../../src/game { Ending, Turn }
 import ../../src/game_view { GameView }
 import ./ladder_list { Shifts }
 import ./move_form { MoveForm }
+import ./remarks { RemarkText }
 import ./seats
 import ./tiles { Tiles }
 import ./wording
@@ -28,6 +29,9 @@ pub view Stage(game: GameView) {
         <Shifts game={game} rung={rung}/>
       } else {
         <span class="muted">"Everyone starts stone cold."</span>
+      }
+      if remarks.after(game, game.rungs.size).first() is some(remark) {
+        <RemarkText game={game} remark={remark}/>
       }
     </div>
   </div>
