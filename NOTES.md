@@ -5,7 +5,7 @@ The brief leaves these open. Each says what the app does today.
 
 - **Which words are disputed?** Any that isn't in the app's list of common words. It waits for the host before anything is announced, since a clue can't be taken back. A listed word can't be disputed.
 - **Does a destination have to be a real word?** No. The host can't rule on a word that's hidden from them, and the list is too short to be the judge. The page warns whoever picks an unlisted one, and everyone sees it when the game ends.
-- **Does the host play?** Yes, since the brief counts them among the rivals. They rule on their own words too, but can't allow one until a rival has had their say.
+- **Does the host play?** Yes, since the brief counts them among the rivals. They rule on their own words too, but only once a rival has had their say.
 - **When may you guess, and who sees it?** At any time during play, without using your turn. Everyone sees whose word you tried and whether you were right, but not the word.
 - **What if two people pick the same destination?** That's allowed, since a refusal would give the word away. If it's reached, they both win.
 

@@ -23,6 +23,11 @@
 .move > button { min-width: 12rem; justify-self: center }
 .advice { min-height: 1.5em }
 
+.stage > .row { justify-content: center }
+.stage > p { max-width: 32rem }
+.disputed .tile { border-style: dashed; border-width: 2px; border-color: var(--input) }
+.opinions { justify-content: center }
+
 .keyboard { display: grid; gap: .3rem; width: 100%; max-width: 30rem }
 .keyboard > div { display: flex; justify-content: center; gap: .25rem }
 .keyboard button { width: calc(10% - .225rem); min-width: 0; height: 2.6rem; padding: 0; font-weight: 650 }

@@ -8,6 +8,7 @@ import ./people { invited }
 import ./lobby
 import ./turns
 import ./guesses
+import ./disputes
 
 // This fails if a user can see or change what's another's, or use what's only for staff. It finds
 // each export by itself. What the app is meant to share is listed here.
@@ -114,6 +115,17 @@ fn set_up_games(friends: [TestClient]) {
   ann.send(Server.lobby.start(id))
   bo.send(Server.turns.move(id, "COLD", "CORD"))
   _ = cy.send(Server.guesses.make(id, 0, "heat"))
+  bo.send(Server.disputes.take_back(in_dispute(friends), "WOLD"))
+  cy.send(Server.disputes.give_opinion(in_dispute(friends), "WOLD", true))
+  ann.send(Server.disputes.allow(in_dispute(friends), "WOLD"))
+  ann.send(Server.disputes.reject(in_dispute(friends), "WOLD"))
+}
+
+fn in_dispute(friends: [TestClient]) -> Text {
+  id = ready_lobby(friends)
+  friends[0].send(Server.lobby.start(id))
+  friends[1].send(Server.turns.move(id, "COLD", "WOLD"))
+  id
 }
 
 fn ready_lobby(friends: [TestClient]) -> Text {

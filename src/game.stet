@@ -1,5 +1,6 @@
 // One game, as all of its players may know it. Its secrets are in tables of their own, so nothing
 // that's worked out from a Game can give one away. Its parts have the changes that it allows.
+part game_disputes
 part game_guesses
 part game_seats
 part game_turns
@@ -18,13 +19,18 @@ pub data Guess { rival: Seat, is_right: Bool }
 // A player is ready once they've picked a destination.
 pub data Player { user_id: Text, is_ready: Bool = false, guesses: List<Guess> = [] }
 
-pub data Turn { seat: Seat, began: Moment }
+pub data Opinion { seat: Seat, is_in_favor: Bool }
+
+// A word that's waiting for the host's ruling.
+pub data Dispute { word: Word, opinions: List<Opinion> = [] }
+
+pub data Turn { seat: Seat, began: Moment, dispute: Dispute? = none }
 
 pub type Ending = reached(winners: List<Seat>) | named(winner: Seat)
 
 pub type Phase = lobby | playing(Turn) | over(Ending)
 
-pub type Event = guessed(Guess)
+pub type Event = guessed(Guess) | allowed(Word) | rejected(Word)
 
 // Something other than a move that a player did, once the ladder had `after_rungs` moves.
 pub data Remark { seat: Seat, event: Event, after_rungs: Size }

@@ -11,13 +11,20 @@ fn Game.turn(self) -> Turn {
   }
 }
 
-pub fn Game.check_turn(self, seat: Seat) {
+fn Game.check_turn(self, seat: Seat) {
   claim succeeds == (@phase is :playing(current) and current.seat == seat)
 
   if @turn().seat != seat { fail calls.invalid("It isn't your turn.") }
 }
 
-pub fn Game.check_next_word(self, word: Word) {
+pub fn Game.check_free_to_move(self, seat: Seat) {
+  @check_turn(seat)
+  if @turn().dispute is some(dispute) {
+    fail calls.invalid("{dispute.word} is waiting for a ruling. Take it back first.")
+  }
+}
+
+fn Game.check_next_word(self, word: Word) {
   claim succeeds
     == (differs_in_one_position(@current_word(), word)
       and word != @start

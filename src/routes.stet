@@ -3,6 +3,7 @@ import server/backend
 import server/http
 import ./account
 import ./account_mail
+import ./disputes
 import ./game_view
 import ./guesses
 import ./home
@@ -22,6 +23,7 @@ pub fn config() -> http.Config {
 // A file's add_routes serves its queries and mutations.
 pub fn add(edit router: backend.Router) {
   account.add_routes(edit router)
+  disputes.add_routes(edit router)
   game_view.add_routes(edit router)
   guesses.add_routes(edit router)
   home.add_routes(edit router)

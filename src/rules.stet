@@ -1,6 +1,7 @@
 // What `State.rules` asks of each change to a game. `was` and `now` are the game before and after
 // it, and `user_id` is who made it. These don't share code with the changes that they judge.
 import ../share/ladder { Rung }
+import ../share/word_list
 import ../share/words { Word }
 import ./game { Game, Seat }
 
@@ -32,12 +33,25 @@ pub fn keeps_its_past(was: Game, now: Game) -> Bool {
 fn new_rungs(was: Game, now: Game) -> [Rung] { now.rungs[min(was.rungs.size, now.rungs.size)..] }
 
 pub fn is_played_in_turn(was: Game, now: Game, user_id: Str) -> Bool {
-  match new_rungs(was, now) {
-    [] => true
-    [rung] =>
-      was.phase is :playing(turn) and rung.seat == turn.seat and was.seat_of(user_id) == turn.seat
-    else => false
+  added = new_rungs(was, now)
+  rung = added.first() else return true
+  :playing(turn) = was.phase else return false
+  may_play = if turn.dispute is some(dispute) {
+    rung.word == dispute.word and user_id == was.host_id()
+  } else {
+    word_list.is_listed(rung.word) and was.seat_of(user_id) == turn.seat
   }
+
+  added.size == 1 and rung.seat == turn.seat and may_play
+}
+
+fn disputed_word(game: Game) -> Word? {
+  if game.phase is :playing(turn) { turn.dispute?.word } else { none }
+}
+
+pub fn is_put_forward_in_turn(was: Game, now: Game, user_id: Str) -> Bool {
+  if disputed_word(now) is none or disputed_word(now) == disputed_word(was) { return true }
+  was.phase is :playing(turn) and was.seat_of(user_id) == turn.seat
 }
 
 // `destinations` has one for each seat, once the game has started.

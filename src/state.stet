@@ -139,7 +139,14 @@ fn guard_games(before: State, after: State, edit tx: saved_state.Tx) {
   tx.guard_rule("what's been played is never rewritten", same_past)
 
   in_turn = all_edits(before, after, (was, now) => rules.is_played_in_turn(was, now, user_id))
-  tx.guard_rule("only the player whose turn it is can move", in_turn)
+  tx.guard_rule(
+    "only the player whose turn it is can move, and an unlisted word needs the host",
+    in_turn,
+  )
+
+  own_dispute =
+    all_edits(before, after, (was, now) => rules.is_put_forward_in_turn(was, now, user_id))
+  tx.guard_rule("only the player whose turn it is can put a word forward", own_dispute)
 
   own_guesses =
     all_edits(before, after, (was, now) => rules.spends_only_own_guesses(was, now, user_id))

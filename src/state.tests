@@ -6,14 +6,14 @@ const noon = Moment.epoch()
 
 const all_warm: List<Word> = ["WARM", "WARM", "WARM"]
 
-// Ann hosts three games from COLD, for Bo and Cy, and everyone has picked WARM. One has just
-// started, so it's Bo's turn, and in another Bo could win.
+// Ann hosts four games from COLD, for Bo and Cy, and everyone has picked WARM. In each that has
+// started it's Bo's turn. In one he has put WOLD forward, and in another he could play WARM.
 fn sample_state() -> State {
   var sample = State {}, game = Game("ann", "COLD", :quick, noon)
   for seat, id in ["ann", "bo", "cy"] {
     game.join(id, noon)
     game.accept_destination(seat, "WARM", noon)
-    for game_id in ["lobby", "started", "close"] {
+    for game_id in ["lobby", "started", "disputed", "close"] {
       set_destination(edit sample, game_id, id, "WARM")
     }
   }
@@ -21,6 +21,9 @@ fn sample_state() -> State {
   sample.games.insert("lobby", game)
   game.begin(noon)
   sample.games.insert("started", game)
+  var disputed = copy game
+  disputed.open_dispute("WOLD", noon)
+  sample.games.insert("disputed", disputed)
   for word in ["CORD", "CARD", "WARD"] { game.climb(word, all_warm, noon) }
   sample.games.insert("close", game)
   sample
@@ -140,4 +143,18 @@ test "a guess is judged truly, and only its player can make it" {
     "started",
     game => game.record_guess(1, Guess { rival: 0, is_right: false }, noon),
   ).contains("someone else's guess")
+}
+
+test "an unlisted word is put forward by its player, and played only by the host" {
+  expect broken_by_edit("bo", "started", game => game.open_dispute("WOLD", noon)) == ""
+  expect broken_by_edit("ann", "started", game => game.open_dispute("WOLD", noon))
+    .contains("put a word forward")
+  expect broken_by_edit("ann", "disputed", game => game.climb("WOLD", all_warm, noon)) == ""
+  expect broken_by_edit("ann", "disputed", game => game.climb("CORD", all_warm, noon))
+    .contains("needs the host")
+  expect broken_by_edit(
+    "bo",
+    each("started", "disputed"),
+    game => game.climb("WOLD", all_warm, noon),
+  ).contains("needs the host")
 }

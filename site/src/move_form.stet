@@ -53,20 +53,36 @@ pub view MoveForm(game: GameView) {
     </div>
     <p class="advice" role="status">{advice_on(game, @draft)}</p>
     <Keyboard on.press={choose_letter(value)}/>
-    <button class="primary" disabled={@draft is none or @draft is some(word) and @used.has(word)}>
+    <button
+      class="primary"
+      disabled={@draft is none or @draft is some(word) and obstacle(game, word) is not none}
+    >
       if @draft is some(word) { "Play {word}" } else { "Play" }
     </button>
     <Ideas choices={word_list.next_words(@from, @used)} on.choose={choose_word(value)}/>
   </form>
 }
 
-fn advice_on(game: GameView, draft: Word?) -> Text {
-  word = draft else return "Choose a tile, and then its new letter."
+// Why the server would refuse a word, if it would.
+fn obstacle(game: GameView, word: Word) -> Text? {
   if ladder.used_words(game.start, game.rungs).has(word) {
     return "{word} is already on the ladder."
   }
 
-  if not word_list.is_listed(word) { return "{word} isn't in our list." }
+  if game.remarks.any(remark => remark.event == :rejected(word)) {
+    return "The host has already rejected {word}."
+  }
+
+  none
+}
+
+fn advice_on(game: GameView, draft: Word?) -> Text {
+  word = draft else return "Choose a tile, and then its new letter."
+  if obstacle(game, word) is some(reason) { return reason }
+  if not word_list.is_listed(word) {
+    return "{word} isn't in our list, so the host will rule on it."
+  }
+
   destination = seats.my_word(game) else return ""
   if secret.is_covered { return "{word} can be played." }
   if word == destination { return "That's your destination!" }

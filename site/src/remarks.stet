@@ -17,6 +17,14 @@ pub view RemarkText(game: GameView, remark: Remark) {
         <Icon name={icons.circle_x}/>
         "{@who} guessed at {seats.whose(game, guess.rival)} word, and missed."
       }
+      :allowed(word) => {
+        <Icon name={icons.gavel}/>
+        "{@who} allowed {word}."
+      }
+      :rejected(word) => {
+        <Icon name={icons.gavel}/>
+        "{@who} rejected {word}."
+      }
     }
   </span>
 }

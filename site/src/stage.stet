@@ -1,6 +1,7 @@
 // The top of the board: the common word, and what's happening to it.
 import ../../src/game { Ending, Turn }
 import ../../src/game_view { GameView }
+import ./dispute_panel { DisputePanel }
 import ./ladder_list { Shifts }
 import ./move_form { MoveForm }
 import ./remarks { RemarkText }
@@ -18,7 +19,9 @@ pub view Stage(game: GameView) {
   <title>"{@heading} · Getting Warmer"</title>
   <div class="card stage" class.my-turn={seats.has_turn(game)} tabindex="-1">
     <h1 aria-live="polite">{@heading}</h1>
-    if seats.has_turn(game) {
+    if game.phase is :playing(turn) and turn.dispute is some(dispute) {
+      <DisputePanel game={game} mover={turn.seat} dispute={dispute} key={dispute.word}/>
+    } else if seats.has_turn(game) {
       <MoveForm game={game} key={game.rungs.size}/>
     } else {
       <Tiles word={seats.current_word(game)} size={:huge} key={game.rungs.size}/>
@@ -38,6 +41,7 @@ pub view Stage(game: GameView) {
 }
 
 fn turn_heading(game: GameView, turn: Turn) -> Text {
+  if turn.dispute is some(dispute) { return "Is {dispute.word} a word?" }
   if turn.seat == game.my_seat { "Your turn" } else { "{seats.name(game, turn.seat)}'s turn" }
 }
 

@@ -1,0 +1,62 @@
+// A word that isn't in the list waits for the host. None of this is given a destination, so none of
+// it can give a clue.
+part of game
+
+pub fn Game.open_dispute(edit self, word: Word, now: Moment) {
+  turn = @turn()
+  @check_next_word(word)
+  if @remarks.any(remark => remark.event == :rejected(word)) {
+    fail calls.invalid("The host has already rejected {word}.")
+  }
+
+  @phase = :playing(Turn { ..turn, dispute: Dispute { word } })
+  @updated = now
+}
+
+// Each step names the word that it's about, in case its player has since tried another.
+fn Game.dispute_over(self, word: Str) -> Dispute {
+  if @turn().dispute is some(dispute) and dispute.word == word { return dispute }
+  fail calls.invalid("That word is no longer waiting for a ruling.")
+}
+
+// A second opinion replaces that player's first.
+pub fn Game.give_opinion(edit self, word: Str, opinion: Opinion, now: Moment) {
+  turn = @turn()
+  var dispute = @dispute_over(word)
+  if opinion.seat == turn.seat { fail calls.invalid("That's for your rivals to say.") }
+  if opinion.seat == host_seat { fail calls.invalid("You're the host, so rule on it instead.") }
+  dispute.opinions.retain(earlier => earlier.seat != opinion.seat)
+  dispute.opinions.push(opinion)
+  @phase = :playing(Turn { ..turn, dispute })
+  @updated = now
+}
+
+pub fn Game.take_back(edit self, seat: Seat, word: Str, now: Moment) {
+  _ = @dispute_over(word)
+  @check_turn(seat)
+  @phase = :playing(Turn { ..@turn(), dispute: none })
+  @updated = now
+}
+
+fn Game.dispute_to_rule_on(self, word: Str) -> Dispute {
+  dispute = @dispute_over(word)
+  if @turn().seat == host_seat and dispute.opinions.is_empty() {
+    fail calls.invalid("It's your own word, so wait until a rival has had their say.")
+  }
+
+  dispute
+}
+
+// Records the ruling, and returns the word, which is then to be played.
+pub fn Game.allow(edit self, word: Str, now: Moment) -> Word {
+  dispute = @dispute_to_rule_on(word)
+  @remark(host_seat, :allowed(dispute.word), now)
+  dispute.word
+}
+
+// Its player may have been waiting for most of their turn, so their clock starts again.
+pub fn Game.reject(edit self, word: Str, now: Moment) {
+  dispute = @dispute_to_rule_on(word)
+  @phase = :playing(Turn { ..@turn(), began: now, dispute: none })
+  @remark(host_seat, :rejected(dispute.word), now)
+}
