@@ -1,5 +1,5 @@
 import server/access_test { Customer }
-import server/scenarios { TestClient, anonymous }
+import server/scenarios { TestClient, anonymous, wait }
 import server/two_worlds
 import ./account { joined, signed_in }
 import ./friends { Friends, in_lobby, playing }
@@ -119,6 +119,12 @@ fn set_up_games(friends: [TestClient]) {
   cy.send(Server.disputes.give_opinion(in_dispute(friends), "WOLD", true))
   ann.send(Server.disputes.allow(in_dispute(friends), "WOLD"))
   ann.send(Server.disputes.reject(in_dispute(friends), "WOLD"))
+
+  dead_end = ready_lobby(friends, start: "envy")
+  ann.send(Server.lobby.start(dead_end))
+  bo.send(Server.turns.pass(dead_end))
+  wait(2m)
+  ann.send(Server.turns.skip(dead_end, 2))
 }
 
 fn in_dispute(friends: [TestClient]) -> Text {
@@ -128,8 +134,8 @@ fn in_dispute(friends: [TestClient]) -> Text {
   id
 }
 
-fn ready_lobby(friends: [TestClient]) -> Text {
-  id = friends[0].send(Server.lobby.create("cold", :quick))
+fn ready_lobby(friends: [TestClient], start: Str = "cold") -> Text {
+  id = friends[0].send(Server.lobby.create(start, :quick))
   for friend in friends {
     friend.send(Server.lobby.join(id))
     friend.send(Server.lobby.pick(id, "warm"))

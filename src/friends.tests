@@ -49,8 +49,12 @@ pub fn refusal<T: Owned>(sender: TestClient, call: ExportCall<T>) -> Text {
 pub fn Friends.climb(self, next_words: [Str]) {
   for word in next_words {
     game = seen_by(@ann, @id)
-    :playing(turn) = game.phase else panic("the game isn't being played")
     from = ladder.current_word(game.start, game.rungs)
-    [copy @ann, copy @bo, copy @cy][turn.seat].send(Server.turns.move(@id, from, word))
+    [copy @ann, copy @bo, copy @cy][@whose_turn()].send(Server.turns.move(@id, from, word))
   }
+}
+
+pub fn Friends.whose_turn(self) -> Int {
+  :playing(turn) = seen_by(@ann, @id).phase else panic("the game isn't being played")
+  turn.seat
 }

@@ -3,12 +3,14 @@
 part game_disputes
 part game_guesses
 part game_seats
+part game_stalls
 part game_turns
 
 import calls
 import server/store
 import ../share/ladder { Rung }
 import ../share/setup { Pace, guesses_to_win, host_seat, max_guesses, max_players, min_players }
+import ../share/word_list
 import ../share/words { Word }
 
 // A position in a game's list of players.
@@ -17,20 +19,31 @@ pub type Seat = Size
 pub data Guess { rival: Seat, is_right: Bool }
 
 // A player is ready once they've picked a destination.
-pub data Player { user_id: Text, is_ready: Bool = false, guesses: List<Guess> = [] }
+pub data Player {
+  user_id: Text,
+  is_ready: Bool = false,
+  has_bowed_out: Bool = false,
+  guesses: List<Guess> = [],
+}
 
 pub data Opinion { seat: Seat, is_in_favor: Bool }
 
 // A word that's waiting for the host's ruling.
 pub data Dispute { word: Word, opinions: List<Opinion> = [] }
 
-pub data Turn { seat: Seat, began: Moment, dispute: Dispute? = none }
+// `stuck` is who has had a turn at this dead end, if the ladder is at one.
+pub data Turn { seat: Seat, began: Moment, dispute: Dispute? = none, stuck: List<Seat> = [] }
 
-pub type Ending = reached(winners: List<Seat>) | named(winner: Seat)
+pub type Ending =
+  | reached(winners: List<Seat>)
+  | named(winner: Seat)
+  | dead_end
+  | deserted
+  | called_off
 
 pub type Phase = lobby | playing(Turn) | over(Ending)
 
-pub type Event = guessed(Guess) | allowed(Word) | rejected(Word)
+pub type Event = guessed(Guess) | allowed(Word) | rejected(Word) | passed | skipped | bowed_out
 
 // Something other than a move that a player did, once the ladder had `after_rungs` moves.
 pub data Remark { seat: Seat, event: Event, after_rungs: Size }

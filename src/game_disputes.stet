@@ -24,7 +24,10 @@ pub fn Game.give_opinion(edit self, word: Str, opinion: Opinion, now: Moment) {
   turn = @turn()
   var dispute = @dispute_over(word)
   if opinion.seat == turn.seat { fail calls.invalid("That's for your rivals to say.") }
-  if opinion.seat == host_seat { fail calls.invalid("You're the host, so rule on it instead.") }
+  if opinion.seat == host_seat {
+    fail calls.invalid("You're the host, so rule on it instead.")
+  }
+
   dispute.opinions.retain(earlier => earlier.seat != opinion.seat)
   dispute.opinions.push(opinion)
   @phase = :playing(Turn { ..turn, dispute })

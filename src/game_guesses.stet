@@ -6,6 +6,7 @@ pub fn Game.check_guess(self, seat: Seat, rival: Seat) {
 
   _ = @turn()
   guesses = @players[seat].guesses
+  if @players[seat].has_bowed_out { fail calls.invalid("You've bowed out of this game.") }
   if rival == seat or rival >= @players.size { fail calls.invalid("Choose one of your rivals.") }
   if guesses.size >= max_guesses { fail calls.invalid("You've used all your guesses.") }
   if guesses.any(guess => guess.rival == rival and guess.is_right) {

@@ -62,12 +62,17 @@ pub fn Game.climb(edit self, word: Word, destinations: [Word], now: Moment) {
 fn Game.arrivals(self, word: Word, destinations: [Word]) -> List<Seat> {
   var seats = List<Seat>()
   for seat, destination in destinations {
-    if destination == word { seats.push(seat) }
+    if destination == word and not @players[seat].has_bowed_out { seats.push(seat) }
   }
 
   seats
 }
 
 fn Game.turn_after(self, turn: Turn, now: Moment) -> Turn {
-  Turn { seat: (turn.seat + 1) % @players.size, began: now }
+  for step in 1..@players.size {
+    seat = (turn.seat + step) % @players.size
+    if not @players[seat].has_bowed_out { return Turn { seat, began: now } }
+  }
+
+  panic("a game ends before it's down to one player")
 }

@@ -16,6 +16,7 @@ pub data PlayerView {
   seat: Seat,
   name: Text,
   is_ready: Bool,
+  has_bowed_out: Bool,
   destination: Word?,  // This is none if it's hidden from the user, or hasn't been picked.
   guesses: List<GuessView>,
 }
@@ -63,6 +64,7 @@ fn show_player(db: State, user: User, game_id: Str, seat: Seat, player: Player) 
     seat,
     name: account.name_of(db, player.user_id),
     is_ready: player.is_ready,
+    has_bowed_out: player.has_bowed_out,
     destination: access.destination(db, user, game_id, player.user_id),
     guesses,
   }

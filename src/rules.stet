@@ -22,7 +22,8 @@ pub fn stays_closed(was: Game, now: Game) -> Bool {
 pub fn is_run_by_its_host(was: Game, now: Game, user_id: Str) -> Bool {
   is_started = was.phase is :lobby and now.phase is not :lobby
   removes_another = player_ids(was).any(id => id != user_id and now.seat_of(id) is none)
-  user_id == was.host_id() or not (is_started or removes_another)
+  is_called_off = was.phase is :playing(_) and now.phase is :over(:called_off)
+  user_id == was.host_id() or not (is_started or removes_another or is_called_off)
 }
 
 pub fn keeps_its_past(was: Game, now: Game) -> Bool {
@@ -54,6 +55,21 @@ pub fn is_put_forward_in_turn(was: Game, now: Game, user_id: Str) -> Bool {
   was.phase is :playing(turn) and was.seat_of(user_id) == turn.seat
 }
 
+pub fn takes_no_turn_early(was: Game, now: Game, user_id: Str, time: Moment) -> Bool {
+  (:playing(turn), :playing(next)) = (was.phase, now.phase) else return true
+  is_taken =
+    next.seat != turn.seat and new_rungs(was, now).is_empty() and was.seat_of(user_id) != turn.seat
+  not is_taken or time - turn.began >= was.pace.turn_time
+}
+
+pub fn bows_out_nobody_else(was: Game, now: Game, user_id: Str) -> Bool {
+  others_out(now, user_id) == others_out(was, user_id)
+}
+
+fn others_out(game: Game, user_id: Str) -> List<Text> {
+  game.players.filter(it => it.has_bowed_out and it.user_id != user_id).map(it => it.user_id)
+}
+
 // `destinations` has one for each seat, once the game has started.
 pub fn announces_the_truth(was: Game, now: Game, destinations: [Word]) -> Bool {
   new_rungs(was, now).all(rung => {
@@ -77,7 +93,9 @@ pub fn has_the_right_winners(now: Game, destinations: [Word]) -> Bool {
   if now.phase is :lobby { return true }
   var arrived = List<Seat>()
   for seat, destination in destinations {
-    if destination == now.current_word() { arrived.push(seat) }
+    if destination == now.current_word() and not now.players[seat].has_bowed_out {
+      arrived.push(seat)
+    }
   }
 
   match now.phase {

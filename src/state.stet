@@ -127,7 +127,7 @@ fn guard_games(before: State, after: State, edit tx: saved_state.Tx) {
   tx.guard_rule("all that a stranger can do to a game is join it", by_players)
 
   by_host = all_edits(before, after, (was, now) => rules.is_run_by_its_host(was, now, user_id))
-  tx.guard_rule("only the host starts a game or removes someone", by_host)
+  tx.guard_rule("only the host starts a game, calls it off or removes someone", by_host)
 
   same_setup = all_edits(before, after, rules.keeps_its_setup)
   tx.guard_rule("the starting word and the host never change", same_setup)
@@ -147,6 +147,14 @@ fn guard_games(before: State, after: State, edit tx: saved_state.Tx) {
   own_dispute =
     all_edits(before, after, (was, now) => rules.is_put_forward_in_turn(was, now, user_id))
   tx.guard_rule("only the player whose turn it is can put a word forward", own_dispute)
+
+  time: Moment = tx.now
+  in_time =
+    all_edits(before, after, (was, now) => rules.takes_no_turn_early(was, now, user_id, time))
+  tx.guard_rule("nobody is skipped while they still have time", in_time)
+
+  willing = all_edits(before, after, (was, now) => rules.bows_out_nobody_else(was, now, user_id))
+  tx.guard_rule("only you can bow yourself out", willing)
 
   own_guesses =
     all_edits(before, after, (was, now) => rules.spends_only_own_guesses(was, now, user_id))

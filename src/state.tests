@@ -70,7 +70,9 @@ test "all that a stranger can do to a game is join it" {
   expect broken_by_edit("di", "lobby", game => game.join("ed", noon)).contains("a stranger")
 }
 
-test "only the host starts a game or removes someone" {
+test "only the host starts a game, calls it off or removes someone" {
+  expect broken_by_edit("ann", "started", game => game.call_off(noon)) == ""
+  expect broken_by_edit("bo", "started", game => game.call_off(noon)).starts_with("only the host")
   expect broken_by_edit("ann", "lobby", game => game.begin(noon)) == ""
   expect broken_by_edit("bo", "lobby", game => game.begin(noon)).starts_with("only the host")
   expect broken_by_edit(each("ann", "cy"), "lobby", game => game.unseat("cy", noon)) == ""
@@ -157,4 +159,12 @@ test "an unlisted word is put forward by its player, and played only by the host
     each("started", "disputed"),
     game => game.climb("WOLD", all_warm, noon),
   ).contains("needs the host")
+}
+
+test "nobody is skipped early, or bowed out by someone else" {
+  expect broken_by_edit("cy", "started", game => game.skip(2, 1, noon + 2m))
+    .contains("still have time")
+  expect broken_by_edit("bo", "started", game => game.bow_out(1, noon)) == ""
+  expect broken_by_edit("ann", "started", game => game.bow_out(2, noon))
+    .contains("bow yourself out")
 }

@@ -1,8 +1,9 @@
-// What a player can do with a turn.
+// Moving, and keeping a game going when someone can't or won't.
 import calls
 import server/backend { Tx, User }
 import ../share/word_list
 import ./access
+import ./game { Seat }
 import ./lobby { read_word }
 import ./referee
 import ./state { State }
@@ -24,4 +25,31 @@ export mutation move(user: User, edit db: State, edit tx: Tx, game_id: Text, fro
     game.open_dispute(word, tx.now)
     db.games.put(game_id, game)
   }
+}
+
+export mutation pass(user: User, edit db: State, edit tx: Tx, game_id: Text) {
+  seated = access.as_player(db, user, game_id)
+  var game = seated.game
+  game.pass(seated.seat, tx.now)
+  db.games.put(game_id, game)
+}
+
+export mutation skip(user: User, edit db: State, edit tx: Tx, game_id: Text, slow: Seat) {
+  seated = access.as_player(db, user, game_id)
+  var game = seated.game
+  game.skip(seated.seat, slow, tx.now)
+  db.games.put(game_id, game)
+}
+
+export mutation bow_out(user: User, edit db: State, edit tx: Tx, game_id: Text) {
+  seated = access.as_player(db, user, game_id)
+  var game = seated.game
+  game.bow_out(seated.seat, tx.now)
+  db.games.put(game_id, game)
+}
+
+export mutation call_off(user: User, edit db: State, edit tx: Tx, game_id: Text) {
+  var game = access.as_host(db, user, game_id).game
+  game.call_off(tx.now)
+  db.games.put(game_id, game)
 }

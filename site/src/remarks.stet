@@ -25,6 +25,18 @@ pub view RemarkText(game: GameView, remark: Remark) {
         <Icon name={icons.gavel}/>
         "{@who} rejected {word}."
       }
+      :passed => {
+        <Icon name={icons.skip_forward}/>
+        "{@who} passed."
+      }
+      :skipped => {
+        <Icon name={icons.timer_off}/>
+        "{@who} ran out of time."
+      }
+      :bowed_out => {
+        <Icon name={icons.log_out}/>
+        "{@who} bowed out."
+      }
     }
   </span>
 }

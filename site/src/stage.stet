@@ -49,6 +49,7 @@ fn ending_heading(game: GameView, ending: Ending) -> Text {
   winners = match ending {
     :reached(arrived) => arrived
     :named(seat) => [seat]
+    :dead_end | :deserted | :called_off => return "Nobody wins"
   }
 
   names = wording.listed(winners.map(seat => seats.you_or_name(game, seat)))
