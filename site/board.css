@@ -2,6 +2,8 @@
 
 .board { display: grid; gap: 1.25rem; align-items: start; grid-template-columns: minmax(0, 1fr) }
 
+.board :is(h2, p) { margin: 0 }
+
 @media (min-width: 60rem) {
   .board { grid-template-columns: minmax(0, 1fr) 25rem; grid-template-rows: auto 1fr }
   .board > aside { grid-area: 1 / 2 / 3 }
@@ -13,11 +15,12 @@
 .stage { padding-block: 1.5rem; outline: none }
 .stage h1 { overflow-wrap: anywhere }
 .stage.my-turn { border-color: var(--warm); background: linear-gradient(var(--warm-wash), var(--card) 14rem) }
+.clock { --gap: .4rem; margin-top: -.6rem; color: var(--muted-foreground); font-variant-numeric: tabular-nums }
 .latest { display: flex; flex-wrap: wrap; justify-content: center; align-items: center; gap: .5rem }
 .latest .shifts { justify-content: center }
 
 .move { width: 100%; gap: .75rem }
-.move .tile { position: relative; grid-template-columns: 1fr; grid-auto-flow: row; gap: 0; cursor: pointer }
+.move .tile { position: relative; grid-template-columns: 1fr; grid-auto-flow: row; place-content: center; gap: 0; cursor: pointer }
 .move .tile input { position: absolute; inset: 0; width: 100%; height: 100%; margin: 0; opacity: 0; cursor: pointer }
 .move .tile:has(:checked) { outline: 3px solid var(--warm); outline-offset: 2px }
 .move > button { min-width: 12rem; justify-self: center }

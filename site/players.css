@@ -2,6 +2,7 @@
 
 .board > aside { --gap: .75rem }
 .player { display: grid; grid-template-columns: minmax(0, 1fr); gap: .65rem; padding: .9rem 1rem }
+.player.has-turn { border-color: var(--warm) }
 .player .heading { display: flex; align-items: center; gap: .6rem }
 .player .heading h2 { flex: 1; min-width: 0 }
 .pattern { color: var(--foreground); letter-spacing: .25em }
@@ -28,3 +29,5 @@
 .heat-3 { --heat: #ee6a1a }
 .heat-4 { --heat: #d62d20 }
 .thermometer:is(.heat-2, .heat-3, .heat-4) { color: var(--warm) }
+
+.ways-out { justify-content: end }

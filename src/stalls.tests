@@ -1,5 +1,6 @@
 import tasks
-import server/scenarios { wait }
+import test_tabs { css }
+import server/scenarios { becomes_true, wait }
 import ../share/setup { Pace }
 import ./friends { Friends, playing, refusal, seen_by }
 import ./main { play }
@@ -134,5 +135,52 @@ test "only the host calls a game off, and a finished game stays as it ended" {
     ] {
       expect refusal(ann, call) == "This game is over."
     }
+  })
+}
+
+// ## Through the page
+
+test "the clock counts down, and then rivals may skip the turn" with test_tabs {
+  play(() => {
+    Friends { id, bo, cy, .. } = playing()
+    (slow, rival) = (bo.open_tab("/games/{id}"), cy.open_tab("/games/{id}"))
+    expect becomes_true(31s, () => rival.is_visible("1:30 left"))
+    wait(88s)
+    expect not rival.is_visible("Skip Bo's turn")
+    wait(4s)
+    expect slow.is_visible("Your time is up, but you can play until someone skips you.")
+    rival.click("Skip Bo's turn")
+    expect rival.is_visible("Your turn") and rival.is_visible("2:00 left")
+    expect becomes_true(2s, () => slow.texts(css(".aside")) == ["You ran out of time."])
+  })
+}
+
+test "Pass is offered only at a dead end" with test_tabs {
+  play(() => {
+    friends = playing(start: "ONYZ")
+    Friends { id, ann, bo, cy } = friends
+    tab = bo.open_tab("/games/{id}")
+    expect not tab.is_visible("Pass")
+    friends.climb(["ONYX"])
+    for player in [cy, ann] { player.send(Server.turns.pass(id)) }
+    wait(2s)
+    tab.click("Pass")
+    expect tab.is_visible("Nobody wins") and tab.is_visible("Nobody could find a way on from ONYX.")
+  })
+}
+
+test "one player bows out, and the host calls the game off" with test_tabs {
+  play(() => {
+    Friends { id, ann, bo, .. } = playing()
+    (host, tab) = (ann.open_tab("/games/{id}"), bo.open_tab("/games/{id}"))
+    expect not tab.is_visible("Call the game off")
+    tab.click("Bow out")
+    tab.click("Leave the race")
+    expect tab.is_visible("Cy's turn") and tab.count(css(".suspect button")) == 0
+    wait(2s)
+    expect host.texts(css(".rival .guesses")) == ["Bowed out", "3 guesses left"]
+    host.click("Call the game off")
+    host.click("End it")
+    expect becomes_true(2s, () => tab.is_visible("Ann called the game off."))
   })
 }

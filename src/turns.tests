@@ -147,8 +147,9 @@ test "each card has its player's warmth, and only what's been given away" with t
     tab = friends.cy.open_tab("/games/{friends.id}")
     expect tab.texts(css(".player h2")) == ["You", "Ann", "Bo"]
     expect tab.texts(css(".thermometer")) == ["Stone cold", "Warm", "Cool"]
+    expect tab.texts(css(".has-turn h2")) == ["You"]
     expect tab.count(css(".lit")) == 3
-    expect tab.texts(css(".clues")) == ["W A ? not L ? not DL", "B A ? not L ? not DL"]
+    expect tab.texts(css(".clues")) == ["W A ? not L ? not D L", "B A ? not L ? not D L"]
     expect tab.texts(css(".clues .marked")) == ["W", "A", "A"]
     expect not tab.received_text().contains("WARM") and not tab.received_text().contains("BAKE")
 

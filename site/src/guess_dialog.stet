@@ -56,5 +56,5 @@ fn stakes(me: PlayerView) -> Text {
     "Name {needed.with_noun("more word", "more words")} to win"
   }
 
-  "You have {left.with_noun("guess", "guesses")} left. {outlook}. Your rivals won't see what you typed."
+  "You have {left.with_noun("guess", "guesses")} left. {outlook}. Your rivals won't see the word until the end."
 }

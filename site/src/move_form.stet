@@ -13,7 +13,7 @@ const keyboard_rows: List<Text> = ["QWERTYUIOP", "ASDFGHJKL", "ZXCVBNM"]
 
 pub view MoveForm(game: GameView) {
   live from = seats.current_word(game)
-  live used = ladder.used_words(game.start, game.rungs)
+  live choices = word_list.next_words(@from, ladder.used_words(game.start, game.rungs))
   var position: Size = 0
   var draft: Word? = none
 
@@ -59,7 +59,12 @@ pub view MoveForm(game: GameView) {
     >
       if @draft is some(word) { "Play {word}" } else { "Play" }
     </button>
-    <Ideas choices={word_list.next_words(@from, @used)} on.choose={choose_word(value)}/>
+    if @choices.is_empty() {
+      <p class="muted">"Our list has no way on from {@from}. Try a word on the host, or pass."</p>
+      <button type="button" on.click={await Server.turns.pass(game.id)}>"Pass"</button>
+    } else {
+      <Ideas choices={@choices} on.choose={choose_word(value)}/>
+    }
   </form>
 }
 
@@ -117,7 +122,7 @@ view Ideas(choices: List<Word>, on.choose: Word) {
         <button type="button" class="small" on.click={on.choose(word)}>{word}</button>
       }
     </div>
-  } else if not choices.is_empty() {
+  } else {
     <button type="button" class="ghost small" on.click={@is_open = true}>
       <Icon name={icons.lightbulb}/>
       "Show me some words"

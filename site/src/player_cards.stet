@@ -9,6 +9,7 @@ import ./guess_dialog { GuessDialog }
 import ./secret { OwnWord }
 import ./seats
 import ./tiles { Tiles }
+import ./ways_out { WaysOut }
 
 pub view PlayerCards(game: GameView) {
   <aside class="stack" aria-label="Players">
@@ -16,13 +17,14 @@ pub view PlayerCards(game: GameView) {
     for player in game.players if player.seat != game.my_seat {
       <RivalCard game={game} rival={player}/>
     }
+    if game.phase is :playing(_) { <WaysOut game={game}/> }
   </aside>
 }
 
 view OwnCard(game: GameView) {
   live leaked = clues.pattern(seats.clues_about(game, game.my_seat))
 
-  <div class="card player own">
+  <div class="card player own" class.has-turn={seats.has_turn(game, game.my_seat)}>
     <CardHeading game={game} player={seats.me(game)}/>
     if seats.my_word(game) is some(word) {
       <OwnWord word={word} matched={words.shared_positions(word, seats.current_word(game))}/>
@@ -35,7 +37,7 @@ view OwnCard(game: GameView) {
 view RivalCard(game: GameView, rival: PlayerView) {
   var is_guessing = false
 
-  <div class="card player rival" tabindex="-1">
+  <div class="card player rival" class.has-turn={seats.has_turn(game, rival.seat)} tabindex="-1">
     <CardHeading game={game} player={rival}/>
     if seats.known_word(game, rival) is some(word) {
       is_hidden = secret.is_covered and game.phase is :playing(_)
@@ -72,7 +74,9 @@ view Guesses(game: GameView, player: PlayerView) {
         if guess.word is some(word) and @shows_words { ": {word}" }
       </span>
     }
-    if game.phase is :playing(_) {
+    if player.has_bowed_out {
+      <span class="badge">"Bowed out"</span>
+    } else if game.phase is :playing(_) {
       <span class="muted">"{@left.with_noun("guess", "guesses")} left"</span>
     }
   </div>
@@ -117,7 +121,7 @@ pub view ClueTiles(game: GameView, seat: Size) {
           </span>
           :ruled_out(letters) => {
             <span class="tile unknown">"?"</span>
-            <small>"not {letters.utf8_lossy()}"</small>
+            <small>"not {letters.map(letter => "{Char(letter)}").join(" ")}"</small>
           }
         }
       </div>

@@ -27,11 +27,11 @@ pub fn known_word(game: GameView, rival: PlayerView) -> Word? {
 }
 
 pub fn may_guess(game: GameView) -> Bool {
-  game.phase is :playing(_) and me(game).guesses.size < max_guesses
+  game.phase is :playing(_) and me(game).guesses.size < max_guesses and not me(game).has_bowed_out
 }
 
-pub fn has_turn(game: GameView) -> Bool {
-  game.phase is :playing(turn) and turn.seat == game.my_seat
+pub fn has_turn(game: GameView, seat: Int) -> Bool {
+  game.phase is :playing(turn) and turn.seat == seat
 }
 
 pub fn clues_about(game: GameView, seat: Size) -> List<Clue> {

@@ -1,0 +1,40 @@
+// The buttons that stop a game early, for one player or for all of them.
+import widgets/dialog
+import ../../src/game_view { GameView }
+import ../../src/turns
+import ./seats
+
+pub view WaysOut(game: GameView) {
+  <div class="row ways-out">
+    if not seats.me(game).has_bowed_out {
+      <button class="ghost small" on.click={await bow_out(game.id)}>"Bow out"</button>
+    }
+    if seats.is_host(game) {
+      <button class="ghost small" on.click={await call_off(game.id)}>"Call the game off"</button>
+    }
+  </div>
+}
+
+fn bow_out(game_id: Text) {
+  detail = "You'll take no more turns or guesses, and can't win. You can still watch."
+  if await dialog.confirm(
+    "Bow out?",
+    detail: detail,
+    accept: "Leave the race",
+    is_destructive: true,
+  ) {
+    await Server.turns.bow_out(game_id)
+  }
+}
+
+fn call_off(game_id: Text) {
+  detail = "Nobody will win, and every word will be revealed."
+  if await dialog.confirm(
+    "Call the game off?",
+    detail: detail,
+    accept: "End it",
+    is_destructive: true,
+  ) {
+    await Server.turns.call_off(game_id)
+  }
+}
