@@ -13,8 +13,9 @@
 
 .stage, .move { display: grid; grid-template-columns: minmax(0, 1fr); justify-items: center; gap: 1rem; text-align: center }
 .stage { padding-block: 1.5rem; outline: none }
-.stage h1 { overflow-wrap: anywhere }
-.stage.my-turn { border-color: var(--warm); background: linear-gradient(var(--warm-wash), var(--card) 14rem) }
+.stage h1 { outline: none; overflow-wrap: anywhere }
+.stage .trophy { width: 2.5rem; height: 2.5rem; color: var(--warm) }
+.stage:is(.my-turn, .won) { border-color: var(--warm); background: linear-gradient(var(--warm-wash), var(--card) 14rem) }
 .clock { --gap: .4rem; margin-top: -.6rem; color: var(--muted-foreground); font-variant-numeric: tabular-nums }
 .latest { display: flex; flex-wrap: wrap; justify-content: center; align-items: center; gap: .5rem }
 .latest .shifts { justify-content: center }

@@ -23,11 +23,18 @@
 .segments > span { width: 1.1rem; height: .65rem; background: var(--border); transition: background .5s }
 .segments > .lit { background: var(--heat) }
 
-.heat-0 { --heat: #b8d7f7 }
-.heat-1 { --heat: #4c9be8 }
-.heat-2 { --heat: #f5a524 }
-.heat-3 { --heat: #ee6a1a }
-.heat-4 { --heat: #d62d20 }
+.heat-0 { --heat: #b8d7f7; --height: 0% }
+.heat-1 { --heat: #4c9be8; --height: 25% }
+.heat-2 { --heat: #f5a524; --height: 50% }
+.heat-3 { --heat: #ee6a1a; --height: 75% }
+.heat-4 { --heat: #d62d20; --height: 100% }
 .thermometer:is(.heat-2, .heat-3, .heat-4) { color: var(--warm) }
 
 .ways-out { justify-content: end }
+
+/* The chart of a finished game. */
+
+.heat-chart { display: grid; grid-template-columns: fit-content(7rem) minmax(0, 1fr); align-items: end; gap: .5rem .75rem; width: 100%; max-width: 34rem; margin-top: .5rem; text-align: start }
+.heat-chart .axis { grid-column: 2; color: var(--muted-foreground) }
+.bars { display: flex; align-items: end; gap: min(2px, .3%); height: 2.25rem; border-bottom: 1px solid var(--border) }
+.bars > span { flex: 1; height: max(2px, var(--height)); border-radius: 3px 3px 0 0; background: var(--heat) }

@@ -39,6 +39,11 @@ pub fn invitation(db: State, game_id: Str) -> Game? {
   if game.phase is :lobby { game } else { none }
 }
 
+// The id of a game's rematch, if it has one.
+pub fn rematch(db: State, seated: Seated) -> Text? {
+  db.games.find(it => it.rematch_of, seated.id)?.0
+}
+
 // Whether the user may see a player's secrets: always their own, and a rival's once it's all over.
 fn may_see_secrets(db: State, user: User, game_id: Str, owner_id: Str) -> Bool {
   owner_id == user.id or find_seat(db, user, game_id)?.game.phase is some(:over(_))

@@ -55,6 +55,7 @@ pub type Game {
   pub readonly phase: Phase = :lobby,
   pub readonly rungs: List<Rung> = [],
   pub readonly remarks: List<Remark> = [],
+  pub readonly rematch_of: Text? = none,  // a game's id
   pub readonly updated: Moment,
 }
   claim 1 <= @players.size <= max_players

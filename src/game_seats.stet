@@ -7,6 +7,15 @@ pub fn Game.check_not_started(self) {
   if @phase is not :lobby { fail calls.invalid("This game has already started.") }
 }
 
+// A new lobby for the same people, in which `host_id` has moved to the host's seat.
+pub fn Game.rematch(self, own_id: Str, host_id: Str, start: Word, pace: Pace, now: Moment) -> Game {
+  if @phase is not :over(_) { fail calls.invalid("Finish this game before a rematch.") }
+  var next = Game(host_id, start, pace, now)
+  next.rematch_of = own_id
+  for player in @players { next.join(player.user_id, now) }
+  next
+}
+
 // Joining twice changes nothing.
 pub fn Game.join(edit self, user_id: Str, now: Moment) {
   if @seat_of(user_id) is not none { return }

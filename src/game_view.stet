@@ -30,6 +30,7 @@ pub data GameView {
   rungs: List<Rung>,
   remarks: List<Remark>,
   my_seat: Seat,
+  rematch_id: Text?,
 }
 
 // Gives none unless the user is one of the game's players.
@@ -49,6 +50,7 @@ export query get(user: User, db: State, game_id: Text) -> GameView? {
     rungs: game.rungs,
     remarks: game.remarks,
     my_seat: seated.seat,
+    rematch_id: access.rematch(db, seated),
   }
 }
 

@@ -22,6 +22,28 @@ export mutation create(user: User, edit db: State, edit tx: Tx, start: Text, pac
   game_id
 }
 
+// Opens a lobby for the players of a finished game, and returns its id.
+export mutation rematch(
+  user: User,
+  edit db: State,
+  edit tx: Tx,
+  game_id: Text,
+  start: Text,
+  pace: Pace,
+) -> Text {
+  seated = access.as_player(db, user, game_id)
+  if access.rematch(db, seated) is not none {
+    fail calls.invalid("Someone has already opened a rematch. You'll find it among your games.")
+  }
+
+  rematch_id = tx.new_id()
+  db.games.insert(
+    rematch_id,
+    seated.game.rematch(game_id, user.id, read_word(start, "start"), pace, tx.now),
+  )
+  rematch_id
+}
+
 // `players` has their names, with the host's first.
 pub data Invitation { start: Word, pace: Pace, players: List<Text>, is_full: Bool }
 

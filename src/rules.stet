@@ -11,6 +11,11 @@ pub fn is_made_by_a_player(was: Game, now: Game, user_id: Str) -> Bool {
   was.seat_of(user_id) is not none or player_ids(now) == player_ids(was) + [user_id]
 }
 
+pub fn seats_no_stranger(lobby: Game, earlier: Game?) -> Bool {
+  friends = earlier else return lobby.players.size == 1
+  player_ids(lobby).all(id => friends.seat_of(id) is not none)
+}
+
 pub fn keeps_its_setup(was: Game, now: Game) -> Bool {
   now.start == was.start and now.host_id() == was.host_id()
 }

@@ -13,11 +13,12 @@ import ./rules
 pub type UserName = Text
   where not it.is_blank() and it.char_count() <= 100, "Enter a name of up to 100 characters."
 
-pub data GameIndexes { player: store.Index<Text> }
+pub data GameIndexes { player: store.Index<Text>, rematch_of: store.Index<Text> }
 
 pub GameIndexes is store.Indexes<Text, Game> {
   fn add_keys(edit self, _id: Text, game: Game) {
     for player in game.players { @player.add(player.user_id) }
+    if game.rematch_of is some(earlier) { @rematch_of.add_unique(earlier) }
   }
 }
 
@@ -122,6 +123,13 @@ fn guard_games(before: State, after: State, edit tx: saved_state.Tx) {
   })
 
   tx.guard_rule("only its host opens or deletes a game, and only as a lobby", hosts_own)
+
+  only_friends = after.games.all_changes(before.games, (_, old_game, new_game) => {
+    (none, some(lobby)) = (old_game, new_game) else return true
+    rules.seats_no_stranger(lobby, before.games.get(lobby.rematch_of else ""))
+  })
+
+  tx.guard_rule("a new game seats others only for their rematch", only_friends)
 
   by_players = all_edits(before, after, (was, now) => rules.is_made_by_a_player(was, now, user_id))
   tx.guard_rule("all that a stranger can do to a game is join it", by_players)

@@ -65,6 +65,13 @@ test "only its host opens or deletes a game, and only as a lobby" {
   expect broken_rule("ann", current => current.games.remove("started")).starts_with(rule)
 }
 
+test "a new game seats others only for their rematch" {
+  var crowded = Game("ann", "COLD", :quick, noon)
+  crowded.join("bo", noon)
+  expect broken_rule("ann", current => current.games.put("new", crowded))
+    .contains("only for their rematch")
+}
+
 test "all that a stranger can do to a game is join it" {
   expect broken_by_edit("di", "lobby", game => game.join("di", noon)) == ""
   expect broken_by_edit("di", "lobby", game => game.join("ed", noon)).contains("a stranger")

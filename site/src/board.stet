@@ -1,5 +1,6 @@
 // A game that has started.
 import ../../src/game_view { GameView }
+import ./ending { Finale }
 import ./ladder_list { LadderList }
 import ./player_cards { PlayerCards }
 import ./stage { Stage }
@@ -7,7 +8,8 @@ import ./stage { Stage }
 pub view Board(game: GameView) {
   <main class="flow">
     <div class="board">
-      <Stage game={game}/>
+      if game.phase is :playing(turn) { <Stage game={game} turn={turn}/> }
+      if game.phase is :over(ending) { <Finale game={game} ending={ending}/> }
       <PlayerCards game={game}/>
       <LadderList game={game}/>
     </div>

@@ -1,10 +1,35 @@
-// How a game ended.
+// The top of the board once a game is over: how it ended, how it went, and the rematch.
+import icons { Icon }
 import ../../src/game { Ending }
 import ../../src/game_view { GameView }
+import ./heat_chart { HeatChart }
 import ./seats
+import ./tiles { Tiles }
 import ./wording
 
-pub fn heading(game: GameView, ending: Ending) -> Text {
+pub view Finale(game: GameView, ending: Ending) {
+  live has_winner = ending is :reached(_) | :named(_)
+
+  <title>"{heading(game, ending)} · Getting Warmer"</title>
+  <div class="card stage" class.won={@has_winner}>
+    if @has_winner { <Icon name={icons.trophy} class="trophy"/> }
+    <h1 tabindex="-1" autofocus>{heading(game, ending)}</h1>
+    <Tiles
+      word={seats.current_word(game)}
+      size={:huge}
+      marked={if ending is :reached(_) { [0, 1, 2, 3] } else { [] }}
+    />
+    <p>{explanation(game, ending)}</p>
+    if game.rematch_id is some(rematch_id) {
+      <a class="button primary" href="/games/{rematch_id}">"Go to the rematch"</a>
+    } else {
+      <a class="button primary" href="/new?after={game.id}">"Host a rematch"</a>
+    }
+    if not game.rungs.is_empty() { <HeatChart game={game}/> }
+  </div>
+}
+
+fn heading(game: GameView, ending: Ending) -> Text {
   winners = match ending {
     :reached(arrived) => arrived
     :named(seat) => [seat]
@@ -17,7 +42,7 @@ pub fn heading(game: GameView, ending: Ending) -> Text {
   if winners.size > 1 or winners.has(game.my_seat) { "{names} win!" } else { "{names} wins!" }
 }
 
-pub fn explanation(game: GameView, ending: Ending) -> Text {
+fn explanation(game: GameView, ending: Ending) -> Text {
   match ending {
     :reached(_) => "The ladder reached {seats.current_word(game)} in {game.rungs.size} moves."
     :named(seat) => "{seats.you_or_name(game, seat)} named two rivals' words."

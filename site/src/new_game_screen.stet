@@ -13,7 +13,9 @@ const good_starts: List<Word> = [
   "COLD", "BARE", "MINT", "LAKE", "PORT", "SAND", "FIRE", "BELL", "MOOD", "TIME", "SEAT", "WIND",
 ]
 
-view NewGameScreen() at "/new" in NarrowShell {
+// `after` is the id of the game that this is a rematch of.
+view NewGameScreen(after: Text? = none) at "/new" in NarrowShell {
+  live heading = if after is none { "Host a game" } else { "Host a rematch" }
   var start = ""
   var pace = Pace.quick
 
@@ -22,12 +24,16 @@ view NewGameScreen() at "/new" in NarrowShell {
     @start = others[Random.below(others.size)]
   }
 
-  <title>"Host a game"</title>
-  <h1>"Host a game"</h1>
+  <title>{@heading}</title>
+  <h1>{@heading}</h1>
   <form
     class="card"
     on.submit={
-      game_id = await Server.lobby.create(@start, @pace)
+      game_id = match after {
+        some(earlier) => await Server.lobby.rematch(earlier, @start, @pace)
+        none => await Server.lobby.create(@start, @pace)
+      }
+
       router.push("/games/{game_id}")
     }
   >

@@ -29,7 +29,9 @@ view OwnCard(game: GameView) {
     if seats.my_word(game) is some(word) {
       <OwnWord word={word} matched={words.shared_positions(word, seats.current_word(game))}/>
     }
-    <p class="muted">"The clues give away " <b class="pattern">{@leaked}</b></p>
+    if game.phase is :playing(_) {
+      <p class="muted">"The clues give away " <b class="pattern">{@leaked}</b></p>
+    }
     <Guesses game={game} player={seats.me(game)}/>
   </div>
 }

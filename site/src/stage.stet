@@ -1,8 +1,7 @@
-// The top of the board: the common word, and what's happening to it.
+// The top of the board during play: the common word, and what's happening to it.
 import ../../src/game { Turn }
 import ../../src/game_view { GameView }
 import ./dispute_panel { DisputePanel }
-import ./ending
 import ./ladder_list { Shifts }
 import ./move_form { MoveForm }
 import ./remarks { RemarkText }
@@ -10,22 +9,15 @@ import ./seats
 import ./tiles { Tiles }
 import ./turn_clock { TurnClock }
 
-pub view Stage(game: GameView) {
+pub view Stage(game: GameView, turn: Turn) {
   live is_my_turn = seats.has_turn(game, game.my_seat)
-  live heading = match game.phase {
-    :lobby => ""
-    :playing(turn) => turn_heading(game, turn)
-    :over(how) => ending.heading(game, how)
-  }
+  live heading = turn_heading(game, turn)
 
   <title>"{@heading} · Getting Warmer"</title>
   <div class="card stage" class.my-turn={@is_my_turn} tabindex="-1">
     <h1 aria-live="polite">{@heading}</h1>
-    if game.phase is :playing(turn) {
-      <TurnClock game={game} turn={turn} key={turn.began.ms()}/>
-    }
-    if game.phase is :over(how) { <p>{ending.explanation(game, how)}</p> }
-    if game.phase is :playing(turn) and turn.dispute is some(dispute) {
+    <TurnClock game={game} turn={turn} key={turn.began.ms()}/>
+    if turn.dispute is some(dispute) {
       <DisputePanel game={game} mover={turn.seat} dispute={dispute} key={dispute.word}/>
     } else if @is_my_turn {
       <MoveForm game={game} key={game.rungs.size}/>
@@ -36,7 +28,7 @@ pub view Stage(game: GameView) {
       if game.rungs.last() is some(rung) {
         <span class="muted">"{seats.you_or_name(game, rung.seat)} played {rung.word}."</span>
         <Shifts game={game} rung={rung}/>
-      } else if game.phase is :playing(_) {
+      } else {
         <span class="muted">"Everyone starts stone cold."</span>
       }
       if remarks.after(game, game.rungs.size).first() is some(remark) {

@@ -1,0 +1,59 @@
+import tasks
+import test_tabs { css, role }
+import server/scenarios { becomes_true }
+import ./account { joined }
+import ./friends { Friends, playing, refusal, seen_by }
+import ./lobby
+import ./main { play }
+import ./turns
+
+with scenarios
+
+test "only a player can open a rematch, and only once the game is over" {
+  play(() => {
+    Friends { id, ann, cy, .. } = playing()
+    opening = Server.lobby.rematch(id, "lake", :relaxed)
+    expect refusal(cy, opening) == "Finish this game before a rematch."
+    ann.send(Server.turns.call_off(id))
+    expect refusal(joined("Di"), opening) == "You aren't in that game."
+    rematch = seen_by(ann, cy.send(opening))
+    expect rematch.players.map(player => player.name) == ["Cy", "Ann", "Bo"]
+    expect rematch.players.all(player => not player.is_ready and player.destination is none)
+  })
+}
+
+test "if everyone opens a rematch at once, there's one" {
+  play(() => {
+    simulate(only: [], () => {
+      Friends { id, ann, bo, cy } = playing()
+      ann.send(Server.turns.call_off(id))
+      racers = [ann, bo, cy]
+      replies =
+        tasks.map_index(3, i => racers[i].post_call(Server.lobby.rematch(id, "lake", :quick)))
+      expect replies.count(reply => reply.contains("already opened a rematch")) == 2
+    })
+  })
+}
+
+test "a finished game shows its winners and everyone's warmth, and leads to the rematch"
+    with test_tabs {
+  play(() => {
+    friends = playing(ann: "WARM", bo: "BAKE", cy: "WARM")
+    friends.climb(["BOLD", "BALD", "BARD", "WARD", "WARM"])
+    address = "/games/{friends.id}"
+    (tab, loser) = (friends.cy.open_tab(address), friends.bo.open_tab(address))
+    expect tab.is_visible("You and Ann win!") and loser.is_visible("Ann and Cy win!")
+    expect tab.is_visible("The ladder reached WARM in 5 moves.")
+    expect tab.is_visible(role(:img, "Bo: 1, 2, 2, 1, 1"))
+      and tab.is_visible(role(:img, "You: 0, 1, 2, 3, 4"))
+    expect tab.count(css(".bars .heat-4")) == 2 and tab.count(css(".bars .heat-1")) == 5
+
+    tab.click("Host a rematch")
+    tab.click("Surprise me")
+    tab.click("Open the lobby")
+    expect tab.is_visible("Cy's game")
+    expect becomes_true(2s, () => loser.is_visible("Go to the rematch"))
+    loser.click("Go to the rematch")
+    expect loser.is_visible("Waiting for Cy, Ann and Bo to pick a word.")
+  })
+}
