@@ -1,5 +1,6 @@
 @import "stet/look";
 @import "./board.css";
+@import "./home.css";
 @import "./players.css";
 
 /* The build works out the page's colors from this one. */

@@ -28,11 +28,22 @@ pub fn playing(
   pace: Pace = :quick,
 ) -> Friends {
   friends = in_lobby(start, pace)
-  friends.ann.send(Server.lobby.pick(friends.id, ann))
-  friends.bo.send(Server.lobby.pick(friends.id, bo))
-  friends.cy.send(Server.lobby.pick(friends.id, cy))
-  friends.ann.send(Server.lobby.start(friends.id))
+  friends.pick_and_start(ann, bo, cy)
   friends
+}
+
+// Ann hosts again, and everyone picks the words that `playing` gives them by default.
+pub fn Friends.rematch(self) -> Friends {
+  next = Friends { ..self, id: @ann.send(Server.lobby.rematch(@id, "COLD", :quick)) }
+  next.pick_and_start("WARM", "BAKE", "MINT")
+  next
+}
+
+fn Friends.pick_and_start(self, ann: Str, bo: Str, cy: Str) {
+  @ann.send(Server.lobby.pick(@id, ann))
+  @bo.send(Server.lobby.pick(@id, bo))
+  @cy.send(Server.lobby.pick(@id, cy))
+  @ann.send(Server.lobby.start(@id))
 }
 
 pub fn seen_by(player: TestClient, game_id: Str) -> GameView {

@@ -106,3 +106,11 @@ fn Game.remark(edit self, seat: Seat, event: Event, now: Moment) {
   @remarks.push(Remark { seat, event, after_rungs: @rungs.size })
   @updated = now
 }
+
+pub fn Game.winners(self) -> List<Seat> {
+  match @phase {
+    :over(:reached(winners)) => winners
+    :over(:named(winner)) => [winner]
+    else => []
+  }
+}

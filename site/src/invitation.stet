@@ -1,5 +1,6 @@
 // What someone sees who has been sent a game's link.
 import ../../src/lobby { Invitation }
+import ./how_to_play { HowToPlay }
 import ./tiles { Tiles }
 import ./wording
 
@@ -17,5 +18,6 @@ pub view InvitationCard(game_id: Text, invitation: Invitation) {
         <button class="primary" on.click={await Server.lobby.join(game_id)}>"Take a seat"</button>
       }
     </div>
+    <HowToPlay/>
   </main>
 }

@@ -1,9 +1,11 @@
 // What the screens share.
 import avatar { Avatar }
 import icons { Icon }
+import tab
 import widgets/dialog
 import widgets/toasts
 import ../../src/account
+import ./how_to_play { HowToPlay }
 import ./sign_in { SignInAgain }
 
 // Goes around every screen.
@@ -23,13 +25,27 @@ pub view Layout(children: view()) {
 // Goes around the screens that need an account.
 pub view Shell(children: view()) in Layout {
   live name = await Server.account.my_name()
+  var shows_rules = false
 
   task live { await Server.follow_changes() }
+
+  // This lets a hidden tab's title say when it's the user's turn.
+  task watch_while_hidden {
+    run while not tab.visible
+
+    loop {
+      await sleep(15s)
+      Server.refresh()
+    }
+  }
 
   <div class="shell">
     <header>
       <a class="brand" href="/"><Icon name={icons.flame}/>"Getting Warmer"</a>
       <div class="row end">
+        <button class="ghost icon" aria-label="How to play" on.click={@shows_rules = true}>
+          <Icon name={icons.circle_question_mark}/>
+        </button>
         <a class="account" href="/account" aria-label="Your account">
           <Avatar name={@name}/>
           <span class="wide-only">{@name}</span>
@@ -39,6 +55,12 @@ pub view Shell(children: view()) in Layout {
     </header>
     children()
   </div>
+  if @shows_rules {
+    <dialog.Dialog aria-label="How to play" on.close={@shows_rules = false}>
+      <HowToPlay/>
+      <footer><button on.click={@shows_rules = false}>"Got it"</button></footer>
+    </dialog.Dialog>
+  }
 }
 
 pub view NarrowShell(children: view()) in Shell { <main class="flow narrow">children()</main> }
