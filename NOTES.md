@@ -42,3 +42,4 @@ Play:
 - Someone who bows out takes no more turns or guesses, and can't win. Their word still gives clues, and can still be named. A host who bows out still rules. If only one player is left, nobody wins.
 - A game that's called off has no winner, and its words are revealed. One that hadn't started is deleted.
 - Any player of a finished game can host its one rematch, which seats the same people in a new lobby.
+- Your record against a rival counts every finished game that you both played, apart from those that were called off.

@@ -2,7 +2,7 @@
 
 .board { display: grid; gap: 1.25rem; align-items: start; grid-template-columns: minmax(0, 1fr) }
 
-.board :is(h2, p) { margin: 0 }
+.board :is(h1, h2, p) { margin: 0 }
 
 @media (min-width: 60rem) {
   .board { grid-template-columns: minmax(0, 1fr) 25rem; grid-template-rows: auto 1fr }

@@ -125,7 +125,8 @@ fn set_up_games(friends: [TestClient]) {
   bo.send(Server.turns.pass(dead_end))
   wait(2m)
   ann.send(Server.turns.skip(dead_end, 2))
-  ann.send(Server.turns.call_off(dead_end))
+  ann.send(Server.turns.pass(dead_end))
+  ann.send(Server.turns.call_off(in_dispute(friends)))
   _ = bo.send(Server.lobby.rematch(dead_end, "cold", :quick))
 }
 

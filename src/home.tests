@@ -64,7 +64,7 @@ test "games that need the user come first, and a hidden tab's title counts them"
     _ = friends.cy.send(Server.lobby.create("lake", :quick))
     tab = friends.cy.open_tab("/")
     expect tab.texts(css(".home > .stack > h2"))
-      == ["Waiting for you", "Waiting for others", "Finished"]
+      == ["Waiting for you", "Waiting for others", "Finished", "Head to head"]
     expect tab.texts(css(".games a > div")) == [
       "Pick your destination Nobody has joined yet",
       "Bo's turn With Ann and Bo",

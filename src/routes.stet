@@ -10,6 +10,7 @@ import ./home
 import ./lobby
 import ./people
 import ./reset
+import ./rivalries
 import ./state { database }
 import ./turns
 
@@ -30,6 +31,7 @@ pub fn add(edit router: backend.Router) {
   lobby.add_routes(edit router)
   people.add_routes(edit router)
   reset.add_routes(edit router)
+  rivalries.add_routes(edit router)
   turns.add_routes(edit router)
   backend.add_sign_out(edit router, database)
   router.background(() => account_mail.send_codes(database))

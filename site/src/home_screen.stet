@@ -2,8 +2,10 @@
 import icons { Icon }
 import widgets/relative_time { RelativeTime }
 import ../../src/home { GameSummary, Status }
+import ../../src/rivalries
 import ./how_to_play { HowToPlay }
 import ./layout { Shell }
+import ./rivalry_table { RivalryTable }
 import ./tiles { Tiles }
 import ./wording
 
@@ -11,6 +13,7 @@ const finished_shown_at_first = 5
 
 view HomeScreen() at "/" in Shell {
   live games = await Server.home.games()
+  live record = await Server.rivalries.list()
   live to_do = @games.filter(game => needs_user(game.status))
   live waiting = @games.filter(game => not needs_user(game.status) and not is_over(game.status))
   live finished = @games.filter(game => is_over(game.status))
@@ -42,6 +45,7 @@ view HomeScreen() at "/" in Shell {
         if shown < @finished.size {
           <button on.click={@shows_all = true}>"Show all {@finished.size} finished games"</button>
         }
+        if not @record.is_empty() { <RivalryTable rows={@record}/> }
       </div>
       <aside class="card"><HowToPlay/></aside>
     </div>

@@ -1,0 +1,31 @@
+// How the user has done against each person that they've played.
+import fields
+import server/backend { User }
+import ./access
+import ./account
+import ./state { State }
+
+// Both of them may have won the same game, or neither.
+pub data Rivalry { id: Text, name: Text, games: Int = 0, my_wins: Int = 0, their_wins: Int = 0 }
+
+pub Rivalry is fields.Fields
+
+// Only a game that was played to its end counts, so not one that was called off.
+export query list(user: User, db: State) -> List<Rivalry> {
+  var rivalries = Map<Text, Rivalry>()
+  for seated in access.own_games(db, user) {
+    game = seated.game
+    if game.phase is not :over(_) or game.phase is :over(:called_off) { continue }
+    winners = game.winners()
+    for seat, player in game.players {
+      if seat == seated.seat { continue }
+      id = player.user_id
+      edit rivalry = rivalries.get_or_insert(id, Rivalry { id, name: account.name_of(db, id) })
+      rivalry.games += 1
+      if winners.has(seated.seat) { rivalry.my_wins += 1 }
+      if winners.has(seat) { rivalry.their_wins += 1 }
+    }
+  }
+
+  rivalries.values()
+}
