@@ -8,8 +8,19 @@ pub type Shift = warmer | colder | same
 pub data Rung { word: Word, seat: Size, shifts: List<Shift> }
 
 pub fn shift(from: Word, to: Word, destination: Word) -> Shift {
+  // After a move, you're warmer just if the new letter is yours, and colder just if the old one
+  // was.
+  claim if words.is_one_change(from, to) {
+    (result is :warmer) == gains_a_match(from, to, destination)
+      and (result is :colder) == gains_a_match(to, from, destination)
+  }
+
   (before, after) = (words.warmth(from, destination), words.warmth(to, destination))
   if after > before { :warmer } else if after < before { :colder } else { :same }
+}
+
+spec fn gains_a_match(from: Word, to: Word, destination: Word) -> Bool {
+  any at in 0..4 { from[at] != destination[at] and to[at] == destination[at] }
 }
 
 // The word after the first `count` moves.

@@ -68,11 +68,20 @@ pub type Game {
   claim every i in 0..@rungs.size {
     @rungs[i].word != @start and every j in 0..i { @rungs[j].word != @rungs[i].word }
   }
-  claim every player in @players { player.guesses.size <= 3 }
+  claim every seat, player in @players { are_fair_guesses(player.guesses, seat) }
+  claim if @phase is :lobby { @players.all(player => player.guesses.is_empty()) }
   // A win by guessing takes the words of two different rivals.
   claim if @phase is :over(:named(winner)) {
     winner < @players.size and names_two_rivals(@players[winner].guesses, winner)
   }
+
+// There are at most three, none is at the player's own word, and no word is named twice.
+fn are_fair_guesses(guesses: [Guess], seat: Seat) -> Bool {
+  guesses.size <= 3 and every i, guess in guesses {
+    guess.rival != seat
+      and every j in 0..i { not guesses[j].is_right or guesses[j].rival != guess.rival }
+  }
+}
 
 fn names_two_rivals(guesses: [Guess], seat: Seat) -> Bool {
   guesses.any(a => {

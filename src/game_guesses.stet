@@ -3,6 +3,13 @@ part of game
 
 pub fn Game.check_guess(self, seat: Seat, rival: Seat) {
   require seat < @players.size
+  claim succeeds
+    == (@phase is :playing(_)
+      and not @players[seat].has_bowed_out
+      and @players[seat].guesses.size < 3
+      and rival != seat
+      and rival < @players.size
+      and not @players[seat].guesses.has(Guess { rival, is_right: true }))
 
   _ = @turn()
   guesses = @players[seat].guesses
@@ -17,6 +24,10 @@ pub fn Game.check_guess(self, seat: Seat, rival: Seat) {
 // The word itself isn't kept here, since a right one would tell everyone.
 pub fn Game.record_guess(edit self, seat: Seat, guess: Guess, now: Moment) {
   require seat < @players.size
+  claim if succeeds {
+    @players[seat].guesses == old @players[seat].guesses + [guess]
+      and (@phase == :over(:named(seat))) == names_two_rivals(@players[seat].guesses, seat)
+  }
 
   @check_guess(seat, guess.rival)
   @players[seat].guesses.push(guess)

@@ -42,6 +42,22 @@ fn Game.check_next_word(self, word: Word) {
 // Plays a word for whoever has the turn. `destinations` has one for each seat.
 pub fn Game.climb(edit self, word: Word, destinations: [Word], now: Moment) {
   require destinations.size == @players.size
+  claim if succeeds {
+    @rungs.size == old @rungs.size + 1 and @current_word() == word
+  }
+
+  claim if succeeds {
+    every seat, destination in destinations {
+      @rungs[old @rungs.size].shifts[seat] == ladder.shift(old @current_word(), word, destination)
+    }
+  }
+
+  // Everyone whose word this is wins, unless they've bowed out, and nobody else does.
+  claim if succeeds {
+    every seat, destination in destinations {
+      @winners().has(seat) == (destination == word and not @players[seat].has_bowed_out)
+    }
+  }
 
   turn = @turn()
   @check_next_word(word)
@@ -60,6 +76,14 @@ pub fn Game.climb(edit self, word: Word, destinations: [Word], now: Moment) {
 }
 
 fn Game.arrivals(self, word: Word, destinations: [Word]) -> List<Seat> {
+  require destinations.size == @players.size
+  claim every seat: Seat {
+    result.has(seat)
+      == (seat < destinations.size
+        and destinations[seat] == word
+        and not @players[seat].has_bowed_out)
+  }
+
   var seats = List<Seat>()
   for seat, destination in destinations {
     if destination == word and not @players[seat].has_bowed_out { seats.push(seat) }

@@ -16,6 +16,7 @@ import ./access
 import ./people
 import ./referee
 import ./routes
+import ./secrecy
 import ./state { database }
 
 // These are the only ways to look inside a saved secret.
