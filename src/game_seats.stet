@@ -12,7 +12,12 @@ pub fn Game.rematch(self, own_id: Str, host_id: Str, start: Word, pace: Pace, no
   if @phase is not :over(_) { fail calls.invalid("Finish this game before a rematch.") }
   var next = Game(host_id, start, pace, now)
   next.rematch_of = own_id
-  for player in @players { next.join(player.user_id, now) }
+  for player in @players {
+    invariant next.players.all(it => it.user_id == host_id or @seat_of(it.user_id) is not none)
+
+    next.join(player.user_id, now)
+  }
+
   next
 }
 

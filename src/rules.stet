@@ -11,11 +11,6 @@ pub fn is_made_by_a_player(was: Game, now: Game, user_id: Str) -> Bool {
   was.seat_of(user_id) is not none or player_ids(now) == player_ids(was) + [user_id]
 }
 
-pub fn seats_no_stranger(lobby: Game, earlier: Game?) -> Bool {
-  friends = earlier else return lobby.players.size == 1
-  player_ids(lobby).all(id => friends.seat_of(id) is not none)
-}
-
 pub fn keeps_its_setup(was: Game, now: Game) -> Bool {
   now.start == was.start and now.host_id() == was.host_id()
 }
@@ -68,11 +63,11 @@ pub fn takes_no_turn_early(was: Game, now: Game, user_id: Str, time: Moment) -> 
 }
 
 pub fn bows_out_nobody_else(was: Game, now: Game, user_id: Str) -> Bool {
-  others_out(now, user_id) == others_out(was, user_id)
-}
-
-fn others_out(game: Game, user_id: Str) -> List<Text> {
-  game.players.filter(it => it.has_bowed_out and it.user_id != user_id).map(it => it.user_id)
+  now.players.all(player => {
+    not player.has_bowed_out
+      or player.user_id == user_id
+      or was.players.any(earlier => earlier.user_id == player.user_id and earlier.has_bowed_out)
+  })
 }
 
 // `destinations` has one for each seat, once the game has started.
@@ -110,11 +105,16 @@ pub fn has_the_right_winners(now: Game, destinations: [Word]) -> Bool {
 }
 
 pub fn spends_only_own_guesses(was: Game, now: Game, user_id: Str) -> Bool {
-  now.players.all(player => {
-    earlier = was.players.first_where(it => it.user_id == player.user_id)?.guesses else []
-    if player.user_id != user_id { return player.guesses == earlier }
-    earlier.size <= player.guesses.size and player.guesses[..earlier.size] == earlier
-  })
+  if was.phase is :lobby { return now.players.all(player => player.guesses.is_empty()) }
+  for seat, player in now.players {
+    earlier = was.players.get(seat)?.guesses else return false
+    is_kept = earlier.size <= player.guesses.size and player.guesses[..earlier.size] == earlier
+    if not is_kept or (player.user_id != user_id and player.guesses.size > earlier.size) {
+      return false
+    }
+  }
+
+  true
 }
 
 // `tried` is the words that this user has guessed.

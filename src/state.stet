@@ -1,5 +1,7 @@
 // What the server saves, and the rules that it follows. Rows are held in memory, and each change is
 // synced to a log on disk before the reply is sent.
+part state_rules
+
 import server/members
 import server/private_rows { Private }
 import server/saved_state
@@ -47,7 +49,7 @@ pub const store_options: saved_state.Options = saved_state.Options {
     token_transport: :cookie,
     names: :confirmed_emails,
     // So that an admin who leaves can be removed by another. Any admin can then demote or disable
-    // the rest, so say that in your README.
+    // the rest.
     top_role: Role.admin.rank(),
   },
 }
@@ -58,9 +60,11 @@ pub State is saved_state.Stored {
   staff_role = Role.staff.rank()  // The lowest rank for an export that takes `Staff`.
 
   // This runs after every change, whichever mutation, job or sign-up made it. If a rule is broken,
-  // nothing is saved.
+  // nothing is saved. Where a `proved require` follows, it's also proved that no change breaks it.
   fn rules(before: State, after: State, edit tx: saved_state.Tx) {
     State { names, games: _, destinations: _, guessed_words } = after
+    user_id = copy tx.user_id
+    time: Moment = tx.now
 
     only_own_name = names.all_changes(before.names, (member_id, _, _) => member_id == tx.user_id)
     tx.guard_rule(
@@ -68,14 +72,78 @@ pub State is saved_state.Stored {
       only_own_name or tx.role >= Role.staff.rank(),
     )
 
-    only_own_words = guessed_words.all_changes(before.guessed_words, ((_, owner_id), _, row) => {
-      owner_id == tx.user_id and row?.owner == owner_id
-    })
+    // Setting up
+    own_lobby = adds_or_removes_only_own_lobbies(before, after, user_id)
+    kept_own_lobby =
+      tx.keeps_rule("only its host opens or deletes a game, and only as a lobby", own_lobby)
+    proved require kept_own_lobby
 
-    tx.guard_rule("only you add to the words that you've guessed", only_own_words)
+    friends = seats_no_stranger(before, after)
+    kept_friends = tx.keeps_rule("a new game seats others only for their rematch", friends)
+    proved require kept_friends
 
-    guard_games(before, after, edit tx)
-    guard_destinations(before, after, edit tx)
+    by_players =
+      all_edits(before, after, (was, now) => rules.is_made_by_a_player(was, now, user_id))
+    kept_by_players = tx.keeps_rule("all that a stranger can do to a game is join it", by_players)
+    proved require kept_by_players
+
+    by_host = all_edits(before, after, (was, now) => rules.is_run_by_its_host(was, now, user_id))
+    kept_by_host =
+      tx.keeps_rule("only the host starts a game, calls it off or removes someone", by_host)
+    proved require kept_by_host
+
+    setup = all_edits(before, after, rules.keeps_its_setup)
+    kept_setup = tx.keeps_rule("the starting word and the host never change", setup)
+    proved require kept_setup
+
+    closed = all_edits(before, after, rules.stays_closed)
+    kept_closed =
+      tx.keeps_rule("once a game has started, nobody joins and it never reopens", closed)
+    proved require kept_closed
+
+    // Secrets
+    own_pick = picks_only_own_destination(before, after, user_id)
+    kept_own_pick = tx.keeps_rule("only you choose your destination", own_pick)
+    proved require kept_own_pick
+
+    locked = changes_destinations_only_in_lobbies(before, after)
+    kept_locked = tx.keeps_rule("destinations are locked once the game starts", locked)
+    proved require kept_locked
+
+    own_words = saves_only_own_guessed_words(before, after, user_id)
+    kept_own_words = tx.keeps_rule("only you add to the words that you've guessed", own_words)
+    proved require kept_own_words
+
+    // Play
+    past = all_edits(before, after, rules.keeps_its_past)
+    kept_past = tx.keeps_rule("what's been played is never rewritten", past)
+    proved require kept_past
+
+    in_turn = all_edits(before, after, (was, now) => rules.is_played_in_turn(was, now, user_id))
+    kept_in_turn = tx.keeps_rule(
+      "only the player whose turn it is can move, and an unlisted word needs the host",
+      in_turn,
+    )
+    proved require kept_in_turn
+
+    own_try =
+      all_edits(before, after, (was, now) => rules.is_put_forward_in_turn(was, now, user_id))
+    kept_own_try = tx.keeps_rule("only the player whose turn it is can put a word forward", own_try)
+    proved require kept_own_try
+
+    in_time =
+      all_edits(before, after, (was, now) => rules.takes_no_turn_early(was, now, user_id, time))
+    kept_in_time = tx.keeps_rule("nobody is skipped while they still have time", in_time)
+    proved require kept_in_time
+
+    willing = all_edits(before, after, (was, now) => rules.bows_out_nobody_else(was, now, user_id))
+    kept_willing = tx.keeps_rule("only you can bow yourself out", willing)
+    proved require kept_willing
+
+    guesses =
+      all_edits(before, after, (was, now) => rules.spends_only_own_guesses(was, now, user_id))
+    kept_guesses = tx.keeps_rule("nobody spends someone else's guess, or gets one back", guesses)
+    proved require kept_guesses
 
     // The rest look inside private rows, so they stay here, where no query can call them.
     start_cold = after.destinations.all_changes(before.destinations, ((game_id, _), _, row) => {
@@ -102,84 +170,4 @@ pub State is saved_state.Stored {
 
     tx.guard_rule("every announcement is true, and so is every win", is_fair)
   }
-}
-
-// Whether `holds` is true of each game that was edited, given it as it was and as it is.
-fn all_edits(before: State, after: State, holds: fn(Game, Game) -> Bool) -> Bool {
-  after.games.all_changes(before.games, (_, old_game, new_game) => {
-    (some(was), some(now)) = (old_game, new_game) else return true
-    holds(was, now)
-  })
-}
-
-fn guard_games(before: State, after: State, edit tx: saved_state.Tx) {
-  user_id = copy tx.user_id
-  hosts_own = after.games.all_changes(before.games, (_, old_game, new_game) => {
-    match (old_game, new_game) {
-      (none, some(lobby)) | (some(lobby), none) =>
-        lobby.phase is :lobby and lobby.host_id() == user_id
-      else => true
-    }
-  })
-
-  tx.guard_rule("only its host opens or deletes a game, and only as a lobby", hosts_own)
-
-  only_friends = after.games.all_changes(before.games, (_, old_game, new_game) => {
-    (none, some(lobby)) = (old_game, new_game) else return true
-    rules.seats_no_stranger(lobby, before.games.get(lobby.rematch_of else ""))
-  })
-
-  tx.guard_rule("a new game seats others only for their rematch", only_friends)
-
-  by_players = all_edits(before, after, (was, now) => rules.is_made_by_a_player(was, now, user_id))
-  tx.guard_rule("all that a stranger can do to a game is join it", by_players)
-
-  by_host = all_edits(before, after, (was, now) => rules.is_run_by_its_host(was, now, user_id))
-  tx.guard_rule("only the host starts a game, calls it off or removes someone", by_host)
-
-  same_setup = all_edits(before, after, rules.keeps_its_setup)
-  tx.guard_rule("the starting word and the host never change", same_setup)
-
-  closed = all_edits(before, after, rules.stays_closed)
-  tx.guard_rule("once a game has started, nobody joins and it never reopens", closed)
-
-  same_past = all_edits(before, after, rules.keeps_its_past)
-  tx.guard_rule("what's been played is never rewritten", same_past)
-
-  in_turn = all_edits(before, after, (was, now) => rules.is_played_in_turn(was, now, user_id))
-  tx.guard_rule(
-    "only the player whose turn it is can move, and an unlisted word needs the host",
-    in_turn,
-  )
-
-  own_dispute =
-    all_edits(before, after, (was, now) => rules.is_put_forward_in_turn(was, now, user_id))
-  tx.guard_rule("only the player whose turn it is can put a word forward", own_dispute)
-
-  time: Moment = tx.now
-  in_time =
-    all_edits(before, after, (was, now) => rules.takes_no_turn_early(was, now, user_id, time))
-  tx.guard_rule("nobody is skipped while they still have time", in_time)
-
-  willing = all_edits(before, after, (was, now) => rules.bows_out_nobody_else(was, now, user_id))
-  tx.guard_rule("only you can bow yourself out", willing)
-
-  own_guesses =
-    all_edits(before, after, (was, now) => rules.spends_only_own_guesses(was, now, user_id))
-  tx.guard_rule("nobody spends someone else's guess, or gets one back", own_guesses)
-}
-
-fn guard_destinations(before: State, after: State, edit tx: saved_state.Tx) {
-  only_own = after.destinations.all_changes(before.destinations, ((_, owner_id), _, row) => {
-    stored = row else return true
-    owner_id == tx.user_id and stored.owner == owner_id
-  })
-
-  tx.guard_rule("only you choose your destination", only_own)
-
-  locked = after.destinations.all_changes(before.destinations, ((game_id, _), _, _) => {
-    before.games.get(game_id) is some(game) and game.phase is :lobby
-  })
-
-  tx.guard_rule("destinations are locked once the game starts", locked)
 }
