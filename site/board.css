@@ -49,11 +49,11 @@
 
 .ladder .aside { padding-block: .5rem; padding-inline-start: 2.25rem }
 .remark { display: flex; align-items: center; gap: .4rem; color: var(--muted-foreground); overflow-wrap: anywhere }
-.remark svg { flex: none }
+:is(.remark, .shift) svg { flex: none }
 .latest .remark { flex-basis: 100%; justify-content: center; color: var(--foreground) }
 
 .shifts { display: flex; flex-wrap: wrap; gap: .3rem }
-.shift { display: inline-flex; align-items: center; gap: .25rem; padding: .15rem .55rem; border-radius: 1rem; color: var(--muted-foreground); font-size: .85rem }
+.shift { display: inline-flex; align-items: center; gap: .25rem; padding: .15rem .55rem; border-radius: 1rem; color: var(--muted-foreground); font-size: .85rem; overflow-wrap: anywhere }
 .shift.warmer { background: var(--warm-wash); color: var(--warm); font-weight: 600 }
 .shift.colder { background: var(--cold-wash); color: var(--cold); font-weight: 600 }
 

@@ -10,7 +10,8 @@
 .suspect { align-items: start }
 .guesses { display: flex; flex-wrap: wrap; align-items: center; gap: .35rem; font-size: .85rem }
 .guesses:empty { display: none }
-.guesses .badge { white-space: normal; overflow-wrap: anywhere }
+.guesses .badge { max-width: 100%; height: auto; white-space: normal; overflow-wrap: anywhere }
+.guesses svg { flex: none }
 .guess-dialog { width: 24rem }
 .guess-dialog .clues { --tile: 3.6rem }
 

@@ -28,7 +28,10 @@
 
 .account { display: flex; align-items: center; gap: .5rem; color: inherit; text-decoration: none }
 .centered { align-items: center; justify-items: center; text-align: center }
+.centered > button { align-self: center; justify-self: center }
+.players > li { align-items: center; gap: .6rem }
 .row.bottom { align-items: end }
+:is(form, .card) > p { margin: 0 }
 .name { overflow-wrap: anywhere }
 
 /* Tiles */

@@ -131,6 +131,27 @@ test "a newcomer follows the link, makes an account, takes a seat and picks a wo
   })
 }
 
+test "a player changes their word, and the host starts the game for everyone" with test_tabs {
+  play(() => {
+    Friends { id, ann, bo, cy } = in_lobby()
+    for player in [copy ann, copy bo, cy] { player.send(Server.lobby.pick(id, "warm")) }
+    (host, tab) = (ann.open_tab("/games/{id}"), bo.open_tab("/games/{id}"))
+    expect tab.is_visible("Everyone is ready for Ann to start the game.")
+    tab.click("Change my word")
+    tab.type("Your secret destination", "bake")
+    tab.click("Pick this word")
+    host.click("Start the game")
+    expect host.is_visible("Bo's turn") and becomes_true(2s, () => tab.is_visible("Your turn"))
+    expect tab.texts(css(".own-word .tiles")) == ["B A K E"]
+
+    // While the word is covered, nothing else on the screen hints at it.
+    wait(1s)
+    tab.click("Cover")
+    tab.click("B")
+    expect tab.is_visible("BOLD can be played.") and tab.count(css(".own .marked")) == 0
+  })
+}
+
 test "someone who is removed sees the invitation, and then that the lobby has gone" with test_tabs {
   play(() => {
     Friends { id, ann, cy, .. } = in_lobby()

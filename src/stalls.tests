@@ -146,10 +146,10 @@ test "the clock counts down, and then rivals may skip the turn" with test_tabs {
     (slow, rival) = (bo.open_tab("/games/{id}"), cy.open_tab("/games/{id}"))
     expect becomes_true(31s, () => rival.is_visible("1:30 left"))
     wait(88s)
-    expect not rival.is_visible("Skip Bo's turn")
+    expect not rival.is_visible("Skip their turn")
     wait(4s)
     expect slow.is_visible("Your time is up, but you can play until someone skips you.")
-    rival.click("Skip Bo's turn")
+    rival.click("Skip their turn")
     expect rival.is_visible("Your turn") and rival.is_visible("2:00 left")
     expect becomes_true(2s, () => slow.texts(css(".aside")) == ["You ran out of time."])
   })

@@ -116,6 +116,17 @@ test "a player builds a move, and everyone's screen announces it" with test_tabs
   })
 }
 
+test "a move can be typed, rubbed out and sent from the keyboard" with test_tabs {
+  play(() => {
+    Friends { id, bo, .. } = playing()
+    tab = bo.open_tab("/games/{id}")
+    for key in ["g", "backspace"] { tab.press(key) }
+    expect tab.is_disabled("Play")
+    for key in ["right", "right", "r", "enter"] { tab.press(key) }
+    expect tab.is_visible("You played CORD.")
+  })
+}
+
 test "the ladder lists each word, its player and its announcement, newest first" with test_tabs {
   play(() => {
     friends = playing()
@@ -124,7 +135,7 @@ test "the ladder lists each word, its player and its announcement, newest first"
     expect tab.texts(css(".rung")) == [
       "4 W A L L Bo Ann got warmer Bo got colder",
       "3 B A L L Ann No change for anyone",
-      "2 B A L D You Ann got warmer Bo got warmer",
+      "2 B A L D You Ann and Bo got warmer",
       "1 B O L D Bo Bo got warmer",
       "C O L D Ann's starting word",
     ]

@@ -5,7 +5,6 @@ import ../../src/game_view { GameView }
 import ./heat_chart { HeatChart }
 import ./seats
 import ./tiles { Tiles }
-import ./wording
 
 pub view Finale(game: GameView, ending: Ending) {
   live has_winner = ending is :reached(_) | :named(_)
@@ -36,9 +35,7 @@ fn heading(game: GameView, ending: Ending) -> Text {
     :dead_end | :deserted | :called_off => return "Nobody wins"
   }
 
-  // "You and Ann" reads better than "Ann and You".
-  in_order = winners.sorted_by(seat => seat != game.my_seat)
-  names = wording.listed(in_order.map(seat => seats.you_or_name(game, seat)))
+  names = seats.you_and_names(game, winners)
   if winners.size > 1 or winners.has(game.my_seat) { "{names} win!" } else { "{names} wins!" }
 }
 

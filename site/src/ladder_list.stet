@@ -1,6 +1,6 @@
 // Every word so far, with the newest at the top, and what each did to whom.
 import icons { Icon }
-import ../../share/ladder { Rung }
+import ../../share/ladder { Rung, Shift }
 import ../../share/words
 import ../../src/game_view { GameView }
 import ./remarks { RemarkText }
@@ -46,15 +46,20 @@ view RungRow(game: GameView, rung: Rung, number: Int) {
 // The announcement that followed a move.
 pub view Shifts(game: GameView, rung: Rung) {
   <span class="shifts">
-    for seat, shift in rung.shifts key seat {
-      if shift is :same { continue }
-      <span class="shift {shift.name}">
-        <Icon name={if shift is :warmer { icons.flame } else { icons.snowflake }}/>
-        "{seats.you_or_name(game, seat)} got {shift.name}"
-      </span>
-    }
+    <ShiftChip game={game} rung={rung} shift={:warmer}/>
+    <ShiftChip game={game} rung={rung} shift={:colder}/>
     if rung.shifts.all(shift => shift is :same) {
       <span class="shift">"No change for anyone"</span>
     }
+  </span>
+}
+
+view ShiftChip(game: GameView, rung: Rung, shift: Shift) {
+  live shifted = game.players.map(player => player.seat).filter(seat => rung.shifts[seat] == shift)
+
+  if @shifted.is_empty() { return }
+  <span class="shift {shift.name}">
+    <Icon name={if shift is :warmer { icons.flame } else { icons.snowflake }}/>
+    "{seats.you_and_names(game, @shifted)} got {shift.name}"
   </span>
 }

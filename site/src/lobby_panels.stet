@@ -23,15 +23,17 @@ pub view Lobby(game: GameView) {
         <h1>"{seats.host_name(game)}'s game"</h1>
         <p>"{game.pace.label}. {min_players} to {max_players} players."</p>
       </hgroup>
-      if seats.is_host(game) {
-        <button class="ghost" on.click={await call_off(game.id)}>"Call it off"</button>
-      } else {
-        <button class="ghost" on.click={await leave(game.id)}>"Leave"</button>
-      }
     </header>
     <div class="columns">
       <DestinationCard game={game}/>
       <PlayersCard game={game}/>
+    </div>
+    <div class="row ways-out">
+      if seats.is_host(game) {
+        <button class="ghost small" on.click={await call_off(game.id)}>"Call it off"</button>
+      } else {
+        <button class="ghost small" on.click={await leave(game.id)}>"Leave this game"</button>
+      }
     </div>
   </main>
 }
@@ -160,7 +162,7 @@ view PlayerRow(game: GameView, player: PlayerView) {
     <Avatar name={player.name}/>
     <div>
       <span class="name">{player.name}</span>
-      if player.seat == host_seat { <small>"Host"</small> }
+      if player.seat == host_seat { <span class="muted">" (host)"</span> }
     </div>
     if player.is_ready {
       <span class="badge success">"Ready"</span>

@@ -14,7 +14,9 @@ import ./ways_out { WaysOut }
 pub view PlayerCards(game: GameView) {
   <aside class="stack" aria-label="Players">
     <OwnCard game={game}/>
-    for player in game.players if player.seat != game.my_seat {
+
+    // The rivals are in the order that they play after the user.
+    for player in game.players[game.my_seat + 1..] + game.players[..game.my_seat] {
       <RivalCard game={game} rival={player}/>
     }
     if game.phase is :playing(_) { <WaysOut game={game}/> }

@@ -4,6 +4,7 @@ import ../../share/ladder
 import ../../share/setup { host_seat, max_guesses }
 import ../../share/words { Word }
 import ../../src/game_view { GameView, PlayerView }
+import ./wording
 
 pub fn name(game: GameView, seat: Int) -> Text { game.players[seat].name }
 pub fn host_name(game: GameView) -> Text { name(game, host_seat) }
@@ -14,6 +15,11 @@ pub fn current_word(game: GameView) -> Word { ladder.current_word(game.start, ga
 
 pub fn you_or_name(game: GameView, seat: Int) -> Text {
   if seat == game.my_seat { "You" } else { name(game, seat) }
+}
+
+// "You and Ann" reads better than "Ann and You".
+pub fn you_and_names(game: GameView, group: [Size]) -> Text {
+  wording.listed(group.sorted_by(seat => seat != game.my_seat).map(seat => you_or_name(game, seat)))
 }
 
 pub fn whose(game: GameView, seat: Int) -> Text {

@@ -3,7 +3,6 @@ import icons { Icon }
 import ../../src/game { Turn }
 import ../../src/game_view { GameView }
 import ../../src/turns
-import ./seats
 
 pub view TurnClock(game: GameView, turn: Turn) {
   var now = Clock.now()
@@ -29,7 +28,7 @@ pub view TurnClock(game: GameView, turn: Turn) {
     } else {
       "Time is up."
       <button class="small" on.click={await Server.turns.skip(game.id, turn.seat)}>
-        "Skip {seats.name(game, turn.seat)}'s turn"
+        "Skip their turn"
       </button>
     }
   </div>
