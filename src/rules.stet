@@ -1,5 +1,6 @@
 // What `State.rules` asks of each change to a game. `was` and `now` are the game before and after
-// it, and `user_id` is who made it. These don't share code with the changes that they judge.
+// it, and `user_id` is who made it. These work out their answers afresh, so don't merge one with
+// the change that it judges.
 import ../share/ladder { Rung }
 import ../share/word_list
 import ../share/words { Word }
