@@ -63,6 +63,19 @@ test "nobody can tell which destination a rival has picked" with scenarios {
     cy.send(Server.turns.move(id, "COLT", "MOLT"))
     ann.send(Server.turns.move(id, "MOLT", "MELT"))
     _ = ann.send(Server.guesses.make(id, 1, "bare"))
+
+    // MERT and MEKT would each make Bo warmer in just one world, but neither is allowed.
+    wait(2m)
+    cy.send(Server.turns.skip(id, 1))
+    cy.send(Server.turns.move(id, "MELT", "MERT"))
+    cy.send(Server.disputes.take_back(id, "MERT"))
+    cy.send(Server.turns.move(id, "MELT", "MEKT"))
+    ann.send(Server.disputes.reject(id, "MEKT"))
+    cy.send(Server.turns.move(id, "MELT", "MELZ"))
+    ann.send(Server.disputes.allow(id, "MELZ"))
+    expect ann.send(Server.turns.pass(id)) fails e and e.kind is :invalid
+    ann.send(Server.turns.move(id, "MELZ", "MERZ"))
+    cy.send(Server.disputes.give_opinion(id, "MERZ", false))
   })
 }
 

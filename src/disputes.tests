@@ -79,16 +79,16 @@ test "an unlisted destination wins if the host allows it" {
 
 test "if a word is allowed just as it's taken back, only one of those happens" {
   play(() => {
-    simulate(only: [], () => {
-      Friends { id, ann, bo, .. } = over_wold()
-      replies = tasks.map_index(2, i => match i {
+    Friends { id, ann, bo, .. } = over_wold()
+    replies = simulate(only: [], () => {
+      tasks.map_index(2, i => match i {
         0 => ann.post_call(Server.disputes.allow(id, "WOLD"))
         else => bo.post_call(Server.disputes.take_back(id, "WOLD"))
       })
-
-      expect replies.count(reply => reply.contains("no longer waiting")) == 1
-      expect seen_by(bo, id).rungs.size == (if replies[0].status() == 200 { 1 } else { 0 })
     })
+
+    expect replies.count(reply => reply.contains("no longer waiting")) == 1
+    expect seen_by(bo, id).rungs.size == (if replies[0].status() == 200 { 1 } else { 0 })
   })
 }
 

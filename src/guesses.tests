@@ -58,28 +58,29 @@ test "rivals see how a guess went, but not the word" {
 
 test "of five guesses that are sent at once, three are made" {
   play(() => {
-    simulate(only: [], () => {
-      Friends { id, cy, .. } = playing()
-      tries = ["bare", "bate", "base", "bane", "babe"]
-      replies = tasks.map_index(5, i => cy.post_call(Server.guesses.make(id, 1, tries[i])))
-      expect replies.count(reply => reply.contains("You've used all your guesses.")) == 2
-      expect seen_by(cy, id).players[2].guesses.size == 3
+    Friends { id, cy, .. } = playing()
+    tries = ["bare", "bate", "base", "bane", "babe"]
+    replies = simulate(only: [], () => {
+      tasks.map_index(5, i => cy.post_call(Server.guesses.make(id, 1, tries[i])))
     })
+
+    expect replies.count(reply => reply.contains("You've used all your guesses.")) == 2
+    expect seen_by(cy, id).players[2].guesses.size == 3
   })
 }
 
 test "when two people make their winning guess at once, one of them wins" {
   play(() => {
-    simulate(only: [], () => {
-      Friends { id, ann, bo, cy } = playing()
-      racers = [copy bo, copy cy]
-      expect bo.send(Server.guesses.make(id, 2, "mint"))
-        and cy.send(Server.guesses.make(id, 1, "bake"))
-      replies = tasks.map_index(2, i => racers[i].post_call(Server.guesses.make(id, 0, "warm")))
-      late =
-        replies.find_where(reply => reply.contains("This game is over.")) else panic("both won")
-      expect seen_by(ann, id).phase == :over(:named(2 - late))
+    Friends { id, ann, bo, cy } = playing()
+    racers = [copy bo, copy cy]
+    expect bo.send(Server.guesses.make(id, 2, "mint"))
+      and cy.send(Server.guesses.make(id, 1, "bake"))
+    replies = simulate(only: [], () => {
+      tasks.map_index(2, i => racers[i].post_call(Server.guesses.make(id, 0, "warm")))
     })
+
+    late = replies.find_where(reply => reply.contains("This game is over.")) else panic("both won")
+    expect seen_by(ann, id).phase == :over(:named(2 - late))
   })
 }
 

@@ -24,14 +24,14 @@ test "only a player can open a rematch, and only once the game is over" {
 
 test "if everyone opens a rematch at once, there's one" {
   play(() => {
-    simulate(only: [], () => {
-      Friends { id, ann, bo, cy } = playing()
-      ann.send(Server.turns.call_off(id))
-      racers = [ann, bo, cy]
-      replies =
-        tasks.map_index(3, i => racers[i].post_call(Server.lobby.rematch(id, "lake", :quick)))
-      expect replies.count(reply => reply.contains("already opened a rematch")) == 2
+    Friends { id, ann, bo, cy } = playing()
+    ann.send(Server.turns.call_off(id))
+    racers = [ann, bo, cy]
+    replies = simulate(only: [], () => {
+      tasks.map_index(3, i => racers[i].post_call(Server.lobby.rematch(id, "lake", :quick)))
     })
+
+    expect replies.count(reply => reply.contains("already opened a rematch")) == 2
   })
 }
 

@@ -32,17 +32,17 @@ test "a rival can skip a turn only once its time is up" {
 
 test "a late move and a skip that cross don't both happen" {
   play(() => {
-    simulate(only: [], () => {
-      friends = playing()
-      Friends { id, ann, bo, .. } = friends
-      wait(2m)
-      replies = tasks.map_index(2, i => match i {
+    friends = playing()
+    Friends { id, ann, bo, .. } = friends
+    wait(2m)
+    replies = simulate(only: [], () => {
+      tasks.map_index(2, i => match i {
         0 => ann.post_call(Server.turns.skip(id, 1))
         else => bo.post_call(Server.turns.move(id, "COLD", "BOLD"))
       })
-
-      expect replies.count(reply => reply.status() == 200) == 1 and friends.whose_turn() == 2
     })
+
+    expect replies.count(reply => reply.status() == 200) == 1 and friends.whose_turn() == 2
   })
 }
 

@@ -72,13 +72,14 @@ test "whoever's word is reached wins, even by a rival's move, and every word is 
 
 test "of several moves that are sent at once for one turn, one is played" {
   play(() => {
-    simulate(only: [], () => {
-      Friends { id, bo, .. } = playing()
-      choices = ["BOLD", "CORD", "COLT"]
-      replies = tasks.map_index(3, i => bo.post_call(Server.turns.move(id, "COLD", choices[i])))
-      expect replies.count(reply => reply.contains("It isn't your turn.")) == 2
-      expect seen_by(bo, id).rungs.size == 1
+    Friends { id, bo, .. } = playing()
+    choices = ["BOLD", "CORD", "COLT"]
+    replies = simulate(only: [], () => {
+      tasks.map_index(3, i => bo.post_call(Server.turns.move(id, "COLD", choices[i])))
     })
+
+    expect replies.count(reply => reply.contains("It isn't your turn.")) == 2
+    expect seen_by(bo, id).rungs.size == 1
   })
 }
 
