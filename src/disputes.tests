@@ -124,3 +124,18 @@ test "a rival objects, the host rejects one word and allows the next" with test_
       == ["1 W O L D Bo Ann got warmer", "Ann allowed WOLD.", "Ann rejected XOLD."]
   })
 }
+
+test "the host is offered a ruling on their own word only after a rival's say" with test_tabs {
+  play(() => {
+    friends = playing()
+    friends.climb(["BOLD", "GOLD", "WOLD"])
+    host = friends.ann.open_tab("/games/{friends.id}")
+    expect host.texts(css(".stage button")) == ["Take it back"]
+    friends.cy.send(Server.disputes.give_opinion(friends.id, "WOLD", true))
+    wait(2s)
+    expect host.texts(css(".opinions .badge")) == ["Cy backed it"]
+    expect host.texts(css(".stage button")) == ["Allow WOLD", "Reject it", "Take it back"]
+    host.click("Take it back")
+    expect host.is_visible("Your turn")
+  })
+}

@@ -117,11 +117,14 @@ test "a player misses, names two words and wins, while a rival watches" with tes
     expect not rival.received_text().contains("BAKE") and not rival.received_text().contains("BARE")
 
     wait(1s)
+    tab.click("Cover")
+    expect not tab.screen().contains("BAKE") and tab.texts(css(".rival > .tiles")) == ["* * * *"]
     tab.click("Guess Ann's word")
     expect tab.has_text(css("dialog"), "You have 1 guess left. Name 1 more word to win.")
     tab.type("Your guess", "warm")
     tab.click("Use a guess")
     expect tab.is_visible("You win!") and becomes_true(2s, () => rival.is_visible("Cy wins!"))
+    expect rival.is_visible("Cy named two rivals' words.")
     expect rival.texts(css(".rival > .tiles")) == ["B A K E", "M I N T"]
     expect rival.texts(css(".guesses > *"))
       == ["Missed Bo's word: BARE", "Named Bo's word: BAKE", "Named your word: WARM"]

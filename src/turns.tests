@@ -128,6 +128,21 @@ test "a move can be typed, rubbed out and sent from the keyboard" with test_tabs
   })
 }
 
+test "a player is told what a move would do to them, up to the one that wins" with test_tabs {
+  play(() => {
+    friends = playing(bo: "WARM")
+    friends.climb(["CORD", "CARD", "WARD"])
+    tab = friends.bo.open_tab("/games/{friends.id}")
+    tab.click("H")
+    expect tab.is_visible("You'd get colder.")
+    tab.click("Letter 4")
+    tab.click("M")
+    expect tab.is_visible("That's your destination!")
+    tab.click("Play WARM")
+    expect tab.is_visible("You win!")
+  })
+}
+
 test "the ladder lists each word, its player and its announcement, newest first" with test_tabs {
   play(() => {
     friends = playing()
