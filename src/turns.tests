@@ -130,7 +130,7 @@ test "a move can be typed, rubbed out and sent from the keyboard" with test_tabs
 
 test "a player is told what a move would do to them, up to the one that wins" with test_tabs {
   play(() => {
-    friends = playing(bo: "WARM")
+    friends = playing(ann: "HEAT", bo: "WARM")
     friends.climb(["CORD", "CARD", "WARD"])
     tab = friends.bo.open_tab("/games/{friends.id}")
     tab.click("H")
