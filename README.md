@@ -14,7 +14,7 @@ For every mutation, including any that's added later:
 - Only the player whose turn it is plays a word or puts one forward, and an unlisted word is played only by the host's ruling. Looking a word up in the list is only tested.
 - Only you choose your destination. Once the game starts, no destination changes and nobody joins.
 - Nobody has more than three guesses, or spends someone else's. A win by guessing takes right guesses at two different rivals.
-- Only the host starts a game, calls it off or removes someone. All that a stranger can do to a game is join its lobby.
+- Only the host starts a game, calls it off or removes someone. A stranger can't change a game without joining its lobby.
 - Nobody is skipped while they still have time, or bowed out by someone else.
 
 For the functions that decide:
@@ -33,7 +33,7 @@ Whoever runs the server can read the secrets on its disk. Nothing stops friends 
 ## Finding your way
 - src/game.stet and its parts, src/game_*.stet, are one game as all of its players know it. src/game_view.stet is the query that shows one.
 - src/state.stet has the tables and the rules for every change, src/access.stet says who may see what, and src/referee.stet makes the two changes that need other people's secrets.
-- share/ has what both sides use. share/word_list.txt is about 2,200 common words, compiled by hand, which you can add to in alphabetical order.
+- share/ has what both sides use. share/word_list.txt is about 2,200 common words, written for this app and not checked against a dictionary. You can add to it, in alphabetical order.
 - site/ is the page, which starts in site/src/app.stet. It uses Stet's look, dialogs, toasts, avatars, icons, relative times and data table. It leaves out widgets/shortcuts, since its only keys are letters for a tile and not commands, and widgets/tooltips, since the chart's bars need only a plain title.
 - Anyone can join, with a code that's mailed to their address, so a server with no mail settings starts but can't take new accounts. Admins give roles, and can demote or disable each other. Staff can invite members and disable them. Neither has any power in a game.
 - After you change a saved type, run `stet accept`. `stet release` writes a release to out/.
