@@ -69,11 +69,58 @@ pub type Game {
     @rungs[i].word != @start and every j in 0..i { @rungs[j].word != @rungs[i].word }
   }
   claim every seat, player in @players { are_fair_guesses(player.guesses, seat) }
-  claim if @phase is :lobby { @players.all(player => player.guesses.is_empty()) }
+  // Nobody has two seats.
+  // allow(slow-guard): there are at most eight.
+  claim every i, player in @players {
+    every j in 0..i { @players[j].user_id != player.user_id }
+  }
+  // Nothing happens before the start, which takes three players who have all picked.
+  claim if @phase is :lobby {
+    @rungs.is_empty()
+      and @remarks.is_empty()
+      and @players.all(player => player.guesses.is_empty() and not player.has_bowed_out)
+  } else {
+    @players.size >= 3 and @players.all(player => player.is_ready)
+  }
+  // A game goes on only while two players are in the race, and nobody has won by guessing.
+  claim if @phase is :playing(turn) {
+    is_in_the_race(@players, turn.seat)
+      and (any seat in 0..@players.size { seat != turn.seat and is_in_the_race(@players, seat) })
+      and (every seat, player in @players { not names_two_rivals(player.guesses, seat) })
+      and are_stuck_in_a_row(@players, turn)
+  }
   // A win by guessing takes the words of two different rivals.
   claim if @phase is :over(:named(winner)) {
-    winner < @players.size and names_two_rivals(@players[winner].guesses, winner)
+    is_in_the_race(@players, winner) and names_two_rivals(@players[winner].guesses, winner)
   }
+
+fn is_in_the_race(players: [Player], seat: Seat) -> Bool {
+  seat < players.size and not players[seat].has_bowed_out
+}
+
+// Everyone who has had a turn since the first player got stuck is stuck too.
+fn are_stuck_in_a_row(players: [Player], turn: Turn) -> Bool {
+  not turn.stuck.has(turn.seat) and every first in 0..players.size {
+    every seat in 0..players.size {
+      not (turn.stuck.has(first) and sits_between(first, seat, turn.seat))
+        or players[seat].has_bowed_out
+        or turn.stuck.has(seat)
+    }
+  }
+}
+
+// Whether `next` is the first seat after `seat` whose player is in the race. Only the claims and
+// the rules use this.
+pub fn follows(players: [Player], seat: Seat, next: Seat) -> Bool {
+  next != seat and is_in_the_race(players, next) and every passed, player in players {
+    player.has_bowed_out or not sits_between(seat, passed, next)
+  }
+}
+
+// Whether you pass `seat` as you go round the table from `first` to `last`.
+fn sits_between(first: Seat, seat: Seat, last: Seat) -> Bool {
+  if first < last { first < seat < last } else { seat > first or seat < last }
+}
 
 // There are at most three, none is at the player's own word, and no word is named twice.
 fn are_fair_guesses(guesses: [Guess], seat: Seat) -> Bool {
@@ -112,6 +159,8 @@ pub fn Game.seat_of(self, user_id: Str) -> Seat? {
 pub fn Game.host_id(self) -> Text { @players[host_seat].user_id }
 
 fn Game.remark(edit self, seat: Seat, event: Event, now: Moment) {
+  proved require @phase is not :lobby
+
   @remarks.push(Remark { seat, event, after_rungs: @rungs.size })
   @updated = now
 }

@@ -36,13 +36,13 @@ pub fn Game.bow_out(edit self, seat: Seat, now: Moment) {
 
   turn = @turn()
   if @players[seat].has_bowed_out { fail calls.invalid("You've already bowed out.") }
-  @players[seat].has_bowed_out = true
-  if @players.count(player => not player.has_bowed_out) < 2 {
+  if @players.count(player => not player.has_bowed_out) <= 2 {
     @phase = :over(:deserted)
   } else if turn.seat == seat {
     @end_turn_unplayed(now)
   }
 
+  @players[seat].has_bowed_out = true
   @remark(seat, :bowed_out, now)
 }
 
@@ -53,6 +53,8 @@ pub fn Game.call_off(edit self, now: Moment) {
 }
 
 fn Game.end_turn_unplayed(edit self, now: Moment) {
+  claim identical(self, Game { ..old self, phase: @phase })
+
   turn = @turn()
   var next = @turn_after(turn, now)
   if @is_at_dead_end() { next.stuck = turn.stuck + [turn.seat] }

@@ -59,6 +59,10 @@ pub fn Game.climb(edit self, word: Word, destinations: [Word], now: Moment) {
     }
   }
 
+  claim if succeeds and @phase is :playing(next) {
+    old @phase is :playing(played) and follows(@players, played.seat, next.seat)
+  }
+
   turn = @turn()
   @check_next_word(word)
   from = @current_word()
@@ -93,7 +97,15 @@ fn Game.arrivals(self, word: Word, destinations: [Word]) -> List<Seat> {
 }
 
 fn Game.turn_after(self, turn: Turn, now: Moment) -> Turn {
+  proved require @phase is :playing(current) and current.seat == turn.seat
+  claim result == Turn { seat: result.seat, began: now }
+  claim follows(@players, turn.seat, result.seat)
+
   for step in 1..@players.size {
+    invariant every passed, player in @players {
+      if 0 < (passed + @players.size - turn.seat) % @players.size < step { player.has_bowed_out }
+    }
+
     seat = (turn.seat + step) % @players.size
     if not @players[seat].has_bowed_out { return Turn { seat, began: now } }
   }

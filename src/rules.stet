@@ -4,7 +4,7 @@
 import ../share/ladder { Rung }
 import ../share/word_list
 import ../share/words { Word }
-import ./game { Game, Seat }
+import ./game { Game, Seat, follows }
 
 fn player_ids(game: Game) -> List<Text> { game.players.map(player => player.user_id) }
 
@@ -45,6 +45,15 @@ pub fn is_played_in_turn(was: Game, now: Game, user_id: Str) -> Bool {
   }
 
   added.size == 1 and rung.seat == turn.seat and may_play
+}
+
+// A move ends a turn. The next goes to the next seat round the table, apart from those who have
+// bowed out, and the host's first comes last.
+pub fn takes_turns_in_order(was: Game, now: Game) -> Bool {
+  :playing(next) = now.phase else return true
+  :playing(turn) = was.phase else return next.seat == 1
+  if next.seat == turn.seat { return new_rungs(was, now).is_empty() }
+  follows(now.players, turn.seat, next.seat)
 }
 
 fn disputed_word(game: Game) -> Word? {

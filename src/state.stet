@@ -126,6 +126,10 @@ pub State is saved_state.Stored {
     )
     proved require kept_in_turn
 
+    in_order = all_edits(before, after, rules.takes_turns_in_order)
+    kept_in_order = tx.keeps_rule("turns go round the table in order", in_order)
+    proved require kept_in_order
+
     own_try =
       all_edits(before, after, (was, now) => rules.is_put_forward_in_turn(was, now, user_id))
     kept_own_try = tx.keeps_rule("only the player whose turn it is can put a word forward", own_try)

@@ -1,6 +1,6 @@
 // These tests break each rule in `State.rules` on purpose. The mutations never do, so nothing else
 // would notice if a rule were weakened or removed.
-import ./game { Guess }
+import ./game { Guess, force_turn }
 
 const noon = Moment.epoch()
 
@@ -174,4 +174,21 @@ test "nobody is skipped early, or bowed out by someone else" {
   expect broken_by_edit("bo", "started", game => game.bow_out(1, noon)) == ""
   expect broken_by_edit("ann", "started", game => game.bow_out(2, noon))
     .contains("bow yourself out")
+}
+
+test "turns go round the table in order" {
+  for seat in [0, 2] {
+    expect broken_by_edit("ann", "lobby", game => {
+      game.begin(noon)
+      force_turn(edit game, turn => { turn.seat = seat })
+    }).contains("in order")
+  }
+
+  // After Bo's move it's Cy's turn, so it isn't Ann's, or Bo's again.
+  for seat in [0, 1] {
+    expect broken_by_edit("bo", "started", game => {
+      game.climb("CORD", all_warm, noon)
+      force_turn(edit game, turn => { turn.seat = seat })
+    }).contains("in order")
+  }
 }

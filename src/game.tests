@@ -1,0 +1,9 @@
+// Edits that none of a Game's own methods would make, with which the tests break the store's rules.
+
+pub fn force_phase(edit game: Game, phase: Phase) { game.phase = phase }
+
+pub fn force_turn(edit game: Game, make_edit: fn(edit Turn)) {
+  var turn = game.turn() catch _ { panic("the game is being played") }
+  make_edit(edit turn)
+  game.phase = :playing(turn)
+}
