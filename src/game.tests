@@ -1,6 +1,8 @@
 // Edits that none of a Game's own methods would make, with which the tests break the store's rules.
 
-pub fn force_phase(edit game: Game, phase: Phase) { game.phase = phase }
+pub fn force_pace(edit game: Game, pace: Pace) { game.pace = pace }
+
+pub fn force_rematch_of(edit game: Game, earlier_id: Text) { game.rematch_of = earlier_id }
 
 pub fn force_turn(edit game: Game, make_edit: fn(edit Turn)) {
   var turn = game.turn() catch _ { panic("the game is being played") }

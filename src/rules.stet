@@ -4,7 +4,7 @@
 import ../share/ladder { Rung }
 import ../share/word_list
 import ../share/words { Word }
-import ./game { Game, Seat, follows }
+import ./game { Game, Remark, Seat, Turn, follows }
 
 fn player_ids(game: Game) -> List<Text> { game.players.map(player => player.user_id) }
 
@@ -13,7 +13,10 @@ pub fn is_made_by_a_player(was: Game, now: Game, user_id: Str) -> Bool {
 }
 
 pub fn keeps_its_setup(was: Game, now: Game) -> Bool {
-  now.start == was.start and now.host_id() == was.host_id()
+  now.start == was.start
+    and now.pace == was.pace
+    and now.host_id() == was.host_id()
+    and now.rematch_of == was.rematch_of
 }
 
 pub fn stays_closed(was: Game, now: Game) -> Bool {
@@ -33,6 +36,10 @@ pub fn keeps_its_past(was: Game, now: Game) -> Bool {
 }
 
 fn new_rungs(was: Game, now: Game) -> [Rung] { now.rungs[min(was.rungs.size, now.rungs.size)..] }
+
+fn new_remarks(was: Game, now: Game) -> [Remark] {
+  now.remarks[min(was.remarks.size, now.remarks.size)..]
+}
 
 pub fn is_played_in_turn(was: Game, now: Game, user_id: Str) -> Bool {
   added = new_rungs(was, now)
@@ -65,11 +72,33 @@ pub fn is_put_forward_in_turn(was: Game, now: Game, user_id: Str) -> Bool {
   was.phase is :playing(turn) and was.seat_of(user_id) == turn.seat
 }
 
+// The turn that this change ended with no word played, by a pass, a skip or bowing out.
+fn lost_turn(was: Game, now: Game) -> Turn? {
+  :playing(turn) = was.phase else return none
+  is_ended = match now.phase {
+    :playing(next) => next.seat != turn.seat
+    else => now.phase is :over(:dead_end)
+  }
+
+  if is_ended and new_rungs(was, now).is_empty() { turn } else { none }
+}
+
 pub fn takes_no_turn_early(was: Game, now: Game, user_id: Str, time: Moment) -> Bool {
-  (:playing(turn), :playing(next)) = (was.phase, now.phase) else return true
-  is_taken =
-    next.seat != turn.seat and new_rungs(was, now).is_empty() and was.seat_of(user_id) != turn.seat
-  not is_taken or time - turn.began >= was.pace.turn_time
+  turn = lost_turn(was, now) else return true
+  allowed = match was.pace {
+    :quick => 2m
+    :relaxed => 24h
+  }
+
+  was.seat_of(user_id) == turn.seat or time - turn.began >= allowed
+}
+
+// A turn's clock starts with the turn, and starts again only when its word is rejected.
+pub fn keeps_the_clock(was: Game, now: Game, time: Moment) -> Bool {
+  :playing(next) = now.phase else return true
+  :playing(turn) = was.phase else return next.began == time
+  is_rejected = new_remarks(was, now).any(remark => remark.event is :rejected(_))
+  next.began == if next.seat != turn.seat or is_rejected { time } else { turn.began }
 }
 
 pub fn bows_out_nobody_else(was: Game, now: Game, user_id: Str) -> Bool {

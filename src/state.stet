@@ -93,7 +93,7 @@ pub State is saved_state.Stored {
     proved require kept_by_host
 
     setup = all_edits(before, after, rules.keeps_its_setup)
-    kept_setup = tx.keeps_rule("the starting word and the host never change", setup)
+    kept_setup = tx.keeps_rule("the starting word, the pace and the host never change", setup)
     proved require kept_setup
 
     closed = all_edits(before, after, rules.stays_closed)
@@ -139,6 +139,10 @@ pub State is saved_state.Stored {
       all_edits(before, after, (was, now) => rules.takes_no_turn_early(was, now, user_id, time))
     kept_in_time = tx.keeps_rule("nobody is skipped while they still have time", in_time)
     proved require kept_in_time
+
+    clock = all_edits(before, after, (was, now) => rules.keeps_the_clock(was, now, time))
+    kept_clock = tx.keeps_rule("a turn's clock starts with the turn, or with a rejection", clock)
+    proved require kept_clock
 
     willing = all_edits(before, after, (was, now) => rules.bows_out_nobody_else(was, now, user_id))
     kept_willing = tx.keeps_rule("only you can bow yourself out", willing)

@@ -1,6 +1,6 @@
 // These tests break each rule in `State.rules` on purpose. The mutations never do, so nothing else
 // would notice if a rule were weakened or removed.
-import ./game { Guess, force_turn }
+import ./game { Guess, force_pace, force_rematch_of, force_turn }
 
 const noon = Moment.epoch()
 
@@ -34,16 +34,26 @@ fn set_destination(edit current: State, game_id: Str, owner_id: Str, word: Word)
 }
 
 // Returns the name of the rule that stops `user_id` from making this edit, or "" if none does.
-fn broken_rule<E>(user_id: Str, role: Int = 0, make_edit: fn(edit State) fails E) -> Text {
+fn broken_rule<E>(
+  user_id: Str,
+  role: Int = 0,
+  at: Moment = noon,
+  make_edit: fn(edit State) fails E,
+) -> Text {
   before = sample_state()
-  var after = copy before, tx = saved_state.fake_tx(user_id, noon, role)
+  var after = copy before, tx = saved_state.fake_tx(user_id, at, role)
   make_edit(edit after)
   saved_state.run_rules(before, after, edit tx)
   if tx.broken_rule is some(rule) { "{rule.text()}" } else { "" }
 }
 
-fn broken_by_edit<E>(user_id: Str, game_id: Str, make_edit: fn(edit Game) fails E) -> Text {
-  broken_rule(user_id, current => {
+fn broken_by_edit<E>(
+  user_id: Str,
+  game_id: Str,
+  at: Moment = noon,
+  make_edit: fn(edit Game) fails E,
+) -> Text {
+  broken_rule(user_id, at: at, current => {
     var game = current.games.get(game_id) else panic("the sample has that game")
     make_edit(edit game)
     current.games.put(game_id, game)
@@ -191,4 +201,38 @@ test "turns go round the table in order" {
       force_turn(edit game, turn => { turn.seat = seat })
     }).contains("in order")
   }
+}
+
+test "a game's pace never changes, and nor does the game that it's a rematch of" {
+  expect broken_by_edit("ann", each("lobby", "started"), game => force_pace(edit game, :relaxed))
+    .contains("never change")
+  expect broken_by_edit("ann", "lobby", game => force_rematch_of(edit game, "close"))
+    .contains("never change")
+}
+
+test "a turn may be skipped from the very moment that its time is up" {
+  (early, late) = (noon + 2m - 1ms, noon + 2m)
+  expect broken_by_edit("cy", "started", at: late, game => game.skip(2, 1, late)) == ""
+  expect broken_by_edit("cy", "started", at: early, game => game.skip(2, 1, late))
+    .contains("still have time")
+}
+
+test "a turn's clock starts with the turn, or with a rejection, and nobody moves it" {
+  later = noon + 1m
+  expect broken_by_edit("bo", "started", at: later, game => game.climb("CORD", all_warm, later))
+    == ""
+  expect broken_by_edit("ann", "disputed", at: later, game => game.reject("WOLD", later)) == ""
+
+  // Each of these would leave the next player short of time.
+  expect broken_by_edit("ann", "lobby", at: later, game => game.begin(noon)).contains("clock")
+  expect broken_by_edit("bo", "started", at: later, game => game.climb("CORD", all_warm, noon))
+    .contains("clock")
+  expect broken_by_edit("ann", "disputed", at: later, game => game.reject("WOLD", noon))
+    .contains("clock")
+
+  // A rival can't hurry Bo, and he can't buy time.
+  (user_id, began) = each(("cy", noon - 2m), ("bo", later))
+  expect broken_by_edit(user_id, "started", at: later, game => {
+    force_turn(edit game, turn => { turn.began = began })
+  }).contains("clock")
 }
