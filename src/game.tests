@@ -1,5 +1,7 @@
 // Edits that none of a Game's own methods would make, with which the tests break the store's rules.
 
+pub fn force_phase(edit game: Game, phase: Phase) { game.phase = phase }
+
 pub fn force_pace(edit game: Game, pace: Pace) { game.pace = pace }
 
 pub fn force_rematch_of(edit game: Game, earlier_id: Text) { game.rematch_of = earlier_id }

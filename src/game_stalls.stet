@@ -1,7 +1,23 @@
 // The ways past a dead end or an absent player, so that no game is stuck for good.
 part of game
 
+// Whether every listed word that's one change away is on the ladder. Only the claims and the rules
+// use this.
+pub fn has_no_way_on(start: Word, rungs: [Rung]) -> Bool {
+  last = rungs.last()?.word else start
+  word_list.common_words.all(word => {
+    not differs_in_one_position(last, word) or word == start or rungs.any(rung => rung.word == word)
+  })
+}
+
 fn Game.is_at_dead_end(self) -> Bool {
+  claim result == has_no_way_on(@start, @rungs)
+
+  prove (@rungs.last()?.word else @start) == @current_word()
+  prove every word: Word {
+    words.is_one_change(@current_word(), word) == differs_in_one_position(@current_word(), word)
+  }
+
   word_list.next_words(@current_word(), ladder.used_words(@start, @rungs)).is_empty()
 }
 
@@ -54,11 +70,39 @@ pub fn Game.call_off(edit self, now: Moment) {
 
 fn Game.end_turn_unplayed(edit self, now: Moment) {
   claim identical(self, Game { ..old self, phase: @phase })
+  // If that ends the game, then everyone who is still in the race has had a turn at this dead end.
+  claim if succeeds and @phase is :over(ending) {
+    ending is :dead_end
+      and has_no_way_on(@start, @rungs)
+      and old @phase is :playing(last)
+      and every seat, player in @players {
+        player.has_bowed_out or seat == last.seat or last.stuck.has(seat)
+      }
+  }
 
   turn = @turn()
   var next = @turn_after(turn, now)
+  proof a_full_round_is_everyone(@players, turn, next.seat)
   if @is_at_dead_end() { next.stuck = turn.stuck + [turn.seat] }
+
+  prove if next.stuck.has(next.seat) { @phase is :playing(last) and last.stuck.has(next.seat) }
 
   // The turn has come back round to someone who has already failed to find a word.
   @phase = if next.stuck.has(next.seat) { :over(:dead_end) } else { :playing(next) }
+}
+
+proof fn a_full_round_is_everyone(players: [Player], turn: Turn, next: Seat) {
+  require turn.seat < players.size
+  require are_stuck_in_a_row(players, turn) and follows(players, turn.seat, next)
+  claim if turn.stuck.has(next) {
+    every seat, player in players {
+      player.has_bowed_out or seat == turn.seat or turn.stuck.has(seat)
+    }
+  }
+
+  prove every seat in 0..players.size {
+    if turn.stuck.has(next) and sits_between(next, seat, turn.seat) {
+      players[seat].has_bowed_out or turn.stuck.has(seat)
+    }
+  }
 }

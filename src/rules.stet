@@ -1,10 +1,12 @@
 // What `State.rules` asks of each change to a game. `was` and `now` are the game before and after
 // it, and `user_id` is who made it. These work out their answers afresh, so don't merge one with
 // the change that it judges.
+part rules_endings
+
 import ../share/ladder { Rung }
 import ../share/word_list
 import ../share/words { Word }
-import ./game { Game, Remark, Seat, Turn, follows }
+import ./game { Game, Remark, Seat, Turn, follows, has_no_way_on }
 
 fn player_ids(game: Game) -> List<Text> { game.players.map(player => player.user_id) }
 

@@ -153,6 +153,20 @@ pub State is saved_state.Stored {
     kept_guesses = tx.keeps_rule("nobody spends someone else's guess, or gets one back", guesses)
     proved require kept_guesses
 
+    // Endings
+    caused = all_edits(before, after, (was, now) => rules.ends_only_for_cause(was, now, user_id))
+    kept_caused = tx.keeps_rule("a game ends only for one of its five causes", caused)
+    proved require kept_caused
+
+    stuck = all_edits(before, after, rules.counts_only_the_stuck)
+    kept_stuck = tx.keeps_rule("you're stuck only once you've lost a turn at a dead end", stuck)
+    proved require kept_stuck
+
+    no_free_pass =
+      all_edits(before, after, (was, now) => rules.passes_only_at_a_dead_end(was, now, user_id))
+    kept_no_free_pass = tx.keeps_rule("you can pass only at a dead end", no_free_pass)
+    proved require kept_no_free_pass
+
     // The rest look inside private rows, so they stay here, where no query can call them.
     start_cold = after.destinations.all_changes(before.destinations, ((game_id, _), _, row) => {
       stored = row else return true

@@ -1,32 +1,50 @@
 // These tests break each rule in `State.rules` on purpose. The mutations never do, so nothing else
 // would notice if a rule were weakened or removed.
-import ./game { Guess, force_pace, force_rematch_of, force_turn }
+import ./game { Ending, Guess, force_pace, force_phase, force_rematch_of, force_turn }
 
 const noon = Moment.epoch()
 
 const all_warm: List<Word> = ["WARM", "WARM", "WARM"]
 
-// Ann hosts four games from COLD, for Bo and Cy, and everyone has picked WARM. In each that has
-// started it's Bo's turn. In one he has put WOLD forward, and in another he could play WARM.
+// Ann hosts each game for Bo and Cy, and everyone has picked WARM.
+// - "lobby", "started", "disputed" and "close" begin at COLD. Once they've started it's Bo's turn.
+//   In one he has put WOLD forward, and in another he could play WARM.
+// - "stuck" and "last" are at ENVY, a dead end. It's Bo's turn in one, and in the other everyone
+//   but Ann has passed.
 fn sample_state() -> State {
-  var sample = State {}, game = Game("ann", "COLD", :quick, noon)
+  var sample = State {}, game = ready_lobby("COLD")
+  add_game(edit sample, "lobby", game)
+  game.begin(noon)
+  add_game(edit sample, "started", game)
+  var disputed = copy game
+  disputed.open_dispute("WOLD", noon)
+  add_game(edit sample, "disputed", disputed)
+  for word in ["CORD", "CARD", "WARD"] { game.climb(word, all_warm, noon) }
+  add_game(edit sample, "close", game)
+
+  var stuck = ready_lobby("ENVY")
+  stuck.begin(noon)
+  add_game(edit sample, "stuck", stuck)
+  for seat in [1, 2] { stuck.pass(seat, noon) }
+  add_game(edit sample, "last", stuck)
+  sample
+}
+
+fn ready_lobby(start: Word) -> Game {
+  var game = Game("ann", start, :quick, noon)
   for seat, id in ["ann", "bo", "cy"] {
     game.join(id, noon)
     game.accept_destination(seat, "WARM", noon)
-    for game_id in ["lobby", "started", "disputed", "close"] {
-      set_destination(edit sample, game_id, id, "WARM")
-    }
   }
 
-  sample.games.insert("lobby", game)
-  game.begin(noon)
-  sample.games.insert("started", game)
-  var disputed = copy game
-  disputed.open_dispute("WOLD", noon)
-  sample.games.insert("disputed", disputed)
-  for word in ["CORD", "CARD", "WARD"] { game.climb(word, all_warm, noon) }
-  sample.games.insert("close", game)
-  sample
+  game
+}
+
+fn add_game(edit current: State, game_id: Str, game: Game) {
+  current.games.insert(game_id, game)
+  for player in game.players {
+    set_destination(edit current, game_id, player.user_id, "WARM")
+  }
 }
 
 fn set_destination(edit current: State, game_id: Str, owner_id: Str, word: Word) {
@@ -235,4 +253,51 @@ test "a turn's clock starts with the turn, or with a rejection, and nobody moves
   expect broken_by_edit(user_id, "started", at: later, game => {
     force_turn(edit game, turn => { turn.began = began })
   }).contains("clock")
+}
+
+test "nobody ends a game without its cause, and so sees every word" {
+  ending: Ending = each(:dead_end, :deserted, :reached([]), :reached([1]))
+  game_id = each("started", "stuck")
+  expect broken_by_edit("bo", game_id, game => force_phase(edit game, :over(ending)))
+    .contains("five causes")
+}
+
+test "not even the host ends a game that hasn't started" {
+  expect broken_by_edit("ann", "lobby", game => force_phase(edit game, :over(:called_off)))
+    .contains("five causes")
+}
+
+test "a game is deserted only once one player is left" {
+  expect broken_by_edit("cy", "started", game => {
+    game.bow_out(2, noon)
+    force_phase(edit game, :over(:deserted))
+  }).contains("five causes")
+}
+
+test "a dead end ends a game once its last player has passed, or has run out of time" {
+  late = noon + 2m
+  expect broken_by_edit("ann", "last", game => game.pass(0, noon)) == ""
+  expect broken_by_edit("bo", "last", at: late, game => game.skip(1, 0, late)) == ""
+  expect broken_by_edit("bo", "last", game => game.pass(0, noon)).contains("still have time")
+}
+
+test "you're stuck only once you've lost a turn at a dead end" {
+  expect broken_by_edit("bo", "stuck", game => game.pass(1, noon)) == ""
+  expect broken_by_edit("bo", "stuck", game => force_turn(edit game, turn => turn.stuck.push(0)))
+    .contains("you're stuck only")
+  expect broken_by_edit("bo", "stuck", game => {
+    game.pass(1, noon)
+    force_turn(edit game, turn => turn.stuck.push(0))
+  }).contains("you're stuck only")
+
+  late = noon + 2m
+  expect broken_by_edit("cy", "started", at: late, game => {
+    game.skip(2, 1, late)
+    force_turn(edit game, turn => turn.stuck.push(1))
+  }).contains("you're stuck only")
+}
+
+test "you can pass only at a dead end" {
+  expect broken_by_edit("bo", "started", game => force_turn(edit game, turn => { turn.seat = 2 }))
+    .contains("pass only")
 }

@@ -1,0 +1,40 @@
+// The end of a game reveals every word, so nobody may bring one about without its cause.
+part of rules
+
+pub fn ends_only_for_cause(was: Game, now: Game, user_id: Str) -> Bool {
+  :over(ending) = now.phase else return true
+  :playing(turn) = was.phase else return was.phase is :over(_)
+  match ending {
+    :reached(winners) => not winners.is_empty() and not new_rungs(was, now).is_empty()
+    :named(winner) => was.seat_of(user_id) == winner  // Game's own claim covers the two words.
+    :called_off => user_id == was.host_id()
+    :deserted => now.players.count(player => not player.has_bowed_out) < 2
+    :dead_end => {
+      has_no_way_on(was.start, was.rungs)
+        and new_rungs(was, now).is_empty()
+        and every seat, player in now.players {
+          player.has_bowed_out or seat == turn.seat or turn.stuck.has(seat)
+        }
+    }
+  }
+}
+
+// A player is stuck once they've lost a turn at a dead end, and until the next move.
+pub fn counts_only_the_stuck(was: Game, now: Game) -> Bool {
+  :playing(next) = now.phase else return true
+  :playing(turn) = was.phase else return next.stuck.is_empty()
+  if next.seat == turn.seat { return next.stuck == turn.stuck }
+  if lost_turn(was, now) is not none and has_no_way_on(was.start, was.rungs) {
+    next.stuck == turn.stuck + [turn.seat]
+  } else {
+    next.stuck.is_empty()
+  }
+}
+
+// The only other way to give up your own turn is to bow out.
+pub fn passes_only_at_a_dead_end(was: Game, now: Game, user_id: Str) -> Bool {
+  turn = lost_turn(was, now) else return true
+  was.seat_of(user_id) != turn.seat
+    or now.players.get(turn.seat)?.has_bowed_out == true
+    or has_no_way_on(was.start, was.rungs)
+}
