@@ -6,6 +6,10 @@ pub fn force_pace(edit game: Game, pace: Pace) { game.pace = pace }
 
 pub fn force_rematch_of(edit game: Game, earlier_id: Text) { game.rematch_of = earlier_id }
 
+pub fn force_remark(edit game: Game, seat: Seat, event: Event) {
+  game.remarks.push(Remark { seat, event, after_rungs: game.rungs.size })
+}
+
 pub fn force_turn(edit game: Game, make_edit: fn(edit Turn)) {
   var turn = game.turn() catch _ { panic("the game is being played") }
   make_edit(edit turn)

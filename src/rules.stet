@@ -1,12 +1,13 @@
 // What `State.rules` asks of each change to a game. `was` and `now` are the game before and after
 // it, and `user_id` is who made it. These work out their answers afresh, so don't merge one with
 // the change that it judges.
+part rules_disputes
 part rules_endings
 
 import ../share/ladder { Rung }
 import ../share/word_list
 import ../share/words { Word }
-import ./game { Game, Remark, Seat, Turn, follows, has_no_way_on }
+import ./game { Dispute, Game, Remark, Seat, Turn, follows, has_no_way_on }
 
 fn player_ids(game: Game) -> List<Text> { game.players.map(player => player.user_id) }
 
@@ -63,15 +64,6 @@ pub fn takes_turns_in_order(was: Game, now: Game) -> Bool {
   :playing(turn) = was.phase else return next.seat == 1
   if next.seat == turn.seat { return new_rungs(was, now).is_empty() }
   follows(now.players, turn.seat, next.seat)
-}
-
-fn disputed_word(game: Game) -> Word? {
-  if game.phase is :playing(turn) { turn.dispute?.word } else { none }
-}
-
-pub fn is_put_forward_in_turn(was: Game, now: Game, user_id: Str) -> Bool {
-  if disputed_word(now) is none or disputed_word(now) == disputed_word(was) { return true }
-  was.phase is :playing(turn) and was.seat_of(user_id) == turn.seat
 }
 
 // The turn that this change ended with no word played, by a pass, a skip or bowing out.

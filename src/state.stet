@@ -130,11 +130,6 @@ pub State is saved_state.Stored {
     kept_in_order = tx.keeps_rule("turns go round the table in order", in_order)
     proved require kept_in_order
 
-    own_try =
-      all_edits(before, after, (was, now) => rules.is_put_forward_in_turn(was, now, user_id))
-    kept_own_try = tx.keeps_rule("only the player whose turn it is can put a word forward", own_try)
-    proved require kept_own_try
-
     in_time =
       all_edits(before, after, (was, now) => rules.takes_no_turn_early(was, now, user_id, time))
     kept_in_time = tx.keeps_rule("nobody is skipped while they still have time", in_time)
@@ -152,6 +147,32 @@ pub State is saved_state.Stored {
       all_edits(before, after, (was, now) => rules.spends_only_own_guesses(was, now, user_id))
     kept_guesses = tx.keeps_rule("nobody spends someone else's guess, or gets one back", guesses)
     proved require kept_guesses
+
+    // Disputes
+    own_try =
+      all_edits(before, after, (was, now) => rules.is_put_forward_in_turn(was, now, user_id))
+    kept_own_try = tx.keeps_rule("only the player whose turn it is can put a word forward", own_try)
+    proved require kept_own_try
+
+    is_open = all_edits(before, after, rules.disputes_only_an_open_question)
+    kept_open = tx.keeps_rule("a listed word isn't disputed, and nor is a rejected one", is_open)
+    proved require kept_open
+
+    own_say =
+      all_edits(before, after, (was, now) => rules.gives_only_own_opinion(was, now, user_id))
+    kept_own_say = tx.keeps_rule("a rival gives their own opinion, and nobody else's", own_say)
+    proved require kept_own_say
+
+    ruled = all_edits(before, after, (was, now) => rules.is_ruled_on_by_the_host(was, now, user_id))
+    kept_ruled =
+      tx.keeps_rule("only the host rules, and on their own word after a rival's say", ruled)
+    proved require kept_ruled
+
+    lasts =
+      all_edits(before, after, (was, now) => rules.clears_no_dispute_of_another(was, now, user_id))
+    kept_lasts =
+      tx.keeps_rule("it takes a ruling to play a disputed word, or to clear another's", lasts)
+    proved require kept_lasts
 
     // Endings
     caused = all_edits(before, after, (was, now) => rules.ends_only_for_cause(was, now, user_id))

@@ -1,6 +1,9 @@
 // These tests break each rule in `State.rules` on purpose. The mutations never do, so nothing else
 // would notice if a rule were weakened or removed.
-import ./game { Ending, Guess, force_pace, force_phase, force_rematch_of, force_turn }
+import ./game {
+  Dispute, Ending, Guess, Opinion, force_pace, force_phase, force_remark, force_rematch_of,
+  force_turn,
+}
 
 const noon = Moment.epoch()
 
@@ -9,6 +12,8 @@ const all_warm: List<Word> = ["WARM", "WARM", "WARM"]
 // Ann hosts each game for Bo and Cy, and everyone has picked WARM.
 // - "lobby", "started", "disputed" and "close" begin at COLD. Once they've started it's Bo's turn.
 //   In one he has put WOLD forward, and in another he could play WARM.
+// - "backed" is "disputed" once Cy has backed WOLD, and "rejected" is once Ann has rejected it.
+// - In "hosts", Ann has put a word of her own forward, which is WOLT.
 // - "stuck" and "last" are at ENVY, a dead end. It's Bo's turn in one, and in the other everyone
 //   but Ann has passed.
 fn sample_state() -> State {
@@ -19,6 +24,14 @@ fn sample_state() -> State {
   var disputed = copy game
   disputed.open_dispute("WOLD", noon)
   add_game(edit sample, "disputed", disputed)
+  disputed.give_opinion("WOLD", Opinion { seat: 2, is_in_favor: true }, noon)
+  add_game(edit sample, "backed", disputed)
+  disputed.reject("WOLD", noon)
+  add_game(edit sample, "rejected", disputed)
+  var hosts = copy game
+  for word in ["COLT", "BOLT"] { hosts.climb(word, all_warm, noon) }
+  hosts.open_dispute("WOLT", noon)
+  add_game(edit sample, "hosts", hosts)
   for word in ["CORD", "CARD", "WARD"] { game.climb(word, all_warm, noon) }
   add_game(edit sample, "close", game)
 
@@ -186,7 +199,11 @@ test "an unlisted word is put forward by its player, and played only by the host
   expect broken_by_edit("bo", "started", game => game.open_dispute("WOLD", noon)) == ""
   expect broken_by_edit("ann", "started", game => game.open_dispute("WOLD", noon))
     .contains("put a word forward")
-  expect broken_by_edit("ann", "disputed", game => game.climb("WOLD", all_warm, noon)) == ""
+  expect broken_by_edit(
+    "ann",
+    "disputed",
+    game => game.climb(game.allow("WOLD", noon), all_warm, noon),
+  ) == ""
   expect broken_by_edit("ann", "disputed", game => game.climb("CORD", all_warm, noon))
     .contains("needs the host")
   expect broken_by_edit(
@@ -300,4 +317,90 @@ test "you're stuck only once you've lost a turn at a dead end" {
 test "you can pass only at a dead end" {
   expect broken_by_edit("bo", "started", game => force_turn(edit game, turn => { turn.seat = 2 }))
     .contains("pass only")
+}
+
+fn force_dispute(edit game: Game, word: Word, opinions: List<Opinion> = []) {
+  force_turn(edit game, turn => { turn.dispute = Dispute { word, opinions } })
+}
+
+fn clear_dispute(edit game: Game) {
+  force_turn(edit game, turn => { turn.dispute = none })
+}
+
+fn backing(seat: Size) -> Opinion { Opinion { seat, is_in_favor: true } }
+
+test "a dispute isn't handed on to the next player" {
+  late = noon + 2m
+  expect broken_by_edit("cy", "disputed", at: late, game => game.skip(2, 1, late)) == ""
+  expect broken_by_edit("cy", "disputed", at: late, game => {
+    game.skip(2, 1, late)
+    force_dispute(edit game, "WOLD")
+  }).contains("put a word forward")
+}
+
+test "a listed word isn't disputed, and nor is a rejected one" {
+  expect broken_by_edit("bo", "rejected", game => force_dispute(edit game, "XOLD")) == ""
+  expect broken_by_edit("bo", "rejected", game => force_dispute(edit game, each("BOLD", "WOLD")))
+    .contains("isn't disputed")
+}
+
+test "a rival gives their own opinion, and nobody else's" {
+  objection = Opinion { seat: 2, is_in_favor: false }
+  expect broken_by_edit("cy", each("disputed", "backed"), game => {
+    game.give_opinion("WOLD", objection, noon)
+  }) == ""
+
+  for (user_id, game_id, word, opinions) in [
+    ("ann", "hosts", "WOLT", List.filled(1, backing(1))),  // The host speaks for Bo.
+    ("ann", "hosts", "WOLT", List.filled(1, backing(0))),
+    ("ann", "hosts", "XOLT", List.filled(1, backing(1))),  // Her next word comes ready backed.
+    ("ann", "disputed", "WOLD", List.filled(1, backing(0))),
+    ("bo", "disputed", "WOLD", List.filled(1, backing(1))),
+    ("bo", "started", "WOLD", List.filled(1, backing(2))),
+    ("bo", "backed", "WOLD", List<Opinion>()),
+  ] {
+    expect broken_by_edit(user_id, game_id, game => {
+      force_dispute(edit game, Word(word), opinions: opinions)
+    }).contains("their own opinion")
+  }
+}
+
+test "only the host rules, and only on the word that's in dispute" {
+  expect broken_by_edit("ann", "disputed", game => game.reject("WOLD", noon)) == ""
+  expect broken_by_edit(each("bo", "cy"), "disputed", game => game.reject("WOLD", noon))
+    .starts_with("only the host rules")
+
+  // This would ban a word that nobody has tried.
+  expect broken_by_edit("ann", each("started", "disputed"), game => {
+    clear_dispute(edit game)
+    force_remark(edit game, 0, :rejected("XOLD"))
+  }).starts_with("only the host rules")
+}
+
+test "a ruling takes effect" {
+  expect broken_by_edit("ann", "disputed", game => {
+    force_remark(edit game, 0, each(:allowed("WOLD"), :rejected("WOLD")))
+  }).starts_with("only the host rules")
+}
+
+test "the host doesn't rule on their own word before a rival's say" {
+  expect broken_by_edit("ann", "hosts", game => {
+    force_remark(edit game, 0, :allowed("WOLT"))
+    game.climb("WOLT", all_warm, noon)
+  }).contains("after a rival's say")
+
+  expect broken_by_edit("ann", "hosts", game => {
+    force_remark(edit game, 0, :rejected("WOLT"))
+    clear_dispute(edit game)
+  }).contains("after a rival's say")
+}
+
+test "it takes a ruling to play a disputed word, or to clear another's" {
+  expect broken_by_edit("bo", "disputed", game => game.take_back(1, "WOLD", noon)) == ""
+  expect broken_by_edit(each("ann", "cy"), "disputed", game => clear_dispute(edit game))
+    .contains("takes a ruling")
+  expect broken_by_edit("ann", "disputed", game => game.climb("WOLD", all_warm, noon))
+    .contains("takes a ruling")
+  expect broken_by_edit("ann", "hosts", game => game.climb("WOLT", all_warm, noon))
+    .contains("takes a ruling")
 }

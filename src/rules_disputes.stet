@@ -1,0 +1,67 @@
+// Who may take each step of a dispute.
+part of rules
+
+fn dispute_in(game: Game) -> Dispute? {
+  if game.phase is :playing(turn) { turn.dispute } else { none }
+}
+
+fn disputed_word(game: Game) -> Word? { dispute_in(game)?.word }
+
+// A dispute belongs to one turn, so it isn't handed on to the next.
+pub fn is_put_forward_in_turn(was: Game, now: Game, user_id: Str) -> Bool {
+  word = disputed_word(now) else return true
+  (:playing(turn), :playing(next)) = (was.phase, now.phase) else return false
+  next.seat == turn.seat and (disputed_word(was) == word or was.seat_of(user_id) == turn.seat)
+}
+
+pub fn disputes_only_an_open_question(was: Game, now: Game) -> Bool {
+  word = disputed_word(now) else return true
+  disputed_word(was) == word
+    or not (word_list.is_listed(word) or now.remarks.any(remark => remark.event == :rejected(word)))
+}
+
+// Only a rival other than the host has a say, and a new dispute starts with none.
+pub fn gives_only_own_opinion(was: Game, now: Game, user_id: Str) -> Bool {
+  :playing(turn) = now.phase else return true
+  dispute = turn.dispute else return true
+  earlier = dispute_in(was) else return dispute.opinions.is_empty()
+  if earlier.word != dispute.word { return dispute.opinions.is_empty() }
+  own = was.seat_of(user_id)
+  has_a_say = own != turn.seat and user_id != was.host_id()
+  dispute.opinions.all(it => earlier.opinions.has(it) or (has_a_say and own == it.seat))
+    and earlier.opinions.all(it => dispute.opinions.has(it) or own == it.seat)
+}
+
+// An allowed word is played, and a rejected one leaves its player the turn.
+pub fn is_ruled_on_by_the_host(was: Game, now: Game, user_id: Str) -> Bool {
+  new_remarks(was, now).all(remark => match remark.event {
+    :allowed(word) => may_rule(was, user_id, word) and new_rungs(was, now).first()?.word == word
+    :rejected(word) => {
+      (:playing(turn), :playing(next)) = (was.phase, now.phase) else return false
+      may_rule(was, user_id, word) and next.seat == turn.seat and next.dispute is none
+    }
+    else => true
+  })
+}
+
+fn may_rule(game: Game, user_id: Str, word: Word) -> Bool {
+  :playing(turn) = game.phase else return false
+  dispute = turn.dispute else return false
+  is_own_word = game.seat_of(user_id) == turn.seat
+  user_id == game.host_id()
+    and dispute.word == word
+    and not (is_own_word and dispute.opinions.is_empty())
+}
+
+// A dispute lasts until there's a ruling, its player takes it back, or the turn or the game is over.
+pub fn clears_no_dispute_of_another(was: Game, now: Game, user_id: Str) -> Bool {
+  :playing(turn) = was.phase else return true
+  word = disputed_word(was) else return true
+  remarks = new_remarks(was, now)
+  if not new_rungs(was, now).is_empty() { return remarks.any(it => it.event == :allowed(word)) }
+  disputed_word(now) == word
+    or remarks.any(it => it.event == :rejected(word))
+    or was.seat_of(user_id) == turn.seat
+    or lost_turn(was, now) is not none
+    or now.phase is :over(_)
+}
