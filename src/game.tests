@@ -10,6 +10,12 @@ pub fn force_remark(edit game: Game, seat: Seat, event: Event) {
   game.remarks.push(Remark { seat, event, after_rungs: game.rungs.size })
 }
 
+pub fn force_remarks(edit game: Game, remarks: List<Remark>) { game.remarks = remarks }
+
+pub fn force_player(edit game: Game, seat: Seat, make_edit: fn(edit Player)) {
+  make_edit(edit game.players[seat])
+}
+
 pub fn force_turn(edit game: Game, make_edit: fn(edit Turn)) {
   var turn = game.turn() catch _ { panic("the game is being played") }
   make_edit(edit turn)

@@ -39,6 +39,12 @@ pub fn Game.skip(edit self, asker: Seat, slow: Seat, now: Moment) {
     old @phase is :playing(lost) and lost.seat == slow and now >= lost.began + @pace.turn_time
   }
 
+  claim if succeeds {
+    asker != slow
+      and @remarks == old @remarks + [Remark { seat: slow, event: :skipped, after_rungs: @rungs.size }]
+      and (@phase is :over(:dead_end) or (@phase is :playing(next) and next.seat != slow))
+  }
+
   turn = @turn()
   if turn.seat != slow { fail calls.invalid("That turn is already over.") }
   if asker == slow { fail calls.invalid("You can't skip your own turn.") }

@@ -35,7 +35,34 @@ pub fn is_run_by_its_host(was: Game, now: Game, user_id: Str) -> Bool {
 
 pub fn keeps_its_past(was: Game, now: Game) -> Bool {
   if was.phase is :over(_) { return now == was }
-  was.rungs.size <= now.rungs.size and now.rungs[..was.rungs.size] == was.rungs
+  was.rungs.size <= now.rungs.size
+    and now.rungs[..was.rungs.size] == was.rungs
+    and was.remarks.size <= now.remarks.size
+    and now.remarks[..was.remarks.size] == was.remarks
+    and every seat, player in was.players {
+      not player.has_bowed_out or now.players.get(seat)?.has_bowed_out == true
+    }
+}
+
+// Each new remark is true, and no turn is lost without one.
+pub fn records_what_happened(was: Game, now: Game, user_id: Str) -> Bool {
+  remarks = new_remarks(was, now)
+  if remarks.is_empty() { return lost_turn(was, now) is none }
+  remarks.all(remark => is_true(remark, was, now, user_id))
+}
+
+fn is_true(remark: Remark, was: Game, now: Game, user_id: Str) -> Bool {
+  earlier = was.players.get(remark.seat) else return false
+  player = now.players.get(remark.seat) else return false
+  is_own = was.seat_of(user_id) == remark.seat
+  has_lost_turn = lost_turn(was, now)?.seat == remark.seat
+  remark.after_rungs == was.rungs.size and match remark.event {
+    :guessed(guess) => is_own and player.guesses == earlier.guesses + [guess]
+    :allowed(_) | :rejected(_) => is_own  // A ruling has a rule of its own.
+    :passed => is_own and has_lost_turn
+    :skipped => not is_own and has_lost_turn
+    :bowed_out => is_own and player.has_bowed_out and not earlier.has_bowed_out
+  }
 }
 
 fn new_rungs(was: Game, now: Game) -> [Rung] { now.rungs[min(was.rungs.size, now.rungs.size)..] }
@@ -148,6 +175,12 @@ pub fn spends_only_own_guesses(was: Game, now: Game, user_id: Str) -> Bool {
   }
 
   true
+}
+
+pub fn takes_no_guess_after_bowing_out(was: Game, now: Game) -> Bool {
+  every seat, player in was.players {
+    not player.has_bowed_out or now.players.get(seat)?.guesses == player.guesses
+  }
 }
 
 // `tried` is the words that this user has guessed.

@@ -148,6 +148,10 @@ pub State is saved_state.Stored {
     kept_guesses = tx.keeps_rule("nobody spends someone else's guess, or gets one back", guesses)
     proved require kept_guesses
 
+    out = all_edits(before, after, rules.takes_no_guess_after_bowing_out)
+    kept_out = tx.keeps_rule("someone who has bowed out makes no more guesses", out)
+    proved require kept_out
+
     // Disputes
     own_try =
       all_edits(before, after, (was, now) => rules.is_put_forward_in_turn(was, now, user_id))
@@ -188,6 +192,11 @@ pub State is saved_state.Stored {
     kept_no_free_pass = tx.keeps_rule("you can pass only at a dead end", no_free_pass)
     proved require kept_no_free_pass
 
+    recorded =
+      all_edits(before, after, (was, now) => rules.records_what_happened(was, now, user_id))
+    kept_recorded = tx.keeps_rule("the record of a game says what happened", recorded)
+    proved require kept_recorded
+
     // The rest look inside private rows, so they stay here, where no query can call them.
     start_cold = after.destinations.all_changes(before.destinations, ((game_id, _), _, row) => {
       stored = row else return true
@@ -196,6 +205,21 @@ pub State is saved_state.Stored {
     })
 
     tx.guard_rule("a destination shares no position with the starting word", start_cold)
+
+    words_kept = guessed_words.all_changes(
+      before.guessed_words,
+      ((game_id, owner_id), old_row, row) => {
+        earlier = old_row?.read(private_rows.read_as(owner_id))?.words else []
+        tried = row?.read(private_rows.read_as(owner_id))?.words else []
+        game = after.games.get(game_id) else return false
+        seat = game.seat_of(owner_id) else return false
+        tried.size == game.players[seat].guesses.size
+          and earlier.size <= tried.size
+          and tried[..earlier.size] == earlier
+      },
+    )
+
+    tx.guard_rule("each guess has one word, which is never rewritten", words_kept)
 
     is_fair = after.games.all_changes(before.games, (game_id, old_game, new_game) => {
       (some(was), some(now)) = (old_game, new_game) else return true

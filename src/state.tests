@@ -1,8 +1,8 @@
 // These tests break each rule in `State.rules` on purpose. The mutations never do, so nothing else
 // would notice if a rule were weakened or removed.
 import ./game {
-  Dispute, Ending, Guess, Opinion, force_pace, force_phase, force_remark, force_rematch_of,
-  force_turn,
+  Dispute, Ending, Guess, Opinion, force_pace, force_phase, force_player, force_remarks, Event,
+  Remark, force_remark, force_rematch_of, force_turn,
 }
 
 const noon = Moment.epoch()
@@ -14,6 +14,7 @@ const all_warm: List<Word> = ["WARM", "WARM", "WARM"]
 //   In one he has put WOLD forward, and in another he could play WARM.
 // - "backed" is "disputed" once Cy has backed WOLD, and "rejected" is once Ann has rejected it.
 // - In "hosts", Ann has put a word of her own forward, which is WOLT.
+// - In "quit", Cy has missed Bo's word with HEAT, and then bowed out.
 // - "stuck" and "last" are at ENVY, a dead end. It's Bo's turn in one, and in the other everyone
 //   but Ann has passed.
 fn sample_state() -> State {
@@ -32,6 +33,11 @@ fn sample_state() -> State {
   for word in ["COLT", "BOLT"] { hosts.climb(word, all_warm, noon) }
   hosts.open_dispute("WOLT", noon)
   add_game(edit sample, "hosts", hosts)
+  var quit = copy game
+  quit.record_guess(2, Guess { rival: 1, is_right: false }, noon)
+  quit.bow_out(2, noon)
+  add_game(edit sample, "quit", quit)
+  set_guessed_words(edit sample, "quit", "cy", ["HEAT"])
   for word in ["CORD", "CARD", "WARD"] { game.climb(word, all_warm, noon) }
   add_game(edit sample, "close", game)
 
@@ -62,6 +68,10 @@ fn add_game(edit current: State, game_id: Str, game: Game) {
 
 fn set_destination(edit current: State, game_id: Str, owner_id: Str, word: Word) {
   current.destinations.put((game_id, owner_id), Private(owner_id, Destination { word }))
+}
+
+fn set_guessed_words(edit current: State, game_id: Str, owner_id: Str, tried: List<Word>) {
+  current.guessed_words.put((game_id, owner_id), Private(owner_id, GuessedWords { words: tried }))
 }
 
 // Returns the name of the rule that stops `user_id` from making this edit, or "" if none does.
@@ -176,7 +186,7 @@ fn force_guess(edit current: State, word: Word, is_right: Bool) {
   var game = current.games.get("started") else panic("the sample has that game")
   game.record_guess(1, Guess { rival: 2, is_right }, noon)
   current.games.put("started", game)
-  current.guessed_words.put(("started", "bo"), Private("bo", GuessedWords { words: [word] }))
+  set_guessed_words(edit current, "started", "bo", [word])
 }
 
 test "a guess is judged truly, and only its player can make it" {
@@ -403,4 +413,47 @@ test "it takes a ruling to play a disputed word, or to clear another's" {
     .contains("takes a ruling")
   expect broken_by_edit("ann", "hosts", game => game.climb("WOLT", all_warm, noon))
     .contains("takes a ruling")
+}
+
+test "no ruling, pass or guess is erased or altered" {
+  skipped = Remark { seat: 1, event: :skipped, after_rungs: 0 }
+  remarks = List.filled(each(0, 1, 2), skipped)
+  expect broken_by_edit("ann", each("rejected", "last", "quit"), game => {
+    force_remarks(edit game, remarks)
+  }).contains("never rewritten")
+}
+
+test "someone who has bowed out doesn't come back, or guess" {
+  expect broken_by_edit("cy", "quit", game => {
+    force_player(edit game, 2, player => { player.has_bowed_out = false })
+  }).contains("never rewritten")
+
+  expect broken_by_edit("cy", "quit", game => {
+    force_player(edit game, 2, player => player.guesses.push(Guess { rival: 0, is_right: false }))
+  }).contains("no more guesses")
+}
+
+test "nothing that didn't happen is put on record" {
+  event: Event = each(:passed, :skipped, :bowed_out, :guessed(Guess { rival: 0, is_right: true }))
+  expect broken_by_edit(each("bo", "cy"), "started", game => force_remark(edit game, 1, event))
+    .contains("what happened")
+}
+
+test "a lost turn is put on record as what it was" {
+  late = noon + 2m
+  expect broken_by_edit("cy", "started", at: late, game => {
+    game.skip(2, 1, late)
+    force_remarks(edit game, [])
+  }).contains("what happened")
+
+  expect broken_by_edit("cy", "stuck", at: late, game => game.pass(1, late))
+    .contains("what happened")
+  expect broken_by_edit("bo", "stuck", at: late, game => game.skip(2, 1, late))
+    .contains("what happened")
+}
+
+test "each guess has one word, which is never rewritten" {
+  tried: List<Word> = each([], ["HEAP"], ["HEAT", "HEAP"])
+  expect broken_rule("cy", current => set_guessed_words(edit current, "quit", "cy", tried))
+    .contains("has one word")
 }
