@@ -9,11 +9,14 @@ pub fn Game.check_not_started(self) {
 
 // A new lobby for the same people, in which `host_id` has moved to the host's seat.
 pub fn Game.rematch(self, own_id: Str, host_id: Str, start: Word, pace: Pace, now: Moment) -> Game {
+  claim if succeeds { result.players.all(player => not player.is_ready) }
+
   if @phase is not :over(_) { fail calls.invalid("Finish this game before a rematch.") }
   var next = Game(host_id, start, pace, now)
   next.rematch_of = own_id
   for player in @players {
     invariant next.players.all(it => it.user_id == host_id or @seat_of(it.user_id) is not none)
+    invariant next.players.all(it => not it.is_ready)
 
     next.join(player.user_id, now)
   }

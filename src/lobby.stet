@@ -93,7 +93,16 @@ fn unseat(edit db: State, seated: access.Seated, player_id: Str, now: Moment) {
 export mutation cancel(user: User, edit db: State, game_id: Text) {
   game = access.as_host(db, user, game_id).game
   game.check_not_started()
-  for player in game.players { db.destinations.remove((game_id, player.user_id)) }
+  spec before = db.destinations
+  for done, player in game.players {
+    invariant every key: (Text, Text) {
+      is_removed = key.0 == game_id and game.players[..done].any(it => it.user_id == key.1)
+      if is_removed { db.destinations.row(key) is none } else { identical(db.destinations.row(key), before.row(key)) }
+    }
+
+    db.destinations.remove((game_id, player.user_id))
+  }
+
   db.games.remove(game_id)
 }
 

@@ -106,6 +106,10 @@ pub State is saved_state.Stored {
     kept_own_pick = tx.keeps_rule("only you choose your destination", own_pick)
     proved require kept_own_pick
 
+    own_removal = removes_only_own_destination(before, after, user_id)
+    kept_own_removal = tx.keeps_rule("nobody takes a seated rival's destination away", own_removal)
+    proved require kept_own_removal
+
     locked = changes_destinations_only_in_lobbies(before, after)
     kept_locked = tx.keeps_rule("destinations are locked once the game starts", locked)
     proved require kept_locked
@@ -236,5 +240,13 @@ pub State is saved_state.Stored {
     })
 
     tx.guard_rule("every announcement is true, and so is every win", is_fair)
+  }
+
+  // This also runs at a start, on the rows that an earlier release saved.
+  fn invariants(before: State, after: State, edit checks: saved_state.Checks) {
+    ready = keeps_readiness(before, after)
+    kept_ready = checks.keeps_rule("a player is ready just if their destination is saved", ready)
+    proved require kept_ready
+    proved require if before.is_valid() and checks.have_passed() { after.is_valid() }
   }
 }

@@ -94,11 +94,13 @@ fn broken_by_edit<E>(
   at: Moment = noon,
   make_edit: fn(edit Game) fails E,
 ) -> Text {
-  broken_rule(user_id, at: at, current => {
-    var game = current.games.get(game_id) else panic("the sample has that game")
-    make_edit(edit game)
-    current.games.put(game_id, game)
-  })
+  broken_rule(user_id, at: at, current => edit_game(edit current, game_id, make_edit))
+}
+
+fn edit_game<E>(edit current: State, game_id: Str, make_edit: fn(edit Game) fails E) {
+  var game = current.games.get(game_id) else panic("the sample has that game")
+  make_edit(edit game)
+  current.games.put(game_id, game)
 }
 
 test "only staff can set someone else's name" {
@@ -111,7 +113,11 @@ test "only its host opens or deletes a game, and only as a lobby" {
   (anns_game, rule) = (Game("ann", "COLD", :quick, noon), "only its host opens or deletes")
   expect broken_rule("ann", current => current.games.put("new", anns_game)) == ""
   expect broken_rule("bo", current => current.games.put("new", anns_game)).starts_with(rule)
-  expect broken_rule("ann", current => current.games.remove("lobby")) == ""
+  expect broken_rule("ann", current => {
+    current.games.remove("lobby")
+    for id in ["ann", "bo", "cy"] { current.destinations.remove(("lobby", id)) }
+  }) == ""
+
   expect broken_rule("bo", current => current.games.remove("lobby")).starts_with(rule)
   expect broken_rule("ann", current => current.games.remove("started")).starts_with(rule)
 }
@@ -133,7 +139,11 @@ test "only the host starts a game, calls it off or removes someone" {
   expect broken_by_edit("bo", "started", game => game.call_off(noon)).starts_with("only the host")
   expect broken_by_edit("ann", "lobby", game => game.begin(noon)) == ""
   expect broken_by_edit("bo", "lobby", game => game.begin(noon)).starts_with("only the host")
-  expect broken_by_edit(each("ann", "cy"), "lobby", game => game.unseat("cy", noon)) == ""
+  expect broken_rule(each("ann", "cy"), current => {
+    edit_game(edit current, "lobby", game => game.unseat("cy", noon))
+    current.destinations.remove(("lobby", "cy"))
+  }) == ""
+
   expect broken_by_edit("bo", "lobby", game => game.unseat("cy", noon)).starts_with("only the host")
 }
 
@@ -456,4 +466,27 @@ test "each guess has one word, which is never rewritten" {
   tried: List<Word> = each([], ["HEAP"], ["HEAT", "HEAP"])
   expect broken_rule("cy", current => set_guessed_words(edit current, "quit", "cy", tried))
     .contains("has one word")
+}
+
+test "nobody takes a seated rival's destination away" {
+  expect broken_rule(each("ann", "bo"), current => current.destinations.remove(("lobby", "cy")))
+    .contains("destination away")
+}
+
+test "a player is ready just if their destination is saved" {
+  rule = "a player is ready just if"
+  expect broken_rule("cy", current => current.destinations.remove(("lobby", "cy")))
+    .starts_with(rule)
+  expect broken_rule("di", current => set_destination(edit current, "lobby", "di", "WARM"))
+    .starts_with(rule)
+  expect broken_by_edit("cy", "lobby", game => game.unseat("cy", noon)).starts_with(rule)
+  expect broken_rule("ann", current => current.games.remove("lobby")).starts_with(rule)
+  expect broken_by_edit("di", "lobby", game => {
+    game.join("di", noon)
+    game.accept_destination(3, "WARM", noon)
+  }).starts_with(rule)
+
+  expect broken_by_edit("bo", "lobby", game => {
+    force_player(edit game, 2, player => { player.is_ready = false })
+  }).starts_with(rule)
 }

@@ -34,6 +34,15 @@ fn picks_only_own_destination(before: State, after: State, user_id: Str) -> Bool
   })
 }
 
+// The host removes another's only along with their seat.
+fn removes_only_own_destination(before: State, after: State, user_id: Str) -> Bool {
+  after.destinations.all_changes(before.destinations, ((game_id, owner_id), _, row) => {
+    if row is not none or owner_id == user_id { return true }
+    game = before.games.get(game_id) else return false
+    game.host_id() == user_id and after.games.get(game_id)?.seat_of(owner_id) is none
+  })
+}
+
 fn changes_destinations_only_in_lobbies(before: State, after: State) -> Bool {
   after.destinations.all_changes(before.destinations, ((game_id, _), _, _) => {
     before.games.get(game_id) is some(game) and game.phase is :lobby
@@ -44,4 +53,49 @@ fn saves_only_own_guessed_words(before: State, after: State, user_id: Str) -> Bo
   after.guessed_words.all_changes(before.guessed_words, ((_, owner_id), _, row) => {
     owner_id == user_id and row?.owner == owner_id
   })
+}
+
+// Whether this person has a destination of their own saved for the game if they're one of its ready
+// players, and none if they aren't.
+fn readiness_agrees(current: State, game_id: Str, user_id: Str) -> Bool {
+  is_ready = current.games.get(game_id) is some(game)
+    and game.players.any(player => player.user_id == user_id and player.is_ready)
+  match current.destinations.get((game_id, user_id)) {
+    some(stored) => is_ready and stored.owner == user_id
+    none => not is_ready
+  }
+}
+
+// Whether it still agrees for everyone whose game or destination has changed. A start's `before` is
+// empty, so there this tests everyone.
+fn keeps_readiness(before: State, after: State) -> Bool {
+  after.games.all_changes(before.games, (game_id, old_game, new_game) => {
+    (old_game?.players else []).all(it => still_agrees(before, after, game_id, it.user_id))
+      and (new_game?.players else []).all(it => still_agrees(before, after, game_id, it.user_id))
+  })
+    and after.destinations.all_changes(before.destinations, ((game_id, user_id), _, _) => {
+      still_agrees(before, after, game_id, user_id)
+    })
+}
+
+fn still_agrees(before: State, after: State, game_id: Str, user_id: Str) -> Bool {
+  readiness_agrees(after, game_id, user_id) or not readiness_agrees(before, game_id, user_id)
+}
+
+spec fn State.is_valid(self) -> Bool {
+  every game_id: Text {
+    every user_id: Text { readiness_agrees(self, game_id, user_id) }
+  }
+}
+
+pub proof fn new_state_is_valid() { claim State {}.is_valid() }
+
+// So the referee always finds the words that it needs.
+pub proof fn every_player_has_a_destination(current: State, game_id: Text) {
+  require current.is_valid()
+  claim if current.games.row(game_id) is some(game) and game.phase is not :lobby {
+    every player in game.players {
+      current.destinations.row((game_id, player.user_id))?.owner == player.user_id
+    }
+  }
 }
