@@ -16,6 +16,8 @@ pub fn force_player(edit game: Game, seat: Seat, make_edit: fn(edit Player)) {
   make_edit(edit game.players[seat])
 }
 
+pub fn swap_seats(edit game: Game, a: Seat, b: Seat) { game.players.swap(a, b) }
+
 pub fn force_turn(edit game: Game, make_edit: fn(edit Turn)) {
   var turn = game.turn() catch _ { panic("the game is being played") }
   make_edit(edit turn)

@@ -15,6 +15,14 @@ pub fn is_made_by_a_player(was: Game, now: Game, user_id: Str) -> Bool {
   was.seat_of(user_id) is not none or player_ids(now) == player_ids(was) + [user_id]
 }
 
+// You seat only yourself, and at the end, so the turns go in the order of joining.
+pub fn seats_in_order_of_joining(was: Game, now: Game, user_id: Str) -> Bool {
+  (earlier, ids) = (player_ids(was), player_ids(now))
+  ids == earlier
+    or ids == earlier + [user_id]
+    or any gone in 0..earlier.size { ids == earlier[..gone] + earlier[gone + 1..] }
+}
+
 pub fn keeps_its_setup(was: Game, now: Game) -> Bool {
   now.start == was.start
     and now.pace == was.pace

@@ -101,6 +101,11 @@ pub State is saved_state.Stored {
       tx.keeps_rule("once a game has started, nobody joins and it never reopens", closed)
     proved require kept_closed
 
+    seating =
+      all_edits(before, after, (was, now) => rules.seats_in_order_of_joining(was, now, user_id))
+    kept_seating = tx.keeps_rule("you seat only yourself, and nobody changes places", seating)
+    proved require kept_seating
+
     // Secrets
     own_pick = picks_only_own_destination(before, after, user_id)
     kept_own_pick = tx.keeps_rule("only you choose your destination", own_pick)

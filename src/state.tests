@@ -1,8 +1,8 @@
 // These tests break each rule in `State.rules` on purpose. The mutations never do, so nothing else
 // would notice if a rule were weakened or removed.
 import ./game {
-  Dispute, Ending, Guess, Opinion, force_pace, force_phase, force_player, force_remarks, Event,
-  Remark, force_remark, force_rematch_of, force_turn,
+  Dispute, Ending, Guess, Opinion, force_pace, force_phase, swap_seats, force_player, force_remarks,
+  Event, Remark, force_remark, force_rematch_of, force_turn,
 }
 
 const noon = Moment.epoch()
@@ -489,4 +489,19 @@ test "a player is ready just if their destination is saved" {
   expect broken_by_edit("bo", "lobby", game => {
     force_player(edit game, 2, player => { player.is_ready = false })
   }).starts_with(rule)
+}
+
+test "you seat only yourself, and nobody changes places" {
+  expect broken_by_edit(each("ann", "bo"), "lobby", game => game.join("di", noon))
+    .contains("seat only yourself")
+  expect broken_by_edit("cy", "lobby", game => swap_seats(edit game, 1, 2))
+    .contains("changes places")
+}
+
+test "a rematch is of a game that has finished" {
+  var rematch = Game("ann", "COLD", :quick, noon)
+  rematch.join("bo", noon)
+  force_rematch_of(edit rematch, "started")
+  expect broken_rule("ann", current => current.games.put("new", rematch))
+    .contains("only for their rematch")
 }

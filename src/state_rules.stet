@@ -23,7 +23,8 @@ fn seats_no_stranger(before: State, after: State) -> Bool {
     (none, some(lobby)) = (old_game, new_game) else return true
     earlier_id = lobby.rematch_of else return lobby.players.size == 1
     earlier = before.games.get(earlier_id) else return false
-    lobby.players.all(player => earlier.seat_of(player.user_id) is not none)
+    earlier.phase is :over(_)
+      and lobby.players.all(player => earlier.seat_of(player.user_id) is not none)
   })
 }
 
