@@ -31,7 +31,9 @@ pub fn word_after(start: Word, rungs: [Rung], count: Size) -> Word {
 pub fn current_word(start: Word, rungs: [Rung]) -> Word { word_after(start, rungs, rungs.size) }
 
 pub fn used_words(start: Word, rungs: [Rung]) -> List<Word> {
-  claim every word: Word { result.has(word) == (word == start or rungs.any(it => it.word == word)) }
+  claim every word: Word {
+    result.has(word) == (word == start or rungs.any(it => it.word == word))
+  }
 
   var used: List<Word> = [start]
   for rung in rungs { used.push(rung.word) }

@@ -42,8 +42,10 @@ test "nobody can tell which destination a rival has picked" with scenarios {
   set_time_limit(5m)
   is_started = each(false, true)
 
-  // A guess is meant to tell whether it's right.
-  two_worlds.run(play, except: ["POST /_calls/guesses/make"], worlds => {
+  // From a lobby, the test would start the game itself and then guess right, which is meant to
+  // tell. So there the scene sends the only guess.
+  meant_to_tell: List<Str> = if is_started { [] } else { ["POST /_calls/guesses/make"] }
+  two_worlds.run(play, except: meant_to_tell, worlds => {
     Friends { id, ann, bo, cy } = in_lobby()
     _ = worlds.secretly_either(
       owner: bo,
@@ -55,14 +57,26 @@ test "nobody can tell which destination a rival has picked" with scenarios {
     // Ann's word is the same as Bo's in one world, and she mustn't be able to tell.
     ann.send(Server.lobby.pick(id, "warm"))
     cy.send(Server.lobby.pick(id, "mint"))
+    _ = ann.post_call(Server.guesses.make(id, 1, "bake"))
     if not is_started { return }
 
-    // These moves are no nearer to either of Bo's words, and this guess is wrong in both worlds.
+    // These moves are no nearer to either of Bo's words.
     ann.send(Server.lobby.start(id))
     bo.send(Server.turns.move(id, "COLD", "COLT"))
     cy.send(Server.turns.move(id, "COLT", "MOLT"))
     ann.send(Server.turns.move(id, "MOLT", "MELT"))
-    _ = ann.send(Server.guesses.make(id, 1, "bare"))
+
+    // A right guess is meant to tell, so his rivals spend theirs on near misses. After that, even
+    // his own word has to be refused in the same way.
+    for word in ["bare", "bare", "ward", "beak", "bake"] {
+      _ = ann.post_call(Server.guesses.make(id, 1, word))
+    }
+
+    for (seat, word) in [
+      (2, "bake"), (0, "bake"), (1, "warms"), (1, "mint"), (1, "cake"), (1, "warm"),
+    ] {
+      _ = cy.post_call(Server.guesses.make(id, seat, word))
+    }
 
     // MERT and MEKT would each make Bo warmer in just one world, but neither is allowed.
     wait(2m)

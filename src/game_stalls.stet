@@ -41,7 +41,8 @@ pub fn Game.skip(edit self, asker: Seat, slow: Seat, now: Moment) {
 
   claim if succeeds {
     asker != slow
-      and @remarks == old @remarks + [Remark { seat: slow, event: :skipped, after_rungs: @rungs.size }]
+      and @remarks
+        == old @remarks + [Remark { seat: slow, event: :skipped, after_rungs: @rungs.size }]
       and (@phase is :over(:dead_end) or (@phase is :playing(next) and next.seat != slow))
   }
 
@@ -76,6 +77,7 @@ pub fn Game.call_off(edit self, now: Moment) {
 
 fn Game.end_turn_unplayed(edit self, now: Moment) {
   claim identical(self, Game { ..old self, phase: @phase })
+
   // If that ends the game, then everyone who is still in the race has had a turn at this dead end.
   claim if succeeds and @phase is :over(ending) {
     ending is :dead_end

@@ -2,8 +2,9 @@
 import calls
 import server/backend { Tx, User }
 import server/private_rows { Private }
+import ../share/words { Word }
 import ./access
-import ./game { Seat }
+import ./game { Guess, Seat }
 import ./lobby { read_word }
 import ./referee
 import ./state { GuessedWords, State }
@@ -21,13 +22,17 @@ export mutation make(
   seated.game.check_guess(seated.seat, rival)
   word = read_word(guess, "guess")
   var tried = access.guessed_words(db, user, game_id, user.id)
-  for index, earlier in seated.game.players[seated.seat].guesses {
+  check_untried(seated.game.players[seated.seat].guesses, tried, rival, word)
+  tried.push(word)
+  db.guessed_words.put((game_id, user.id), Private(user.id, GuessedWords { words: tried }))
+  referee.judge_guess(edit db, seated, rival, word, tx.now)
+}
+
+// `tried` has the word of each guess.
+fn check_untried(guesses: [Guess], tried: [Word], rival: Seat, word: Word) {
+  for index, earlier in guesses {
     if earlier.rival == rival and tried[index] == word {
       fail calls.invalid("You've already tried {word} on them.", field: "guess")
     }
   }
-
-  tried.push(word)
-  db.guessed_words.put((game_id, user.id), Private(user.id, GuessedWords { words: tried }))
-  referee.judge_guess(edit db, seated, rival, word, tx.now)
 }

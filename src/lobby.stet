@@ -97,7 +97,11 @@ export mutation cancel(user: User, edit db: State, game_id: Text) {
   for done, player in game.players {
     invariant every key: (Text, Text) {
       is_removed = key.0 == game_id and game.players[..done].any(it => it.user_id == key.1)
-      if is_removed { db.destinations.row(key) is none } else { identical(db.destinations.row(key), before.row(key)) }
+      if is_removed {
+        db.destinations.row(key) is none
+      } else {
+        identical(db.destinations.row(key), before.row(key))
+      }
     }
 
     db.destinations.remove((game_id, player.user_id))

@@ -53,7 +53,8 @@ fn may_rule(game: Game, user_id: Str, word: Word) -> Bool {
     and not (is_own_word and dispute.opinions.is_empty())
 }
 
-// A dispute lasts until there's a ruling, its player takes it back, or the turn or the game is over.
+// A dispute lasts until there's a ruling, its player takes it back, or the turn or the game is
+// over.
 pub fn clears_no_dispute_of_another(was: Game, now: Game, user_id: Str) -> Bool {
   :playing(turn) = was.phase else return true
   word = disputed_word(was) else return true

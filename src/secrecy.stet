@@ -1,8 +1,13 @@
 // Proofs that a game's screen gives no secret away. Each runs the query, changes one of someone
-// else's secrets, and runs it again. Nothing calls them.
-import server/backend { User }
+// else's secrets, and runs it again. Nothing calls them. The part does the same for mutations.
+part secrecy_changes
+
+import server/backend { Tx, User }
 import server/private_rows { Private }
+import ../share/words { Word }
+import ./game { Seat }
 import ./game_view
+import ./guesses
 import ./state { Destination, GuessedWords, State }
 
 // A refusal could give a secret away too, so it's compared as well.

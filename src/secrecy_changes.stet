@@ -1,0 +1,80 @@
+// Proofs that a mutation gives no secret away. Each makes the same call in two worlds, which differ
+// only in a rival's secrets, and compares the replies, the refusals and all else that's saved.
+part of secrecy
+
+pub data Secrets { destination: Word, guessed: List<Word> }
+
+// What one rival is hiding in one game, in each of the two worlds.
+pub data Rival { game_id: Text, id: Text, one: Secrets, other: Secrets }
+
+// Makes a call in the world where the rival has these secrets. Returns how it went, and the rows
+// that it left.
+inline fn call_in_world<T, E>(
+  db: State,
+  edit tx: Tx,
+  rival: Rival,
+  secrets: Secrets,
+  call: fn(edit State, edit Tx) -> T fails E,
+) -> (Outcome<T, E>, State) {
+  var world = copy db
+  key = (rival.game_id, rival.id)
+  world.destinations.put(key, Private(rival.id, Destination { word: secrets.destination }))
+  world.guessed_words.put(key, Private(rival.id, GuessedWords { words: secrets.guessed }))
+  reply = call(edit world, edit tx) catch failure { return (:refused(failure), world) }
+  (:replied(reply), world)
+}
+
+// Whether the worlds still differ only in that rival's secrets.
+spec fn look_alike(one: State, other: State, rival: Rival) -> Bool {
+  State { names, games, destinations, guessed_words } = one  // A new table has to be listed here.
+  identical(names, other.names) and identical(games, other.games) and every key: (Text, Text) {
+    (key.0 == rival.game_id and key.1 == rival.id)
+      or (identical(destinations.row(key), other.destinations.row(key))
+        and identical(guessed_words.row(key), other.guessed_words.row(key)))
+  }
+}
+
+// The worlds can be told apart only by a guess that's spent on that rival, and is right in just one
+// of them. So a refusal never tells, and nor does a near miss.
+pub fn a_guess_tells_only_right_or_wrong(
+  db: State,
+  user: User,
+  edit tx: Tx,
+  rival: Rival,
+  game_id: Text,
+  seat: Seat,
+  guess: Text,
+) -> ProofOnly<Bool> fails nothing {
+  claim result
+
+  if rival.id == user.id { return proof_only(true) }
+  (in_one, one) = call_in_world(db, edit tx, rival, rival.one, (world, change) => {
+    guesses.make(user, edit world, edit change, game_id, seat, guess)
+  })
+
+  (in_other, other) = call_in_world(db, edit tx, rival, rival.other, (world, change) => {
+    guesses.make(user, edit world, edit change, game_id, seat, guess)
+  })
+
+  prove (in_one is :refused(_)) == (in_other is :refused(_))
+
+  is_aimed =
+    game_id == rival.game_id and db.games.get(game_id)?.players.get(seat)?.user_id == rival.id
+  is_right = words.parse(guess) == rival.one.destination
+  if is_aimed
+      and in_one is :replied(verdict)
+      and is_right != (words.parse(guess) == rival.other.destination) {
+    is_spent = guesses_made(one, game_id, user) == guesses_made(db, game_id, user) + 1
+    return proof_only(verdict == is_right and is_spent)
+  }
+
+  prove identical(in_one, in_other)
+  prove identical(one.games, other.games)
+  proof_only(identical(in_one, in_other) and look_alike(one, other, rival))
+}
+
+fn guesses_made(db: State, game_id: Str, user: User) -> Size {
+  game = db.games.get(game_id) else return 0
+  seat = game.seat_of(user.id) else return 0
+  game.players[seat].guesses.size
+}
