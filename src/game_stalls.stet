@@ -23,6 +23,12 @@ fn Game.is_at_dead_end(self) -> Bool {
 
 // A free pass would let a player avoid ever helping a rival.
 pub fn Game.pass(edit self, seat: Seat, now: Moment) {
+  claim succeeds
+    == (old @phase is :playing(turn)
+      and turn.seat == seat
+      and turn.dispute is none
+      and has_no_way_on(@start, @rungs))
+
   @check_free_to_move(seat)
   if not @is_at_dead_end() {
     fail calls.invalid("There's still a word to play, so you can't pass.")
@@ -56,6 +62,7 @@ pub fn Game.skip(edit self, asker: Seat, slow: Seat, now: Moment) {
 
 pub fn Game.bow_out(edit self, seat: Seat, now: Moment) {
   require seat < @players.size
+  claim succeeds == (old @phase is :playing(_) and not old @players[seat].has_bowed_out)
 
   turn = @turn()
   if @players[seat].has_bowed_out { fail calls.invalid("You've already bowed out.") }

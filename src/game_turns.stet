@@ -42,6 +42,7 @@ fn Game.check_next_word(self, word: Word) {
 // Plays a word for whoever has the turn. `destinations` has one for each seat.
 pub fn Game.climb(edit self, word: Word, destinations: [Word], now: Moment) {
   require destinations.size == @players.size
+  claim if succeeds { @is_one_move_on(old self, word, now) }
   claim if succeeds {
     @rungs.size == old @rungs.size + 1 and @current_word() == word
   }
@@ -57,10 +58,6 @@ pub fn Game.climb(edit self, word: Word, destinations: [Word], now: Moment) {
     every seat, destination in destinations {
       @winners().has(seat) == (destination == word and not @players[seat].has_bowed_out)
     }
-  }
-
-  claim if succeeds and @phase is :playing(next) {
-    old @phase is :playing(played) and follows(@players, played.seat, next.seat)
   }
 
   turn = @turn()
@@ -79,8 +76,28 @@ pub fn Game.climb(edit self, word: Word, destinations: [Word], now: Moment) {
   @updated = now
 }
 
+// Whether this is `was` after `word`. That leaves open only each seat's shift, and whether it won.
+pub spec fn Game.is_one_move_on(self, was: Game, word: Word, now: Moment) -> Bool {
+  :playing(turn) = was.phase else return false
+  rung = @rungs.last() else return false
+  (@start, @pace, @rematch_of, @updated) == (was.start, was.pace, was.rematch_of, now)
+    and @players == was.players
+    and @remarks == was.remarks
+    and @rungs == was.rungs + [rung]
+    and (rung.word, rung.seat, rung.shifts.size) == (word, turn.seat, @players.size)
+    and match @phase {
+      :playing(next) =>
+        next == Turn { seat: next.seat, began: now } and follows(@players, turn.seat, next.seat)
+      :over(:reached(seats)) => not seats.is_empty()
+        and seats.all(seat => seat < @players.size)
+        and every i in 1..seats.size { seats[i - 1] < seats[i] }
+      else => false
+    }
+}
+
 fn Game.arrivals(self, word: Word, destinations: [Word]) -> List<Seat> {
   require destinations.size == @players.size
+  claim every i in 1..result.size { result[i - 1] < result[i] }
   claim every seat: Seat {
     result.has(seat)
       == (seat < destinations.size

@@ -1,14 +1,18 @@
 // Proofs that a game's screen gives no secret away. Each runs the query, changes one of someone
-// else's secrets, and runs it again. Nothing calls them. The part does the same for mutations.
+// else's secrets, and runs it again. Nothing calls them. The parts do the same for mutations.
 part secrecy_changes
+part secrecy_steps
 
 import server/backend { Tx, User }
 import server/private_rows { Private }
 import ../share/words { Word }
+import ./disputes
 import ./game { Seat }
 import ./game_view
 import ./guesses
+import ./lobby
 import ./state { Destination, GuessedWords, State }
+import ./turns
 
 // A refusal could give a secret away too, so it's compared as well.
 type Outcome<T, E> = replied(T) | refused(E)

@@ -7,6 +7,9 @@ pub data Secrets { destination: Word, guessed: List<Word> }
 // What one rival is hiding in one game, in each of the two worlds.
 pub data Rival { game_id: Text, id: Text, one: Secrets, other: Secrets }
 
+// Any rows, any caller, the game that the call names, and any rival in that game or another.
+pub data Trial { db: State, user: User, game_id: Text, rival: Rival }
+
 // Makes a call in the world where the rival has these secrets. Returns how it went, and the rows
 // that it left.
 inline fn call_in_world<T, E>(
@@ -37,16 +40,14 @@ spec fn look_alike(one: State, other: State, rival: Rival) -> Bool {
 // The worlds can be told apart only by a guess that's spent on that rival, and is right in just one
 // of them. So a refusal never tells, and nor does a near miss.
 pub fn a_guess_tells_only_right_or_wrong(
-  db: State,
-  user: User,
+  trial: Trial,
   edit tx: Tx,
-  rival: Rival,
-  game_id: Text,
   seat: Seat,
   guess: Text,
 ) -> ProofOnly<Bool> fails nothing {
   claim result
 
+  Trial { db, user, game_id, rival } = trial
   if rival.id == user.id { return proof_only(true) }
   (in_one, one) = call_in_world(db, edit tx, rival, rival.one, (world, change) => {
     guesses.make(user, edit world, edit change, game_id, seat, guess)
@@ -65,11 +66,14 @@ pub fn a_guess_tells_only_right_or_wrong(
       and in_one is :replied(verdict)
       and is_right != (words.parse(guess) == rival.other.destination) {
     is_spent = guesses_made(one, game_id, user) == guesses_made(db, game_id, user) + 1
+    prove is_spent
+    prove verdict == is_right
     return proof_only(verdict == is_right and is_spent)
   }
 
   prove identical(in_one, in_other)
   prove identical(one.games, other.games)
+  prove look_alike(one, other, rival)
   proof_only(identical(in_one, in_other) and look_alike(one, other, rival))
 }
 
@@ -77,4 +81,38 @@ fn guesses_made(db: State, game_id: Str, user: User) -> Size {
   game = db.games.get(game_id) else return 0
   seat = game.seat_of(user.id) else return 0
   game.players[seat].guesses.size
+}
+
+pub fn moving(trial: Trial, edit tx: Tx, from: Text, to: Text) -> ProofOnly<Bool> fails nothing {
+  claim result
+
+  tells_nothing_unless_played(trial, edit tx, (world, change) => {
+    turns.move(trial.user, edit world, edit change, trial.game_id, from, to)
+  })
+}
+
+pub fn allowing(trial: Trial, edit tx: Tx, word: Text) -> ProofOnly<Bool> fails nothing {
+  claim result
+
+  tells_nothing_unless_played(trial, edit tx, (world, change) => {
+    disputes.allow(trial.user, edit world, edit change, trial.game_id, word)
+  })
+}
+
+// The reply is the same in both worlds, and so is all that's saved unless the word joins the
+// ladder. So a word that's refused or disputed tells nothing. `referee.play_word` claims all that's
+// saved for one that's played.
+inline fn tells_nothing_unless_played<E>(
+  trial: Trial,
+  edit tx: Tx,
+  call: fn(edit State, edit Tx) fails E,
+) -> ProofOnly<Bool> {
+  Trial { db, user, game_id, rival } = trial
+  if rival.id == user.id { return proof_only(true) }
+  (in_one, one) = call_in_world(db, edit tx, rival, rival.one, call)
+  (in_other, other) = call_in_world(db, edit tx, rival, rival.other, call)
+  prove (in_one is :refused(_)) == (in_other is :refused(_))
+  prove identical(in_one, in_other)
+  is_played = one.games.get(game_id)?.rungs.size != db.games.get(game_id)?.rungs.size
+  proof_only(identical(in_one, in_other) and (is_played or look_alike(one, other, rival)))
 }

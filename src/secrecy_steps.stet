@@ -1,0 +1,121 @@
+// The other calls that change a game tell nothing at all. Add a proof here for each new one. They
+// take too long as cases of one function.
+part of secrecy
+
+inline fn tells_nothing<E>(
+  trial: Trial,
+  edit tx: Tx,
+  call: fn(edit State, edit Tx) fails E,
+) -> ProofOnly<Bool> {
+  Trial { db, user, rival, .. } = trial
+  if rival.id == user.id { return proof_only(true) }
+  (in_one, one) = call_in_world(db, edit tx, rival, rival.one, call)
+  (in_other, other) = call_in_world(db, edit tx, rival, rival.other, call)
+  prove identical(in_one, in_other)
+  proof_only(identical(in_one, in_other) and look_alike(one, other, rival))
+}
+
+pub fn joining(trial: Trial, edit tx: Tx) -> ProofOnly<Bool> fails nothing {
+  claim result
+
+  tells_nothing(trial, edit tx, (world, change) => {
+    lobby.join(trial.user, edit world, edit change, trial.game_id)
+  })
+}
+
+pub fn picking(trial: Trial, edit tx: Tx, word: Text) -> ProofOnly<Bool> fails nothing {
+  claim result
+
+  tells_nothing(trial, edit tx, (world, change) => {
+    lobby.pick(trial.user, edit world, edit change, trial.game_id, word)
+  })
+}
+
+pub fn leaving(trial: Trial, edit tx: Tx) -> ProofOnly<Bool> fails nothing {
+  claim result
+
+  tells_nothing(trial, edit tx, (world, change) => {
+    lobby.leave(trial.user, edit world, edit change, trial.game_id)
+  })
+}
+
+pub fn removing(trial: Trial, edit tx: Tx, id: Text) -> ProofOnly<Bool> fails nothing {
+  claim result
+
+  tells_nothing(trial, edit tx, (world, change) => {
+    lobby.remove(trial.user, edit world, edit change, trial.game_id, id)
+  })
+}
+
+pub fn canceling(trial: Trial, edit tx: Tx) -> ProofOnly<Bool> fails nothing {
+  claim result
+
+  tells_nothing(trial, edit tx, (world, _) => {
+    lobby.cancel(trial.user, edit world, trial.game_id)
+  })
+}
+
+pub fn starting(trial: Trial, edit tx: Tx) -> ProofOnly<Bool> fails nothing {
+  claim result
+
+  tells_nothing(trial, edit tx, (world, change) => {
+    lobby.start(trial.user, edit world, edit change, trial.game_id)
+  })
+}
+
+pub fn passing(trial: Trial, edit tx: Tx) -> ProofOnly<Bool> fails nothing {
+  claim result
+
+  tells_nothing(trial, edit tx, (world, change) => {
+    turns.pass(trial.user, edit world, edit change, trial.game_id)
+  })
+}
+
+pub fn skipping(trial: Trial, edit tx: Tx, slow: Seat) -> ProofOnly<Bool> fails nothing {
+  claim result
+
+  tells_nothing(trial, edit tx, (world, change) => {
+    turns.skip(trial.user, edit world, edit change, trial.game_id, slow)
+  })
+}
+
+pub fn bowing_out(trial: Trial, edit tx: Tx) -> ProofOnly<Bool> fails nothing {
+  claim result
+
+  tells_nothing(trial, edit tx, (world, change) => {
+    turns.bow_out(trial.user, edit world, edit change, trial.game_id)
+  })
+}
+
+pub fn calling_off(trial: Trial, edit tx: Tx) -> ProofOnly<Bool> fails nothing {
+  claim result
+
+  tells_nothing(trial, edit tx, (world, change) => {
+    turns.call_off(trial.user, edit world, edit change, trial.game_id)
+  })
+}
+
+pub fn opining(trial: Trial, edit tx: Tx, word: Text, is_in_favor: Bool) -> ProofOnly<Bool>
+    fails nothing {
+  claim result
+
+  tells_nothing(trial, edit tx, (world, change) => {
+    disputes.give_opinion(trial.user, edit world, edit change, trial.game_id, word, is_in_favor)
+  })
+}
+
+pub fn taking_back(trial: Trial, edit tx: Tx, word: Text) -> ProofOnly<Bool> fails nothing {
+  claim result
+
+  tells_nothing(trial, edit tx, (world, change) => {
+    disputes.take_back(trial.user, edit world, edit change, trial.game_id, word)
+  })
+}
+
+pub fn rejecting(trial: Trial, edit tx: Tx, word: Text) -> ProofOnly<Bool> fails nothing {
+  claim result
+
+  tells_nothing(trial, edit tx, (world, change) => {
+    disputes.reject(trial.user, edit world, edit change, trial.game_id, word)
+  })
+}
