@@ -18,6 +18,14 @@ export mutation make(
   rival: Seat,
   guess: Text,
 ) -> Bool {
+  claim if succeeds {
+    (old db).games.row(game_id) is some(game)
+      and words.parse(guess) is some(word)
+      and rival < game.players.size
+      and result
+        == (referee.saved_destination(old db, game_id, game.players[rival].user_id) == word)
+  }
+
   seated = access.as_player(db, user, game_id)
   seated.game.check_guess(seated.seat, rival)
   word = read_word(guess, "guess")

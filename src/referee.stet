@@ -36,6 +36,14 @@ pub fn play_word(edit db: State, game_id: Str, take game: Game, word: Word, now:
 
 // Spends one of a player's guesses, saves the game, and returns whether they were right.
 pub fn judge_guess(edit db: State, guesser: Seated, rival: Seat, word: Word, now: Moment) -> Bool {
+  // The verdict agrees with the rival's saved destination, and it's the one that's recorded.
+  claim if succeeds {
+    result == (saved_destination(db, guesser.id, guesser.game.players[rival].user_id) == word)
+      and db.games.row(guesser.id) is some(saved)
+      and saved.players[guesser.seat].guesses
+        == guesser.game.players[guesser.seat].guesses + [Guess { rival, is_right: result }]
+  }
+
   var game = guesser.game
   is_right = word == destination_of(db, guesser.id, game.players[rival].user_id)
   game.record_guess(guesser.seat, Guess { rival, is_right }, now)
@@ -50,6 +58,6 @@ fn destination_of(db: State, game_id: Str, user_id: Str) -> Word {
   stored.read(private_rows.read_as(user_id))?.word else panic("a destination is its player's")
 }
 
-spec fn saved_destination(db: State, game_id: Str, user_id: Str) -> Word? {
+pub spec fn saved_destination(db: State, game_id: Str, user_id: Str) -> Word? {
   db.destinations.row((game_id, user_id))?.read(private_rows.read_as(user_id))?.word
 }

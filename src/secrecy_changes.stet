@@ -37,8 +37,8 @@ spec fn look_alike(one: State, other: State, rival: Rival) -> Bool {
   }
 }
 
-// The worlds can be told apart only by a guess that's spent on that rival, and is right in just one
-// of them. So a refusal never tells, and nor does a near miss.
+// The worlds can be told apart only by a guess that's spent, and is right in just one of them. So a
+// refusal never tells, and nor does a near miss. `guesses.make` claims that its verdict is true.
 pub fn a_guess_tells_only_right_or_wrong(
   trial: Trial,
   edit tx: Tx,
@@ -59,16 +59,8 @@ pub fn a_guess_tells_only_right_or_wrong(
 
   prove (in_one is :refused(_)) == (in_other is :refused(_))
 
-  is_aimed =
-    game_id == rival.game_id and db.games.get(game_id)?.players.get(seat)?.user_id == rival.id
-  is_right = words.parse(guess) == rival.one.destination
-  if is_aimed
-      and in_one is :replied(verdict)
-      and is_right != (words.parse(guess) == rival.other.destination) {
-    is_spent = guesses_made(one, game_id, user) == guesses_made(db, game_id, user) + 1
-    prove is_spent
-    prove verdict == is_right
-    return proof_only(verdict == is_right and is_spent)
+  if (in_one, in_other) is (:replied(true), :replied(false)) | (:replied(false), :replied(true)) {
+    return proof_only(is_a_guess_spent(db, one, game_id, user))
   }
 
   prove identical(in_one, in_other)
@@ -77,10 +69,10 @@ pub fn a_guess_tells_only_right_or_wrong(
   proof_only(identical(in_one, in_other) and look_alike(one, other, rival))
 }
 
-fn guesses_made(db: State, game_id: Str, user: User) -> Size {
-  game = db.games.get(game_id) else return 0
-  seat = game.seat_of(user.id) else return 0
-  game.players[seat].guesses.size
+fn is_a_guess_spent(before: State, after: State, game_id: Str, user: User) -> Bool {
+  was = before.games.get(game_id) else return false
+  seat = was.seat_of(user.id) else return false
+  after.games.get(game_id)?.players.get(seat)?.guesses.size == was.players[seat].guesses.size + 1
 }
 
 pub fn moving(trial: Trial, edit tx: Tx, from: Text, to: Text) -> ProofOnly<Bool> fails nothing {
