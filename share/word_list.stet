@@ -3,15 +3,25 @@ import ./words { Word }
 
 const listing: Str = embed "word_list.txt"
 
-// In alphabetical order.
-pub const common_words: List<Word> = read_words(listing)
+// A list that's out of alphabetical order fails the build.
+pub type SortedWords = List<Word> where every i in 1..it.size { it[i - 1] < it[i] }
+
+pub const common_words: SortedWords = SortedWords(read_words(listing))
 
 fn read_words(text: Str) -> List<Word> {
   text.words().list().map(word => Word.of(word) else panic("{word} can't be in the word list"))
 }
 
 pub fn is_listed(word: Word) -> Bool {
-  common_words.get(common_words.partition_point(listed => listed < word)) == word
+  claim result == common_words.has(word)
+
+  is_among(common_words, word)
+}
+
+fn is_among(list: SortedWords, word: Word) -> Bool {
+  claim result == list.has(word)
+
+  list.get(list.partition_point(listed => listed < word)) == word
 }
 
 // The listed words that could follow `word`, apart from those that are `used`.

@@ -1,4 +1,4 @@
-// Proofs that a game's screen gives no secret away. Each runs the query, changes one of someone
+// Proofs that the queries give no secret away. Each runs a query, changes one of someone
 // else's secrets, and runs it again. Nothing calls them. The parts do the same for mutations.
 part secrecy_changes
 part secrecy_steps
@@ -10,7 +10,9 @@ import ./disputes
 import ./game { Seat }
 import ./game_view
 import ./guesses
+import ./home
 import ./lobby
+import ./rivalries
 import ./state { Destination, GuessedWords, State }
 import ./turns
 
@@ -55,4 +57,23 @@ pub fn hides_guessed_words(
   db.guessed_words.put((game_id, rival_id), other)
   after = outcome(() => game_view.get(user, db, asked_id))
   proof_only(identical(before, after))
+}
+
+// The other queries about games don't depend on anyone's secrets, even once a game is over.
+pub fn lists_tell_nothing(trial: Trial) -> ProofOnly<Bool> fails nothing {
+  claim result
+
+  Trial { db, user, game_id, rival } = trial
+  (one, other) = (world_with(db, rival, rival.one), world_with(db, rival, rival.other))
+  invitation_one = outcome(() => lobby.invitation(user, one, game_id))
+  invitation_other = outcome(() => lobby.invitation(user, other, game_id))
+  games_one = outcome(() => home.games(user, one))
+  games_other = outcome(() => home.games(user, other))
+  rivalries_one = outcome(() => rivalries.list(user, one))
+  rivalries_other = outcome(() => rivalries.list(user, other))
+  proof_only(
+    identical(invitation_one, invitation_other)
+      and identical(games_one, games_other)
+      and identical(rivalries_one, rivalries_other)
+  )
 }

@@ -10,6 +10,14 @@ pub data Rival { game_id: Text, id: Text, one: Secrets, other: Secrets }
 // Any rows, any caller, the game that the call names, and any rival in that game or another.
 pub data Trial { db: State, user: User, game_id: Text, rival: Rival }
 
+inline fn world_with(db: State, rival: Rival, secrets: Secrets) -> State {
+  var world = copy db
+  key = (rival.game_id, rival.id)
+  world.destinations.put(key, Private(rival.id, Destination { word: secrets.destination }))
+  world.guessed_words.put(key, Private(rival.id, GuessedWords { words: secrets.guessed }))
+  world
+}
+
 // Makes a call in the world where the rival has these secrets. Returns how it went, and the rows
 // that it left.
 inline fn call_in_world<T, E>(
@@ -19,10 +27,7 @@ inline fn call_in_world<T, E>(
   secrets: Secrets,
   call: fn(edit State, edit Tx) -> T fails E,
 ) -> (Outcome<T, E>, State) {
-  var world = copy db
-  key = (rival.game_id, rival.id)
-  world.destinations.put(key, Private(rival.id, Destination { word: secrets.destination }))
-  world.guessed_words.put(key, Private(rival.id, GuessedWords { words: secrets.guessed }))
+  var world = world_with(db, rival, secrets)
   reply = call(edit world, edit tx) catch failure { return (:refused(failure), world) }
   (:replied(reply), world)
 }
