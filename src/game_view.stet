@@ -35,6 +35,11 @@ pub data GameView {
 
 // Gives none unless the user is one of the game's players.
 export query get(user: User, db: State, game_id: Text) -> GameView? {
+  claim if succeeds {
+    (result is not none)
+      == (db.games.row(game_id) is some(saved) and saved.players.any(it => it.user_id == user.id))
+  }
+
   seated = try access.find_seat(db, user, game_id)
   game = seated.game
   players = List.filled_by(

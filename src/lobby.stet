@@ -49,6 +49,10 @@ pub data Invitation { start: Word, pace: Pace, players: List<Text>, is_full: Boo
 
 // Gives none once the game has started.
 export query invitation(_user: User, db: State, game_id: Text) -> Invitation? {
+  claim if succeeds {
+    (result is not none) == (db.games.row(game_id)?.phase is some(:lobby))
+  }
+
   game = try access.invitation(db, game_id)
   Invitation {
     start: game.start,

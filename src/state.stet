@@ -213,7 +213,8 @@ pub State is saved_state.Stored {
       after.games.get(game_id) is some(game) and words.warmth(game.start, picked.word) == 0
     })
 
-    tx.guard_rule("a destination shares no position with the starting word", start_cold)
+    kept_cold = tx.keeps_rule("a destination shares no position with the starting word", start_cold)
+    proved require kept_cold
 
     words_kept = guessed_words.all_changes(
       before.guessed_words,

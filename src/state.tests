@@ -1,8 +1,8 @@
 // These tests break each rule in `State.rules` on purpose. The mutations never do, so nothing else
 // would notice if a rule were weakened or removed.
 import ./game {
-  Dispute, Ending, Guess, Opinion, force_pace, force_phase, swap_seats, force_player, force_remarks,
-  Event, Remark, force_remark, force_rematch_of, force_turn,
+  Dispute, Ending, Event, Guess, Opinion, Remark, force_pace, force_phase, force_player,
+  force_remark, force_remarks, force_rematch_of, force_turn, swap_seats,
 }
 
 const noon = Moment.epoch()
