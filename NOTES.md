@@ -6,6 +6,7 @@ The brief leaves these open. Each says what the app does today.
 - **Which words are disputed?** Any that isn't in the app's list of common words. It waits for the host before anything is announced, since a clue can't be taken back. A listed word can't be disputed.
 - **Does a destination have to be a real word?** No. The host can't rule on a word that's hidden from them, and the list is too short to be the judge. The page warns whoever picks an unlisted one, and everyone sees it when the game ends.
 - **Does the host play?** Yes, since the brief counts them among the rivals. They rule on their own words too, but only once a rival has had their say.
+- **Does the clock stop for a dispute?** No, so that an absent host can't hold a game up. Once the time is up, any rival may skip the turn, which drops the word with no ruling. That includes the host, who could have ruled.
 - **When may you guess, and who sees it?** At any time during play, without using your turn. Everyone sees whose word you tried and whether you were right, but not the word.
 - **What if two people pick the same destination?** That's allowed, since a refusal would give the word away. If it's reached, they both win.
 
@@ -19,16 +20,19 @@ Who may see and do what:
 Destinations:
 - Nobody else, not even the host, sees your destination or the words that you guessed until the game is over. They learn only what the announcements and their guesses tell them.
 - Only you choose your destination. It has four letters, and shares no position with the starting word.
-- Once the game starts, no destination changes, and nobody joins. The starting word never changes.
+- Once the game starts, no destination changes, and nobody joins. The starting word and the pace never change.
+- A player is ready just if their destination is saved. Nobody else removes it while they keep their seat.
 
 Play:
 - Only the player whose turn it is can put a word forward.
 - Every move changes exactly one letter, and never repeats an earlier word, including the starting word.
 - Every move says truly who got warmer and who got colder. Warmth counts only letters that match in the same position.
-- A disputed word reveals nothing unless the host allows it.
+- Nobody is skipped while they still have time.
+- A disputed word reveals nothing unless the host allows it. Nobody gives another's opinion on one.
 - Nobody gets more than three guesses, or spends someone else's.
 - You win when your word is reached, whoever played it, or when you've named two different rivals' words. There's no other way to win.
-- What's been played is never rewritten, and a finished game never changes.
+- A game ends with no winner only if it's called off, deserted, or everyone is stuck at a dead end.
+- What's been played is never rewritten, including rulings, passes, skips and bowing out. A finished game never changes.
 
 ## Other rules
 - A game has 3 to 8 players, since each needs two rivals to name. It can start once all of them have picked a destination, which they can change until then.

@@ -10,29 +10,42 @@ Create an account with the code that's printed, host a game, and send its link t
 
 ## What's proved
 For every mutation, including any that's added later:
-- Every move changes exactly one letter, and no word comes twice. What's been played is never rewritten, and a finished game never changes.
-- Only the player whose turn it is plays a word or puts one forward, and an unlisted word is played only by the host's ruling. Looking a word up in the list is only tested.
-- Only you choose your destination. Once the game starts, no destination changes and nobody joins.
-- Nobody has more than three guesses, or spends someone else's. A win by guessing takes right guesses at two different rivals.
-- Only the host starts a game, calls it off or removes someone. A stranger can't change a game without joining its lobby.
-- Nobody is skipped while they still have time, or bowed out by someone else.
+- **Seats.** Only the host starts a game, calls it off or removes someone. You seat only yourself, unless you host a rematch, and nobody changes places. A stranger can't change a game without joining its lobby. The starting word and the pace never change.
+- **Destinations.** Only you choose yours, and it shares no position with the starting word. You're ready just if it's saved, and nobody else removes it while you keep your seat. A game starts with at least three players, who all have one. After that, no destination changes and nobody joins.
+- **Moves.** Every move changes exactly one letter, and no word comes twice. Only the player whose turn it is plays a word or puts one forward. Turns go round the table in order, leaving out whoever has bowed out.
+- **The clock.** Nobody is skipped while they still have time. A turn's clock starts with the turn, and starts again only if its word is rejected. You can pass only when no listed word can be played, and nobody else can bow you out.
+- **Disputes.** An unlisted word is played only by the host's ruling. Only the host allows or rejects a word, and their own only after a rival's say. Nobody gives or removes another's opinion. A dispute lasts until it's ruled on or taken back, or its turn or game is over. A listed word isn't disputed, and nor is one that was rejected.
+- **Guesses.** Nobody has more than three, spends someone else's, or guesses after bowing out. Right guesses at two different rivals end the game, and a win by guessing takes those.
+- **Endings,** which reveal every word. A game ends with no winner only if the host calls it off, one player is left, or everyone left has lost a turn at a word with no listed way on. A win by arrival takes a new move. That it's the winner's word is under "checked on every save".
+- **The past.** No move, guess, ruling, pass, skip or bowing out is erased or undone, and a finished game never changes. Each ruling, pass, skip and bowing out that's on record did happen.
 
-For the functions that decide:
-- Until a game is over, what the server sends for its screen doesn't depend on a rival's saved destination or guessed words, beyond what's been announced. That the other calls keep them too is only tested.
-- Given everyone's destinations, a move's announcements are true, and its winners are just those whose word it is and who haven't bowed out.
-- In the lobby, a destination is accepted just if it shares no position with the starting word.
+For the calls that exist today:
+- A move's announcements agree with the saved destinations, and its winners are just those whose word it is and who haven't bowed out. A guess's verdict agrees with its rival's saved destination.
+- A game's screen is sent just to its players, and its invitation just until it starts.
+- Until a game is over, its screen doesn't depend on a rival's destination or guessed words, beyond what's been announced. Invitations and the first screen's lists never do.
+- A guess tells only whether it's right, and only if it's spent. Its refusals don't depend on a rival's secrets, and all wrong guesses look alike.
+- The reply to a move or a ruling doesn't depend on them, and nor does what's saved unless the word is played. For one that is, the referee saves just the move, its announcement, and the next turn or the winners.
+- Nor does anything that's replied or saved for joining, picking, leaving, removing, deleting a lobby, starting, passing, skipping, bowing out, calling off, giving an opinion or taking a word back.
+
+A server that refused everything would keep most of those. So it's also proved that a game accepts each fair destination, start, pass and bowing out. That the calls go through from end to end is only tested.
+
+Where the proofs stop:
+- The rules are about changes, and not about rows that an earlier release saved. Of those, a start tests that ready players have destinations, and each game is tested against `Game`'s claims as it's read.
+- "Listed" means in this build's word list. If you add a word that a host has rejected in a game that's going on, the server will let it be played there.
+- The secrecy proofs, in src/secrecy*.stet, name each call, so a new call needs its own. They leave out opening a game or a rematch, the calls about accounts, timing, logs, and the 500 from a panic or a broken rule.
+- They all trust Stet's store and its sign-in, and take the server's clock to be right.
 
 ## What's checked on every save
-These look inside the secrets. They aren't proved, but a change that broke one wouldn't be saved: each announcement, each win by arrival and each verdict on a guess agrees with the saved destinations, and no saved destination shares a position with its starting word.
+These look inside the secrets. They aren't proved for a new mutation, but a change that broke one wouldn't be saved: each announcement, each win by arrival and each verdict on a guess agrees with the saved destinations, and each guess has one saved word, which is never rewritten.
 
 ## What's only tested
-The order of turns, passes and dead ends, the steps of a dispute, the first screen's lists and totals, and everything on the page, including the clues that it works out. The tests play whole games against a plain model, and try races, stale screens, lost replies, crashes and strangers.
+That a guess can't be made twice, that a game has one rematch, the first screen's lists and totals, accounts, and everything on the page, including the clues that it works out. src/state.tests breaks each of the store's rules on purpose. Other tests play whole games against a plain model, with disputes, passes, dead ends and steps out of turn. They also play scenes twice with different secrets, and try races, stale screens, lost replies, crashes and strangers.
 
 Whoever runs the server can read the secrets on its disk. Nothing stops friends from telling each other their words, or one person from taking two seats with two accounts.
 
 ## Finding your way
 - src/game.stet and its parts, src/game_*.stet, are one game as all of its players know it. src/game_view.stet is the query that shows one.
-- src/state.stet has the tables and the rules for every change, src/access.stet says who may see what, and src/referee.stet makes the two changes that need other people's secrets.
+- src/state.stet has the tables and the rules for every change, which src/rules*.stet spell out. src/access.stet says who may see what, and src/referee.stet makes the two changes that need other people's secrets.
 - share/ has what both sides use. share/word_list.txt is about 2,200 common words, written for this app and not checked against a dictionary. You can add to it, in alphabetical order.
 - site/ is the page, which starts in site/src/app.stet. It uses Stet's look, dialogs, toasts, avatars, icons, relative times and data table. It leaves out widgets/shortcuts, since its only keys are letters for a tile and not commands, and widgets/tooltips, since the chart's bars need only a plain title.
 - Anyone can join, with a code that's mailed to their address, so a server with no mail settings starts but can't take new accounts. Admins give roles, and can demote or disable each other. Staff can invite members and disable them. Neither has any power in a game.
