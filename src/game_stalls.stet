@@ -1,17 +1,20 @@
 // The ways past a dead end or an absent player, so that no game is stuck for good.
 part of game
 
-// Whether every listed word that's one change away is on the ladder. Only the claims and the rules
-// use this.
-pub fn has_no_way_on(start: Word, rungs: [Rung]) -> Bool {
+// Whether every listed word that's one change away is on the ladder, or has been rejected. Only the
+// claims and the rules use this.
+pub fn has_no_way_on(start: Word, rungs: [Rung], remarks: [Remark]) -> Bool {
   last = rungs.last()?.word else start
   word_list.common_words.all(word => {
-    not differs_in_one_position(last, word) or word == start or rungs.any(rung => rung.word == word)
+    not differs_in_one_position(last, word)
+      or word == start
+      or rungs.any(rung => rung.word == word)
+      or remarks.any(remark => remark.event == :rejected(word))
   })
 }
 
 fn Game.is_at_dead_end(self) -> Bool {
-  claim result == has_no_way_on(@start, @rungs)
+  claim result == has_no_way_on(@start, @rungs, @remarks)
 
   prove (@rungs.last()?.word else @start) == @current_word()
   prove every word: Word {
@@ -27,7 +30,7 @@ pub fn Game.pass(edit self, seat: Seat, now: Moment) {
     == (old @phase is :playing(turn)
       and turn.seat == seat
       and turn.dispute is none
-      and has_no_way_on(@start, @rungs))
+      and has_no_way_on(@start, @rungs, old @remarks))
 
   @check_free_to_move(seat)
   if not @is_at_dead_end() {
@@ -88,7 +91,7 @@ fn Game.end_turn_unplayed(edit self, now: Moment) {
   // If that ends the game, then everyone who is still in the race has had a turn at this dead end.
   claim if succeeds and @phase is :over(ending) {
     ending is :dead_end
-      and has_no_way_on(@start, @rungs)
+      and has_no_way_on(@start, @rungs, @remarks)
       and old @phase is :playing(last)
       and every seat, player in @players {
         player.has_bowed_out or seat == last.seat or last.stuck.has(seat)

@@ -20,6 +20,11 @@ pub fn disputes_only_an_open_question(was: Game, now: Game) -> Bool {
     or not (word_list.is_listed(word) or now.remarks.any(remark => remark.event == :rejected(word)))
 }
 
+// The ruling stands even if the word has been added to the list since.
+pub fn plays_no_rejected_word(was: Game, now: Game) -> Bool {
+  new_rungs(was, now).all(rung => was.remarks.all(remark => remark.event != :rejected(rung.word)))
+}
+
 // Only a rival other than the host has a say, and a new dispute starts with none.
 pub fn gives_only_own_opinion(was: Game, now: Game, user_id: Str) -> Bool {
   :playing(turn) = now.phase else return true

@@ -171,6 +171,10 @@ pub State is saved_state.Stored {
     kept_open = tx.keeps_rule("a listed word isn't disputed, and nor is a rejected one", is_open)
     proved require kept_open
 
+    stands = all_edits(before, after, rules.plays_no_rejected_word)
+    kept_stands = tx.keeps_rule("a word that was rejected is never played", stands)
+    proved require kept_stands
+
     own_say =
       all_edits(before, after, (was, now) => rules.gives_only_own_opinion(was, now, user_id))
     kept_own_say = tx.keeps_rule("a rival gives their own opinion, and nobody else's", own_say)

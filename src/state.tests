@@ -13,6 +13,7 @@ const all_warm: List<Word> = ["WARM", "WARM", "WARM"]
 // - "lobby", "started", "disputed" and "close" begin at COLD. Once they've started it's Bo's turn.
 //   In one he has put WOLD forward, and in another he could play WARM.
 // - "backed" is "disputed" once Cy has backed WOLD, and "rejected" is once Ann has rejected it.
+// - In "grown", Ann rejected BOLD before it was added to the list.
 // - In "hosts", Ann has put a word of her own forward, which is WOLT.
 // - In "quit", Cy has missed Bo's word with HEAT, and then bowed out.
 // - "stuck" and "last" are at ENVY, a dead end. It's Bo's turn in one, and in the other everyone
@@ -29,6 +30,10 @@ fn sample_state() -> State {
   add_game(edit sample, "backed", disputed)
   disputed.reject("WOLD", noon)
   add_game(edit sample, "rejected", disputed)
+  var grown = copy game
+  grown.open_dispute("BOLD", noon)
+  grown.reject("BOLD", noon)
+  add_game(edit sample, "grown", grown)
   var hosts = copy game
   for word in ["COLT", "BOLT"] { hosts.climb(word, all_warm, noon) }
   hosts.open_dispute("WOLT", noon)
@@ -362,6 +367,16 @@ test "a listed word isn't disputed, and nor is a rejected one" {
   expect broken_by_edit("bo", "rejected", game => force_dispute(edit game, "XOLD")) == ""
   expect broken_by_edit("bo", "rejected", game => force_dispute(edit game, each("BOLD", "WOLD")))
     .contains("isn't disputed")
+}
+
+test "a word that was rejected is never played" {
+  expect broken_by_edit("bo", "grown", game => game.climb("GOLD", all_warm, noon)) == ""
+  expect broken_by_edit("bo", "grown", game => {
+    record = copy game.remarks
+    force_remarks(edit game, [])
+    game.climb("BOLD", all_warm, noon)
+    force_remarks(edit game, record)
+  }).contains("never played")
 }
 
 test "a rival gives their own opinion, and nobody else's" {
