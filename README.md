@@ -14,7 +14,7 @@ For every mutation, including any that's added later:
 - **Destinations.** Only you choose yours, and it shares no position with the starting word. You're ready just if it's saved, and nobody else removes it while you keep your seat. A game starts with at least three players, who all have one. After that, no destination changes and nobody joins.
 - **Moves.** Every move changes exactly one letter, and no word comes twice. Only the player whose turn it is plays a word or puts one forward. Turns go round the table in order, leaving out whoever has bowed out.
 - **The clock.** Nobody is skipped while they still have time. A turn's clock starts with the turn, and starts again only if its word is rejected. You can pass only when no listed word can be played, and nobody else can bow you out.
-- **Disputes.** An unlisted word is played only by the host's ruling. Only the host allows or rejects a word, and their own only after a rival's say. Nobody gives or removes another's opinion. A dispute lasts until it's ruled on or taken back, or its turn or game is over. A listed word isn't disputed, and nor is one that was rejected.
+- **Disputes.** An unlisted word is played only by the host's ruling. Only the host allows or rejects a word, and their own only after a rival's say. Nobody gives or removes another's opinion. A dispute lasts until it's ruled on or taken back, or its turn or game is over. A listed word isn't disputed. One that was rejected is never disputed or played again, even if it's added to the list.
 - **Guesses.** Nobody has more than three, spends someone else's, or guesses after bowing out. Right guesses at two different rivals end the game, and a win by guessing takes those.
 - **Endings,** which reveal every word. A game ends with no winner only if the host calls it off, one player is left, or everyone left has lost a turn at a word with no listed way on. A win by arrival takes a new move. That it's the winner's word is under "checked on every save".
 - **The past.** No move, guess, ruling, pass, skip or bowing out is erased or undone, and a finished game never changes. Each ruling, pass, skip and bowing out that's on record did happen.
@@ -31,7 +31,7 @@ A server that refused everything would keep most of those. So it's also proved t
 
 Where the proofs stop:
 - The rules are about changes, and not about rows that an earlier release saved. Of those, a start tests that ready players have destinations, and each game is tested against `Game`'s claims as it's read.
-- "Listed" means in this build's word list. If you add a word that a host has rejected in a game that's going on, the server will let it be played there.
+- "Listed" means in this build's word list.
 - The secrecy proofs, in src/secrecy*.stet, name each call, so a new call needs its own. They leave out opening a game or a rematch, the calls about accounts, timing, logs, and the 500 from a panic or a broken rule.
 - They all trust Stet's store and its sign-in, and take the server's clock to be right.
 

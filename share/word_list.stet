@@ -26,8 +26,10 @@ fn is_among(list: SortedWords, word: Word) -> Bool {
 
 // The listed words that could follow `word`, apart from those that are `used`.
 pub fn next_words(word: Word, used: [Word]) -> List<Word> {
-  claim result.is_empty()
-    == common_words.all(it => not words.is_one_change(word, it) or used.has(it))
+  claim every next: Word {
+    result.has(next)
+      == (common_words.has(next) and words.is_one_change(word, next) and not used.has(next))
+  }
 
   common_words.filter(next => words.is_one_change(word, next) and not used.has(next))
 }

@@ -5,12 +5,13 @@ part of game
 pub fn Game.open_dispute(edit self, word: Word, now: Moment) {
   turn = @turn()
   @check_next_word(word)
-  if @remarks.any(remark => remark.event == :rejected(word)) {
-    fail calls.invalid("The host has already rejected {word}.")
-  }
-
   @phase = :playing(Turn { ..turn, dispute: Dispute { word } })
   @updated = now
+}
+
+// A ruling stands even if its word has been added to the list since.
+fn Game.has_rejected(self, word: Word) -> Bool {
+  @remarks.any(remark => remark.event == :rejected(word))
 }
 
 // Each step names the word that it's about, in case its player has since tried another.

@@ -21,7 +21,8 @@ fn Game.is_at_dead_end(self) -> Bool {
     words.is_one_change(@current_word(), word) == differs_in_one_position(@current_word(), word)
   }
 
-  word_list.next_words(@current_word(), ladder.used_words(@start, @rungs)).is_empty()
+  ways_on = word_list.next_words(@current_word(), ladder.used_words(@start, @rungs))
+  ways_on.all(word => @has_rejected(word))
 }
 
 // A free pass would let a player avoid ever helping a rival.

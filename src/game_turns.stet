@@ -28,7 +28,8 @@ fn Game.check_next_word(self, word: Word) {
   claim succeeds
     == (differs_in_one_position(@current_word(), word)
       and word != @start
-      and @rungs.all(rung => rung.word != word))
+      and @rungs.all(rung => rung.word != word)
+      and @remarks.all(remark => remark.event != :rejected(word)))
 
   if not words.is_one_change(@current_word(), word) {
     fail calls.invalid("Change exactly one letter of {@current_word()}.")
@@ -37,6 +38,8 @@ fn Game.check_next_word(self, word: Word) {
   if word == @start or @rungs.any(rung => rung.word == word) {
     fail calls.invalid("{word} is already on the ladder.")
   }
+
+  if @has_rejected(word) { fail calls.invalid("The host has already rejected {word}.") }
 }
 
 // Plays a word for whoever has the turn. `destinations` has one for each seat.
@@ -84,6 +87,7 @@ pub spec fn Game.is_one_move_on(self, was: Game, word: Word, now: Moment) -> Boo
     and @players == was.players
     and @remarks == was.remarks
     and @rungs == was.rungs + [rung]
+    and was.remarks.all(remark => remark.event != :rejected(word))
     and (rung.word, rung.seat, rung.shifts.size) == (word, turn.seat, @players.size)
     and match @phase {
       :playing(next) =>

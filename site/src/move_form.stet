@@ -13,7 +13,7 @@ const keyboard_rows: List<Text> = ["QWERTYUIOP", "ASDFGHJKL", "ZXCVBNM"]
 
 pub view MoveForm(game: GameView) {
   live from = seats.current_word(game)
-  live choices = word_list.next_words(@from, ladder.used_words(game.start, game.rungs))
+  live choices = word_list.next_words(@from, []).filter(word => obstacle(game, word) is none)
   var position: Size = 0
   var draft: Word? = none
 
