@@ -58,6 +58,12 @@ fn may_rule(game: Game, user_id: Str, word: Word) -> Bool {
     and not (is_own_word and dispute.opinions.is_empty())
 }
 
+// Otherwise the host could keep a player waiting, and then take their turn for being late.
+pub fn takes_no_turn_that_waits_for_the_host(was: Game, now: Game, user_id: Str) -> Bool {
+  turn = lost_turn(was, now) else return true
+  turn.dispute is none or user_id != was.host_id() or was.seat_of(user_id) == turn.seat
+}
+
 // A dispute lasts until there's a ruling, its player takes it back, or the turn or the game is
 // over.
 pub fn clears_no_dispute_of_another(was: Game, now: Game, user_id: Str) -> Bool {

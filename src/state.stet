@@ -191,6 +191,14 @@ pub State is saved_state.Stored {
       tx.keeps_rule("it takes a ruling to play a disputed word, or to clear another's", lasts)
     proved require kept_lasts
 
+    waits = all_edits(
+      before,
+      after,
+      (was, now) => rules.takes_no_turn_that_waits_for_the_host(was, now, user_id),
+    )
+    kept_waits = tx.keeps_rule("the host takes no turn that's waiting for their ruling", waits)
+    proved require kept_waits
+
     // Endings
     caused = all_edits(before, after, (was, now) => rules.ends_only_for_cause(was, now, user_id))
     kept_caused = tx.keeps_rule("a game ends only for one of its five causes", caused)

@@ -440,6 +440,14 @@ test "it takes a ruling to play a disputed word, or to clear another's" {
     .contains("takes a ruling")
 }
 
+test "the host takes no turn that's waiting for their ruling" {
+  late = noon + 2m
+  expect broken_by_edit("ann", "started", at: late, game => game.skip(0, 1, late)) == ""
+  expect broken_by_edit("ann", "hosts", game => game.bow_out(0, noon)) == ""
+  expect broken_by_edit("ann", each("disputed", "backed"), at: late, game => game.skip(2, 1, late))
+    .contains("waiting for their ruling")
+}
+
 test "no ruling, pass or guess is erased or altered" {
   skipped = Remark { seat: 1, event: :skipped, after_rungs: 0 }
   remarks = List.filled(each(0, 1, 2), skipped)

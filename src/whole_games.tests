@@ -201,7 +201,9 @@ fn Model.let_time_run_out(edit self) {
 }
 
 fn Model.skip(edit self, at: Size) {
-  if not @send(at, Server.turns.skip(@id, @turn), @is_late and at != @turn) { return }
+  owes_a_ruling = at == 0 and @disputed is not none
+  is_fair = @is_late and at != @turn and not owes_a_ruling
+  if not @send(at, Server.turns.skip(@id, @turn), is_fair) { return }
   @record.push((@turn, :skipped))
   @lose_turn()
 }
