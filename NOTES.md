@@ -6,7 +6,7 @@ The brief leaves these open. Each says what the app does today.
 - **Which words are disputed?** Any that isn't in the app's list of common words. It waits for the host before anything is announced, since a clue can't be taken back. A listed word can't be disputed.
 - **Does a destination have to be a real word?** No. The host can't rule on a word that's hidden from them, and the list is too short to be the judge. The page warns whoever picks an unlisted one, and everyone sees it when the game ends.
 - **Does the host play?** Yes, since the brief counts them among the rivals. They rule on their own words too, but only once a rival has had their say.
-- **Does the clock stop for a dispute?** No, so that an absent host can't hold a game up. Once the time is up, any rival may skip the turn, which drops the word with no ruling. That includes the host, who could have ruled.
+- **Does the clock stop for a dispute?** No, so that an absent host can't hold a game up. Once the time is up, any rival but the host may skip the turn, which drops the word with no ruling. So a player who moved in time can lose their turn to a slow host, and so can a host whose rivals withhold their say. The alternative is a second clock for the ruling.
 - **When may you guess, and who sees it?** At any time during play, without using your turn. Everyone sees whose word you tried and whether you were right, but not the word.
 - **What if two people pick the same destination?** That's allowed, since a refusal would give the word away. If it's reached, they both win.
 
@@ -27,7 +27,7 @@ Play:
 - Only the player whose turn it is can put a word forward.
 - Every move changes exactly one letter, and never repeats an earlier word, including the starting word.
 - Every move says truly who got warmer and who got colder. Warmth counts only letters that match in the same position.
-- Nobody is skipped while they still have time.
+- Nobody is skipped while they still have time. The host never skips a turn that's waiting for their ruling.
 - A disputed word reveals nothing unless the host allows it. Nobody gives another's opinion on one.
 - Nobody gets more than three guesses, or spends someone else's.
 - You win when your word is reached, whoever played it, or when you've named two different rivals' words. There's no other way to win.

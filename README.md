@@ -13,7 +13,7 @@ For every mutation, including any that's added later:
 - **Seats.** Only the host starts a game, calls it off or removes someone. You seat only yourself, unless you host a rematch, and nobody changes places. A stranger can't change a game without joining its lobby. The starting word and the pace never change.
 - **Destinations.** Only you choose yours, and it shares no position with the starting word. You're ready just if it's saved, and nobody else removes it while you keep your seat. A game starts with at least three players, who all have one. After that, no destination changes and nobody joins.
 - **Moves.** Every move changes exactly one letter, and no word comes twice. Only the player whose turn it is plays a word or puts one forward. Turns go round the table in order, leaving out whoever has bowed out.
-- **The clock.** Nobody is skipped while they still have time. A turn's clock starts with the turn, and starts again only if its word is rejected. You can pass only when no listed word can be played, and nobody else can bow you out.
+- **The clock.** Nobody is skipped while they still have time, or by a host who owes them a ruling. A turn's clock starts with the turn, and starts again only if its word is rejected. You can pass only when no listed word can be played, and nobody else can bow you out.
 - **Disputes.** An unlisted word is played only by the host's ruling. Only the host allows or rejects a word, and their own only after a rival's say. Nobody gives or removes another's opinion. A dispute lasts until it's ruled on or taken back, or its turn or game is over. A listed word isn't disputed. One that was rejected is never disputed or played again, even if it's added to the list.
 - **Guesses.** Nobody has more than three, spends someone else's, or guesses after bowing out. Right guesses at two different rivals end the game, and a win by guessing takes those.
 - **Endings,** which reveal every word. A game ends with no winner only if the host calls it off, one player is left, or everyone left has lost a turn at a word with no listed way on. A win by arrival takes a new move. That it's the winner's word is under "checked on every save".
@@ -27,7 +27,7 @@ For the calls that exist today:
 - The reply to a move or a ruling doesn't depend on them, and nor does what's saved unless the word is played. For one that is, the referee saves just the move, its announcement, and the next turn or the winners.
 - Nor does anything that's replied or saved for joining, picking, leaving, removing, deleting a lobby, starting, passing, skipping, bowing out, calling off, giving an opinion or taking a word back.
 
-A server that refused everything would keep most of those. So it's also proved that a game accepts each fair destination, start, pass and bowing out. That the calls go through from end to end is only tested.
+A server that refused everything would keep most of those. So it's also proved that a game accepts each fair destination, start, pass, skip and bowing out. That the calls go through from end to end is only tested.
 
 Where the proofs stop:
 - The rules are about changes, and not about rows that an earlier release saved. Of those, a start tests that ready players have destinations, and each game is tested against `Game`'s claims as it's read.

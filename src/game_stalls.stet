@@ -44,15 +44,16 @@ pub fn Game.pass(edit self, seat: Seat, now: Moment) {
 
 // `slow` is whose turn the asker saw, in case their screen is out of date.
 pub fn Game.skip(edit self, asker: Seat, slow: Seat, now: Moment) {
-  // Nobody loses a turn while they still have time.
-  claim if succeeds {
-    old @phase is :playing(lost) and lost.seat == slow and now >= lost.began + @pace.turn_time
-  }
+  // Nobody loses a turn while they still have time, and an absent host can't hold a game up.
+  claim succeeds
+    == (old @phase is :playing(lost)
+      and lost.seat == slow
+      and asker != slow
+      and now >= lost.began + @pace.turn_time
+      and (lost.dispute is none or asker != 0))
 
   claim if succeeds {
-    asker != slow
-      and @remarks
-        == old @remarks + [Remark { seat: slow, event: :skipped, after_rungs: @rungs.size }]
+    @remarks == old @remarks + [Remark { seat: slow, event: :skipped, after_rungs: @rungs.size }]
       and (@phase is :over(:dead_end) or (@phase is :playing(next) and next.seat != slow))
   }
 
@@ -60,6 +61,10 @@ pub fn Game.skip(edit self, asker: Seat, slow: Seat, now: Moment) {
   if turn.seat != slow { fail calls.invalid("That turn is already over.") }
   if asker == slow { fail calls.invalid("You can't skip your own turn.") }
   if now < turn.began + @pace.turn_time { fail calls.invalid("They still have time.") }
+  if asker == host_seat and turn.dispute is some(dispute) {
+    fail calls.invalid("{dispute.word} is waiting for your ruling.")
+  }
+
   @end_turn_unplayed(now)
   @remark(slow, :skipped, now)
 }

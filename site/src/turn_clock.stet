@@ -3,6 +3,7 @@ import icons { Icon }
 import ../../src/game { Turn }
 import ../../src/game_view { GameView }
 import ../../src/turns
+import ./seats
 
 pub view TurnClock(game: GameView, turn: Turn) {
   var now = Clock.now()
@@ -25,6 +26,8 @@ pub view TurnClock(game: GameView, turn: Turn) {
       <time role="timer">{time_left(@left)}</time>
     } else if turn.seat == game.my_seat {
       <span class="warning">"Your time is up, but you can play until someone skips you."</span>
+    } else if seats.is_host(game) and turn.dispute is some(dispute) {
+      <span class="warning">"Time is up, and {dispute.word} is waiting for your ruling."</span>
     } else {
       "Time is up."
       <button class="small" on.click={await Server.turns.skip(game.id, turn.seat)}>
