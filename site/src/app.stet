@@ -2,6 +2,7 @@
 // import that file here.
 import calls { CallError }
 import site
+import widgets/relative_time
 import ./layout { Layout }
 import ./account_screen
 import ./game_screen
@@ -10,6 +11,9 @@ import ./new_game_screen
 import ./people_screen
 import ./reset_screens
 import ./welcome { Welcome }
+
+// A device's clock may be wrong, so it's only trusted to say how long ago a game changed.
+claim never uses Clock.now except [relative_time.RelativeTime]
 
 const config = site.Config {}
 
