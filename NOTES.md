@@ -40,7 +40,7 @@ Play:
 - A word has only the letters A to Z. Case, and spaces around it, don't matter.
 - Rivals can back a disputed word or object to it, which only advises the host. Its player can take it back until the host rules.
 - If the host rejects a word, its player keeps the turn, with a fresh clock. That word can't be played in that game, even if it's added to the list later.
-- A turn lasts two minutes or a day, as the host chose. After that any rival may skip it, and until one does it can still be played.
+- A turn lasts two minutes or a day, as the host chose, by the server's clock. After that any rival may skip it, and until one does it can still be played.
 - You can pass only when each listed word that could follow has been used or rejected. If everyone in turn passes or is skipped at such a dead end, nobody wins.
 - You can't guess at a word that you've already named, or make the same guess twice. Neither costs a guess.
 - Someone who bows out takes no more turns or guesses, and can't win. Their word still gives clues, and can still be named. A host who bows out still rules. If only one player is left, nobody wins.

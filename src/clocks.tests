@@ -36,3 +36,18 @@ test "whatever a device's clock says, it offers a skip just when the server woul
     expect (refusal(cy, Server.turns.skip(id, 1)) == "") == is_late
   })
 }
+
+test "the clock goes on through an outage, and is right after a tab has been hidden" {
+  play(() => {
+    Friends { id, bo, .. } = playing()
+    tab = bo.open_tab("/games/{id}")
+    tab.set_network(:offline)
+    wait(60.5s)
+    expect tab.texts(css(".clock")) == ["1:00 left"]
+    tab.set_network(:ok)
+    tab.hide()
+    move_clock(40s)
+    tab.show()
+    expect tab.texts(css(".clock")) == ["0:20 left"]
+  })
+}

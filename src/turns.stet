@@ -1,6 +1,6 @@
 // Moving, and keeping a game going when someone can't or won't.
 import calls
-import server/backend { Tx, User }
+import server/backend { Now, Tx, User }
 import ../share/word_list
 import ./access
 import ./game { Seat }
@@ -33,6 +33,9 @@ export mutation pass(user: User, edit db: State, edit tx: Tx, game_id: Text) {
   game.pass(seated.seat, tx.now)
   db.games.put(game_id, game)
 }
+
+// The page counts a turn down from this, since it's the clock that a skip goes by.
+export query server_time(_user: User, now: Now) -> Moment { now }
 
 export mutation skip(user: User, edit db: State, edit tx: Tx, game_id: Text, slow: Seat) {
   seated = access.as_player(db, user, game_id)

@@ -24,6 +24,7 @@ OneGame is Server {
       "/_calls/game_view/get" => game_json
       "/_calls/lobby/invitation" => "null"
       "/_calls/account/my_name" => `"Bo"`
+      "/_calls/turns/server_time" => `"2027-03-01T09:00:00Z"`
       else => return none
     }
 

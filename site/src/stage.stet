@@ -16,7 +16,7 @@ pub view Stage(game: GameView, turn: Turn) {
   <title>"{@heading} · Getting Warmer"</title>
   <div class="card stage" class.my-turn={@is_my_turn} tabindex="-1">
     <h1 aria-live="polite">{@heading}</h1>
-    <TurnClock game={game} turn={turn} key={turn.began.ms()}/>
+    <TurnClock game={game} turn={turn}/>
     if turn.dispute is some(dispute) {
       <DisputePanel game={game} mover={turn.seat} dispute={dispute} key={dispute.word}/>
     } else if @is_my_turn {

@@ -1,40 +1,64 @@
 // How long a turn has left, and then the button that skips it.
 import icons { Icon }
+import tab
 import ../../src/game { Turn }
 import ../../src/game_view { GameView }
 import ../../src/turns
 import ./seats
 
 pub view TurnClock(game: GameView, turn: Turn) {
-  var now = Clock.now()
+  // What the server last said the time was, and when that was heard.
+  var reading: (Moment, MonotonicTime)? = none
+  var now: Moment? = none
 
-  // The device's clock may be behind the server's.
-  live left = min(turn.began + game.pace.turn_time - @now, game.pace.turn_time)
-
-  task tick {
-    run while @left > 0s
+  // A device may stop counting while it sleeps, so one answer isn't enough.
+  task ask_the_time {
+    run while tab.visible
 
     loop {
-      await sleep(if @left > 1h { 1m } else { 1s })
-      @now = Clock.now()
+      told = await Server.turns.server_time() catch _ {
+        await sleep(5s)  // The page already says when the server is out of reach.
+        continue
+      }
+
+      @reading = (told, Clock.monotonic())
+      await sleep(30s)
+    }
+  }
+
+  task tick {
+    run while tab.visible
+    restart on @reading
+
+    (told, heard) = @reading else return
+    loop {
+      @now = told + (Clock.monotonic() - heard)
+      await sleep(1s)
     }
   }
 
   <div class="row clock">
     <Icon name={icons.timer}/>
-    if @left > 0s {
-      <time role="timer">{time_left(@left)}</time>
-    } else if turn.seat == game.my_seat {
-      <span class="warning">"Your time is up, but you can play until someone skips you."</span>
-    } else if seats.is_host(game) and turn.dispute is some(dispute) {
-      <span class="warning">"Time is up, and {dispute.word} is waiting for your ruling."</span>
-    } else {
-      "Time is up."
-      <button class="small" on.click={await Server.turns.skip(game.id, turn.seat)}>
-        "Skip their turn"
-      </button>
-    }
+    if @now is some(now) { <Countdown game={game} turn={turn} now={now}/> }
   </div>
+}
+
+view Countdown(game: GameView, turn: Turn, now: Moment) {
+  // The turn may have begun since the last tick.
+  live left = min(turn.began + game.pace.turn_time - now, game.pace.turn_time)
+
+  if @left > 0s {
+    <time role="timer">{time_left(@left)}</time>
+  } else if turn.seat == game.my_seat {
+    <span class="warning">"Your time is up, but you can play until someone skips you."</span>
+  } else if seats.is_host(game) and turn.dispute is some(dispute) {
+    <span class="warning">"Time is up, and {dispute.word} is waiting for your ruling."</span>
+  } else {
+    "Time is up."
+    <button class="small" on.click={await Server.turns.skip(game.id, turn.seat)}>
+      "Skip their turn"
+    </button>
+  }
 }
 
 fn time_left(left: Duration) -> Text {
