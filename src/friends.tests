@@ -39,7 +39,7 @@ pub fn Friends.rematch(self) -> Friends {
   next
 }
 
-fn Friends.pick_and_start(self, ann: Str, bo: Str, cy: Str) {
+pub fn Friends.pick_and_start(self, ann: Str, bo: Str, cy: Str) {
   @ann.send(Server.lobby.pick(@id, ann))
   @bo.send(Server.lobby.pick(@id, bo))
   @cy.send(Server.lobby.pick(@id, cy))

@@ -1,0 +1,25 @@
+import test_tabs { css }
+import server/scenarios
+import ./account { joined_as }
+import ./friends { Friends }
+import ./lobby
+import ./main { play }
+
+// The three friends are in a lobby, under these names.
+fn called(ann_name: Str, bo_name: Str, cy_name: Str) -> Friends {
+  (ann, bo, cy) = (joined_as("ann", ann_name), joined_as("bo", bo_name), joined_as("cy", cy_name))
+  id = ann.send(Server.lobby.create("COLD", :quick))
+  for guest in [copy bo, copy cy] { guest.send(Server.lobby.join(id)) }
+  Friends { id, ann, bo, cy }
+}
+
+test "an announcement says which of two namesakes got warmer" with scenarios, test_tabs {
+  play(() => {
+    friends = called("Sam", "Sam", "Cy")
+    friends.pick_and_start("WARM", "BAKE", "MINT")
+    friends.climb(["BOLD", "BALD", "BALL", "WALL"])
+    tab = friends.cy.open_tab("/games/{friends.id}")
+    expect tab.texts(css(".latest")) == ["Sam #2 played WALL. Sam #1 got warmer Sam #2 got colder"]
+    expect tab.texts(css(".player h2")) == ["You", "Sam #1", "Sam #2"]
+  })
+}
