@@ -1,7 +1,9 @@
 import test_tabs { css }
+import unicode
 import server/scenarios
 import ./account { joined_as }
-import ./friends { Friends }
+import ./friends { Friends, seen_by }
+import ./home
 import ./lobby
 import ./main { play }
 
@@ -21,5 +23,20 @@ test "an announcement says which of two namesakes got warmer" with scenarios, te
     tab = friends.cy.open_tab("/games/{friends.id}")
     expect tab.texts(css(".latest")) == ["Sam #2 played WALL. Sam #1 got warmer Sam #2 got colder"]
     expect tab.texts(css(".player h2")) == ["You", "Sam #1", "Sam #2"]
+  })
+}
+
+test "whatever people are called, a game's screens tell them apart, and from the user"
+    with scenarios {
+  set_time_limit(120s)
+  (bo_name, cy_name) = (each("Sam", " sam", "You", "Bo"), each("SAM", "Sam #1", "Sam #2", "Bo"))
+  play(() => {
+    Friends { id, ann, cy, .. } = called("Sam", bo_name, cy_name)
+    shown = seen_by(ann, id).players.map(player => player.name)
+    expect Set.of((shown + ["You"]).map(name => unicode.name_key(name))).size == 4
+    for seat, name in ["Sam", bo_name, cy_name] { expect shown[seat].starts_with(name) }
+
+    expect ann.send(Server.lobby.invitation(id))?.players == shown
+    expect cy.send(Server.home.games())[0].rivals == shown[..2]
   })
 }
