@@ -37,6 +37,7 @@ Play:
 ## Other rules
 - A game has 3 to 8 players, since each needs two rivals to name. It can start once all of them have picked a destination, which they can change until then.
 - Turns go in the order of joining. The host, who chose the starting word, goes last.
+- Players who share a name are shown with their place at the table, as in "Sam #2". So is a name that has a # or is "You". The head-to-head table has a row for each, with no number.
 - A word has only the letters A to Z. Case, and spaces around it, don't matter.
 - Rivals can back a disputed word or object to it, which only advises the host. Its player can take it back until the host rules.
 - If the host rejects a word, its player keeps the turn, with a fresh clock. That word can't be played in that game, even if it's added to the list later.

@@ -4,8 +4,8 @@ import ../share/ladder { Rung }
 import ../share/setup { Pace }
 import ../share/words { Word }
 import ./access
-import ./account
 import ./game { Phase, Player, Remark, Seat }
+import ./seat_names
 import ./state { State }
 
 // `word` is none if it's hidden from the user.
@@ -42,9 +42,10 @@ export query get(user: User, db: State, game_id: Text) -> GameView? {
 
   seated = try access.find_seat(db, user, game_id)
   game = seated.game
+  names = seat_names.of(db, game)
   players = List.filled_by(
     game.players.size,
-    seat => show_player(db, user, game_id, seat, game.players[seat]),
+    seat => show_player(db, user, game_id, seat, game.players[seat], names[seat]),
   )
   GameView {
     id: game_id,
@@ -59,7 +60,14 @@ export query get(user: User, db: State, game_id: Text) -> GameView? {
   }
 }
 
-fn show_player(db: State, user: User, game_id: Str, seat: Seat, player: Player) -> PlayerView {
+fn show_player(
+  db: State,
+  user: User,
+  game_id: Str,
+  seat: Seat,
+  player: Player,
+  name: Str,
+) -> PlayerView {
   tried = access.guessed_words(db, user, game_id, player.user_id)
   guesses = List.filled_by(player.guesses.size, index => {
     guess = player.guesses[index]
@@ -69,7 +77,7 @@ fn show_player(db: State, user: User, game_id: Str, seat: Seat, player: Player) 
   PlayerView {
     id: player.user_id,
     seat,
-    name: account.name_of(db, player.user_id),
+    name,
     is_ready: player.is_ready,
     has_bowed_out: player.has_bowed_out,
     destination: access.destination(db, user, game_id, player.user_id),

@@ -3,8 +3,8 @@ import server/backend { User }
 import ../share/setup { host_seat, min_players }
 import ../share/words { Word }
 import ./access { Seated }
-import ./account
 import ./game { Game, Seat, Turn }
+import ./seat_names
 import ./state { State }
 
 // A case that holds text has the names of whoever it's about.
@@ -38,7 +38,7 @@ export query games(user: User, db: State) -> List<GameSummary> {
 
 fn summarize(db: State, seated: Seated) -> GameSummary {
   game = seated.game
-  names = game.players.map(player => account.name_of(db, player.user_id))
+  names = seat_names.of(db, game)
   var rivals = copy names
   _ = rivals.remove(seated.seat)
   GameSummary {

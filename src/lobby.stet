@@ -5,8 +5,8 @@ import server/private_rows { Private }
 import ../share/setup { Pace, max_players }
 import ../share/words { Word }
 import ./access
-import ./account
 import ./game { Game }
+import ./seat_names
 import ./state { Destination, State }
 
 // Reads the word that was typed in a form's field.
@@ -57,7 +57,7 @@ export query invitation(_user: User, db: State, game_id: Text) -> Invitation? {
   Invitation {
     start: game.start,
     pace: game.pace,
-    players: game.players.map(player => account.name_of(db, player.user_id)),
+    players: seat_names.of(db, game),
     is_full: game.players.size == max_players,
   }
 }

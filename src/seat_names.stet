@@ -1,0 +1,23 @@
+// What a game's players are called on its screens. A clue is no use unless it says whom it's about.
+import unicode
+import ./account
+import ./game { Game }
+import ./state { State }
+
+// Gives a name for each seat, and no two are alike.
+pub fn of(db: State, game: Game) -> List<Text> {
+  told_apart(game.players.map(player => account.name_of(db, player.user_id)))
+}
+
+// A name gets its seat's number if it could be taken for another's, for one that has been given a
+// number, or for the page's "You".
+fn told_apart(names: [Text]) -> List<Text> {
+  keys = names.map(name => unicode.name_key(name))
+  List.filled_by(names.size, seat => {
+    key = keys[seat]
+    is_clear = keys.count(other => other == key) == 1 and not key.has('#') and key != "you"
+    if is_clear { names[seat] } else { "{names[seat]} #{seat + 1}" }
+  })
+}
+
+expect told_apart(["Sam", "Bo", "sam"]) == ["Sam #1", "Bo", "sam #3"]
