@@ -131,6 +131,18 @@ test "a newcomer follows the link, makes an account, takes a seat and picks a wo
   })
 }
 
+test "an accented letter takes one tile, though it can't be in a word" with test_tabs {
+  play(() => {
+    Friends { id, bo, .. } = in_lobby()
+    tab = bo.open_tab("/games/{id}")
+    tab.type("Your secret destination", "éol")
+    expect tab.texts(css(".word-field .tile")).join("|") == "é|O|L|"
+    expect tab.texts(css(".word-field .marked")) == ["O", "L"]
+    tab.type("Your secret destination", "é")
+    expect tab.count(css(".word-field.typed-1")) == 1
+  })
+}
+
 test "a player changes their word, and the host starts the game for everyone" with test_tabs {
   play(() => {
     Friends { id, ann, bo, cy } = in_lobby()
