@@ -28,9 +28,10 @@ pub fn is_one_change(from: Word, to: Word) -> Bool { warmth(from, to) == word_si
 
 // The positions at which two words have the same letter. Either may be only partly typed.
 pub fn shared_positions(a: Str, b: Str) -> List<Int> {
+  (ours, theirs) = (a.chars.list(), b.chars.list())
   var positions = List<Int>()
-  for at in 0..min(a.size, b.size) {
-    if a[at] == b[at] { positions.push(at) }
+  for at in 0..min(ours.size, theirs.size) {
+    if ours[at] == theirs[at] { positions.push(at) }
   }
 
   positions

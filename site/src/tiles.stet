@@ -5,7 +5,7 @@ pub type TileSize = small | medium | large | huge
 
 // Gives "" if the word is too short.
 pub fn letter_at(word: Str, at: Int) -> Text {
-  if word.bytes.get(at) is some(letter) { "{Char(letter)}" } else { "" }
+  if word.chars.list().get(at) is some(letter) { "{letter}" } else { "" }
 }
 
 // The tiles at the positions in `marked` stand out.
@@ -22,7 +22,7 @@ pub view WordField(label: Str, edit typed: Text, marked: List<Int> = [], ...inpu
   <div>
     <label>
       {label}
-      <span class="word-field typed-{min(@typed.size, word_size - 1)}">
+      <span class="word-field typed-{min(@typed.char_count(), word_size - 1)}">
         <Tiles word={@typed.upper_ascii()} size={:large} marked={marked} aria-hidden="true"/>
         <input
           value={edit @typed}
