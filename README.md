@@ -25,14 +25,14 @@ For the calls that exist today:
 - Until a game is over, its screen doesn't depend on a rival's destination or guessed words, beyond what's been announced. Invitations and the first screen's lists never do.
 - A guess tells only whether it's right, and only if it's spent. Its refusals don't depend on a rival's secrets, and all wrong guesses look alike.
 - The reply to a move or a ruling doesn't depend on them, and nor does what's saved unless the word is played. For one that is, the referee saves just the move, its announcement, and the next turn or the winners.
-- Nor does anything that's replied or saved for joining, picking, leaving, removing, deleting a lobby, starting, passing, skipping, bowing out, calling off, giving an opinion or taking a word back.
+- Nor does anything that's replied or saved for opening a game or a rematch, joining, picking, leaving, removing, deleting a lobby, starting, passing, skipping, bowing out, calling off, giving an opinion or taking a word back.
 
 A server that refused everything would keep most of those. So it's also proved that a game accepts each fair destination, start, pass, skip and bowing out. That the calls go through from end to end is only tested.
 
 Where the proofs stop:
 - The rules are about changes, and not about rows that an earlier release saved. Of those, a start tests that ready players have destinations, and each game is tested against `Game`'s claims as it's read.
 - "Listed" means in this build's word list.
-- The secrecy proofs, in src/secrecy*.stet, name each call, so a new call needs its own. They leave out opening a game or a rematch, the calls about accounts, timing, logs, and the 500 from a panic or a broken rule.
+- The secrecy proofs, in src/secrecy*.stet, name each call, so a new call needs its own. They leave out the calls about accounts, timing, logs, and the 500 from a panic or a broken rule.
 - They all trust Stet's store and its sign-in, and take the server's clock to be right.
 
 ## What's checked on every save

@@ -5,6 +5,7 @@ part secrecy_steps
 
 import server/backend { Tx, User }
 import server/private_rows { Private }
+import ../share/setup { Pace }
 import ../share/words { Word }
 import ./disputes
 import ./game { Seat }

@@ -119,3 +119,32 @@ pub fn rejecting(trial: Trial, edit tx: Tx, word: Text) -> ProofOnly<Bool> fails
     disputes.reject(trial.user, edit world, edit change, trial.game_id, word)
   })
 }
+
+// A new game's id comes from the transaction, so each world starts with a copy of the same one.
+inline fn opening_tells_nothing<E>(
+  trial: Trial,
+  tx: Tx,
+  call: fn(edit State, edit Tx) -> Text fails E,
+) -> ProofOnly<Bool> {
+  Trial { db, rival, .. } = trial
+  var tx_one = copy tx, tx_other = copy tx
+  (in_one, one) = call_in_world(db, edit tx_one, rival, rival.one, call)
+  (in_other, other) = call_in_world(db, edit tx_other, rival, rival.other, call)
+  proof_only(identical(in_one, in_other) and look_alike(one, other, rival))
+}
+
+pub fn creating(trial: Trial, tx: Tx, start: Text, pace: Pace) -> ProofOnly<Bool> fails nothing {
+  claim result
+
+  opening_tells_nothing(trial, tx, (world, change) => {
+    lobby.create(trial.user, edit world, edit change, start, pace)
+  })
+}
+
+pub fn rematching(trial: Trial, tx: Tx, start: Text, pace: Pace) -> ProofOnly<Bool> fails nothing {
+  claim result
+
+  opening_tells_nothing(trial, tx, (world, change) => {
+    lobby.rematch(trial.user, edit world, edit change, trial.game_id, start, pace)
+  })
+}
