@@ -13,13 +13,17 @@ import server/http
 import server/private_rows
 import server/saved_state
 import ./access
+import ./disputes
+import ./guesses
 import ./people
 import ./referee
 import ./routes
 import ./secrecy
 import ./state { database }
+import ./turns
 
-// These are the only ways to look inside a saved secret.
+// These are the only ways to read a saved secret. Any code can still compare one with a guess, so
+// each call about a game also needs a proof in secrecy*.stet.
 claim never uses private_rows.read_as except [
   access.destination,
   access.guessed_words,
@@ -27,6 +31,11 @@ claim never uses private_rows.read_as except [
   referee.play_word,
   state.State.rules,
 ]
+
+// Any other caller could put questions to the referee for free, on a copy of the rows. These have
+// their proofs in secrecy_changes.stet.
+claim never uses referee.judge_guess except [guesses.make]
+claim never uses referee.play_word except [disputes.allow, turns.move]
 
 fn main() {
   system.private_file_modes()  // so that this machine's other users can't read what it saves
