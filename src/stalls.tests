@@ -175,6 +175,7 @@ test "one player bows out, and the host calls the game off" with test_tabs {
     (host, tab) = (ann.open_tab("/games/{id}"), bo.open_tab("/games/{id}"))
     expect not tab.is_visible("Call the game off")
     tab.click("Bow out")
+    expect tab.has_text(css("dialog"), "if only one player is left, the game ends with no winner.")
     tab.click("Leave the race")
     expect tab.is_visible("Cy's turn") and tab.count(css(".suspect button")) == 0
     wait(2s)

@@ -16,7 +16,7 @@ pub view WaysOut(game: GameView) {
 }
 
 fn bow_out(game_id: Text) {
-  detail = "You'll take no more turns or guesses, and can't win. You can still watch."
+  detail = "You'll take no more turns or guesses, and can't win. You can still watch, but if only one player is left, the game ends with no winner."
   if await dialog.confirm(
     "Bow out?",
     detail: detail,
