@@ -4,11 +4,14 @@
 The brief leaves these open. Each says what the app does today.
 
 - **Which words are disputed?** Any that isn't in the app's list of common words. It waits for the host before anything is announced, since a clue can't be taken back. A listed word can't be disputed.
-- **Does a destination have to be a real word?** No. The host can't rule on a word that's hidden from them, and the list is too short to be the judge. The page warns whoever picks an unlisted one, and everyone sees it when the game ends.
-- **Does the host play?** Yes, since the brief counts them among the rivals. They rule on their own words too, but only once a rival has had their say.
+- **Does a destination have to be a real word?** No. The host can't rule on a word that's hidden from them, and the list is too short to be the judge. The page warns whoever picks an unlisted one, and everyone sees it when the game ends. So a player can pick nonsense such as XQZJ, which is next to impossible to name. In a game of three, neither rival can then win by guessing, while that player still can. The alternative is to allow only listed words.
+- **Does the host play?** Yes, since the brief counts them among the rivals. They rule on their own words too, but only once a rival has had their say. That's only advice, so a host can allow their own nonsense over every objection, or reject a rival's unlisted destination. They can also call off a game that they're losing, which keeps it out of their record. The alternative is for the rivals to decide the host's words, and to agree to calling off.
 - **Does the clock stop for a dispute?** No, so that an absent host can't hold a game up. Once the time is up, any rival but the host may skip the turn, which drops the word with no ruling. So a player who moved in time can lose their turn to a slow host, and so can a host whose rivals withhold their say. The alternative is a second clock for the ruling.
 - **When may you guess, and who sees it?** At any time during play, without using your turn. Everyone sees whose word you tried and whether you were right, but not the word.
 - **What if two people pick the same destination?** That's allowed, since a refusal would give the word away. If it's reached, they both win.
+- **Does the last player left win?** No, since the brief has just two ways to win. So when two are left, the one who is behind can bow out and deny the other. The alternative is a third way to win.
+- **Can someone who was removed come back?** Yes, the link still works for them. So an unwelcome guest can keep taking a seat, and hold up the start by not picking. The host's only remedy is a new lobby. The alternative is to bar them from that one.
+- **Is there a limit on games, or on a ladder's length?** No. One account can open about 100,000 lobbies a day, and finished games are kept for good. The alternative is a quota, which matters if strangers can reach the server.
 
 ## Rules that always hold
 Who may see and do what:
@@ -28,7 +31,7 @@ Play:
 - Every move changes exactly one letter, and never repeats an earlier word, including the starting word.
 - Every move says truly who got warmer and who got colder. Warmth counts only letters that match in the same position.
 - Nobody is skipped while they still have time. The host never skips a turn that's waiting for their ruling.
-- A disputed word reveals nothing unless the host allows it. Nobody gives another's opinion on one.
+- A disputed word reveals nothing unless the host allows it, and a rejected one is never played. Nobody gives another's opinion on one.
 - Nobody gets more than three guesses, or spends someone else's.
 - You win when your word is reached, whoever played it, or when you've named two different rivals' words. There's no other way to win.
 - A game ends with no winner only if it's called off, deserted, or everyone is stuck at a dead end.
@@ -44,7 +47,7 @@ Play:
 - A turn lasts two minutes or a day, as the host chose, by the server's clock. After that any rival may skip it, and until one does it can still be played.
 - You can pass only when each listed word that could follow has been used or rejected. If everyone in turn passes or is skipped at such a dead end, nobody wins.
 - You can't guess at a word that you've already named, or make the same guess twice. Neither costs a guess.
-- Someone who bows out takes no more turns or guesses, and can't win. Their word still gives clues, and can still be named. A host who bows out still rules. If only one player is left, nobody wins.
+- Someone who bows out takes no more turns or guesses, and can't win. Their word still gives clues, and can still be named. They can still skip a late turn and have their say on a word, and a host who bows out still rules. If only one player is left, nobody wins.
 - A game that's called off has no winner, and its words are revealed. One that hadn't started is deleted.
 - Any player of a finished game can host its one rematch, which seats the same people in a new lobby.
 - Your record against a rival counts every finished game that you both played, apart from those that were called off.
