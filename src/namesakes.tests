@@ -23,6 +23,7 @@ test "an announcement says which of two namesakes got warmer" with scenarios, te
     tab = friends.cy.open_tab("/games/{friends.id}")
     expect tab.texts(css(".latest")) == ["Sam #2 played WALL. Sam #1 got warmer Sam #2 got colder"]
     expect tab.texts(css(".player h2")) == ["You", "Sam #1", "Sam #2"]
+    expect tab.texts(css(".player .avatar")) == ["C", "S1", "S2"]
   })
 }
 

@@ -159,7 +159,7 @@ fn copy_link(game_id: Text) {
 
 view PlayerRow(game: GameView, player: PlayerView) {
   <li>
-    <Avatar name={player.name}/>
+    <Avatar name={seats.avatar_name(player)}/>
     <div>
       <span class="name">{player.name}</span>
       if player.seat == host_seat { <span class="muted">" (host)"</span> }

@@ -88,7 +88,7 @@ view Guesses(game: GameView, player: PlayerView) {
 
 view CardHeading(game: GameView, player: PlayerView) {
   <div class="heading">
-    <Avatar name={player.name}/>
+    <Avatar name={seats.avatar_name(player)}/>
     <h2 class="name">{seats.you_or_name(game, player.seat)}</h2>
     <Thermometer warmth={clues.warmth(game.rungs, player.seat)}/>
   </div>

@@ -13,6 +13,9 @@ pub fn me(game: GameView) -> PlayerView { game.players[game.my_seat] }
 pub fn my_word(game: GameView) -> Word? { me(game).destination }
 pub fn current_word(game: GameView) -> Word { ladder.current_word(game.start, game.rungs) }
 
+// So that the initials of "Sam #2" are S2.
+pub fn avatar_name(player: PlayerView) -> Text { player.name.replace(" #", " ") }
+
 pub fn you_or_name(game: GameView, seat: Int) -> Text {
   if seat == game.my_seat { "You" } else { name(game, seat) }
 }
