@@ -32,7 +32,7 @@ A server that refused everything would keep most of those. So it's also proved t
 Where the proofs stop:
 - The rules are about changes, and not about rows that an earlier release saved. Of those, a start tests that ready players have destinations, and each game is tested against `Game`'s claims as it's read.
 - "Listed" means in this build's word list.
-- The secrecy proofs, in src/secrecy*.stet, name each call, so a new call needs its own. Without one it can't read a rival's secret or ask the referee about it, but it could compare one with a guess. They leave out the calls about accounts, timing, logs, and the 500 from a panic or a broken rule.
+- The secrecy proofs, in src/secrecy*.stet, name each call, so a new call needs its own. Without one it could still find a secret out, by comparing it with guesses or by ending the game on a copy of the rows. They leave out the calls about accounts, timing, logs, and the 500 from a panic or a broken rule.
 - They all trust Stet's store and its sign-in, and take the server's clock to be right.
 
 ## What's checked on every save
