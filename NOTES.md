@@ -3,15 +3,10 @@
 ## Open questions
 The brief leaves these open. Each says what the app does today.
 
-- **Which words are disputed?** Any that isn't in the app's list of common words. It waits for the host before anything is announced, since a clue can't be taken back. A listed word can't be disputed.
 - **Does a destination have to be a real word?** No. The host can't rule on a word that's hidden from them, and the list is too short to be the judge. The page warns whoever picks an unlisted one, and everyone sees it when the game ends. So a player can pick nonsense such as XQZJ, which is next to impossible to name. In a game of three, neither rival can then win by guessing, while that player still can. The alternative is to allow only listed words.
-- **Does the host play?** Yes, since the brief counts them among the rivals. They rule on their own words too, but only once a rival has had their say. That's only advice, so a host can allow their own nonsense over every objection, or reject a rival's unlisted destination. They can also call off a game that they're losing, which keeps it out of their record. The alternative is for the rivals to decide the host's words, and to agree to calling off.
+- **May the host allow their own word?** Yes, once a rival has had their say, even if that was to object.
 - **Does the clock stop for a dispute?** No, so that an absent host can't hold a game up. Once the time is up, any rival but the host may skip the turn, which drops the word with no ruling. So a player who moved in time can lose their turn to a slow host, and so can a host whose rivals withhold their say. The alternative is a second clock for the ruling.
-- **When may you guess, and who sees it?** At any time during play, without using your turn. Everyone sees whose word you tried and whether you were right, but not the word.
-- **What if two people pick the same destination?** That's allowed, since a refusal would give the word away. If it's reached, they both win.
-- **Does the last player left win?** No, since the brief has just two ways to win. So when two are left, the one who is behind can bow out and deny the other. The alternative is a third way to win.
 - **Can someone who was removed come back?** Yes, the link still works for them. So an unwelcome guest can keep taking a seat, and hold up the start by not picking. The host's only remedy is a new lobby. The alternative is to bar them from that one.
-- **Is there a limit on games, or on a ladder's length?** No. One account can open about 100,000 lobbies a day, and finished games are kept for good. The alternative is a quota, which matters if strangers can reach the server.
 
 ## Rules that always hold
 Who may see and do what:
@@ -39,15 +34,20 @@ Play:
 
 ## Other rules
 - A game has 3 to 8 players, since each needs two rivals to name. It can start once all of them have picked a destination, which they can change until then.
+- The host plays too, and may call a game off, even one that they're losing.
 - Turns go in the order of joining. The host, who chose the starting word, goes last.
 - Players who share a name are shown with their place at the table, as in "Sam #2". So is a name that has a # or is "You". The head-to-head table has a row for each, with no number.
 - A word has only the letters A to Z. Case, and spaces around it, don't matter.
-- Rivals can back a disputed word or object to it, which only advises the host. Its player can take it back until the host rules.
+- Two players may pick the same destination, since a refusal would give it away. If it's reached, they both win.
+- Only a word that isn't in the app's list is disputed. It waits for the host before anything is announced.
+- Rivals can back a disputed word or object to it, but the host has the last word on a rival's. Its player can take it back until the host rules.
 - If the host rejects a word, its player keeps the turn, with a fresh clock. That word can't be played in that game, even if it's added to the list later.
 - A turn lasts two minutes or a day, as the host chose, by the server's clock. After that any rival may skip it, and until one does it can still be played.
 - You can pass only when each listed word that could follow has been used or rejected. If everyone in turn passes or is skipped at such a dead end, nobody wins.
+- You may guess at any time during play, without using your turn. Everyone sees whose word you tried and whether you were right, but not the word.
 - You can't guess at a word that you've already named, or make the same guess twice. Neither costs a guess.
-- Someone who bows out takes no more turns or guesses, and can't win. Their word still gives clues, and can still be named. They can still skip a late turn and have their say on a word, and a host who bows out still rules. If only one player is left, nobody wins.
+- Someone who bows out takes no more turns or guesses, and can't win. Their word still gives clues, and can still be named. They can still skip a late turn and have their say on a word, and a host who bows out still rules. The last player left doesn't win, and the game ends with no winner.
 - A game that's called off has no winner, and its words are revealed. One that hadn't started is deleted.
 - Any player of a finished game can host its one rematch, which seats the same people in a new lobby.
 - Your record against a rival counts every finished game that you both played, apart from those that were called off.
+- There's no quota on games or on a ladder's length, and finished games are kept for good.
