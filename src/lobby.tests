@@ -25,6 +25,19 @@ test "a destination is four letters, and shares no position with the starting wo
   })
 }
 
+test "an unlisted destination is refused, and leaves an earlier pick as it was" {
+  play(() => {
+    Friends { id, bo, .. } = in_lobby()
+    expect refusal(bo, Server.lobby.pick(id, "QXZJ"))
+      == "QXZJ isn't in our list. Pick a common word, so that your rivals could name it."
+    expect not seen_by(bo, id).players[1].is_ready
+    bo.send(Server.lobby.pick(id, " bake "))
+    expect refusal(bo, Server.lobby.pick(id, "ZARF")).starts_with("ZARF isn't in our list.")
+    player = copy seen_by(bo, id).players[1]
+    expect player.is_ready and player.destination == some("BAKE")
+  })
+}
+
 test "a destination can be changed until the start, and only its player sees it" {
   play(() => {
     Friends { id, ann, bo, cy } = in_lobby()
