@@ -6,6 +6,7 @@ import server/members
 import server/private_rows { Private }
 import server/saved_state
 import server/store
+import ../share/word_list
 import ../share/words { Word }
 import ./game { Game }
 import ./roles { Role }
@@ -227,6 +228,16 @@ pub State is saved_state.Stored {
 
     kept_cold = tx.keeps_rule("a destination shares no position with the starting word", start_cold)
     proved require kept_cold
+
+    // One that an earlier release saved may be unlisted, so this can't be an invariant.
+    listed = after.destinations.all_changes(before.destinations, (_, _, row) => {
+      stored = row else return true
+      picked = stored.read(private_rows.read_as(stored.owner)) else return false
+      word_list.is_listed(picked.word)
+    })
+
+    kept_listed = tx.keeps_rule("only a listed word is picked as a destination", listed)
+    proved require kept_listed
 
     words_kept = guessed_words.all_changes(
       before.guessed_words,

@@ -171,6 +171,11 @@ test "only you choose your destination, from those that share no position, until
     .contains("locked")
 }
 
+test "only a listed word is picked as a destination" {
+  expect broken_rule("bo", current => set_destination(edit current, "lobby", "bo", "QXZJ"))
+    .starts_with("only a listed word")
+}
+
 test "only the player whose turn it is can move, and only once" {
   expect broken_by_edit("bo", "started", game => game.climb("CORD", all_warm, noon)) == ""
   expect broken_by_edit(each("ann", "cy"), "started", game => game.climb("CORD", all_warm, noon))
