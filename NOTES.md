@@ -3,7 +3,6 @@
 ## Open questions
 The brief leaves these open. Each says what the app does today.
 
-- **Does a destination have to be a real word?** No. The host can't rule on a word that's hidden from them, and the list is too short to be the judge. The page warns whoever picks an unlisted one, and everyone sees it when the game ends. So a player can pick nonsense such as XQZJ, which is next to impossible to name. In a game of three, neither rival can then win by guessing, while that player still can. The alternative is to allow only listed words.
 - **May the host allow their own word?** Yes, once a rival has had their say, even if that was to object.
 - **Does the clock stop for a dispute?** No, so that an absent host can't hold a game up. Once the time is up, any rival but the host may skip the turn, which drops the word with no ruling. So a player who moved in time can lose their turn to a slow host, and so can a host whose rivals withhold their say. The alternative is a second clock for the ruling.
 - **Can someone who was removed come back?** Yes, the link still works for them. So an unwelcome guest can keep taking a seat, and hold up the start by not picking. The host's only remedy is a new lobby. The alternative is to bar them from that one.
@@ -17,7 +16,7 @@ Who may see and do what:
 
 Destinations:
 - Nobody else, not even the host, sees your destination or the words that you guessed until the game is over. They learn only what the announcements and their guesses tell them.
-- Only you choose your destination. It has four letters, and shares no position with the starting word.
+- Only you choose your destination. It's a listed word, and shares no position with the starting word. One that an earlier release saved may be unlisted, and stays good.
 - Once the game starts, no destination changes, and nobody joins. The starting word and the pace never change.
 - A player is ready just if their destination is saved. Nobody else removes it while they keep their seat.
 
@@ -37,6 +36,7 @@ Play:
 - The host plays too, and may call a game off, even one that they're losing.
 - Turns go in the order of joining. The host, who chose the starting word, goes last.
 - Players who share a name are shown with their place at the table, as in "Sam #2". So is a name that has a # or is "You". The head-to-head table has a row for each, with no number.
+- A pick that's refused leaves the earlier one as it was. A starting word or a guess needn't be listed.
 - A word has only the letters A to Z. Case, and spaces around it, don't matter.
 - Two players may pick the same destination, since a refusal would give it away. If it's reached, they both win.
 - Only a word that isn't in the app's list is disputed. It waits for the host before anything is announced.

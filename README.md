@@ -11,7 +11,7 @@ Create an account with the code that's printed, host a game, and send its link t
 ## What's proved
 For every mutation, including any that's added later:
 - **Seats.** Only the host starts a game, calls it off or removes someone. You seat only yourself, unless you host a rematch, and nobody changes places. A stranger can't change a game without joining its lobby. The starting word and the pace never change.
-- **Destinations.** Only you choose yours, and it shares no position with the starting word. You're ready just if it's saved, and nobody else removes it while you keep your seat. A game starts with at least three players, who all have one. After that, no destination changes and nobody joins.
+- **Destinations.** Only you choose yours. You can pick only a listed word that shares no position with the starting word. You're ready just if it's saved, and nobody else removes it while you keep your seat. A game starts with at least three players, who all have one. After that, no destination changes and nobody joins.
 - **Moves.** Every move changes exactly one letter, and no word comes twice. Only the player whose turn it is plays a word or puts one forward. Turns go round the table in order, leaving out whoever has bowed out.
 - **The clock.** Nobody is skipped while they still have time, or by a host who owes them a ruling. A turn's clock starts with the turn, and starts again only if its word is rejected. You can pass only when no listed word can be played, and nobody else can bow you out.
 - **Disputes.** An unlisted word is played only by the host's ruling. Only the host allows or rejects a word, and their own only after a rival's say. Nobody gives or removes another's opinion. A dispute lasts until it's ruled on or taken back, or its turn or game is over. A listed word isn't disputed. One that was rejected is never disputed or played again, even if it's added to the list.
@@ -30,7 +30,7 @@ For the calls that exist today:
 A server that refused everything would keep most of those. So it's also proved that a game accepts each fair destination, start, pass, skip and bowing out. That the calls go through from end to end is only tested.
 
 Where the proofs stop:
-- The rules are about changes, and not about rows that an earlier release saved. Of those, a start tests that ready players have destinations, and each game is tested against `Game`'s claims as it's read.
+- The rules are about changes, and not about rows that an earlier release saved. Those may have unlisted destinations, which are tested to play on. A start tests that ready players have destinations, and each game is tested against `Game`'s claims as it's read.
 - "Listed" means in this build's word list.
 - The secrecy proofs, in src/secrecy*.stet, name each call, so a new call needs its own. Without one it could still find a secret out, by comparing it with guesses or by ending the game on a copy of the rows. They leave out the calls about accounts, timing, logs, and the 500 from a panic or a broken rule.
 - They all trust Stet's store and its sign-in, and take the server's clock to be right.

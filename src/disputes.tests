@@ -67,20 +67,10 @@ test "the host can't rule on their own word until a rival has had their say" {
   })
 }
 
-test "an unlisted destination wins if the host allows it" {
-  play(() => {
-    friends = playing(cy: "WARK")
-    friends.climb(["CORD", "CARD", "WARD", "WARK"])
-    expect seen_by(friends.bo, friends.id).phase is :playing(_)
-    friends.ann.send(Server.disputes.allow(friends.id, "WARK"))
-    expect seen_by(friends.bo, friends.id).phase == :over(:reached([2]))
-  })
-}
-
 test "the host can't sit on a word until its turn is late, and then skip it" {
   play(() => {
-    // Bo puts his own destination forward at once, and Cy backs it.
-    friends = playing(bo: "WARK")
+    // Bo puts a word forward at once, and Cy backs it.
+    friends = playing()
     Friends { id, ann, cy, .. } = friends
     friends.climb(["CORD", "CARD", "WARD", "WARK"])
     cy.send(Server.disputes.give_opinion(id, "WARK", true))

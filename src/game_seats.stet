@@ -46,7 +46,10 @@ pub fn Game.unseat(edit self, user_id: Str, now: Moment) {
 
 // Checks a destination without keeping it, and marks its player as ready.
 pub fn Game.accept_destination(edit self, seat: Seat, destination: Word, now: Moment) {
-  claim succeeds == (@phase is :lobby and words.warmth(@start, destination) == 0)
+  claim succeeds
+    == (@phase is :lobby
+      and words.warmth(@start, destination) == 0
+      and word_list.common_words.has(destination))
 
   if @phase is not :lobby {
     fail calls.invalid("The game has started, so your word is locked.")
@@ -55,6 +58,12 @@ pub fn Game.accept_destination(edit self, seat: Seat, destination: Word, now: Mo
   if words.warmth(@start, destination) > 0 {
     reason =
       "{destination} has a letter in the same position as {@start}. Pick a word that doesn't."
+    fail calls.invalid(reason, field: "destination")
+  }
+
+  if not word_list.is_listed(destination) {
+    reason =
+      "{destination} isn't in our list. Pick a common word, so that your rivals could name it."
     fail calls.invalid(reason, field: "destination")
   }
 

@@ -20,8 +20,8 @@ test "a destination is four letters, and shares no position with the starting wo
     expect not seen_by(bo, id).players[1].is_ready
 
     // The same letters are fine in other positions.
-    bo.send(Server.lobby.pick(id, "dlco"))
-    expect seen_by(bo, id).players[1].destination == some("DLCO")
+    bo.send(Server.lobby.pick(id, "lace"))
+    expect seen_by(bo, id).players[1].destination == some("LACE")
   })
 }
 
@@ -128,7 +128,10 @@ test "a newcomer follows the link, makes an account, takes a seat and picks a wo
     tab.click("Pick this word")
     expect tab.has_text(css("form"), "MILK has a letter in the same position as COLD.")
     tab.type("Your secret destination", "zzzz")
-    expect tab.has_text(css("form"), "ZZZZ isn't in our list")
+    expect tab.is_visible("ZZZZ isn't in our list, so it can't be your destination.")
+    tab.click("Pick this word")
+    expect tab.has_text(css("form"), "Pick a common word, so that your rivals could name it.")
+    wait(1s)
     tab.type("Your secret destination", "quiz")
     expect tab.is_visible("QUIZ can be reached from 3 common words.")
     tab.click("Pick this word")

@@ -8,7 +8,7 @@ pub view HowToPlay() {
     <ol>
       <li>
         <b>"Pick a secret destination. "</b>
-        "It has four letters, and none is in the same position as in the host's starting word."
+        "It's a common word of four letters, and none of them is in the same position as in the host's starting word."
       </li>
       <li>
         <b>"Take turns to change one letter "</b>

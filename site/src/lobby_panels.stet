@@ -99,7 +99,7 @@ fn advice_on(typed: Str, start: Word) -> Text {
   word = words.parse(typed) else return rule
   if words.warmth(word, start) > 0 { return rule }
   if not word_list.is_listed(word) {
-    return "{word} isn't in our list, so it can only be played if the host allows it."
+    return "{word} isn't in our list, so it can't be your destination."
   }
 
   match word_list.next_words(word, []).size {
