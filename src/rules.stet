@@ -114,12 +114,16 @@ fn lost_turn(was: Game, now: Game) -> Turn? {
 
 pub fn takes_no_turn_early(was: Game, now: Game, user_id: Str, time: Moment) -> Bool {
   turn = lost_turn(was, now) else return true
-  allowed = match was.pace {
+  was.seat_of(user_id) == turn.seat or has_run_out(was, turn, time)
+}
+
+fn has_run_out(game: Game, turn: Turn, time: Moment) -> Bool {
+  allowed = match game.pace {
     :quick => 2m
     :relaxed => 24h
   }
 
-  was.seat_of(user_id) == turn.seat or time - turn.began >= allowed
+  time - turn.began >= allowed
 }
 
 // A turn's clock starts with the turn, and starts again only when its word is rejected.

@@ -58,10 +58,18 @@ fn may_rule(game: Game, user_id: Str, word: Word) -> Bool {
     and not (is_own_word and dispute.opinions.is_empty())
 }
 
-// Otherwise the host could keep a player waiting, and then take their turn for being late.
-pub fn takes_no_turn_that_waits_for_the_host(was: Game, now: Game, user_id: Str) -> Bool {
+// The wait isn't its player's doing, so only they can give the turn up, by bowing out.
+pub fn takes_no_turn_whose_word_waits(was: Game, now: Game, user_id: Str) -> Bool {
   turn = lost_turn(was, now) else return true
-  turn.dispute is none or user_id != was.host_id() or was.seat_of(user_id) == turn.seat
+  turn.dispute is none
+    or (was.seat_of(user_id) == turn.seat and now.players.get(turn.seat)?.has_bowed_out == true)
+}
+
+// A word that's waiting shields its turn, so a late player could stall with one.
+pub fn is_put_forward_in_time(was: Game, now: Game, time: Moment) -> Bool {
+  word = disputed_word(now) else return true
+  :playing(turn) = was.phase else return false
+  disputed_word(was) == word or not has_run_out(was, turn, time)
 }
 
 // A dispute lasts until there's a ruling, its player takes it back, or the turn or the game is

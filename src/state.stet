@@ -195,10 +195,14 @@ pub State is saved_state.Stored {
     waits = all_edits(
       before,
       after,
-      (was, now) => rules.takes_no_turn_that_waits_for_the_host(was, now, user_id),
+      (was, now) => rules.takes_no_turn_whose_word_waits(was, now, user_id),
     )
-    kept_waits = tx.keeps_rule("the host takes no turn that's waiting for their ruling", waits)
+    kept_waits = tx.keeps_rule("nobody loses a turn while their word waits for a ruling", waits)
     proved require kept_waits
+
+    prompt = all_edits(before, after, (was, now) => rules.is_put_forward_in_time(was, now, time))
+    kept_prompt = tx.keeps_rule("a word is put forward only while its player has time", prompt)
+    proved require kept_prompt
 
     // Endings
     caused = all_edits(before, after, (was, now) => rules.ends_only_for_cause(was, now, user_id))

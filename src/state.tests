@@ -361,9 +361,9 @@ fn backing(seat: Size) -> Opinion { Opinion { seat, is_in_favor: true } }
 
 test "a dispute isn't handed on to the next player" {
   late = noon + 2m
-  expect broken_by_edit("cy", "disputed", at: late, game => game.skip(2, 1, late)) == ""
-  expect broken_by_edit("cy", "disputed", at: late, game => {
-    game.skip(2, 1, late)
+  expect broken_by_edit("bo", "disputed", at: late, game => game.bow_out(1, late)) == ""
+  expect broken_by_edit("bo", "disputed", at: late, game => {
+    game.bow_out(1, late)
     force_dispute(edit game, "WOLD")
   }).contains("put a word forward")
 }
@@ -445,12 +445,22 @@ test "it takes a ruling to play a disputed word, or to clear another's" {
     .contains("takes a ruling")
 }
 
-test "the host takes no turn that's waiting for their ruling" {
+test "nobody loses a turn while their word waits for a ruling" {
   late = noon + 2m
   expect broken_by_edit("ann", "started", at: late, game => game.skip(0, 1, late)) == ""
   expect broken_by_edit("ann", "hosts", game => game.bow_out(0, noon)) == ""
-  expect broken_by_edit("ann", each("disputed", "backed"), at: late, game => game.skip(2, 1, late))
-    .contains("waiting for their ruling")
+  expect broken_by_edit(each("ann", "cy"), each("disputed", "backed"), at: late, game => {
+    clear_dispute(edit game)
+    game.skip(2, 1, late)
+  }).contains("their word waits")
+}
+
+test "a word is put forward only while its player has time" {
+  late = noon + 2m
+  expect broken_by_edit("bo", "started", at: late - 1ms, game => force_dispute(edit game, "WOLD"))
+    == ""
+  expect broken_by_edit("bo", "started", at: late, game => force_dispute(edit game, "WOLD"))
+    .contains("has time")
 }
 
 test "no ruling, pass or guess is erased or altered" {
