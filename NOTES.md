@@ -4,7 +4,6 @@
 The brief leaves these open. Each says what the app does today.
 
 - **May the host allow their own word?** Yes, once a rival has had their say, even if that was to object.
-- **Does the clock stop for a dispute?** No, so that an absent host can't hold a game up. Once the time is up, any rival but the host may skip the turn, which drops the word with no ruling. So a player who moved in time can lose their turn to a slow host, and so can a host whose rivals withhold their say. The alternative is a second clock for the ruling.
 - **Can someone who was removed come back?** Yes, the link still works for them. So an unwelcome guest can keep taking a seat, and hold up the start by not picking. The host's only remedy is a new lobby. The alternative is to bar them from that one.
 
 ## Rules that always hold
@@ -24,12 +23,12 @@ Play:
 - Only the player whose turn it is can put a word forward.
 - Every move changes exactly one letter, and never repeats an earlier word, including the starting word.
 - Every move says truly who got warmer and who got colder. Warmth counts only letters that match in the same position.
-- Nobody is skipped while they still have time. The host never skips a turn that's waiting for their ruling.
-- A disputed word reveals nothing unless the host allows it, and a rejected one is never played. Nobody gives another's opinion on one.
+- Nobody is skipped while they still have time. Nobody loses a turn while their word waits for a ruling, and an absent host can't stop a game.
+- A disputed word reveals nothing unless the host allows it, so one that lapses reveals nothing. A rejected one is never played. Nobody gives another's opinion on one.
 - Nobody gets more than three guesses, or spends someone else's.
 - You win when your word is reached, whoever played it, or when you've named two different rivals' words. There's no other way to win.
 - A game ends with no winner only if it's called off, deserted, or everyone is stuck at a dead end.
-- What's been played is never rewritten, including rulings, passes, skips and bowing out. A finished game never changes.
+- What's been played is never rewritten, including rulings, lapses, passes, skips and bowing out. A finished game never changes.
 
 ## Other rules
 - A game has 3 to 8 players, since each needs two rivals to name. It can start once all of them have picked a destination, which they can change until then.
@@ -42,11 +41,12 @@ Play:
 - Only a word that isn't in the app's list is disputed. It waits for the host before anything is announced.
 - Rivals can back a disputed word or object to it, but the host has the last word on a rival's. Its player can take it back until the host rules.
 - If the host rejects a word, its player keeps the turn, with a fresh clock. That word can't be played in that game, even if it's added to the list later.
-- A turn lasts two minutes or a day, as the host chose, by the server's clock. After that any rival may skip it, and until one does it can still be played.
+- A turn lasts two minutes or a day, as the host chose, by the server's clock. After that any rival may skip it, unless its word is waiting. Until one does, its player can still play a listed word or pass at a dead end, but can't put an unlisted word forward.
+- Once a turn's time is up, any player may let its waiting word lapse, and until one does the host can still rule. That isn't a rejection, so the word may be tried in a later turn, and the ladder records that it got no ruling in time. Its player keeps the turn, with a fresh clock, but can put no more unlisted words forward in it.
 - You can pass only when each listed word that could follow has been used or rejected. If everyone in turn passes or is skipped at such a dead end, nobody wins.
 - You may guess at any time during play, without using your turn. Everyone sees whose word you tried and whether you were right, but not the word.
 - You can't guess at a word that you've already named, or make the same guess twice. Neither costs a guess.
-- Someone who bows out takes no more turns or guesses, and can't win. Their word still gives clues, and can still be named. They can still skip a late turn and have their say on a word, and a host who bows out still rules. The last player left doesn't win, and the game ends with no winner.
+- Someone who bows out takes no more turns or guesses, and can't win. Their word still gives clues, and can still be named. They can still skip a late turn, let a word lapse and have their say on a word, and a host who bows out still rules. The last player left doesn't win, and the game ends with no winner.
 - A game that's called off has no winner, and its words are revealed. One that hadn't started is deleted.
 - Any player of a finished game can host its one rematch, which seats the same people in a new lobby.
 - Your record against a rival counts every finished game that you both played, apart from those that were called off.

@@ -88,8 +88,14 @@ test "nobody can tell which destination a rival has picked" with scenarios {
     cy.send(Server.turns.move(id, "MELT", "MELZ"))
     ann.send(Server.disputes.allow(id, "MELZ"))
     expect ann.send(Server.turns.pass(id)) fails e and e.kind is :invalid
+
+    // So would MERZ, which lapses.
     ann.send(Server.turns.move(id, "MELZ", "MERZ"))
-    cy.send(Server.disputes.give_opinion(id, "MERZ", false))
+    wait(2m)
+    cy.send(Server.disputes.let_lapse(id, "MERZ"))
+    ann.send(Server.turns.move(id, "MELZ", "MELD"))
+    bo.send(Server.turns.move(id, "MELD", "MERD"))
+    cy.send(Server.disputes.give_opinion(id, "MERD", false))
   })
 }
 
@@ -150,7 +156,9 @@ fn set_up_games(friends: [TestClient]) {
   dead_end = ready_lobby(friends, start: "envy")
   ann.send(Server.lobby.start(dead_end))
   bo.send(Server.turns.pass(dead_end))
+  unruled = in_dispute(friends)
   wait(2m)
+  cy.send(Server.disputes.let_lapse(unruled, "WOLD"))
   ann.send(Server.turns.skip(dead_end, 2))
   ann.send(Server.turns.pass(dead_end))
   ann.send(Server.turns.call_off(in_dispute(friends)))

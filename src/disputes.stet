@@ -37,3 +37,9 @@ export mutation reject(user: User, edit db: State, edit tx: Tx, game_id: Text, w
   game.reject(word, tx.now)
   db.games.put(game_id, game)
 }
+
+export mutation let_lapse(user: User, edit db: State, edit tx: Tx, game_id: Text, word: Text) {
+  var game = access.as_player(db, user, game_id).game
+  game.let_lapse(word, tx.now)
+  db.games.put(game_id, game)
+}

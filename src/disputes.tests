@@ -75,7 +75,7 @@ test "the host can't sit on a word until its turn is late, and then skip it" {
     friends.climb(["CORD", "CARD", "WARD", "WARK"])
     cy.send(Server.disputes.give_opinion(id, "WARK", true))
     wait(2m)
-    expect refusal(ann, Server.turns.skip(id, 1)) == "WARK is waiting for your ruling."
+    expect refusal(ann, Server.turns.skip(id, 1)) == "WARK is waiting for a ruling."
     ann.send(Server.disputes.reject(id, "WARK"))
     expect friends.whose_turn() == 1
   })
@@ -141,19 +141,5 @@ test "the host is offered a ruling on their own word only after a rival's say" w
     expect host.texts(css(".stage button")) == ["Allow WOLD", "Reject it", "Take it back"]
     host.click("Take it back")
     expect host.is_visible("Your turn")
-  })
-}
-
-test "once a disputed turn is late, only someone other than the host is offered a skip"
-    with test_tabs {
-  play(() => {
-    Friends { id, ann, bo, cy } = over_wold()
-    wait(2m)
-    (host, rival) = (ann.open_tab("/games/{id}"), cy.open_tab("/games/{id}"))
-    expect host.texts(css(".stage button")) == ["Allow WOLD", "Reject it"]
-    expect host.is_visible("Time is up, and WOLD is waiting for your ruling.")
-    expect rival.is_visible("Skip their turn")
-    bo.send(Server.disputes.take_back(id, "WOLD"))
-    expect becomes_true(2s, () => host.is_visible("Skip their turn"))
   })
 }

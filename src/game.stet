@@ -31,8 +31,13 @@ pub data Opinion { seat: Seat, is_in_favor: Bool }
 // A word that's waiting for the host's ruling.
 pub data Dispute { word: Word, opinions: List<Opinion> = [] }
 
-// `stuck` is who has had a turn at this dead end, if the ladder is at one.
-pub data Turn { seat: Seat, began: Moment, dispute: Dispute? = none, stuck: List<Seat> = [] }
+pub data Turn {
+  seat: Seat,
+  began: Moment,
+  dispute: Dispute? = none,
+  stuck: List<Seat> = [],       // who has had a turn at this dead end, if the ladder is at one
+  has_had_lapse: Bool = false,  // whether a word got no ruling in time
+}
 
 pub type Ending =
   | reached(winners: List<Seat>)
@@ -43,7 +48,14 @@ pub type Ending =
 
 pub type Phase = lobby | playing(Turn) | over(Ending)
 
-pub type Event = guessed(Guess) | allowed(Word) | rejected(Word) | passed | skipped | bowed_out
+pub type Event =
+  | guessed(Guess)
+  | allowed(Word)
+  | rejected(Word)
+  | passed
+  | skipped
+  | bowed_out
+  | lapsed(Word)
 
 // Something other than a move that a player did, once the ladder had `after_rungs` moves.
 pub data Remark { seat: Seat, event: Event, after_rungs: Size }

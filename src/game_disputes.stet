@@ -2,9 +2,20 @@
 // it can give a clue.
 part of game
 
+// A word that's waiting keeps its turn from being skipped, so these limits stop a player stalling.
 pub fn Game.open_dispute(edit self, word: Word, now: Moment) {
   turn = @turn()
   @check_next_word(word)
+  if turn.has_had_lapse {
+    fail calls.invalid("{word} isn't in our list, and you've already had a word lapse this turn.")
+  }
+
+  if @is_late(turn, now) {
+    fail calls.invalid(
+      "{word} isn't in our list, and your time is up, so it's too late for a ruling."
+    )
+  }
+
   @phase = :playing(Turn { ..turn, dispute: Dispute { word } })
   @updated = now
 }
@@ -63,4 +74,19 @@ pub fn Game.reject(edit self, word: Str, now: Moment) {
   dispute = @dispute_to_rule_on(word)
   @phase = :playing(Turn { ..@turn(), began: now, dispute: none })
   @remark(host_seat, :rejected(dispute.word), now)
+}
+
+// Any player may do this, so that an absent host can't stop a game. It isn't a ruling, so the word
+// may be tried in a later turn.
+pub fn Game.let_lapse(edit self, word: Str, now: Moment) {
+  claim succeeds
+    == (old @phase is :playing(waiting)
+      and waiting.dispute?.word == word
+      and now >= waiting.began + @pace.turn_time)
+
+  turn = @turn()
+  dispute = @dispute_over(word)
+  if not @is_late(turn, now) { fail calls.invalid("There's still time for a ruling.") }
+  @phase = :playing(Turn { ..turn, began: now, dispute: none, has_had_lapse: true })
+  @remark(turn.seat, :lapsed(dispute.word), now)
 }

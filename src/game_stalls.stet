@@ -44,13 +44,13 @@ pub fn Game.pass(edit self, seat: Seat, now: Moment) {
 
 // `slow` is whose turn the asker saw, in case their screen is out of date.
 pub fn Game.skip(edit self, asker: Seat, slow: Seat, now: Moment) {
-  // Nobody loses a turn while they still have time, and an absent host can't hold a game up.
+  // Nobody loses a turn while they still have time, or while their word waits for a ruling.
   claim succeeds
     == (old @phase is :playing(lost)
       and lost.seat == slow
       and asker != slow
       and now >= lost.began + @pace.turn_time
-      and (lost.dispute is none or asker != 0))
+      and lost.dispute is none)
 
   claim if succeeds {
     @remarks == old @remarks + [Remark { seat: slow, event: :skipped, after_rungs: @rungs.size }]
@@ -60,9 +60,9 @@ pub fn Game.skip(edit self, asker: Seat, slow: Seat, now: Moment) {
   turn = @turn()
   if turn.seat != slow { fail calls.invalid("That turn is already over.") }
   if asker == slow { fail calls.invalid("You can't skip your own turn.") }
-  if now < turn.began + @pace.turn_time { fail calls.invalid("They still have time.") }
-  if asker == host_seat and turn.dispute is some(dispute) {
-    fail calls.invalid("{dispute.word} is waiting for your ruling.")
+  if not @is_late(turn, now) { fail calls.invalid("They still have time.") }
+  if turn.dispute is some(dispute) {
+    fail calls.invalid("{dispute.word} is waiting for a ruling.")
   }
 
   @end_turn_unplayed(now)

@@ -11,6 +11,8 @@ fn Game.turn(self) -> Turn {
   }
 }
 
+fn Game.is_late(self, turn: Turn, now: Moment) -> Bool { now >= turn.began + @pace.turn_time }
+
 fn Game.check_turn(self, seat: Seat) {
   claim succeeds == (@phase is :playing(current) and current.seat == seat)
 

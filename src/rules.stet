@@ -67,6 +67,7 @@ fn is_true(remark: Remark, was: Game, now: Game, user_id: Str) -> Bool {
   remark.after_rungs == was.rungs.size and match remark.event {
     :guessed(guess) => is_own and player.guesses == earlier.guesses + [guess]
     :allowed(_) | :rejected(_) => is_own  // A ruling has a rule of its own.
+    :lapsed(_) => was.phase is :playing(turn) and turn.seat == remark.seat  // So has a lapse.
     :passed => is_own and has_lost_turn
     :skipped => not is_own and has_lost_turn
     :bowed_out => is_own and player.has_bowed_out and not earlier.has_bowed_out
@@ -126,12 +127,12 @@ fn has_run_out(game: Game, turn: Turn, time: Moment) -> Bool {
   time - turn.began >= allowed
 }
 
-// A turn's clock starts with the turn, and starts again only when its word is rejected.
+// A turn's clock starts with the turn, and starts again only when its word is rejected or lapses.
 pub fn keeps_the_clock(was: Game, now: Game, time: Moment) -> Bool {
   :playing(next) = now.phase else return true
   :playing(turn) = was.phase else return next.began == time
-  is_rejected = new_remarks(was, now).any(remark => remark.event is :rejected(_))
-  next.began == if next.seat != turn.seat or is_rejected { time } else { turn.began }
+  is_restarted = new_remarks(was, now).any(remark => remark.event is :rejected(_) | :lapsed(_))
+  next.began == if next.seat != turn.seat or is_restarted { time } else { turn.began }
 }
 
 pub fn bows_out_nobody_else(was: Game, now: Game, user_id: Str) -> Bool {

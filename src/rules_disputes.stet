@@ -65,23 +65,43 @@ pub fn takes_no_turn_whose_word_waits(was: Game, now: Game, user_id: Str) -> Boo
     or (was.seat_of(user_id) == turn.seat and now.players.get(turn.seat)?.has_bowed_out == true)
 }
 
-// A word that's waiting shields its turn, so a late player could stall with one.
+// A word that's waiting shields its turn, so a player could stall with one that's late, or with
+// another after each lapse.
 pub fn is_put_forward_in_time(was: Game, now: Game, time: Moment) -> Bool {
   word = disputed_word(now) else return true
   :playing(turn) = was.phase else return false
-  disputed_word(was) == word or not has_run_out(was, turn, time)
+  disputed_word(was) == word or not (has_run_out(was, turn, time) or turn.has_had_lapse)
 }
 
-// A dispute lasts until there's a ruling, its player takes it back, or the turn or the game is
-// over.
+// A lapse plays nothing, so it gives no clue, and it leaves its player the turn.
+pub fn lapses_only_when_late(was: Game, now: Game, time: Moment) -> Bool {
+  new_remarks(was, now).all(remark => {
+    :lapsed(word) = remark.event else return true
+    (:playing(turn), :playing(next)) = (was.phase, now.phase) else return false
+    disputed_word(was) == word
+      and has_run_out(was, turn, time)
+      and new_rungs(was, now).is_empty()
+      and next.seat == turn.seat
+      and next.dispute is none
+  })
+}
+
+pub fn remembers_a_lapse_for_its_turn(was: Game, now: Game) -> Bool {
+  :playing(next) = now.phase else return true
+  is_remembered = was.phase is :playing(turn) and turn.seat == next.seat and turn.has_had_lapse
+  next.has_had_lapse
+    == (is_remembered or new_remarks(was, now).any(remark => remark.event is :lapsed(_)))
+}
+
+// A dispute lasts until there's a ruling or a lapse, its player takes it back or bows out, or the
+// game is over.
 pub fn clears_no_dispute_of_another(was: Game, now: Game, user_id: Str) -> Bool {
   :playing(turn) = was.phase else return true
   word = disputed_word(was) else return true
   remarks = new_remarks(was, now)
   if not new_rungs(was, now).is_empty() { return remarks.any(it => it.event == :allowed(word)) }
   disputed_word(now) == word
-    or remarks.any(it => it.event == :rejected(word))
+    or remarks.any(it => it.event == :rejected(word) or it.event == :lapsed(word))
     or was.seat_of(user_id) == turn.seat
-    or lost_turn(was, now) is not none
     or now.phase is :over(_)
 }

@@ -120,6 +120,14 @@ pub fn rejecting(trial: Trial, edit tx: Tx, word: Text) -> ProofOnly<Bool> fails
   })
 }
 
+pub fn lapsing(trial: Trial, edit tx: Tx, word: Text) -> ProofOnly<Bool> fails nothing {
+  claim result
+
+  tells_nothing(trial, edit tx, (world, change) => {
+    disputes.let_lapse(trial.user, edit world, edit change, trial.game_id, word)
+  })
+}
+
 // A new game's id comes from the transaction, so each world starts with a copy of the same one.
 inline fn opening_tells_nothing<E>(
   trial: Trial,

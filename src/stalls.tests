@@ -53,8 +53,8 @@ test "a rejected word gives its player a fresh clock, and one that's taken back 
     wait(2m)
     ann.send(Server.disputes.reject(id, "XOLD"))
     expect refusal(cy, Server.turns.skip(id, 1)) == "They still have time."
-    wait(2m)
     bo.send(Server.turns.move(id, "COLD", "ZOLD"))
+    wait(2m)
     bo.send(Server.disputes.take_back(id, "ZOLD"))
     expect refusal(cy, Server.turns.skip(id, 1)) == ""
   })

@@ -146,7 +146,7 @@ pub State is saved_state.Stored {
     proved require kept_in_time
 
     clock = all_edits(before, after, (was, now) => rules.keeps_the_clock(was, now, time))
-    kept_clock = tx.keeps_rule("a turn's clock starts with the turn, or with a rejection", clock)
+    kept_clock = tx.keeps_rule("a turn's clock starts with the turn, a rejection or a lapse", clock)
     proved require kept_clock
 
     willing = all_edits(before, after, (was, now) => rules.bows_out_nobody_else(was, now, user_id))
@@ -186,12 +186,6 @@ pub State is saved_state.Stored {
       tx.keeps_rule("only the host rules, and on their own word after a rival's say", ruled)
     proved require kept_ruled
 
-    lasts =
-      all_edits(before, after, (was, now) => rules.clears_no_dispute_of_another(was, now, user_id))
-    kept_lasts =
-      tx.keeps_rule("it takes a ruling to play a disputed word, or to clear another's", lasts)
-    proved require kept_lasts
-
     waits = all_edits(
       before,
       after,
@@ -200,9 +194,25 @@ pub State is saved_state.Stored {
     kept_waits = tx.keeps_rule("nobody loses a turn while their word waits for a ruling", waits)
     proved require kept_waits
 
+    lasts =
+      all_edits(before, after, (was, now) => rules.clears_no_dispute_of_another(was, now, user_id))
+    kept_lasts = tx.keeps_rule(
+      "it takes a ruling to play a disputed word, and that or a lapse to clear another's",
+      lasts,
+    )
+    proved require kept_lasts
+
     prompt = all_edits(before, after, (was, now) => rules.is_put_forward_in_time(was, now, time))
-    kept_prompt = tx.keeps_rule("a word is put forward only while its player has time", prompt)
+    kept_prompt = tx.keeps_rule("a word is put forward only in time, and not after a lapse", prompt)
     proved require kept_prompt
+
+    overdue = all_edits(before, after, (was, now) => rules.lapses_only_when_late(was, now, time))
+    kept_overdue = tx.keeps_rule("a word lapses only when time is up, and isn't played", overdue)
+    proved require kept_overdue
+
+    remembered = all_edits(before, after, rules.remembers_a_lapse_for_its_turn)
+    kept_remembered = tx.keeps_rule("a lapse counts for the rest of its turn alone", remembered)
+    proved require kept_remembered
 
     // Endings
     caused = all_edits(before, after, (was, now) => rules.ends_only_for_cause(was, now, user_id))

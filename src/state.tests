@@ -13,6 +13,7 @@ const all_warm: List<Word> = ["WARM", "WARM", "WARM"]
 // - "lobby", "started", "disputed" and "close" begin at COLD. Once they've started it's Bo's turn.
 //   In one he has put WOLD forward, and in another he could play WARM.
 // - "backed" is "disputed" once Cy has backed WOLD, and "rejected" is once Ann has rejected it.
+//   "lapsed" is "disputed" once WOLD has lapsed, two minutes on.
 // - In "grown", Ann rejected BOLD before it was added to the list.
 // - In "hosts", Ann has put a word of her own forward, which is WOLT.
 // - In "quit", Cy has missed Bo's word with HEAT, and then bowed out.
@@ -26,6 +27,9 @@ fn sample_state() -> State {
   var disputed = copy game
   disputed.open_dispute("WOLD", noon)
   add_game(edit sample, "disputed", disputed)
+  var lapsed = copy disputed
+  lapsed.let_lapse("WOLD", noon + 2m)
+  add_game(edit sample, "lapsed", lapsed)
   disputed.give_opinion("WOLD", Opinion { seat: 2, is_in_favor: true }, noon)
   add_game(edit sample, "backed", disputed)
   disputed.reject("WOLD", noon)
@@ -282,7 +286,7 @@ test "a turn may be skipped from the very moment that its time is up" {
     .contains("still have time")
 }
 
-test "a turn's clock starts with the turn, or with a rejection, and nobody moves it" {
+test "a turn's clock starts with the turn, a rejection or a lapse, and nobody moves it" {
   later = noon + 1m
   expect broken_by_edit("bo", "started", at: later, game => game.climb("CORD", all_warm, later))
     == ""
@@ -435,7 +439,7 @@ test "the host doesn't rule on their own word before a rival's say" {
   }).contains("after a rival's say")
 }
 
-test "it takes a ruling to play a disputed word, or to clear another's" {
+test "it takes a ruling to play a disputed word, and that or a lapse to clear another's" {
   expect broken_by_edit("bo", "disputed", game => game.take_back(1, "WOLD", noon)) == ""
   expect broken_by_edit(each("ann", "cy"), "disputed", game => clear_dispute(edit game))
     .contains("takes a ruling")
@@ -455,12 +459,46 @@ test "nobody loses a turn while their word waits for a ruling" {
   }).contains("their word waits")
 }
 
-test "a word is put forward only while its player has time" {
+test "a word is put forward only in time, and not after a lapse" {
   late = noon + 2m
   expect broken_by_edit("bo", "started", at: late - 1ms, game => force_dispute(edit game, "WOLD"))
     == ""
   expect broken_by_edit("bo", "started", at: late, game => force_dispute(edit game, "WOLD"))
-    .contains("has time")
+    .contains("only in time")
+  expect broken_by_edit("bo", "lapsed", at: late, game => force_dispute(edit game, "XOLD"))
+    .contains("not after a lapse")
+}
+
+test "a word lapses only when time is up, and gives its player a fresh clock" {
+  (user_id, late) = (each("ann", "bo", "cy"), noon + 2m)
+  expect broken_by_edit(user_id, "disputed", at: late, game => game.let_lapse("WOLD", late)) == ""
+  expect broken_by_edit(user_id, "disputed", at: late - 1ms, game => {
+    game.let_lapse("WOLD", late)
+    force_turn(edit game, turn => { turn.began = late - 1ms })
+  }).contains("lapses only when")
+
+  expect broken_by_edit(user_id, "disputed", at: late, game => {
+    game.let_lapse("WOLD", late)
+    force_turn(edit game, turn => { turn.began = noon })
+  }).contains("clock")
+
+  // This would buy time with no word waiting.
+  expect broken_by_edit(user_id, "started", at: late, game => {
+    force_dispute(edit game, "WOLD")
+    game.let_lapse("WOLD", late)
+  }).contains("lapses only when")
+}
+
+test "a lapse counts for the rest of its turn alone" {
+  late = noon + 2m
+  expect broken_by_edit("bo", each("started", "lapsed"), game => {
+    force_turn(edit game, turn => { turn.has_had_lapse = not turn.has_had_lapse })
+  }).contains("a lapse counts")
+
+  expect broken_by_edit("bo", "lapsed", at: late, game => {
+    game.climb("CORD", all_warm, late)
+    force_turn(edit game, turn => { turn.has_had_lapse = true })
+  }).contains("a lapse counts")
 }
 
 test "no ruling, pass or guess is erased or altered" {

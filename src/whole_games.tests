@@ -33,6 +33,7 @@ data Model {
   ladder: List<Word>,
   turn: Size = 1,
   is_late: Bool = false,
+  has_had_lapse: Bool = false,  // in this turn
   disputed: Word? = none,
   record: List<(Size, Event)> = [],
   ending: Ending? = none,
@@ -79,7 +80,7 @@ fn Model.drop_dispute(edit self) {
 
 fn Model.next_turn(edit self) {
   @drop_dispute()
-  @is_late = false
+  (@is_late, @has_had_lapse) = (false, false)
   loop {
     @turn = (@turn + 1) % @seats.size
     if not @seats[@turn].is_out { return }
@@ -124,13 +125,8 @@ fn Model.try_unlisted(edit self, at: Size, edit rng: Rng) {
   word = Word("{@word()[..place]}Q{@word()[place + 1..]}")
   if word_list.common_words.has(word) { return }
   is_new = not @ladder.has(word) and not @record.has((0, :rejected(word)))
-  if @send(
-    at,
-    Server.turns.move(@id, @word(), word),
-    at == @turn and @disputed is none and is_new,
-  ) {
-    @disputed = word
-  }
+  is_fair = at == @turn and @disputed is none and is_new and not @is_late and not @has_had_lapse
+  if @send(at, Server.turns.move(@id, @word(), word), is_fair) { @disputed = word }
 }
 
 fn Model.give_opinion(edit self, at: Size, is_in_favor: Bool) {
@@ -158,6 +154,17 @@ fn Model.rule(edit self, at: Size, allows: Bool) {
     @drop_dispute()
     @is_late = false
   }
+}
+
+fn Model.let_lapse(edit self, at: Size) {
+  word = copy (@disputed else "QQQQ")
+  if not @send(at, Server.disputes.let_lapse(@id, word), @disputed is not none and @is_late) {
+    return
+  }
+
+  @record.push((@turn, :lapsed(word)))
+  @drop_dispute()
+  (@is_late, @has_had_lapse) = (false, true)
 }
 
 fn Model.guess(edit self, at: Size, rival: Size, is_right: Bool) {
@@ -201,8 +208,7 @@ fn Model.let_time_run_out(edit self) {
 }
 
 fn Model.skip(edit self, at: Size) {
-  owes_a_ruling = at == 0 and @disputed is not none
-  is_fair = @is_late and at != @turn and not owes_a_ruling
+  is_fair = @is_late and at != @turn and @disputed is none
   if not @send(at, Server.turns.skip(@id, @turn), is_fair) { return }
   @record.push((@turn, :skipped))
   @lose_turn()
@@ -256,7 +262,7 @@ test "a game of any size goes as the model says" with scenarios {
 fn Model.take_awkward_step(edit self, edit rng: Rng) {
   someone = rng.below(@seats.size)
   (mover, host) = if rng.chance(0.25) { (someone, someone) } else { (@turn, 0) }
-  match rng.below(24) {
+  match rng.below(28) {
     0 => @bow_out(someone)
     1..=2 => @let_time_run_out()
     3..=5 => @skip(someone)
@@ -265,6 +271,10 @@ fn Model.take_awkward_step(edit self, edit rng: Rng) {
     14..=16 => @give_opinion(someone, rng.chance(0.5))
     17 => @take_back(mover)
     18..=21 => @rule(host, rng.chance(0.4))
+    22..=25 => {
+      if @disputed is not none and rng.chance(0.5) { @let_time_run_out() }
+      @let_lapse(someone)
+    }
     else => @move(mover, edit rng)
   }
 }

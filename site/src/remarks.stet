@@ -25,6 +25,10 @@ pub view RemarkText(game: GameView, remark: Remark) {
         <Icon name={icons.gavel}/>
         "{@who} rejected {word}."
       }
+      :lapsed(word) => {
+        <Icon name={icons.hourglass}/>
+        "{word} got no ruling in time."
+      }
       :passed => {
         <Icon name={icons.skip_forward}/>
         "{@who} passed."

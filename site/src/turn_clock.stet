@@ -1,6 +1,7 @@
-// How long a turn has left, and then the button that skips it.
+// How long a turn has left, and then the button that skips it or lets its word lapse.
 import icons { Icon }
 import tab
+import ../../src/disputes
 import ../../src/game { Turn }
 import ../../src/game_view { GameView }
 import ../../src/turns
@@ -49,10 +50,13 @@ view Countdown(game: GameView, turn: Turn, now: Moment) {
 
   if @left > 0s {
     <time role="timer">{time_left(@left)}</time>
+  } else if turn.dispute is some(dispute) {
+    <span class="warning">"Time is up, and {dispute.word} has had no ruling."</span>
+    <button class="small" on.click={await Server.disputes.let_lapse(game.id, dispute.word)}>
+      "Let it lapse"
+    </button>
   } else if turn.seat == game.my_seat {
     <span class="warning">"Your time is up, but you can play until someone skips you."</span>
-  } else if seats.is_host(game) and turn.dispute is some(dispute) {
-    <span class="warning">"Time is up, and {dispute.word} is waiting for your ruling."</span>
   } else {
     "Time is up."
     <button class="small" on.click={await Server.turns.skip(game.id, turn.seat)}>
