@@ -6,6 +6,7 @@ import ../share/setup { Pace, max_players }
 import ../share/words { Word }
 import ./access
 import ./game { Game }
+import ./referee
 import ./seat_names
 import ./state { Destination, State }
 
@@ -70,6 +71,12 @@ export mutation join(user: User, edit db: State, edit tx: Tx, game_id: Text) {
 }
 
 export mutation pick(user: User, edit db: State, edit tx: Tx, game_id: Text, destination: Text) {
+  claim if succeeds {
+    identical(referee.saved_destination(db, game_id, user.id), words.parse(destination))
+  } else {
+    identical(db, old db)
+  }
+
   seated = access.as_player(db, user, game_id)
   word = read_word(destination, "destination")
   var game = seated.game
