@@ -13,11 +13,11 @@ For every mutation, including any that's added later:
 - **Seats.** Only the host starts a game, calls it off or removes someone. You seat only yourself, unless you host a rematch, and nobody changes places. A stranger can't change a game without joining its lobby. The starting word and the pace never change.
 - **Destinations.** Only you choose yours. You can pick only a listed word that shares no position with the starting word. You're ready just if it's saved, and nobody else removes it while you keep your seat. A game starts with at least three players, who all have one. After that, no destination changes and nobody joins.
 - **Moves.** Every move changes exactly one letter, and no word comes twice. Only the player whose turn it is plays a word or puts one forward. Turns go round the table in order, leaving out whoever has bowed out.
-- **The clock.** Nobody is skipped while they still have time, or by a host who owes them a ruling. A turn's clock starts with the turn, and starts again only if its word is rejected. You can pass only when no listed word can be played, and nobody else can bow you out.
-- **Disputes.** An unlisted word is played only by the host's ruling. Only the host allows or rejects a word, and their own only after a rival's say. Nobody gives or removes another's opinion. A dispute lasts until it's ruled on or taken back, or its turn or game is over. A listed word isn't disputed. One that was rejected is never disputed or played again, even if it's added to the list.
+- **The clock.** Nobody is skipped while they still have time, and nobody loses a turn while their word waits for a ruling, unless they bow out. A turn's clock starts with the turn, and starts again only if its word is rejected or lapses. You can pass only when no listed word can be played, and nobody else can bow you out.
+- **Disputes.** An unlisted word is played only by the host's ruling. Only the host allows or rejects a word, and their own only after a rival's say. Nobody gives or removes another's opinion. A dispute lasts until it's ruled on, lapses or is dropped by its player, or the game is over. A word lapses only once its turn's time is up, and then isn't played, and its player keeps the turn. No word is put forward once that time is up, or after a lapse in the same turn. A listed word isn't disputed. One that was rejected is never disputed or played again, even if it's added to the list.
 - **Guesses.** Nobody has more than three, spends someone else's, or guesses after bowing out. Right guesses at two different rivals end the game, and a win by guessing takes those.
 - **Endings,** which reveal every word. A game ends with no winner only if the host calls it off, one player is left, or everyone left has lost a turn at a word with no listed way on. A win by arrival takes a new move. That it's the winner's word is under "checked on every save".
-- **The past.** No move, guess, ruling, pass, skip or bowing out is erased or undone, and a finished game never changes. Each ruling, pass, skip and bowing out that's on record did happen.
+- **The past.** No move, guess, ruling, lapse, pass, skip or bowing out is erased or undone, and a finished game never changes. Each ruling, lapse, pass, skip and bowing out that's on record did happen.
 
 For the calls that exist today:
 - A move's announcements agree with the saved destinations, and its winners are just those whose word it is and who haven't bowed out. A guess's verdict agrees with its rival's saved destination.
@@ -25,9 +25,9 @@ For the calls that exist today:
 - Until a game is over, its screen doesn't depend on a rival's destination or guessed words, beyond what's been announced. Invitations and the first screen's lists never do.
 - A guess tells only whether it's right, and only if it's spent. Its refusals don't depend on a rival's secrets, and all wrong guesses look alike.
 - The reply to a move or a ruling doesn't depend on them, and nor does what's saved unless the word is played. For one that is, the referee saves just the move, its announcement, and the next turn or the winners.
-- Nor does anything that's replied or saved for opening a game or a rematch, joining, picking, leaving, removing, deleting a lobby, starting, passing, skipping, bowing out, calling off, giving an opinion or taking a word back.
+- Nor does anything that's replied or saved for opening a game or a rematch, joining, picking, leaving, removing, deleting a lobby, starting, passing, skipping, bowing out, calling off, giving an opinion, taking a word back or letting one lapse.
 
-A server that refused everything would keep most of those. So it's also proved that a game accepts each fair destination, start, pass, skip and bowing out. That the calls go through from end to end is only tested.
+A server that refused everything would keep most of those. So it's also proved that a game accepts each fair destination, start, pass, lapse, skip and bowing out, and that one rival can end a late turn without the host, within another turn's time. That the calls go through from end to end is only tested.
 
 Where the proofs stop:
 - The rules are about changes, and not about rows that an earlier release saved. Those may have unlisted destinations, which are tested to play on. A start tests that ready players have destinations, and each game is tested against `Game`'s claims as it's read.
@@ -39,7 +39,7 @@ Where the proofs stop:
 These look inside the secrets. They aren't proved for a new mutation, but a change that broke one wouldn't be saved: each announcement, each win by arrival and each verdict on a guess agrees with the saved destinations, and each guess has one saved word, which is never rewritten.
 
 ## What's only tested
-That the same guess can't be made twice, that a game has one rematch, that players with the same name are told apart, the first screen's lists and totals, accounts, and everything on the page, including the clues that it works out and its countdown. src/state.tests breaks each of the store's rules on purpose. Other tests play whole games against a plain model, with disputes, passes, dead ends and steps out of turn. They also play scenes twice with different secrets, and try races, stale screens, wrong clocks, lost replies, crashes and strangers.
+That the same guess can't be made twice, that a game has one rematch, that players with the same name are told apart, the first screen's lists and totals, accounts, and everything on the page, including the clues that it works out and its countdown. src/state.tests breaks each of the store's rules on purpose. Other tests play whole games against a plain model, with disputes, lapses, passes, dead ends and steps out of turn. They also play scenes twice with different secrets, and try races, stale screens, wrong clocks, lost replies, crashes and strangers.
 
 Whoever runs the server can read the secrets on its disk. Nothing stops friends from telling each other their words, or one person from taking two seats with two accounts.
 

@@ -69,6 +69,29 @@ pub fn Game.skip(edit self, asker: Seat, slow: Seat, now: Moment) {
   @remark(slow, :skipped, now)
 }
 
+// An absent host can't stop a game. Once a turn is late, one rival alone can end it within another
+// turn's time, whatever word its player tries meanwhile. Nothing calls this proof.
+pub fn a_late_turn_can_be_ended(
+  edit game: Game,
+  rival: Seat,
+  now: Moment,
+  next_try: Word,
+  tried_at: Moment,
+) -> Bool fails nothing {
+  claim result
+
+  :playing(turn) = copy game.phase else return true
+  turn_time = game.pace.turn_time
+  if rival == turn.seat or now < turn.began + turn_time or tried_at < now { return true }
+  if turn.dispute is some(dispute) {
+    game.let_lapse(dispute.word, now) catch _ { return false }
+  }
+
+  game.open_dispute(next_try, tried_at) catch _ {}
+  game.skip(rival, turn.seat, now + turn_time) catch _ { return false }
+  true
+}
+
 pub fn Game.bow_out(edit self, seat: Seat, now: Moment) {
   require seat < @players.size
   claim succeeds == (old @phase is :playing(_) and not old @players[seat].has_bowed_out)
