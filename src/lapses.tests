@@ -157,3 +157,43 @@ test "a late turn can be skipped once its word is taken back" with test_tabs {
     expect becomes_true(2s, () => host.is_visible("Skip their turn"))
   })
 }
+
+const listed_only = "You can put no more words to the host this turn. You can still play a listed word, or pass at a dead end."
+
+test "a player is told to keep to the list, after a lapse or once their time is up" with test_tabs {
+  is_lapsed = each(true, false)
+  play(() => {
+    friends = playing()
+    tab = friends.bo.open_tab("/games/{friends.id}")
+    tab.click("X")
+    expect tab.is_enabled("Play XOLD") and not tab.is_visible(listed_only)
+    if is_lapsed { tab.click("Play XOLD") }
+    wait(121s)
+    if is_lapsed {
+      tab.click("Let it lapse")
+      expect tab.is_visible("2:00 left")
+      tab.click("X")
+    }
+
+    expect tab.is_visible(listed_only) and tab.is_disabled("Play XOLD")
+    expect tab.is_visible("XOLD isn't in our list, so you can't play it this turn.")
+    tab.click("B")
+    tab.click("Play BOLD")
+
+    // His next turn is an ordinary one.
+    friends.climb(["BALD", "BAND"])
+    expect becomes_true(2s, () => tab.is_visible("Your turn")) and not tab.is_visible(listed_only)
+  })
+}
+
+test "a late player at a dead end is offered a pass, and not a try on the host" with test_tabs {
+  play(() => {
+    Friends { id, bo, .. } = playing(start: "ENVY")
+    tab = bo.open_tab("/games/{id}")
+    expect tab.is_visible("Our list has no way on from ENVY. Try a word on the host, or pass.")
+    wait(121s)
+    expect tab.is_visible("Our list has no way on from ENVY.") and tab.is_visible(listed_only)
+    tab.click("Pass")
+    expect tab.is_visible("Cy's turn")
+  })
+}

@@ -11,11 +11,14 @@ import ./tiles { letter_at }
 
 const keyboard_rows: List<Text> = ["QWERTYUIOP", "ASDFGHJKL", "ZXCVBNM"]
 
-pub view MoveForm(game: GameView) {
+// `is_listed_only` says that the player can't put a word to the host in this turn.
+pub view MoveForm(game: GameView, is_listed_only: Bool) {
   live from = seats.current_word(game)
-  live choices = word_list.next_words(@from, []).filter(word => obstacle(game, word) is none)
+  live choices =
+    word_list.next_words(@from, []).filter(word => obstacle(game, word, is_listed_only) is none)
   var position: Size = 0
   var draft: Word? = none
+  live objection = if @draft is some(word) { obstacle(game, word, is_listed_only) } else { none }
 
   fn choose_tile(at: Size) { (@position, @draft) = (at, none) }
 
@@ -36,6 +39,11 @@ pub view MoveForm(game: GameView) {
       if event.key == "Backspace" { @draft = none } else { choose_letter(event.key) }
     }
   >
+    if is_listed_only {
+      <p class="warning" role="status">
+        "You can put no more words to the host this turn. You can still play a listed word, or pass at a dead end."
+      </p>
+    }
     <div class="tiles tiles-huge" role="radiogroup" aria-label="The letter to change">
       for at in 0..word_size {
         <label class="tile" class.marked={at == @position and @draft is not none}>
@@ -51,16 +59,16 @@ pub view MoveForm(game: GameView) {
         </label>
       }
     </div>
-    <p class="advice" role="status">{advice_on(game, @draft)}</p>
+    <p class="advice" role="status">{@objection else advice_on(game, @draft)}</p>
     <Keyboard on.press={choose_letter(value)}/>
-    <button
-      class="primary"
-      disabled={@draft is none or @draft is some(word) and obstacle(game, word) is not none}
-    >
+    <button class="primary" disabled={@draft is none or @objection is not none}>
       if @draft is some(word) { "Play {word}" } else { "Play" }
     </button>
     if @choices.is_empty() {
-      <p class="muted">"Our list has no way on from {@from}. Try a word on the host, or pass."</p>
+      <p class="muted">
+        "Our list has no way on from {@from}."
+        if not is_listed_only { " Try a word on the host, or pass." }
+      </p>
       <button type="button" on.click={await Server.turns.pass(game.id)}>"Pass"</button>
     } else {
       <Ideas choices={@choices} on.choose={choose_word(value)}/>
@@ -69,7 +77,7 @@ pub view MoveForm(game: GameView) {
 }
 
 // Why the server would refuse a word, if it would.
-fn obstacle(game: GameView, word: Word) -> Text? {
+fn obstacle(game: GameView, word: Word, is_listed_only: Bool) -> Text? {
   if ladder.used_words(game.start, game.rungs).has(word) {
     return "{word} is already on the ladder."
   }
@@ -78,12 +86,15 @@ fn obstacle(game: GameView, word: Word) -> Text? {
     return "The host has already rejected {word}."
   }
 
+  if is_listed_only and not word_list.is_listed(word) {
+    return "{word} isn't in our list, so you can't play it this turn."
+  }
+
   none
 }
 
 fn advice_on(game: GameView, draft: Word?) -> Text {
   word = draft else return "Choose a tile, and then its new letter."
-  if obstacle(game, word) is some(reason) { return reason }
   if not word_list.is_listed(word) {
     return "{word} isn't in our list, so the host will rule on it."
   }

@@ -10,17 +10,19 @@ import ./tiles { Tiles }
 import ./turn_clock { TurnClock }
 
 pub view Stage(game: GameView, turn: Turn) {
+  var now: Moment? = none
+  live is_late = @now is some(now) and now >= turn.began + game.pace.turn_time
   live is_my_turn = seats.has_turn(game, game.my_seat)
   live heading = turn_heading(game, turn)
 
   <title>"{@heading} · Getting Warmer"</title>
   <div class="card stage" class.my-turn={@is_my_turn} tabindex="-1">
     <h1 aria-live="polite">{@heading}</h1>
-    <TurnClock game={game} turn={turn}/>
+    <TurnClock game={game} turn={turn} now={edit @now}/>
     if turn.dispute is some(dispute) {
       <DisputePanel game={game} mover={turn.seat} dispute={dispute} key={dispute.word}/>
     } else if @is_my_turn {
-      <MoveForm game={game} key={game.rungs.size}/>
+      <MoveForm game={game} is_listed_only={turn.has_had_lapse or @is_late} key={game.rungs.size}/>
     } else {
       <Tiles word={seats.current_word(game)} size={:huge} key={game.rungs.size}/>
     }

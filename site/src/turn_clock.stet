@@ -7,10 +7,10 @@ import ../../src/game_view { GameView }
 import ../../src/turns
 import ./seats
 
-pub view TurnClock(game: GameView, turn: Turn) {
+// This keeps `now` at the server's time, once it has heard what that is.
+pub view TurnClock(game: GameView, turn: Turn, edit now: Moment?) {
   // What the server last said the time was, and when that was heard.
   var reading: (Moment, MonotonicTime)? = none
-  var now: Moment? = none
 
   // A device may stop counting while it sleeps, so one answer isn't enough.
   task ask_the_time {
