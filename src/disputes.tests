@@ -67,6 +67,24 @@ test "the host can't rule on their own word until a rival has had their say" {
   })
 }
 
+test "the host can allow their own word only while a rival backs it" {
+  play(() => {
+    friends = playing()
+    Friends { id, ann, bo, cy } = friends
+    friends.climb(["BOLD", "BALD", "BALX"])
+    bo.send(Server.disputes.give_opinion(id, "BALX", false))
+    for is_in_favor in [true, false] {
+      cy.send(Server.disputes.give_opinion(id, "BALX", is_in_favor))
+    }
+
+    expect refusal(ann, Server.disputes.allow(id, "BALX"))
+      == "It's your own word, so you can allow it only while a rival backs it."
+    cy.send(Server.disputes.give_opinion(id, "BALX", true))
+    ann.send(Server.disputes.allow(id, "BALX"))
+    expect seen_by(bo, id).rungs.last()?.word == "BALX"
+  })
+}
+
 test "the host can't sit on a word until its turn is late, and then skip it" {
   play(() => {
     // Bo puts a word forward at once, and Cy backs it.
