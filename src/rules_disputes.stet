@@ -58,6 +58,13 @@ fn may_rule(game: Game, user_id: Str, word: Word) -> Bool {
     and not (is_own_word and dispute.opinions.is_empty())
 }
 
+// This goes by the ladder, so it holds however the word got there.
+pub fn plays_the_hosts_word_only_if_backed(was: Game, now: Game) -> Bool {
+  :playing(turn) = was.phase else return true
+  dispute = turn.dispute else return true
+  turn.seat != 0 or new_rungs(was, now).is_empty() or dispute.opinions.any(it => it.is_in_favor)
+}
+
 // The wait isn't its player's doing, so only they can give the turn up, by bowing out.
 pub fn takes_no_turn_whose_word_waits(was: Game, now: Game, user_id: Str) -> Bool {
   turn = lost_turn(was, now) else return true

@@ -202,6 +202,10 @@ pub State is saved_state.Stored {
     )
     proved require kept_lasts
 
+    backed = all_edits(before, after, rules.plays_the_hosts_word_only_if_backed)
+    kept_backed = tx.keeps_rule("the host's disputed word is played only if it's backed", backed)
+    proved require kept_backed
+
     prompt = all_edits(before, after, (was, now) => rules.is_put_forward_in_time(was, now, time))
     kept_prompt = tx.keeps_rule("a word is put forward only in time, and not after a lapse", prompt)
     proved require kept_prompt

@@ -15,7 +15,8 @@ const all_warm: List<Word> = ["WARM", "WARM", "WARM"]
 // - "backed" is "disputed" once Cy has backed WOLD, and "rejected" is once Ann has rejected it.
 //   "lapsed" is "disputed" once WOLD has lapsed, two minutes on.
 // - In "grown", Ann rejected BOLD before it was added to the list.
-// - In "hosts", Ann has put a word of her own forward, which is WOLT.
+// - In "hosts", Ann has put a word of her own forward, which is WOLT. In "opposed" Bo has objected
+//   to it, and in "split" Cy has also backed it.
 // - In "quit", Cy has missed Bo's word with HEAT, and then bowed out.
 // - "stuck" and "last" are at ENVY, a dead end. It's Bo's turn in one, and in the other everyone
 //   but Ann has passed.
@@ -42,6 +43,10 @@ fn sample_state() -> State {
   for word in ["COLT", "BOLT"] { hosts.climb(word, all_warm, noon) }
   hosts.open_dispute("WOLT", noon)
   add_game(edit sample, "hosts", hosts)
+  hosts.give_opinion("WOLT", Opinion { seat: 1, is_in_favor: false }, noon)
+  add_game(edit sample, "opposed", hosts)
+  hosts.give_opinion("WOLT", Opinion { seat: 2, is_in_favor: true }, noon)
+  add_game(edit sample, "split", hosts)
   var quit = copy game
   quit.record_guess(2, Guess { rival: 1, is_right: false }, noon)
   quit.bow_out(2, noon)
@@ -428,15 +433,24 @@ test "a ruling takes effect" {
 }
 
 test "the host doesn't rule on their own word before a rival's say" {
-  expect broken_by_edit("ann", "hosts", game => {
-    force_remark(edit game, 0, :allowed("WOLT"))
-    game.climb("WOLT", all_warm, noon)
-  }).contains("after a rival's say")
+  expect broken_by_edit("ann", "hosts", game => force_allow(edit game, "WOLT"))
+    .contains("after a rival's say")
 
   expect broken_by_edit("ann", "hosts", game => {
     force_remark(edit game, 0, :rejected("WOLT"))
     clear_dispute(edit game)
   }).contains("after a rival's say")
+}
+
+fn force_allow(edit game: Game, word: Word) {
+  force_remark(edit game, 0, :allowed(word))
+  game.climb(word, all_warm, noon)
+}
+
+test "the host's disputed word is played only if it's backed" {
+  expect broken_by_edit("ann", "split", game => force_allow(edit game, "WOLT")) == ""
+  expect broken_by_edit("ann", "opposed", game => force_allow(edit game, "WOLT")).contains("backed")
+  expect broken_by_edit("ann", "opposed", game => game.reject("WOLT", noon)) == ""
 }
 
 test "it takes a ruling to play a disputed word, and that or a lapse to clear another's" {
