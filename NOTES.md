@@ -3,7 +3,6 @@
 ## Open questions
 The brief leaves these open. Each says what the app does today.
 
-- **May the host allow their own word?** Yes, once a rival has had their say, even if that was to object.
 - **Can someone who was removed come back?** Yes, the link still works for them. So an unwelcome guest can keep taking a seat, and hold up the start by not picking. The host's only remedy is a new lobby. The alternative is to bar them from that one.
 
 ## Rules that always hold
@@ -25,6 +24,7 @@ Play:
 - Every move says truly who got warmer and who got colder. Warmth counts only letters that match in the same position.
 - Nobody is skipped while they still have time. Nobody loses a turn while their word waits for a ruling, and an absent host can't stop a game.
 - A disputed word reveals nothing unless the host allows it, so one that lapses reveals nothing. A rejected one is never played. Nobody gives another's opinion on one.
+- The host can allow their own word only while at least one rival backs it, and can reject it only once a rival has had their say.
 - Nobody gets more than three guesses, or spends someone else's.
 - You win when your word is reached, whoever played it, or when you've named two different rivals' words. There's no other way to win.
 - A game ends with no winner only if it's called off, deserted, or everyone is stuck at a dead end.

@@ -14,7 +14,7 @@ For every mutation, including any that's added later:
 - **Destinations.** Only you choose yours. You can pick only a listed word that shares no position with the starting word. You're ready just if it's saved, and nobody else removes it while you keep your seat. A game starts with at least three players, who all have one. After that, no destination changes and nobody joins.
 - **Moves.** Every move changes exactly one letter, and no word comes twice. Only the player whose turn it is plays a word or puts one forward. Turns go round the table in order, leaving out whoever has bowed out.
 - **The clock.** Nobody is skipped while they still have time, and nobody loses a turn while their word waits for a ruling, unless they bow out. A turn's clock starts with the turn, and starts again only if its word is rejected or lapses. You can pass only when no listed word can be played, and nobody else can bow you out.
-- **Disputes.** An unlisted word is played only by the host's ruling. Only the host allows or rejects a word, and their own only after a rival's say. Nobody gives or removes another's opinion. A dispute lasts until it's ruled on, lapses or is dropped by its player, or the game is over. A word lapses only once its turn's time is up, and then isn't played, and its player keeps the turn. No word is put forward once that time is up, or after a lapse in the same turn. A listed word isn't disputed. One that was rejected is never disputed or played again, even if it's added to the list.
+- **Disputes.** An unlisted word is played only by the host's ruling. Only the host allows or rejects a word. They reject their own only after a rival's say, and allow it only while someone backs it, which only a rival can do. Nobody gives or removes another's opinion. A dispute lasts until it's ruled on, lapses or is dropped by its player, or the game is over. A word lapses only once its turn's time is up, and then isn't played, and its player keeps the turn. No word is put forward once that time is up, or after a lapse in the same turn. A listed word isn't disputed. One that was rejected is never disputed or played again, even if it's added to the list.
 - **Guesses.** Nobody has more than three, spends someone else's, or guesses after bowing out. Right guesses at two different rivals end the game, and a win by guessing takes those.
 - **Endings,** which reveal every word. A game ends with no winner only if the host calls it off, one player is left, or everyone left has lost a turn at a word with no listed way on. A win by arrival takes a new move. That it's the winner's word is under "checked on every save".
 - **The past.** No move, guess, ruling, lapse, pass, skip or bowing out is erased or undone, and a finished game never changes. Each ruling, lapse, pass, skip and bowing out that's on record did happen.

@@ -63,7 +63,7 @@ test "the host can't rule on their own word until a rival has had their say" {
     expect refusal(ann, Server.disputes.allow(id, "WOLD")).contains("wait until a rival")
     expect refusal(ann, Server.disputes.reject(id, "WOLD")).contains("wait until a rival")
     cy.send(Server.disputes.give_opinion(id, "WOLD", false))
-    expect refusal(ann, Server.disputes.allow(id, "WOLD")) == ""
+    expect refusal(ann, Server.disputes.reject(id, "WOLD")) == ""
   })
 }
 
@@ -147,12 +147,17 @@ test "a rival objects, the host rejects one word and allows the next" with test_
   })
 }
 
-test "the host is offered a ruling on their own word only after a rival's say" with test_tabs {
+test "the host may reject their own word after a rival's say, and allow it once it's backed"
+    with test_tabs {
   play(() => {
     friends = playing()
     friends.climb(["BOLD", "GOLD", "WOLD"])
     host = friends.ann.open_tab("/games/{friends.id}")
     expect host.texts(css(".stage button")) == ["Take it back"]
+    friends.cy.send(Server.disputes.give_opinion(friends.id, "WOLD", false))
+    wait(2s)
+    expect host.texts(css(".stage button")) == ["Reject it", "Take it back"]
+    expect host.is_visible("It's your own word, so you can allow it only while a rival backs it.")
     friends.cy.send(Server.disputes.give_opinion(friends.id, "WOLD", true))
     wait(2s)
     expect host.texts(css(".opinions .badge")) == ["Cy backed it"]

@@ -65,6 +65,10 @@ fn Game.dispute_to_rule_on(self, word: Str) -> Dispute {
 // Records the ruling, and returns the word, which is then to be played.
 pub fn Game.allow(edit self, word: Str, now: Moment) -> Word {
   dispute = @dispute_to_rule_on(word)
+  if @turn().seat == host_seat and not dispute.opinions.any(opinion => opinion.is_in_favor) {
+    fail calls.invalid("It's your own word, so you can allow it only while a rival backs it.")
+  }
+
   @remark(host_seat, :allowed(dispute.word), now)
   dispute.word
 }

@@ -144,7 +144,12 @@ fn Model.take_back(edit self, at: Size) {
 fn Model.rule(edit self, at: Size, allows: Bool) {
   word = copy (@disputed else "QQQQ")
   call = if allows { Server.disputes.allow(@id, word) } else { Server.disputes.reject(@id, word) }
-  is_free_to = @turn != 0 or @seats.any(seat => seat.is_in_favor is not none)
+  is_free_to = @turn != 0 or @seats.any(seat => if allows {
+    seat.is_in_favor == true
+  } else {
+    seat.is_in_favor is not none
+  })
+
   if not @send(at, call, @disputed is not none and at == 0 and is_free_to) { return }
   if allows {
     @record.push((0, :allowed(word)))

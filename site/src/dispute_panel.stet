@@ -32,11 +32,7 @@ pub view DisputePanel(game: GameView, mover: Seat, dispute: Dispute) {
   </div>
   <div class="row">
     if seats.is_host(game) {
-      <Ruling
-        game_id={game.id}
-        word={@word}
-        must_wait={mover == host_seat and dispute.opinions.is_empty()}
-      />
+      <Ruling game_id={game.id} dispute={dispute} is_own={mover == host_seat}/>
     } else if mover != game.my_seat {
       <button on.click={await Server.disputes.give_opinion(game.id, @word, true)}>
         "It's a word"
@@ -51,13 +47,15 @@ pub view DisputePanel(game: GameView, mover: Seat, dispute: Dispute) {
   </div>
 }
 
-view Ruling(game_id: Text, word: Text, must_wait: Bool) {
-  if must_wait {
-    <span class="muted">"It's your own word, so a rival has their say first."</span>
+view Ruling(game_id: Text, dispute: Dispute, is_own: Bool) {
+  if is_own and not dispute.opinions.any(opinion => opinion.is_in_favor) {
+    <span class="muted">"It's your own word, so you can allow it only while a rival backs it."</span>
   } else {
-    <button class="primary" on.click={await Server.disputes.allow(game_id, word)}>
-      "Allow {word}"
+    <button class="primary" on.click={await Server.disputes.allow(game_id, dispute.word)}>
+      "Allow {dispute.word}"
     </button>
-    <button on.click={await Server.disputes.reject(game_id, word)}>"Reject it"</button>
+  }
+  if not (is_own and dispute.opinions.is_empty()) {
+    <button on.click={await Server.disputes.reject(game_id, dispute.word)}>"Reject it"</button>
   }
 }
