@@ -1,6 +1,6 @@
 import tasks
 import test_tabs { css, open_tab }
-import server/scenarios { anonymous, becomes_true, wait }
+import server/scenarios { anonymous, becomes_true, kill, start, wait }
 import ./account { join_by_form, joined, signed_in }
 import ./friends { Friends, in_lobby, playing, refusal, seen_by }
 import ./main { play }
@@ -80,6 +80,24 @@ test "only the host removes someone or deletes a lobby" {
     bo.send(Server.lobby.pick(id, "warm"))
     ann.send(Server.lobby.cancel(id))
     expect bo.send(Server.home.games()).is_empty()
+  })
+}
+
+test "someone who is removed can't come back to that lobby, though someone who left can" {
+  play(() => {
+    (Friends { id, ann, .. }, di) = (in_lobby(), joined("Di"))
+    for call in [Server.lobby.join(id), Server.lobby.leave(id), Server.lobby.join(id)] {
+      di.send(call)
+    }
+
+    ann.send(Server.lobby.remove(id, seen_by(ann, id).players[3].id))
+    refused = "The host removed you from this lobby, so you can't rejoin it."
+    expect refusal(di, Server.lobby.join(id)) == refused
+    kill()
+    start([])
+    expect refusal(di, Server.lobby.join(id)) == refused
+    expect refusal(joined("Ed"), Server.lobby.join(id)) == ""
+    expect refusal(di, Server.lobby.join(ann.send(Server.lobby.create("cold", :quick)))) == ""
   })
 }
 
