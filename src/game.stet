@@ -69,6 +69,7 @@ pub type Game {
   pub readonly remarks: List<Remark> = [],
   pub readonly rematch_of: Text? = none,  // a game's id
   pub readonly updated: Moment,
+  pub readonly barred: List<Text> = [],  // the ids of those whom the host removed from the lobby
 }
   claim 1 <= @players.size <= max_players
   // Every move changes exactly one letter.

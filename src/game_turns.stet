@@ -87,6 +87,7 @@ pub spec fn Game.is_one_move_on(self, was: Game, word: Word, now: Moment) -> Boo
   rung = @rungs.last() else return false
   (@start, @pace, @rematch_of, @updated) == (was.start, was.pace, was.rematch_of, now)
     and @players == was.players
+    and @barred == was.barred
     and @remarks == was.remarks
     and @rungs == was.rungs + [rung]
     and was.remarks.all(remark => remark.event != :rejected(word))

@@ -41,6 +41,18 @@ pub fn is_run_by_its_host(was: Game, now: Game, user_id: Str) -> Bool {
   user_id == was.host_id() or not (is_started or removes_another or is_called_off)
 }
 
+// Just those who lose their seat at another's hand are barred, and for good.
+pub fn bars_whoever_is_removed(was: Game, now: Game, user_id: Str) -> Bool {
+  removed = player_ids(was).filter(id => id != user_id and now.seat_of(id) is none)
+  removed.all(id => now.barred.has(id))
+    and was.barred.all(id => now.barred.has(id))
+    and now.barred.all(id => was.barred.has(id) or removed.has(id))
+}
+
+pub fn seats_nobody_who_is_barred(was: Game, now: Game) -> Bool {
+  player_ids(now).all(id => was.seat_of(id) is not none or not was.barred.has(id))
+}
+
 pub fn keeps_its_past(was: Game, now: Game) -> Bool {
   if was.phase is :over(_) { return now == was }
   was.rungs.size <= now.rungs.size

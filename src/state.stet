@@ -107,6 +107,15 @@ pub State is saved_state.Stored {
     kept_seating = tx.keeps_rule("you seat only yourself, and nobody changes places", seating)
     proved require kept_seating
 
+    bars = opens_with_nobody_barred(before, after)
+      and all_edits(before, after, (was, now) => rules.bars_whoever_is_removed(was, now, user_id))
+    kept_bars = tx.keeps_rule("a lobby bars just those who were removed from it", bars)
+    proved require kept_bars
+
+    shut_out = all_edits(before, after, rules.seats_nobody_who_is_barred)
+    kept_shut_out = tx.keeps_rule("nobody who is barred gets a seat", shut_out)
+    proved require kept_shut_out
+
     // Secrets
     own_pick = picks_only_own_destination(before, after, user_id)
     kept_own_pick = tx.keeps_rule("only you choose your destination", own_pick)

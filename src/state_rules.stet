@@ -28,6 +28,13 @@ fn seats_no_stranger(before: State, after: State) -> Bool {
   })
 }
 
+fn opens_with_nobody_barred(before: State, after: State) -> Bool {
+  after.games.all_changes(before.games, (_, old_game, new_game) => {
+    (none, some(lobby)) = (old_game, new_game) else return true
+    lobby.barred.is_empty()
+  })
+}
+
 fn picks_only_own_destination(before: State, after: State, user_id: Str) -> Bool {
   after.destinations.all_changes(before.destinations, ((_, owner_id), _, row) => {
     stored = row else return true

@@ -49,7 +49,9 @@ pub view DisputePanel(game: GameView, mover: Seat, dispute: Dispute) {
 
 view Ruling(game_id: Text, dispute: Dispute, is_own: Bool) {
   if is_own and not dispute.opinions.any(opinion => opinion.is_in_favor) {
-    <span class="muted">"It's your own word, so you can allow it only while a rival backs it."</span>
+    <span class="muted">
+      "It's your own word, so you can allow it only while a rival backs it."
+    </span>
   } else {
     <button class="primary" on.click={await Server.disputes.allow(game_id, dispute.word)}>
       "Allow {dispute.word}"
