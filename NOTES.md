@@ -1,14 +1,12 @@
 # Notes
 
 ## Open questions
-The brief leaves these open. Each says what the app does today.
-
-- **Can someone who was removed come back?** Yes, the link still works for them. So an unwelcome guest can keep taking a seat, and hold up the start by not picking. The host's only remedy is a new lobby. The alternative is to bar them from that one.
+None.
 
 ## Rules that always hold
 Who may see and do what:
 - A visitor sees only how to play, and the forms to sign in and join.
-- Anyone who is signed in can host a game. Whoever has its link can see the starting word and who has joined, and can join, until it starts.
+- Anyone who is signed in can host a game. Whoever has its link can see the starting word and who has joined, and can join, until it starts. Someone whom the host removed is barred from that lobby alone, and its link tells them so. Someone who left by choice can rejoin.
 - Once a game has started, only its players can see it or change it. Staff and admins look after accounts, and have no powers in a game.
 - Only the host starts a game, rules on a disputed word, removes someone from the lobby or calls the game off.
 

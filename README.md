@@ -10,7 +10,7 @@ Create an account with the code that's printed, host a game, and send its link t
 
 ## What's proved
 For every mutation, including any that's added later:
-- **Seats.** Only the host starts a game, calls it off or removes someone. You seat only yourself, unless you host a rematch, and nobody changes places. A stranger can't change a game without joining its lobby. The starting word and the pace never change.
+- **Seats.** Only the host starts a game, calls it off or removes someone. You seat only yourself, unless you host a rematch, and nobody changes places. Whoever the host removes never gets a seat in that lobby again, and nobody else is barred from it. A stranger can't change a game without joining its lobby. The starting word and the pace never change.
 - **Destinations.** Only you choose yours. You can pick only a listed word that shares no position with the starting word. You're ready just if it's saved, and nobody else removes it while you keep your seat. A game starts with at least three players, who all have one. After that, no destination changes and nobody joins.
 - **Moves.** Every move changes exactly one letter, and no word comes twice. Only the player whose turn it is plays a word or puts one forward. Turns go round the table in order, leaving out whoever has bowed out.
 - **The clock.** Nobody is skipped while they still have time, and nobody loses a turn while their word waits for a ruling, unless they bow out. A turn's clock starts with the turn, and starts again only if its word is rejected or lapses. You can pass only when no listed word can be played, and nobody else can bow you out.

@@ -39,6 +39,8 @@ pub fn invitation(db: State, game_id: Str) -> Game? {
   if game.phase is :lobby { game } else { none }
 }
 
+pub fn is_barred(user: User, game: Game) -> Bool { game.barred.has(user.id) }
+
 // The id of a game's rematch, if it has one.
 pub fn rematch(db: State, seated: Seated) -> Text? {
   db.games.find(it => it.rematch_of, seated.id)?.0

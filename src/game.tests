@@ -6,6 +6,8 @@ pub fn force_pace(edit game: Game, pace: Pace) { game.pace = pace }
 
 pub fn force_rematch_of(edit game: Game, earlier_id: Text) { game.rematch_of = earlier_id }
 
+pub fn force_barred(edit game: Game, ids: List<Text>) { game.barred = ids }
+
 pub fn force_remark(edit game: Game, seat: Seat, event: Event) {
   game.remarks.push(Remark { seat, event, after_rungs: game.rungs.size })
 }

@@ -28,6 +28,10 @@ pub fn Game.rematch(self, own_id: Str, host_id: Str, start: Word, pace: Pace, no
 pub fn Game.join(edit self, user_id: Str, now: Moment) {
   if @seat_of(user_id) is not none { return }
   @check_not_started()
+  if @barred.has(user_id) {
+    fail calls.forbidden("The host removed you from this lobby, so you can't rejoin it.")
+  }
+
   if @players.size == max_players { fail calls.invalid("All {max_players} seats are taken.") }
   @players.push(Player { user_id })
   @updated = now
@@ -42,6 +46,13 @@ pub fn Game.unseat(edit self, user_id: Str, now: Moment) {
 
   _ = @players.remove(seat)
   @updated = now
+}
+
+// Someone who has already left by choice isn't barred.
+pub fn Game.remove(edit self, user_id: Str, now: Moment) {
+  was_seated = @seat_of(user_id) is not none
+  @unseat(user_id, now)
+  if was_seated { @barred.push(user_id) }
 }
 
 // Checks a destination without keeping it, and marks its player as ready.

@@ -46,10 +46,10 @@ export mutation rematch(
 }
 
 // `players` has their names, with the host's first.
-pub data Invitation { start: Word, pace: Pace, players: List<Text>, is_full: Bool }
+pub data Invitation { start: Word, pace: Pace, players: List<Text>, is_full: Bool, is_barred: Bool }
 
 // Gives none once the game has started.
-export query invitation(_user: User, db: State, game_id: Text) -> Invitation? {
+export query invitation(user: User, db: State, game_id: Text) -> Invitation? {
   claim if succeeds {
     (result is not none) == (db.games.row(game_id)?.phase is some(:lobby))
   }
@@ -60,6 +60,7 @@ export query invitation(_user: User, db: State, game_id: Text) -> Invitation? {
     pace: game.pace,
     players: seat_names.of(db, game),
     is_full: game.players.size == max_players,
+    is_barred: access.is_barred(user, game),
   }
 }
 
@@ -86,18 +87,17 @@ export mutation pick(user: User, edit db: State, edit tx: Tx, game_id: Text, des
 }
 
 export mutation leave(user: User, edit db: State, edit tx: Tx, game_id: Text) {
-  unseat(edit db, access.as_player(db, user, game_id), user.id, tx.now)
+  var game = access.as_player(db, user, game_id).game
+  game.unseat(user.id, tx.now)
+  db.games.put(game_id, game)
+  db.destinations.remove((game_id, user.id))
 }
 
 export mutation remove(user: User, edit db: State, edit tx: Tx, game_id: Text, player_id: Text) {
-  unseat(edit db, access.as_host(db, user, game_id), player_id, tx.now)
-}
-
-fn unseat(edit db: State, seated: access.Seated, player_id: Str, now: Moment) {
-  var game = seated.game
-  game.unseat(player_id, now)
-  db.games.put(seated.id, game)
-  db.destinations.remove((seated.id, player_id))
+  var game = access.as_host(db, user, game_id).game
+  game.remove(player_id, tx.now)
+  db.games.put(game_id, game)
+  db.destinations.remove((game_id, player_id))
 }
 
 // Deletes a game that hasn't started.

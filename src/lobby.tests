@@ -101,6 +101,16 @@ test "someone who is removed can't come back to that lobby, though someone who l
   })
 }
 
+test "removing someone who has just left doesn't bar them" {
+  play(() => {
+    Friends { id, ann, cy, .. } = in_lobby()
+    removing_cy = Server.lobby.remove(id, seen_by(ann, id).players[2].id)
+    cy.send(Server.lobby.leave(id))
+    ann.send(removing_cy)
+    expect refusal(cy, Server.lobby.join(id)) == ""
+  })
+}
+
 test "once a game has started, nobody comes or goes, and not even an admin can look in" {
   play(() => {
     Friends { id, ann, bo, .. } = playing()
@@ -198,12 +208,17 @@ test "a player changes their word, and the host starts the game for everyone" wi
   })
 }
 
-test "someone who is removed sees the invitation, and then that the lobby has gone" with test_tabs {
+test "someone who is removed is told so, and then that the lobby has gone" with test_tabs {
   play(() => {
-    Friends { id, ann, cy, .. } = in_lobby()
+    Friends { id, ann, bo, cy } = in_lobby()
     (host, guest) = (ann.open_tab("/games/{id}"), cy.open_tab("/games/{id}"))
     host.click("Remove Cy")
-    expect becomes_true(2s, () => guest.is_visible("Take a seat"))
+    expect becomes_true(2s, () => guest.is_visible("You can't join this game"))
+    guest.reload()
+    expect guest.is_visible("The host removed you from this lobby. You can still join other games.")
+    expect not guest.is_visible("Take a seat")
+    bo.send(Server.lobby.leave(id))
+    expect bo.open_tab("/games/{id}").is_visible("Take a seat")
     wait(1s)
     host.click("Call it off")
     host.click("Delete")

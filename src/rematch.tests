@@ -2,7 +2,7 @@ import tasks
 import test_tabs { css, role }
 import server/scenarios { becomes_true }
 import ./account { joined }
-import ./friends { Friends, playing, refusal, seen_by }
+import ./friends { Friends, in_lobby, playing, refusal, seen_by }
 import ./lobby
 import ./main { play }
 import ./turns
@@ -19,6 +19,18 @@ test "only a player can open a rematch, and only once the game is over" {
     rematch = seen_by(ann, cy.send(opening))
     expect rematch.players.map(player => player.name) == ["Cy", "Ann", "Bo"]
     expect rematch.players.all(player => not player.is_ready and player.destination is none)
+  })
+}
+
+test "someone who was removed from a lobby can join its rematch" {
+  play(() => {
+    (friends, di) = (in_lobby(), joined("Di"))
+    Friends { id, ann, .. } = friends
+    di.send(Server.lobby.join(id))
+    ann.send(Server.lobby.remove(id, seen_by(ann, id).players[3].id))
+    friends.pick_and_start("WARM", "BAKE", "MINT")
+    ann.send(Server.turns.call_off(id))
+    expect refusal(di, Server.lobby.join(ann.send(Server.lobby.rematch(id, "lake", :quick)))) == ""
   })
 }
 

@@ -1,8 +1,8 @@
 // These tests break each rule in `State.rules` on purpose. The mutations never do, so nothing else
 // would notice if a rule were weakened or removed.
 import ./game {
-  Dispute, Ending, Event, Guess, Opinion, Remark, force_pace, force_phase, force_player,
-  force_remark, force_remarks, force_rematch_of, force_turn, swap_seats,
+  Dispute, Ending, Event, Guess, Opinion, Remark, force_barred, force_pace, force_phase,
+  force_player, force_remark, force_remarks, force_rematch_of, force_turn, swap_seats,
 }
 
 const noon = Moment.epoch()
@@ -12,6 +12,7 @@ const all_warm: List<Word> = ["WARM", "WARM", "WARM"]
 // Ann hosts each game for Bo and Cy, and everyone has picked WARM.
 // - "lobby", "started", "disputed" and "close" begin at COLD. Once they've started it's Bo's turn.
 //   In one he has put WOLD forward, and in another he could play WARM.
+// - "barring" is "lobby" once Ann has removed Di.
 // - "backed" is "disputed" once Cy has backed WOLD, and "rejected" is once Ann has rejected it.
 //   "lapsed" is "disputed" once WOLD has lapsed, two minutes on.
 // - In "grown", Ann rejected BOLD before it was added to the list.
@@ -23,6 +24,10 @@ const all_warm: List<Word> = ["WARM", "WARM", "WARM"]
 fn sample_state() -> State {
   var sample = State {}, game = ready_lobby("COLD")
   add_game(edit sample, "lobby", game)
+  var barring = copy game
+  barring.join("di", noon)
+  barring.remove("di", noon)
+  add_game(edit sample, "barring", barring)
   game.begin(noon)
   add_game(edit sample, "started", game)
   var disputed = copy game
@@ -153,8 +158,12 @@ test "only the host starts a game, calls it off or removes someone" {
   expect broken_by_edit("bo", "started", game => game.call_off(noon)).starts_with("only the host")
   expect broken_by_edit("ann", "lobby", game => game.begin(noon)) == ""
   expect broken_by_edit("bo", "lobby", game => game.begin(noon)).starts_with("only the host")
-  expect broken_rule(each("ann", "cy"), current => {
-    edit_game(edit current, "lobby", game => game.unseat("cy", noon))
+  user_id = each("ann", "cy")
+  expect broken_rule(user_id, current => {
+    edit_game(edit current, "lobby", game => {
+      if user_id == "cy" { game.unseat("cy", noon) } else { game.remove("cy", noon) }
+    })
+
     current.destinations.remove(("lobby", "cy"))
   }) == ""
 
@@ -586,6 +595,26 @@ test "you seat only yourself, and nobody changes places" {
     .contains("seat only yourself")
   expect broken_by_edit("cy", "lobby", game => swap_seats(edit game, 1, 2))
     .contains("changes places")
+}
+
+test "a lobby bars just those who were removed from it" {
+  rule = "a lobby bars just"
+  expect broken_by_edit("ann", "lobby", game => game.unseat("cy", noon)).starts_with(rule)
+  expect broken_by_edit("cy", "lobby", game => game.remove("cy", noon)).starts_with(rule)
+  expect broken_by_edit("ann", "lobby", game => force_barred(edit game, ["di"])).starts_with(rule)
+  expect broken_by_edit("ann", "barring", game => force_barred(edit game, [])).starts_with(rule)
+  var fresh = Game("ann", "COLD", :quick, noon)
+  force_barred(edit fresh, ["di"])
+  expect broken_rule("ann", current => current.games.put("new", fresh)).starts_with(rule)
+}
+
+test "nobody who is barred gets a seat" {
+  expect broken_by_edit("ed", "barring", game => game.join("ed", noon)) == ""
+  expect broken_by_edit("di", "barring", game => {
+    force_barred(edit game, [])
+    game.join("di", noon)
+    force_barred(edit game, ["di"])
+  }).starts_with("nobody who is barred")
 }
 
 test "a rematch is of a game that has finished" {

@@ -12,6 +12,12 @@ view GameScreen(game_id: Text) at "/games/{game_id}" in Shell {
 
   if @seated is some(game) {
     if game.phase is :lobby { <Lobby game={game}/> } else { <Board game={game}/> }
+  } else if @invited?.is_barred == true {
+    <main class="flow narrow">
+      <h1>"You can't join this game"</h1>
+      <p>"The host removed you from this lobby. You can still join other games."</p>
+      <a href="/">"Go to your games"</a>
+    </main>
   } else if @invited is some(invitation) {
     <InvitationCard game_id={game_id} invitation={invitation}/>
   } else {
