@@ -169,6 +169,25 @@ test "Pass is offered only at a dead end" with test_tabs {
   })
 }
 
+test "a pass from a tab that's a round out of date is refused" with test_tabs {
+  play(() => {
+    friends = playing(start: "ENVY")
+    Friends { id, ann, bo, cy } = friends
+    stale = bo.open_tab("/games/{id}")
+    stale.set_network(:offline)
+    friends.climb(["ENXY"])
+    ann.send(Server.disputes.allow(id, "ENXY"))
+    for player in [copy cy, copy ann] { player.send(Server.turns.pass(id)) }
+    stale.click("Pass")
+    stale.set_network(:ok)
+    is_told = becomes_true(20s, () => stale.screen().contains("The ladder has moved on to ENXY."))
+    expect seen_by(bo, id).phase is :playing(turn) and turn.seat == 1
+    expect is_told
+    bo.open_tab("/games/{id}").click("Pass")
+    expect seen_by(bo, id).phase == :over(:dead_end)
+  })
+}
+
 test "one player bows out, and the host calls the game off" with test_tabs {
   play(() => {
     Friends { id, ann, bo, .. } = playing()
