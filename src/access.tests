@@ -87,7 +87,7 @@ test "nobody can tell which destination a rival has picked" with scenarios {
     ann.send(Server.disputes.reject(id, "MEKT"))
     cy.send(Server.turns.move(id, "MELT", "MELZ"))
     ann.send(Server.disputes.allow(id, "MELZ"))
-    expect ann.send(Server.turns.pass(id)) fails e and e.kind is :invalid
+    expect ann.send(Server.turns.pass(id, "MELZ")) fails e and e.kind is :invalid
 
     // So would MERZ, which lapses.
     ann.send(Server.turns.move(id, "MELZ", "MERZ"))
@@ -155,12 +155,12 @@ fn set_up_games(friends: [TestClient]) {
 
   dead_end = ready_lobby(friends, start: "envy")
   ann.send(Server.lobby.start(dead_end))
-  bo.send(Server.turns.pass(dead_end))
+  bo.send(Server.turns.pass(dead_end, "ENVY"))
   unruled = in_dispute(friends)
   wait(2m)
   cy.send(Server.disputes.let_lapse(unruled, "WOLD"))
   ann.send(Server.turns.skip(dead_end, 2))
-  ann.send(Server.turns.pass(dead_end))
+  ann.send(Server.turns.pass(dead_end, "ENVY"))
   ann.send(Server.turns.call_off(in_dispute(friends)))
   _ = bo.send(Server.lobby.rematch(dead_end, "cold", :quick))
 }

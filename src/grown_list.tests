@@ -39,7 +39,7 @@ fn refusal_of_move(take db: State, from: Str, to: Str) -> Text {
 
 fn refusal_of_pass(take db: State) -> Text {
   var tx = fake_tx("bo", noon)
-  turns.pass(fake_user("bo"), edit db, edit tx, "game") catch error { return "{error}" }
+  turns.pass(fake_user("bo"), edit db, edit tx, "game", "ONYZ") catch error { return "{error}" }
   ""
 }
 

@@ -102,7 +102,7 @@ test "a player can pass at a dead end after a lapse, even once their time is up 
     wait(2m)
     bo.send(Server.disputes.let_lapse(id, "ENXY"))
     wait(each(0s, 2m))
-    bo.send(Server.turns.pass(id))
+    bo.send(Server.turns.pass(id, "ENVY"))
     expect friends.whose_turn() == 2
   })
 }

@@ -63,11 +63,11 @@ pub fn starting(trial: Trial, edit tx: Tx) -> ProofOnly<Bool> fails nothing {
   })
 }
 
-pub fn passing(trial: Trial, edit tx: Tx) -> ProofOnly<Bool> fails nothing {
+pub fn passing(trial: Trial, edit tx: Tx, from: Text) -> ProofOnly<Bool> fails nothing {
   claim result
 
   tells_nothing(trial, edit tx, (world, change) => {
-    turns.pass(trial.user, edit world, edit change, trial.game_id)
+    turns.pass(trial.user, edit world, edit change, trial.game_id, from)
   })
 }
 

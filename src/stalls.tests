@@ -77,14 +77,14 @@ test "a player can pass only at a dead end, and nobody wins if everyone is stuck
     // ONYX has no neighbor in the list.
     friends = playing(start: "ONYZ")
     Friends { id, ann, bo, cy } = friends
-    expect refusal(bo, Server.turns.pass(id)).starts_with("There's still a word to play")
+    expect refusal(bo, Server.turns.pass(id, "ONYZ")).starts_with("There's still a word to play")
     friends.climb(["ONYX"])
-    expect refusal(ann, Server.turns.pass(id)) == "It isn't your turn."
-    cy.send(Server.turns.pass(id))
+    expect refusal(ann, Server.turns.pass(id, "ONYX")) == "It isn't your turn."
+    cy.send(Server.turns.pass(id, "ONYX"))
     wait(2m)
     bo.send(Server.turns.skip(id, 0))
     expect friends.whose_turn() == 1
-    bo.send(Server.turns.pass(id))
+    bo.send(Server.turns.pass(id, "ONYX"))
     expect seen_by(bo, id).phase == :over(:dead_end)
   })
 }
@@ -93,12 +93,12 @@ test "a word that the host allows at a dead end gives everyone another chance" {
   play(() => {
     friends = playing(start: "ONYX")
     Friends { id, ann, bo, cy } = friends
-    bo.send(Server.turns.pass(id))
+    bo.send(Server.turns.pass(id, "ONYX"))
     friends.climb(["ORYX"])
     ann.send(Server.disputes.allow(id, "ORYX"))
-    for player in [copy ann, copy bo] { player.send(Server.turns.pass(id)) }
+    for player in [copy ann, copy bo] { player.send(Server.turns.pass(id, "ORYX")) }
     expect friends.whose_turn() == 2
-    cy.send(Server.turns.pass(id))
+    cy.send(Server.turns.pass(id, "ORYX"))
     expect seen_by(bo, id).phase == :over(:dead_end)
   })
 }
@@ -131,7 +131,7 @@ test "only the host calls a game off, and a finished game stays as it ended" {
       Server.turns.call_off(id),
       Server.turns.bow_out(id),
       Server.turns.skip(id, 1),
-      Server.turns.pass(id),
+      Server.turns.pass(id, "COLD"),
     ] {
       expect refusal(ann, call) == "This game is over."
     }
@@ -162,7 +162,7 @@ test "Pass is offered only at a dead end" with test_tabs {
     tab = bo.open_tab("/games/{id}")
     expect not tab.is_visible("Pass")
     friends.climb(["ONYX"])
-    for player in [cy, ann] { player.send(Server.turns.pass(id)) }
+    for player in [cy, ann] { player.send(Server.turns.pass(id, "ONYX")) }
     wait(2s)
     tab.click("Pass")
     expect tab.is_visible("Nobody wins") and tab.is_visible("Nobody could find a way on from ONYX.")
@@ -177,7 +177,7 @@ test "a pass from a tab that's a round out of date is refused" with test_tabs {
     stale.set_network(:offline)
     friends.climb(["ENXY"])
     ann.send(Server.disputes.allow(id, "ENXY"))
-    for player in [copy cy, copy ann] { player.send(Server.turns.pass(id)) }
+    for player in [copy cy, copy ann] { player.send(Server.turns.pass(id, "ENXY")) }
     stale.click("Pass")
     stale.set_network(:ok)
     is_told = becomes_true(20s, () => stale.screen().contains("The ladder has moved on to ENXY."))

@@ -11,6 +11,8 @@ import ./state { State }
 // `from` is the word that the player was looking at. No word comes twice, so it shows whether their
 // screen was out of date.
 export mutation move(user: User, edit db: State, edit tx: Tx, game_id: Text, from: Text, to: Text) {
+  claim if succeeds { is_at(old db, game_id, from) }
+
   seated = access.as_player(db, user, game_id)
   var game = seated.game
   game.check_free_to_move(seated.seat)
@@ -27,11 +29,17 @@ export mutation move(user: User, edit db: State, edit tx: Tx, game_id: Text, fro
   }
 }
 
-export mutation pass(user: User, edit db: State, edit tx: Tx, game_id: Text) {
+export mutation pass(user: User, edit db: State, edit tx: Tx, game_id: Text, from: Text) {
+  claim if succeeds { is_at(old db, game_id, from) }
+
   seated = access.as_player(db, user, game_id)
   var game = seated.game
   game.pass(seated.seat, tx.now)
   db.games.put(game_id, game)
+}
+
+spec fn is_at(db: State, game_id: Str, word: Str) -> Bool {
+  db.games.row(game_id) is some(game) and (game.rungs.last()?.word else game.start) == word
 }
 
 // The page counts a turn down from this, since it's the clock that a skip goes by.

@@ -202,9 +202,19 @@ fn Model.bow_out(edit self, at: Size) {
 
 fn Model.pass(edit self, at: Size) {
   is_fair = at == @turn and @disputed is none and @ways_on().is_empty()
-  if not @send(at, Server.turns.pass(@id), is_fair) { return }
+  if not @send(at, Server.turns.pass(@id, @word()), is_fair) { return }
   @record.push((at, :passed))
   @lose_turn()
+}
+
+// Nothing that a player does with their turn counts if their screen shows an earlier word.
+fn Model.use_old_screen(self, edit rng: Rng) {
+  if @ladder.size == 1 { return }
+  seen = @ladder[rng.below(@ladder.size - 1)]
+  _ = @send(@turn, Server.turns.pass(@id, seen), false)
+  for word in @ways_on() + [Word("{@word()[..3]}J")] {
+    _ = @send(@turn, Server.turns.move(@id, seen, word), false)
+  }
 }
 
 fn Model.let_time_run_out(edit self) {
@@ -267,7 +277,7 @@ test "a game of any size goes as the model says" with scenarios {
 fn Model.take_awkward_step(edit self, edit rng: Rng) {
   someone = rng.below(@seats.size)
   (mover, host) = if rng.chance(0.25) { (someone, someone) } else { (@turn, 0) }
-  match rng.below(28) {
+  match rng.below(30) {
     0 => @bow_out(someone)
     1..=2 => @let_time_run_out()
     3..=5 => @skip(someone)
@@ -280,6 +290,7 @@ fn Model.take_awkward_step(edit self, edit rng: Rng) {
       if @disputed is not none and rng.chance(0.5) { @let_time_run_out() }
       @let_lapse(someone)
     }
+    26..=27 => @use_old_screen(edit rng)
     else => @move(mover, edit rng)
   }
 }

@@ -69,7 +69,7 @@ pub view MoveForm(game: GameView, is_listed_only: Bool) {
         "Our list has no way on from {@from}."
         if not is_listed_only { " Try a word on the host, or pass." }
       </p>
-      <button type="button" on.click={await Server.turns.pass(game.id)}>"Pass"</button>
+      <button type="button" on.click={await Server.turns.pass(game.id, @from)}>"Pass"</button>
     } else {
       <Ideas choices={@choices} on.choose={choose_word(value)}/>
     }
