@@ -41,6 +41,7 @@ Play:
 - If the host rejects a word, its player keeps the turn, with a fresh clock. That word can't be played in that game, even if it's added to the list later.
 - A turn lasts two minutes or a day, as the host chose, by the server's clock. After that any rival may skip it, unless its word is waiting. Until one does, its player can still play a listed word or pass at a dead end, but can't put an unlisted word forward.
 - Once a turn's time is up, any player may let its waiting word lapse, and until one does the host can still rule. That isn't a rejection, so the word may be tried in a later turn, and the ladder records that it got no ruling in time. Its player keeps the turn, with a fresh clock, but can put no more unlisted words forward in it.
+- A move or a pass is refused if its player's screen showed an earlier word.
 - You can pass only when each listed word that could follow has been used or rejected. If everyone in turn passes or is skipped at such a dead end, nobody wins.
 - You may guess at any time during play, without using your turn. Everyone sees whose word you tried and whether you were right, but not the word.
 - You can't guess at a word that you've already named, or make the same guess twice. Neither costs a guess.

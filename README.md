@@ -21,6 +21,7 @@ For every mutation, including any that's added later:
 
 For the calls that exist today:
 - A move's announcements agree with the saved destinations, and its winners are just those whose word it is and who haven't bowed out. A guess's verdict agrees with its rival's saved destination.
+- A move or a pass counts only if it names the word that the ladder is at.
 - A game's screen is sent just to its players, and its invitation just until it starts.
 - Until a game is over, its screen doesn't depend on a rival's destination or guessed words, beyond what's been announced. Invitations and the first screen's lists never do.
 - A guess tells only whether it's right, and only if it's spent. Its refusals don't depend on a rival's secrets, and all wrong guesses look alike.

@@ -26,14 +26,15 @@ fn Game.is_at_dead_end(self) -> Bool {
 }
 
 // A free pass would let a player avoid ever helping a rival.
-pub fn Game.pass(edit self, seat: Seat, now: Moment) {
+pub fn Game.pass(edit self, seat: Seat, from: Str, now: Moment) {
   claim succeeds
     == (old @phase is :playing(turn)
       and turn.seat == seat
       and turn.dispute is none
+      and from == @current_word()
       and has_no_way_on(@start, @rungs, old @remarks))
 
-  @check_free_to_move(seat)
+  @check_free_to_move(seat, from)
   if not @is_at_dead_end() {
     fail calls.invalid("There's still a word to play, so you can't pass.")
   }

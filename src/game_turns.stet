@@ -19,10 +19,16 @@ fn Game.check_turn(self, seat: Seat) {
   if @turn().seat != seat { fail calls.invalid("It isn't your turn.") }
 }
 
-pub fn Game.check_free_to_move(self, seat: Seat) {
+// `from` is the word that the player was looking at. No word comes twice, so it shows whether their
+// screen was out of date.
+pub fn Game.check_free_to_move(self, seat: Seat, from: Str) {
   @check_turn(seat)
   if @turn().dispute is some(dispute) {
     fail calls.invalid("{dispute.word} is waiting for a ruling. Take it back first.")
+  }
+
+  if from != @current_word() {
+    fail calls.invalid("The ladder has moved on to {@current_word()}. Take another look.")
   }
 }
 

@@ -63,7 +63,7 @@ fn sample_state() -> State {
   var stuck = ready_lobby("ENVY")
   stuck.begin(noon)
   add_game(edit sample, "stuck", stuck)
-  for seat in [1, 2] { stuck.pass(seat, noon) }
+  for seat in [1, 2] { stuck.pass(seat, "ENVY", noon) }
   add_game(edit sample, "last", stuck)
   sample
 }
@@ -341,17 +341,18 @@ test "a game is deserted only once one player is left" {
 
 test "a dead end ends a game once its last player has passed, or has run out of time" {
   late = noon + 2m
-  expect broken_by_edit("ann", "last", game => game.pass(0, noon)) == ""
+  expect broken_by_edit("ann", "last", game => game.pass(0, "ENVY", noon)) == ""
   expect broken_by_edit("bo", "last", at: late, game => game.skip(1, 0, late)) == ""
-  expect broken_by_edit("bo", "last", game => game.pass(0, noon)).contains("still have time")
+  expect broken_by_edit("bo", "last", game => game.pass(0, "ENVY", noon))
+    .contains("still have time")
 }
 
 test "you're stuck only once you've lost a turn at a dead end" {
-  expect broken_by_edit("bo", "stuck", game => game.pass(1, noon)) == ""
+  expect broken_by_edit("bo", "stuck", game => game.pass(1, "ENVY", noon)) == ""
   expect broken_by_edit("bo", "stuck", game => force_turn(edit game, turn => turn.stuck.push(0)))
     .contains("you're stuck only")
   expect broken_by_edit("bo", "stuck", game => {
-    game.pass(1, noon)
+    game.pass(1, "ENVY", noon)
     force_turn(edit game, turn => turn.stuck.push(0))
   }).contains("you're stuck only")
 
@@ -555,7 +556,7 @@ test "a lost turn is put on record as what it was" {
     force_remarks(edit game, [])
   }).contains("what happened")
 
-  expect broken_by_edit("cy", "stuck", at: late, game => game.pass(1, late))
+  expect broken_by_edit("cy", "stuck", at: late, game => game.pass(1, "ENVY", late))
     .contains("what happened")
   expect broken_by_edit("bo", "stuck", at: late, game => game.skip(2, 1, late))
     .contains("what happened")

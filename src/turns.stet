@@ -8,18 +8,13 @@ import ./lobby { read_word }
 import ./referee
 import ./state { State }
 
-// `from` is the word that the player was looking at. No word comes twice, so it shows whether their
-// screen was out of date.
+// In a move or a pass, `from` is the word that the player was looking at.
 export mutation move(user: User, edit db: State, edit tx: Tx, game_id: Text, from: Text, to: Text) {
   claim if succeeds { is_at(old db, game_id, from) }
 
   seated = access.as_player(db, user, game_id)
   var game = seated.game
-  game.check_free_to_move(seated.seat)
-  if from != game.current_word() {
-    fail calls.invalid("The ladder has moved on to {game.current_word()}. Take another look.")
-  }
-
+  game.check_free_to_move(seated.seat, from)
   word = read_word(to, "to")
   if word_list.is_listed(word) {
     referee.play_word(edit db, game_id, game, word, tx.now)
@@ -34,7 +29,7 @@ export mutation pass(user: User, edit db: State, edit tx: Tx, game_id: Text, fro
 
   seated = access.as_player(db, user, game_id)
   var game = seated.game
-  game.pass(seated.seat, tx.now)
+  game.pass(seated.seat, from, tx.now)
   db.games.put(game_id, game)
 }
 
