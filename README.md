@@ -40,7 +40,7 @@ Where the proofs stop:
 These look inside the secrets. They aren't proved for a new mutation, but a change that broke one wouldn't be saved: each announcement, each win by arrival and each verdict on a guess agrees with the saved destinations, and each guess has one saved word, which is never rewritten.
 
 ## What's only tested
-That the same guess can't be made twice, that a game has one rematch, that players with the same name are told apart, the first screen's lists and totals, accounts, and everything on the page, including the clues that it works out and its countdown. src/state.tests breaks each of the store's rules on purpose. Other tests play whole games against a plain model, with disputes, lapses, passes, dead ends and steps out of turn. They also play scenes twice with different secrets, and try races, stale screens, wrong clocks, lost replies, crashes and strangers.
+That the same guess can't be made twice, that a game has one rematch, that players with the same name are told apart, the first screen's lists and totals, accounts, and everything on the page, including the clues that it works out and its countdown. The test of where ruled-out letters are drawn needs Chromium. src/state.tests breaks each of the store's rules on purpose. Other tests play whole games against a plain model, with disputes, lapses, passes, dead ends and steps out of turn. They also play scenes twice with different secrets, and try races, stale screens, wrong clocks, lost replies, crashes and strangers.
 
 Whoever runs the server can read the secrets on its disk. Nothing stops friends from telling each other their words, or one person from taking two seats with two accounts.
 

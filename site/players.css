@@ -13,11 +13,16 @@
 .guesses .badge { max-width: 100%; height: auto; white-space: normal; overflow-wrap: anywhere }
 .guesses svg { flex: none }
 .guess-dialog { width: 24rem }
-.guess-dialog .clues { --tile: 3.6rem }
+.guess-dialog .tiles { --tile: min(3.6rem, 16vw); gap: .5rem }
 
-.clues > div { display: grid; align-content: start; gap: .2rem; width: var(--tile) }
-.clues small { color: var(--muted-foreground); font-size: .72rem; line-height: 1.25; letter-spacing: .03em; text-align: center; overflow-wrap: anywhere }
-.tile.unknown { border-style: dashed; border-width: 1px; border-color: var(--input); background: none; color: var(--muted-foreground); font-weight: 400 }
+.suspect > .clues { --tile: 3rem; gap: .5rem }
+.clues > div { display: grid; align-content: start; width: var(--tile) }
+.tile.unknown { border-style: dashed; border-width: 1px; border-color: var(--input); border-bottom: 0; border-end-start-radius: 0; border-end-end-radius: 0; background: none; color: var(--muted-foreground); font-weight: 400 }
+
+/* A tray that hangs from its tile, with three letters to a row. */
+.ruled-out { display: flex; flex-wrap: wrap; justify-content: center; padding-block: .1rem .2rem; border: 1px solid var(--input); border-radius: 0 0 calc(var(--tile) * .2) calc(var(--tile) * .2); background: var(--muted); font-size: calc(var(--tile) * .27); line-height: 1.3; text-align: center }
+.ruled-out > span { width: 100%; color: var(--muted-foreground) }
+.ruled-out > b { width: 32%; font-weight: 600 }
 
 .thermometer { display: flex; align-items: center; gap: .5rem; flex: none; color: var(--cold); font-size: .85rem; font-weight: 600 }
 .segments { display: flex; gap: 2px; overflow: hidden; border-radius: 1rem }

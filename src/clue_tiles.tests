@@ -13,7 +13,7 @@ test "each tile's ruled-out letters are a group of their own" {
     tab = friends.bo.open_tab("/games/{friends.id}")
     tab.click("Guess Cy's word")
     for place in [".rival:nth-child(2) .suspect > .clues", "dialog .clues"] {
-      groups = [1, 2, 3, 4].flat_map(at => tab.texts(css("{place} [aria-label='Letter {at}']")))
+      groups = [1, 2, 3, 4].flat_map(at => tab.texts(css("{place} [aria-label='Tile {at}']")))
       expect groups == ["? not B C W", "? not A O", "N", "? not D"]
     }
   })
@@ -41,7 +41,7 @@ fn check_layout(tab: BrowserTab, place: Str, letter_counts: [Int]) {
     expect (tray.x, tray.width) == (tiles[at].x, tiles[at].width)
     expect (tray.y - tiles[at].y - tiles[at].height).abs() < 1.0
     expect at == 0 or tray.x - trays[at - 1].x - trays[at - 1].width >= 6.0
-    letters = tab.bounding_boxes(css("{place} [aria-label='Letter {at + 1}'] b"))
+    letters = tab.bounding_boxes(css("{place} [aria-label='Tile {at + 1}'] b"))
     expect letters.size == letter_counts[at] and letters.all(letter => is_inside(letter, tray))
     expect letters.all(letter => letters.count(other => other.overlaps(letter)) == 1)
   }

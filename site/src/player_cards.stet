@@ -118,14 +118,17 @@ pub view ClueTiles(game: GameView, seat: Size) {
 
   <div class="tiles clues">
     for at, clue in seats.clues_about(game, seat) key at {
-      <div>
+      <div role="group" aria-label="Tile {at + 1}">
         match clue {
           :known(letter) => <span class="tile" class.marked={@word[at] == letter}>
             "{Char(letter)}"
           </span>
           :ruled_out(letters) => {
             <span class="tile unknown">"?"</span>
-            <small>"not {letters.map(letter => "{Char(letter)}").join(" ")}"</small>
+            <div class="ruled-out">
+              <span>"not"</span>
+              for letter in letters { <b>"{Char(letter)}"</b> }
+            </div>
           }
         }
       </div>
