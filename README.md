@@ -33,7 +33,7 @@ A server that refused everything would keep most of those. So it's also proved t
 Where the proofs stop:
 - The rules are about changes, and not about rows that an earlier release saved. Those may have unlisted destinations, which are tested to play on. A start tests that ready players have destinations, and each game is tested against `Game`'s claims as it's read.
 - "Listed" means in this build's word list.
-- The secrecy proofs, in src/secrecy*.stet, name each call, so a new call needs its own. Without one it could still find a secret out, by comparing it with guesses or by ending the game on a copy of the rows. They leave out the calls about accounts, timing, logs, and the 500 from a panic or a broken rule.
+- The secrecy proofs, in src/secrecy*.stet, name each call, so a new call needs its own. src/secrecy.tests fails for any route that no such proof calls, and `stet check` refuses a call other than a pick or a guess that wraps a word to compare it with a saved one. But that test only reads the proofs' text, so someone has to check that a new proof compares the two worlds as the others do. It also lets off a list of routes that aren't about a game, such as those for accounts. One that's on that list, or is added to it, could still find a secret out, as by ending a game on a copy of the rows. The proofs also leave out timing, logs, and the 500 from a panic or a broken rule.
 - They all trust Stet's store and its sign-in, and take the server's clock to be right.
 
 ## What's checked on every save

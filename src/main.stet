@@ -15,6 +15,7 @@ import server/saved_state
 import ./access
 import ./disputes
 import ./guesses
+import ./lobby
 import ./people
 import ./referee
 import ./routes
@@ -22,8 +23,8 @@ import ./secrecy
 import ./state { database }
 import ./turns
 
-// These are the only ways to read a saved secret. Any code can still compare one with a guess, so
-// each call about a game also needs a proof in secrecy*.stet.
+// These are the only ways to read a saved secret. Each call about a game also needs a proof in
+// secrecy*.stet, and secrecy.tests fails if it has none.
 claim never uses private_rows.read_as except [
   access.destination,
   access.guessed_words,
@@ -31,6 +32,9 @@ claim never uses private_rows.read_as except [
   referee.play_word,
   state.State.rules,
 ]
+
+// Any other code could wrap a guess as a row, and compare that with the saved one for free.
+claim never uses private_rows.Private.new except [guesses.make, lobby.pick]
 
 // Any other caller could put questions to the referee for free, on a copy of the rows. These have
 // their proofs in secrecy_changes.stet.
