@@ -1,18 +1,19 @@
 # Notes
 
 ## Open questions
-None.
+- A computer leaves out a word that it's sure would make a rival win. Should it also avoid counting on that word later, on its way to its destination? For now it doesn't: such a word could still be played, so it counts as part of a way there.
+- After an outage that outlasts a computer's turn, may a person skip it in the moment before it acts? For now they may, as with any late turn.
 
 ## Rules that always hold
 Who may see and do what:
 - A visitor sees only how to play, and the forms to sign in and join.
-- Anyone who is signed in can host a game. Whoever has its link can see the starting word and who has joined, and can join, until it starts. Someone whom the host removed is barred from that lobby alone, and its link tells them so. Someone who left by choice can rejoin.
+- Anyone who is signed in can host a game. Whoever has its link can see the starting word and who has joined, and can join, until it starts. A person whom the host removed is barred from that lobby alone, and its link tells them so. Someone who left by choice can rejoin.
 - Once a game has started, only its players can see it or change it. Staff and admins look after accounts, and have no powers in a game.
-- Only the host starts a game, rules on a disputed word, removes someone from the lobby or calls the game off.
+- Only the host starts a game, rules on a disputed word, adds a computer, removes someone from the lobby or calls the game off.
 
 Destinations:
 - Nobody else, not even the host, sees your destination or the words that you guessed until the game is over. They learn only what the announcements and their guesses tell them.
-- Only you choose your destination. It's a listed word, and shares no position with the starting word. One that an earlier release saved may be unlisted, and stays good.
+- Only you choose your destination, and a computer's is drawn once, as it's seated. It's a listed word, and shares no position with the starting word. One that an earlier release saved may be unlisted, and stays good.
 - Once the game starts, no destination changes, and nobody joins. The starting word and the pace never change.
 - A player is ready just if their destination is saved. Nobody else removes it while they keep their seat.
 
@@ -28,8 +29,15 @@ Play:
 - A game ends with no winner only if it's called off, deserted, or everyone is stuck at a dead end.
 - What's been played is never rewritten, including rulings, lapses, passes, skips and bowing out. A finished game never changes.
 
+Computers:
+- A computer knows only what a person in its seat would. Others' destinations and guessed words, even another computer's, affect what it does only through what's announced.
+- Every rule on destinations, moves, guesses and winning binds a computer too. Nobody can predict its destination.
+- No game is left waiting on a computer.
+- A computer never hosts, bows out, skips anyone, lets a word lapse, puts an unlisted word forward or has a say on one. It guesses only in its own turn.
+- A computer isn't an account. Nobody can sign in as one or act for one, and staff don't see it among the people.
+
 ## Other rules
-- A game has 3 to 8 players, since each needs two rivals to name. It can start once all of them have picked a destination, which they can change until then.
+- A game has 3 to 8 players, counting computers, since each needs two rivals to name. It can start once all of them have picked a destination, which they can change until then.
 - The host plays too, and may call a game off, even one that they're losing.
 - Turns go in the order of joining. The host, who chose the starting word, goes last.
 - Players who share a name are shown with their place at the table, as in "Sam #2". So is a name that has a # or is "You". The head-to-head table has a row for each, with no number.
@@ -45,8 +53,18 @@ Play:
 - You can pass only when each listed word that could follow has been used or rejected. If everyone in turn passes or is skipped at such a dead end, nobody wins.
 - You may guess at any time during play, without using your turn. Everyone sees whose word you tried and whether you were right, but not the word.
 - You can't guess at a word that you've already named, or make the same guess twice. Neither costs a guess.
-- Someone who bows out takes no more turns or guesses, and can't win. Their word still gives clues, and can still be named. They can still skip a late turn, let a word lapse and have their say on a word, and a host who bows out still rules. The last player left doesn't win, and the game ends with no winner.
+- Someone who bows out takes no more turns or guesses, and can't win. Their word still gives clues, and can still be named. They can still skip a late turn, let a word lapse and have their say on a word, and a host who bows out still rules. The last player left doesn't win, and the game ends with no winner. So it does when the last person in the race bows out, however many computers remain.
 - A game that's called off has no winner, and its words are revealed. One that hadn't started is deleted.
-- Any player of a finished game can host its one rematch, which seats the same people in a new lobby.
-- Your record against a rival counts every finished game that you both played, apart from those that were called off.
+- Any player of a finished game can host its one rematch, which seats the same people in a new lobby, and the same computers, ready, with fresh destinations.
+- Your record against a rival counts every finished game that you both played, apart from those that were called off. Computers share one row, "The computer", which counts a game once, and a win for them if any of them won.
 - There's no quota on games or on a ladder's length, and finished games are kept for good.
+
+How computers join and play:
+- The host can add one until the game starts or its seats are full, and can remove one, which bars nothing. It takes the next seat, and the first of these names that no computer there has: Ember, Flint, Spark, Cinder, Blaze, Ash, Coal. A lobby that's short of players offers them to its host.
+- The lobby, the invitation and its card mark it as a computer. A person with its name is told apart as namesakes are, and never gets that mark.
+- It's ready at once. Its destination is drawn at random from the listed words that share no position with the starting word and have at least five listed words one change away.
+- It takes each turn once, two to five seconds after it begins, at either pace and even if nobody has the page open. If the server was stopped, it acts within five seconds of the restart.
+- It's sure of a rival's word when exactly one listed word fits the starting word and all that has been announced about that rival. That includes the verdicts on its own guesses, so it's no longer sure of a word that missed, as one can at an unlisted destination.
+- In its turn it first guesses each word that it's sure of, in order of joining and so the host's first, as far as the rules on guesses allow. Then it plays its own destination if it can, even if a rival shares it.
+- Otherwise it plays the listed word that leaves the fewest moves to its destination, through listed words that could still be played. It leaves out any word that it's sure would make a rival win, unless it has no other, and a rival who has bowed out can't win. Among equals, or if none has a way there, it takes the first in alphabetical order. At a dead end it passes.
+- When the host is the only person at the table, their unlisted word is refused at once, and they keep the turn. Someone who has bowed out is still at the table, since they can back a word.
