@@ -13,8 +13,12 @@ pub check Seated { pub readonly id: Text, pub readonly game: Game, pub readonly 
 
 // Returns none unless the user is one of the game's players.
 pub fn find_seat(db: State, user: User, game_id: Str) -> Seated? {
+  // Whatever their id is, nobody acts for a computer.
+  claim if result is some(seated) { seated.game.players[seated.seat].is_person() }
+
   game = try db.games.get(game_id)
   seat = try game.seat_of(user.id)
+  if not game.players[seat].is_person() { return none }
   Seated { id: game_id, game, seat }
 }
 

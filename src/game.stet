@@ -18,13 +18,27 @@ pub type Seat = Size
 
 pub data Guess { rival: Seat, is_right: Bool }
 
+// There's a name for each seat but the host's.
+pub table Computer | label: Str {
+  ember            | "Ember"
+  flint            | "Flint"
+  spark            | "Spark"
+  cinder           | "Cinder"
+  blaze            | "Blaze"
+  ash              | "Ash"
+  coal             | "Coal"
+}
+
 // A player is ready once they've picked a destination.
 pub data Player {
-  user_id: Text,
+  user_id: Text,  // A computer has an id of its own, which is no account's.
   is_ready: Bool = false,
   has_bowed_out: Bool = false,
   guesses: List<Guess> = [],
+  computer: Computer? = none,
 }
+
+pub fn Player.is_person(self) -> Bool { @computer is none }
 
 pub data Opinion { seat: Seat, is_in_favor: Bool }
 
@@ -87,6 +101,9 @@ pub type Game {
   claim every i, player in @players {
     every j in 0..i { @players[j].user_id != player.user_id }
   }
+  // A computer never hosts or bows out, and it's ready at once.
+  claim @players[0].is_person()
+  claim @players.all(player => player.is_person() or (player.is_ready and not player.has_bowed_out))
   // Nothing happens before the start, which takes three players who have all picked.
   claim if @phase is :lobby {
     @rungs.is_empty()

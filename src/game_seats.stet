@@ -32,8 +32,25 @@ pub fn Game.join(edit self, user_id: Str, now: Moment) {
     fail calls.forbidden("The host removed you from this lobby, so you can't rejoin it.")
   }
 
-  if @players.size == max_players { fail calls.invalid("All {max_players} seats are taken.") }
+  @check_has_room()
   @players.push(Player { user_id })
+  @updated = now
+}
+
+fn Game.check_has_room(self) {
+  if @players.size == max_players { fail calls.invalid("All {max_players} seats are taken.") }
+}
+
+// The caller saves its destination.
+pub fn Game.add_computer(edit self, new_id: Str, now: Moment) {
+  claim succeeds == (old @phase is :lobby and old @players.size < max_players)
+
+  @check_not_started()
+  @check_has_room()
+  if @seat_of(new_id) is not none or @barred.has(new_id) { panic("a new id is nobody's") }
+  computer = Computer.all.first_where(name => @players.all(player => player.computer != name))
+    else panic("there's a name for each seat")
+  @players.push(Player { user_id: new_id, is_ready: true, computer })
   @updated = now
 }
 
@@ -48,11 +65,11 @@ pub fn Game.unseat(edit self, user_id: Str, now: Moment) {
   @updated = now
 }
 
-// Someone who has already left by choice isn't barred.
+// Someone who has already left by choice isn't barred, and nor is a computer.
 pub fn Game.remove(edit self, user_id: Str, now: Moment) {
-  was_seated = @seat_of(user_id) is not none
+  is_barred = @seat_of(user_id) is some(seat) and @players[seat].is_person()
   @unseat(user_id, now)
-  if was_seated { @barred.push(user_id) }
+  if is_barred { @barred.push(user_id) }
 }
 
 // Checks a destination without keeping it, and marks its player as ready.

@@ -15,6 +15,7 @@ pub data PlayerView {
   key id: Text,
   seat: Seat,
   name: Text,
+  is_computer: Bool = false,
   is_ready: Bool,
   has_bowed_out: Bool,
   destination: Word?,  // This is none if it's hidden from the user, or hasn't been picked.
@@ -37,7 +38,8 @@ pub data GameView {
 export query get(user: User, db: State, game_id: Text) -> GameView? {
   claim if succeeds {
     (result is not none)
-      == (db.games.row(game_id) is some(saved) and saved.players.any(it => it.user_id == user.id))
+      == (db.games.row(game_id) is some(saved)
+        and saved.players.any(it => it.user_id == user.id and it.is_person()))
   }
 
   seated = try access.find_seat(db, user, game_id)
@@ -78,6 +80,7 @@ fn show_player(
     id: player.user_id,
     seat,
     name,
+    is_computer: not player.is_person(),
     is_ready: player.is_ready,
     has_bowed_out: player.has_bowed_out,
     destination: access.destination(db, user, game_id, player.user_id),

@@ -1,10 +1,11 @@
 // Setting a game up, from its invitation to its start.
 import calls
-import server/backend { Tx, User }
+import server/backend { After, Tx, User }
 import server/private_rows { Private }
 import ../share/setup { Pace, max_players }
 import ../share/words { Word }
 import ./access
+import ./draws
 import ./game { Game }
 import ./referee
 import ./seat_names
@@ -71,6 +72,26 @@ export mutation join(user: User, edit db: State, edit tx: Tx, game_id: Text) {
   db.games.put(game_id, game)
 }
 
+export mutation add_computer(_: User, game_id: Text) -> After<NewComputer, ()> {
+  After(NewComputer { game_id, roll: draws.roll() })
+}
+
+pub data NewComputer { game_id: Text, roll: Int }
+
+pub NewComputer is backend.Change {
+  fn save(self, user: User, edit db: State, edit tx: Tx) {
+    var game = access.as_host(db, user, @game_id).game
+    computer_id = tx.new_id()
+    game.add_computer(computer_id, tx.now)
+    save_destination(edit db, @game_id, computer_id, draws.destination(game.start, @roll))
+    db.games.put(@game_id, game)
+  }
+}
+
+fn save_destination(edit db: State, game_id: Str, owner_id: Str, word: Word) {
+  db.destinations.put((game_id, owner_id), Private(owner_id, Destination { word }))
+}
+
 export mutation pick(user: User, edit db: State, edit tx: Tx, game_id: Text, destination: Text) {
   claim if succeeds {
     identical(referee.saved_destination(db, game_id, user.id), words.parse(destination))
@@ -83,7 +104,7 @@ export mutation pick(user: User, edit db: State, edit tx: Tx, game_id: Text, des
   var game = seated.game
   game.accept_destination(seated.seat, word, tx.now)
   db.games.put(game_id, game)
-  db.destinations.put((game_id, user.id), Private(user.id, Destination { word }))
+  save_destination(edit db, game_id, user.id, word)
 }
 
 export mutation leave(user: User, edit db: State, edit tx: Tx, game_id: Text) {

@@ -1,6 +1,7 @@
 // What `State.rules` asks of each change to a game. `was` and `now` are the game before and after
 // it, and `user_id` is who made it. These work out their answers afresh, so don't merge one with
 // the change that it judges.
+part rules_computers
 part rules_disputes
 part rules_endings
 
@@ -15,11 +16,14 @@ pub fn is_made_by_a_player(was: Game, now: Game, user_id: Str) -> Bool {
   was.seat_of(user_id) is not none or player_ids(now) == player_ids(was) + [user_id]
 }
 
-// You seat only yourself, and at the end, so the turns go in the order of joining.
+// You seat only yourself or a computer, and at the end, so the turns go in the order of joining.
 pub fn seats_in_order_of_joining(was: Game, now: Game, user_id: Str) -> Bool {
   (earlier, ids) = (player_ids(was), player_ids(now))
   ids == earlier
     or ids == earlier + [user_id]
+    or (now.players.last() is some(last)
+      and not last.is_person()
+      and ids == earlier + [last.user_id])
     or any gone in 0..earlier.size { ids == earlier[..gone] + earlier[gone + 1..] }
 }
 
@@ -41,9 +45,10 @@ pub fn is_run_by_its_host(was: Game, now: Game, user_id: Str) -> Bool {
   user_id == was.host_id() or not (is_started or removes_another or is_called_off)
 }
 
-// Just those who lose their seat at another's hand are barred, and for good.
+// Just the people who lose their seat at another's hand are barred, and for good.
 pub fn bars_whoever_is_removed(was: Game, now: Game, user_id: Str) -> Bool {
-  removed = player_ids(was).filter(id => id != user_id and now.seat_of(id) is none)
+  removed = player_ids(was)
+    .filter(id => id != user_id and now.seat_of(id) is none and not is_computer(was, id))
   removed.all(id => now.barred.has(id))
     and was.barred.all(id => now.barred.has(id))
     and now.barred.all(id => was.barred.has(id) or removed.has(id))

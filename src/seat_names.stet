@@ -1,12 +1,20 @@
 // What a game's players are called on its screens. A clue is no use unless it says whom it's about.
 import unicode
 import ./account
-import ./game { Game }
+import ./game { Game, Player }
 import ./state { State }
 
 // Gives a name for each seat, and no two are alike.
 pub fn of(db: State, game: Game) -> List<Text> {
-  told_apart(game.players.map(player => account.name_of(db, player.user_id)))
+  told_apart(game.players.map(player => name_of(db, player)))
+}
+
+fn name_of(db: State, player: Player) -> Text {
+  if player.computer is some(computer) {
+    computer.label
+  } else {
+    account.name_of(db, player.user_id)
+  }
 }
 
 // A name gets its seat's number if it could be taken for another's, for one that has been given a

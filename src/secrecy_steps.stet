@@ -23,6 +23,17 @@ pub fn joining(trial: Trial, edit tx: Tx) -> ProofOnly<Bool> fails nothing {
   })
 }
 
+pub fn adding_a_computer(trial: Trial, tx: Tx) -> ProofOnly<Bool> fails nothing {
+  claim result
+
+  added = lobby.add_computer(trial.user, trial.game_id) catch _ { return proof_only(false) }
+  opening_tells_nothing(
+    trial,
+    tx,
+    (world, change) => added.value.save(trial.user, edit world, edit change),
+  )
+}
+
 pub fn picking(trial: Trial, edit tx: Tx, word: Text) -> ProofOnly<Bool> fails nothing {
   claim result
 
@@ -128,11 +139,12 @@ pub fn lapsing(trial: Trial, edit tx: Tx, word: Text) -> ProofOnly<Bool> fails n
   })
 }
 
-// A new game's id comes from the transaction, so each world starts with a copy of the same one.
-inline fn opening_tells_nothing<E>(
+// A new game's or computer's id comes from the transaction, so each world starts with a copy of the
+// same one.
+inline fn opening_tells_nothing<T, E>(
   trial: Trial,
   tx: Tx,
-  call: fn(edit State, edit Tx) -> Text fails E,
+  call: fn(edit State, edit Tx) -> T fails E,
 ) -> ProofOnly<Bool> {
   Trial { db, rival, .. } = trial
   var tx_one = copy tx, tx_other = copy tx

@@ -20,7 +20,10 @@ pub data GameIndexes { player: store.Index<Text>, rematch_of: store.Index<Text> 
 
 pub GameIndexes is store.Indexes<Text, Game> {
   fn add_keys(edit self, _id: Text, game: Game) {
-    for player in game.players { @player.add(player.user_id) }
+    for player in game.players {
+      if player.is_person() { @player.add(player.user_id) }
+    }
+
     if game.rematch_of is some(earlier) { @rematch_of.add_unique(earlier) }
   }
 }
@@ -104,8 +107,17 @@ pub State is saved_state.Stored {
 
     seating =
       all_edits(before, after, (was, now) => rules.seats_in_order_of_joining(was, now, user_id))
-    kept_seating = tx.keeps_rule("you seat only yourself, and nobody changes places", seating)
+    kept_seating =
+      tx.keeps_rule("you seat only yourself or a computer, and nobody changes places", seating)
     proved require kept_seating
+
+    added = all_edits(
+      before,
+      after,
+      (was, now) => rules.lets_only_the_host_add_computers(was, now, user_id),
+    )
+    kept_added = tx.keeps_rule("only the host adds a computer, and no seat changes its kind", added)
+    proved require kept_added
 
     bars = opens_with_nobody_barred(before, after)
       and all_edits(before, after, (was, now) => rules.bars_whoever_is_removed(was, now, user_id))
@@ -118,7 +130,8 @@ pub State is saved_state.Stored {
 
     // Secrets
     own_pick = picks_only_own_destination(before, after, user_id)
-    kept_own_pick = tx.keeps_rule("only you choose your destination", own_pick)
+    kept_own_pick =
+      tx.keeps_rule("only you choose your destination, and a computer's is drawn once", own_pick)
     proved require kept_own_pick
 
     own_removal = removes_only_own_destination(before, after, user_id)

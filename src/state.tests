@@ -1,7 +1,7 @@
 // These tests break each rule in `State.rules` on purpose. The mutations never do, so nothing else
 // would notice if a rule were weakened or removed.
 import ./game {
-  Dispute, Ending, Event, Guess, Opinion, Remark, force_barred, force_pace, force_phase,
+  Computer, Dispute, Ending, Event, Guess, Opinion, Remark, force_barred, force_pace, force_phase,
   force_player, force_remark, force_remarks, force_rematch_of, force_turn, swap_seats,
 }
 
@@ -13,6 +13,7 @@ const all_warm: List<Word> = ["WARM", "WARM", "WARM"]
 // - "lobby", "started", "disputed" and "close" begin at COLD. Once they've started it's Bo's turn.
 //   In one he has put WOLD forward, and in another he could play WARM.
 // - "barring" is "lobby" once Ann has removed Di.
+// - "mixed" is "lobby" once Ann has added a computer, whose id is "ember".
 // - "backed" is "disputed" once Cy has backed WOLD, and "rejected" is once Ann has rejected it.
 //   "lapsed" is "disputed" once WOLD has lapsed, two minutes on.
 // - In "grown", Ann rejected BOLD before it was added to the list.
@@ -28,6 +29,9 @@ fn sample_state() -> State {
   barring.join("di", noon)
   barring.remove("di", noon)
   add_game(edit sample, "barring", barring)
+  var mixed = copy game
+  mixed.add_computer("ember", noon)
+  add_game(edit sample, "mixed", mixed)
   game.begin(noon)
   add_game(edit sample, "started", game)
   var disputed = copy game
@@ -624,4 +628,40 @@ test "a rematch is of a game that has finished" {
   force_rematch_of(edit rematch, "started")
   expect broken_rule("ann", current => current.games.put("new", rematch))
     .contains("only for their rematch")
+}
+
+fn add_flint(edit current: State) {
+  edit_game(edit current, "mixed", game => game.add_computer("flint", noon))
+  set_destination(edit current, "mixed", "flint", "MINT")
+}
+
+test "only the host adds a computer, and no seat changes its kind" {
+  rule = "only the host adds a computer"
+  expect broken_rule("ann", current => add_flint(edit current)) == ""
+  expect broken_rule(each("bo", "ember", "flint"), current => add_flint(edit current))
+    .starts_with(rule)
+  for (seat, computer) in [(1, some(Computer.flint)), (3, some(Computer.flint)), (3, none)] {
+    expect broken_by_edit("ann", "mixed", game => {
+      force_player(edit game, seat, player => { player.computer = computer })
+    }).starts_with(rule)
+  }
+}
+
+test "a computer's destination is drawn once, by the same rules as a person's" {
+  expect broken_rule(each("ann", "ember"), current => {
+    set_destination(edit current, "mixed", "ember", "HEAT")
+  }).contains("drawn once")
+
+  (word, rule) = each(("HEAD", "shares no position"), ("QXZJ", "only a listed word"))
+  expect broken_rule("ann", current => {
+    add_flint(edit current)
+    set_destination(edit current, "mixed", "flint", Word(word))
+  }).contains(rule)
+}
+
+test "a computer that's removed isn't barred" {
+  expect broken_by_edit("ann", "mixed", game => {
+    game.remove("ember", noon)
+    force_barred(edit game, ["ember"])
+  }).starts_with("a lobby bars just")
 }

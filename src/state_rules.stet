@@ -35,10 +35,13 @@ fn opens_with_nobody_barred(before: State, after: State) -> Bool {
   })
 }
 
+// A computer gets its destination along with its seat, and never another.
 fn picks_only_own_destination(before: State, after: State, user_id: Str) -> Bool {
-  after.destinations.all_changes(before.destinations, ((_, owner_id), _, row) => {
+  after.destinations.all_changes(before.destinations, ((game_id, owner_id), _, row) => {
     stored = row else return true
-    owner_id == user_id and stored.owner == owner_id
+    is_computer = after.games.get(game_id) is some(game) and rules.is_computer(game, owner_id)
+    was_seated = before.games.get(game_id)?.seat_of(owner_id) is not none
+    stored.owner == owner_id and if is_computer { not was_seated } else { owner_id == user_id }
   })
 }
 

@@ -1,0 +1,14 @@
+// What's asked of computers, on top of every rule that binds a person.
+part of rules
+
+pub fn is_computer(game: Game, id: Str) -> Bool {
+  game.players.any(player => player.user_id == id and not player.is_person())
+}
+
+// Nor does anyone become a computer, stop being one or change its name.
+pub fn lets_only_the_host_add_computers(was: Game, now: Game, user_id: Str) -> Bool {
+  now.players.all(player => match was.seat_of(player.user_id) {
+    some(seat) => player.computer == was.players[seat].computer
+    none => player.is_person() or user_id == was.host_id()
+  })
+}
