@@ -7,18 +7,25 @@ pub fn Game.check_not_started(self) {
   if @phase is not :lobby { fail calls.invalid("This game has already started.") }
 }
 
-// A new lobby for the same people, in which `host_id` has moved to the host's seat.
+// A new lobby for the same players, in which `host_id` has moved to the host's seat. The caller
+// saves a destination for each computer.
 pub fn Game.rematch(self, own_id: Str, host_id: Str, start: Word, pace: Pace, now: Moment) -> Game {
-  claim if succeeds { result.players.all(player => not player.is_ready) }
+  claim if succeeds {
+    result.players.all(player => player.is_ready != player.is_person())
+  }
 
   if @phase is not :over(_) { fail calls.invalid("Finish this game before a rematch.") }
   var next = Game(host_id, start, pace, now)
   next.rematch_of = own_id
   for player in @players {
     invariant next.players.all(it => it.user_id == host_id or @seat_of(it.user_id) is not none)
-    invariant next.players.all(it => not it.is_ready)
+    invariant next.players.all(it => it.is_ready != it.is_person())
 
-    next.join(player.user_id, now)
+    if player.computer is some(computer) {
+      next.seat_computer(player.user_id, computer, now)
+    } else {
+      next.join(player.user_id, now)
+    }
   }
 
   next
@@ -47,10 +54,16 @@ pub fn Game.add_computer(edit self, new_id: Str, now: Moment) {
 
   @check_not_started()
   @check_has_room()
-  if @seat_of(new_id) is not none or @barred.has(new_id) { panic("a new id is nobody's") }
   computer = Computer.all.first_where(name => @players.all(player => player.computer != name))
     else panic("there's a name for each seat")
-  @players.push(Player { user_id: new_id, is_ready: true, computer })
+  @seat_computer(new_id, computer, now)
+}
+
+fn Game.seat_computer(edit self, id: Str, computer: Computer, now: Moment) {
+  require @phase is :lobby and @players.size < max_players
+
+  if @seat_of(id) is not none or @barred.has(id) { panic("a computer's id is nobody else's") }
+  @players.push(Player { user_id: id, is_ready: true, computer })
   @updated = now
 }
 

@@ -25,25 +25,31 @@ export mutation create(user: User, edit db: State, edit tx: Tx, start: Text, pac
 }
 
 // Opens a lobby for the players of a finished game, and returns its id.
-export mutation rematch(
-  user: User,
-  edit db: State,
-  edit tx: Tx,
-  game_id: Text,
-  start: Text,
-  pace: Pace,
-) -> Text {
-  seated = access.as_player(db, user, game_id)
-  if access.rematch(db, seated) is not none {
-    fail calls.invalid("Someone has already opened a rematch. You'll find it among your games.")
-  }
+export mutation rematch(_: User, game_id: Text, start: Text, pace: Pace) -> After<Rematch, Text> {
+  After(Rematch { game_id, start, pace, rolls: List.filled_by(max_players, _ => draws.roll()) })
+}
 
-  rematch_id = tx.new_id()
-  db.games.insert(
-    rematch_id,
-    seated.game.rematch(game_id, user.id, read_word(start, "start"), pace, tx.now),
-  )
-  rematch_id
+// `rolls` has one for each seat, in case a computer has it.
+pub data Rematch { game_id: Text, start: Text, pace: Pace, rolls: List<Int> }
+
+pub Rematch is backend.Change {
+  fn save(self, user: User, edit db: State, edit tx: Tx) -> Text {
+    seated = access.as_player(db, user, @game_id)
+    if access.rematch(db, seated) is not none {
+      fail calls.invalid("Someone has already opened a rematch. You'll find it among your games.")
+    }
+
+    rematch_id = tx.new_id()
+    game = seated.game.rematch(@game_id, user.id, read_word(@start, "start"), @pace, tx.now)
+    for seat, player in game.players {
+      if player.is_person() { continue }
+      word = draws.destination(game.start, @rolls[seat])
+      save_destination(edit db, rematch_id, player.user_id, word)
+    }
+
+    db.games.insert(rematch_id, game)
+    rematch_id
+  }
 }
 
 // `players` has their names, with the host's first.

@@ -1,7 +1,9 @@
 import tasks
 import test_tabs { css, role }
-import server/scenarios { becomes_true }
+import server/scenarios { TestClient, becomes_true }
+import ../share/words { Word }
 import ./account { joined }
+import ./draws
 import ./friends { Friends, in_lobby, playing, refusal, seen_by }
 import ./lobby
 import ./main { play }
@@ -68,4 +70,37 @@ test "a finished game shows its winners and everyone's warmth, and leads to the 
     loser.click("Go to the rematch")
     expect loser.is_visible("Waiting for Cy, Ann and Bo to pick a word.")
   })
+}
+
+test "a rematch seats the same computers, ready, with fresh words for its own start" {
+  play(() => {
+    friends = in_lobby()
+    Friends { id, ann, bo, .. } = friends
+    for _ in 0..5 { ann.send(Server.lobby.add_computer(id)) }
+    ann.send(Server.lobby.remove(id, seen_by(ann, id).players[3].id))
+    friends.pick_and_start("WARM", "BAKE", "MINT")
+    ann.send(Server.turns.call_off(id))
+
+    start = each("COLD", "BAKE")
+    next_id = bo.send(Server.lobby.rematch(id, start, :quick))
+    players = seen_by(bo, next_id).players
+    expect players.map(it => it.name) == ["Bo", "Ann", "Cy", "Flint", "Spark", "Cinder", "Blaze"]
+    expect players.all(it => it.is_computer == (it.seat >= 3) and it.is_ready == it.is_computer)
+    expect players.all(it => it.destination is none)
+
+    for person in [copy ann, copy bo, copy friends.cy] {
+      person.send(Server.lobby.pick(next_id, "MINT"))
+    }
+
+    bo.send(Server.lobby.start(next_id))
+    bo.send(Server.turns.call_off(next_id))
+    (earlier, drawn) = (computers_words(bo, id), computers_words(bo, next_id))
+    fair = draws.choices(Word(start))
+    expect Set.of(drawn).size == 4 and drawn.all(word => fair.has(word))
+    expect drawn.all(word => not earlier.has(word))
+  })
+}
+
+fn computers_words(player: TestClient, game_id: Str) -> List<Word> {
+  seen_by(player, game_id).players.filter(it => it.is_computer).filter_map(it => it.destination)
 }

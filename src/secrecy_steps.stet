@@ -164,7 +164,11 @@ pub fn creating(trial: Trial, tx: Tx, start: Text, pace: Pace) -> ProofOnly<Bool
 pub fn rematching(trial: Trial, tx: Tx, start: Text, pace: Pace) -> ProofOnly<Bool> fails nothing {
   claim result
 
+  opened = lobby.rematch(trial.user, trial.game_id, start, pace) catch _ {
+    return proof_only(false)
+  }
+
   opening_tells_nothing(trial, tx, (world, change) => {
-    lobby.rematch(trial.user, edit world, edit change, trial.game_id, start, pace)
+    opened.value.save(trial.user, edit world, edit change)
   })
 }

@@ -13,7 +13,8 @@ const all_warm: List<Word> = ["WARM", "WARM", "WARM"]
 // - "lobby", "started", "disputed" and "close" begin at COLD. Once they've started it's Bo's turn.
 //   In one he has put WOLD forward, and in another he could play WARM.
 // - "barring" is "lobby" once Ann has removed Di.
-// - "mixed" is "lobby" once Ann has added a computer, whose id is "ember".
+// - "mixed" is "lobby" once Ann has added a computer, whose id is "ember". "finished" is that
+//   game once she has started it and called it off.
 // - "backed" is "disputed" once Cy has backed WOLD, and "rejected" is once Ann has rejected it.
 //   "lapsed" is "disputed" once WOLD has lapsed, two minutes on.
 // - In "grown", Ann rejected BOLD before it was added to the list.
@@ -32,6 +33,9 @@ fn sample_state() -> State {
   var mixed = copy game
   mixed.add_computer("ember", noon)
   add_game(edit sample, "mixed", mixed)
+  mixed.begin(noon)
+  mixed.call_off(noon)
+  add_game(edit sample, "finished", mixed)
   game.begin(noon)
   add_game(edit sample, "started", game)
   var disputed = copy game
@@ -664,4 +668,20 @@ test "a computer that's removed isn't barred" {
     game.remove("ember", noon)
     force_barred(edit game, ["ember"])
   }).starts_with("a lobby bars just")
+}
+
+test "a rematch seats a computer as the one that it was" {
+  for (computer, rule) in [
+    (some(Computer.ember), ""),
+    (some(Computer.flint), "a new game seats others only for their rematch"),
+    (none, "a new game seats others only for their rematch"),
+  ] {
+    expect broken_rule("bo", current => {
+      finished = current.games.get("finished") else panic("the sample has that game")
+      var rematch = finished.rematch("finished", "bo", "COLD", :quick, noon)
+      force_player(edit rematch, 3, player => { player.computer = computer })
+      current.games.put("new", rematch)
+      set_destination(edit current, "new", "ember", "MINT")
+    }) == rule
+  }
 }

@@ -23,8 +23,9 @@ fn seats_no_stranger(before: State, after: State) -> Bool {
     (none, some(lobby)) = (old_game, new_game) else return true
     earlier_id = lobby.rematch_of else return lobby.players.size == 1
     earlier = before.games.get(earlier_id) else return false
-    earlier.phase is :over(_)
-      and lobby.players.all(player => earlier.seat_of(player.user_id) is not none)
+    earlier.phase is :over(_) and lobby.players.all(player => {
+      earlier.players.any(it => it.user_id == player.user_id and it.computer == player.computer)
+    })
   })
 }
 
@@ -54,9 +55,13 @@ fn removes_only_own_destination(before: State, after: State, user_id: Str) -> Bo
   })
 }
 
+// A rematch's lobby opens with its computers' destinations.
 fn changes_destinations_only_in_lobbies(before: State, after: State) -> Bool {
   after.destinations.all_changes(before.destinations, ((game_id, _), _, _) => {
-    before.games.get(game_id) is some(game) and game.phase is :lobby
+    match before.games.get(game_id) {
+      some(game) => game.phase is :lobby
+      none => after.games.get(game_id)?.phase is some(:lobby)
+    }
   })
 }
 
