@@ -6,6 +6,10 @@ part of game
 pub fn Game.open_dispute(edit self, word: Word, now: Moment) {
   turn = @turn()
   @check_next_word(word)
+  if @players.count(player => player.is_person()) == 1 {
+    fail calls.invalid("{word} isn't in our list, and there's no other person here to back it.")
+  }
+
   if turn.has_had_lapse {
     fail calls.invalid("{word} isn't in our list, and you've already had a word lapse this turn.")
   }

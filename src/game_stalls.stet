@@ -94,12 +94,14 @@ pub fn a_late_turn_can_be_ended(
 }
 
 pub fn Game.bow_out(edit self, seat: Seat, now: Moment) {
-  require seat < @players.size
+  require seat < @players.size and @players[seat].is_person()
   claim succeeds == (old @phase is :playing(_) and not old @players[seat].has_bowed_out)
 
   turn = @turn()
   if @players[seat].has_bowed_out { fail calls.invalid("You've already bowed out.") }
-  if @players.count(player => not player.has_bowed_out) <= 2 {
+  racers = @players.count(player => not player.has_bowed_out)
+  people = @players.count(player => not player.has_bowed_out and player.is_person())
+  if racers <= 2 or people == 1 {
     @phase = :over(:deserted)
   } else if turn.seat == seat {
     @end_turn_unplayed(now)

@@ -12,3 +12,9 @@ pub fn lets_only_the_host_add_computers(was: Game, now: Game, user_id: Str) -> B
     none => player.is_person() or user_id == was.host_id()
   })
 }
+
+// Nobody could back a lone host's word, so it could only hold the game up.
+pub fn disputes_only_among_people(was: Game, now: Game) -> Bool {
+  word = disputed_word(now) else return true
+  disputed_word(was) == word or any seat in 1..now.players.size { now.players[seat].is_person() }
+}

@@ -9,6 +9,7 @@ pub fn ends_only_for_cause(was: Game, now: Game, user_id: Str) -> Bool {
     :named(winner) => was.seat_of(user_id) == winner  // Game's own claim covers the two words.
     :called_off => user_id == was.host_id()
     :deserted => now.players.count(player => not player.has_bowed_out) < 2
+      or now.players.all(player => player.has_bowed_out or not player.is_person())
     :dead_end => {
       has_no_way_on(was.start, was.rungs, was.remarks)
         and new_rungs(was, now).is_empty()

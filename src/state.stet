@@ -240,6 +240,10 @@ pub State is saved_state.Stored {
     kept_remembered = tx.keeps_rule("a lapse counts for the rest of its turn alone", remembered)
     proved require kept_remembered
 
+    heard = all_edits(before, after, rules.disputes_only_among_people)
+    kept_heard = tx.keeps_rule("no word is put forward if the host is the only person", heard)
+    proved require kept_heard
+
     // Endings
     caused = all_edits(before, after, (was, now) => rules.ends_only_for_cause(was, now, user_id))
     kept_caused = tx.keeps_rule("a game ends only for one of its five causes", caused)

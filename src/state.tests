@@ -23,6 +23,8 @@ const all_warm: List<Word> = ["WARM", "WARM", "WARM"]
 // - In "quit", Cy has missed Bo's word with HEAT, and then bowed out.
 // - "stuck" and "last" are at ENVY, a dead end. It's Bo's turn in one, and in the other everyone
 //   but Ann has passed.
+// - In "embers" and "alone", Ann's only rivals are the computers "ember" and "flint". It's Ember's
+//   turn at COLD in one, and hers at BOLT in the other.
 fn sample_state() -> State {
   var sample = State {}, game = ready_lobby("COLD")
   add_game(edit sample, "lobby", game)
@@ -67,6 +69,14 @@ fn sample_state() -> State {
   set_guessed_words(edit sample, "quit", "cy", ["HEAT"])
   for word in ["CORD", "CARD", "WARD"] { game.climb(word, all_warm, noon) }
   add_game(edit sample, "close", game)
+
+  var alone = Game("ann", "COLD", :quick, noon)
+  alone.accept_destination(0, "WARM", noon)
+  for id in ["ember", "flint"] { alone.add_computer(id, noon) }
+  alone.begin(noon)
+  add_game(edit sample, "embers", alone)
+  for word in ["COLT", "BOLT"] { alone.climb(word, all_warm, noon) }
+  add_game(edit sample, "alone", alone)
 
   var stuck = ready_lobby("ENVY")
   stuck.begin(noon)
@@ -684,4 +694,15 @@ test "a rematch seats a computer as the one that it was" {
       set_destination(edit current, "new", "ember", "MINT")
     }) == rule
   }
+}
+
+test "no word is put forward if the host is the only person" {
+  expect broken_by_edit("ann", "alone", game => force_dispute(edit game, "WOLT"))
+    .contains("the only person")
+}
+
+test "a game with computers is deserted only once no person is in the race" {
+  expect broken_by_edit("ann", each("embers", "alone"), game => game.bow_out(0, noon)) == ""
+  expect broken_by_edit("ann", "alone", game => force_phase(edit game, :over(:deserted)))
+    .contains("five causes")
 }
