@@ -13,6 +13,12 @@ pub fn has_no_way_on(start: Word, rungs: [Rung], remarks: [Remark]) -> Bool {
   })
 }
 
+// The listed words that could be played next.
+pub fn Game.ways_on(self) -> List<Word> {
+  unused = word_list.next_words(@current_word(), ladder.used_words(@start, @rungs))
+  unused.filter(word => not @has_rejected(word))
+}
+
 fn Game.is_at_dead_end(self) -> Bool {
   claim result == has_no_way_on(@start, @rungs, @remarks)
 
@@ -21,8 +27,7 @@ fn Game.is_at_dead_end(self) -> Bool {
     words.is_one_change(@current_word(), word) == differs_in_one_position(@current_word(), word)
   }
 
-  ways_on = word_list.next_words(@current_word(), ladder.used_words(@start, @rungs))
-  ways_on.all(word => @has_rejected(word))
+  @ways_on().is_empty()
 }
 
 // A free pass would let a player avoid ever helping a rival.
