@@ -5,10 +5,11 @@ import server/backend { User }
 import server/private_rows
 import ../share/setup { host_seat }
 import ../share/words { Word }
+import ./computer { Secrets }
 import ./game { Game, Seat }
 import ./state { State }
 
-// A game, and the place that the user has in it.
+// A game, and the place that the user or a computer has in it.
 pub check Seated { pub readonly id: Text, pub readonly game: Game, pub readonly seat: Seat }
 
 // Returns none unless the user is one of the game's players.
@@ -35,6 +36,14 @@ pub fn as_host(db: State, user: User, game_id: Str) -> Seated {
   seated = as_player(db, user, game_id)
   if seated.seat != host_seat { fail calls.forbidden("Only the host can do that.") }
   seated
+}
+
+// Returns none unless a computer has the turn, and its time to act has come.
+pub fn computer_in_turn(db: State, game_id: Str, now: Moment) -> Seated? {
+  game = try db.games.get(game_id)
+  :playing(turn) = copy game.phase else return none
+  if now < try game.computer_acts_at() { return none }
+  Seated { id: game_id, game, seat: turn.seat }
 }
 
 // A game's id can't be guessed, so it serves as the invitation until the game starts.
@@ -71,6 +80,21 @@ pub fn guessed_words(db: State, user: User, game_id: Str, owner_id: Str) -> List
   if not may_see_secrets(db, user, game_id, owner_id) { return [] }
   stored = db.guessed_words.get((game_id, owner_id)) else return []
   stored.read(private_rows.read_as(owner_id))?.words else []
+}
+
+// A computer sees its own secrets, and nobody else's.
+pub fn computers_secrets(db: State, seated: Seated) -> Secrets {
+  proved require seated.seat < seated.game.players.size
+    and not seated.game.players[seated.seat].is_person()
+
+  own_id = seated.game.players[seated.seat].user_id
+  reader = private_rows.read_as(own_id)
+  picked = db.destinations.get((seated.id, own_id))
+  tried = db.guessed_words.get((seated.id, own_id))
+  Secrets {
+    destination: picked?.read(reader)?.word else panic("a computer draws as it's seated"),
+    guessed: tried?.read(reader)?.words else [],
+  }
 }
 
 // Whether the user played in this game, and it's over.

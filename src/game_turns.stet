@@ -1,6 +1,9 @@
 // Taking turns, and climbing the ladder.
 part of game
 
+// A computer waits this long, so that people can follow the game.
+const thinking_time = 2s
+
 pub fn Game.current_word(self) -> Word { ladder.current_word(@start, @rungs) }
 
 fn Game.turn(self) -> Turn {
@@ -12,6 +15,14 @@ fn Game.turn(self) -> Turn {
 }
 
 fn Game.is_late(self, turn: Turn, now: Moment) -> Bool { now >= turn.began + @pace.turn_time }
+
+// When a computer next acts, if it has the turn. A guess leaves it the turn, so each one moves that
+// time on, or the store wouldn't know that there's more to do.
+pub fn Game.computer_acts_at(self) -> Moment? {
+  :playing(turn) = @phase else return none
+  player = @players[turn.seat]
+  if player.is_person() { none } else { turn.began + thinking_time + 1ms * player.guesses.size }
+}
 
 fn Game.check_turn(self, seat: Seat) {
   claim succeeds == (@phase is :playing(current) and current.seat == seat)

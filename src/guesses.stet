@@ -3,7 +3,7 @@ import calls
 import server/backend { Tx, User }
 import server/private_rows { Private }
 import ../share/words { Word }
-import ./access
+import ./access { Seated }
 import ./game { Guess, Seat }
 import ./lobby { read_word }
 import ./referee
@@ -29,11 +29,26 @@ export mutation make(
   seated = access.as_player(db, user, game_id)
   seated.game.check_guess(seated.seat, rival)
   word = read_word(guess, "guess")
-  var tried = access.guessed_words(db, user, game_id, user.id)
-  check_untried(seated.game.players[seated.seat].guesses, tried, rival, word)
+  spend(edit db, seated, access.guessed_words(db, user, game_id, user.id), rival, word, tx.now)
+}
+
+// Makes a person's guess or a computer's. `tried` is the words that they've already guessed.
+pub fn spend(
+  edit db: State,
+  guesser: Seated,
+  take tried: List<Word>,
+  rival: Seat,
+  word: Word,
+  now: Moment,
+) -> Bool {
+  player = guesser.game.players[guesser.seat]
+  check_untried(player.guesses, tried, rival, word)
   tried.push(word)
-  db.guessed_words.put((game_id, user.id), Private(user.id, GuessedWords { words: tried }))
-  referee.judge_guess(edit db, seated, rival, word, tx.now)
+  db.guessed_words.put((guesser.id, player.user_id), Private(player.user_id, GuessedWords {
+    words: tried,
+  }))
+
+  referee.judge_guess(edit db, guesser, rival, word, now)
 }
 
 // `tried` has the word of each guess.

@@ -13,6 +13,7 @@ import server/http
 import server/private_rows
 import server/saved_state
 import ./access
+import ./computer_turns
 import ./disputes
 import ./guesses
 import ./lobby
@@ -26,6 +27,7 @@ import ./turns
 // These are the only ways to read a saved secret. Each call about a game also needs a proof in
 // secrecy*.stet, and secrecy.tests fails if it has none.
 claim never uses private_rows.read_as except [
+  access.computers_secrets,
   access.destination,
   access.guessed_words,
   referee.judge_guess,
@@ -34,7 +36,7 @@ claim never uses private_rows.read_as except [
 ]
 
 // Any other code could wrap a guess as a row, and compare that with the saved one for free.
-claim never uses private_rows.Private.new except [guesses.make, lobby.save_destination]
+claim never uses private_rows.Private.new except [guesses.spend, lobby.save_destination]
 
 claim never uses lobby.save_destination except [
   lobby.NewComputer.save,
@@ -44,8 +46,14 @@ claim never uses lobby.save_destination except [
 
 // Any other caller could put questions to the referee for free, on a copy of the rows. These have
 // their proofs in secrecy_changes.stet.
-claim never uses referee.judge_guess except [guesses.make]
-claim never uses referee.play_word except [disputes.allow, turns.move]
+claim never uses referee.judge_guess except [guesses.spend]
+claim never uses guesses.spend except [computer_turns.act, guesses.make]
+claim never uses referee.play_word except [computer_turns.act, disputes.allow, turns.move]
+
+// So no call can read a computer's secrets, or act for one.
+claim never uses access.computers_secrets except [computer_turns.act]
+claim never uses access.computer_in_turn except [computer_turns.run]
+claim never uses computer_turns.act except [computer_turns.run]
 
 fn main() {
   system.private_file_modes()  // so that this machine's other users can't read what it saves

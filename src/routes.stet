@@ -3,6 +3,7 @@ import server/backend
 import server/http
 import ./account
 import ./account_mail
+import ./computer_turns
 import ./disputes
 import ./game_view
 import ./guesses
@@ -35,6 +36,7 @@ pub fn add(edit router: backend.Router) {
   backend.add_sign_out(edit router, database)
   router.background(() => account_mail.send_codes(database))
   router.background(() => account_mail.send_links(database))
+  database.background(edit router, operator => computer_turns.run(operator))
 }
 
 // Says who sent each request.

@@ -16,7 +16,11 @@ import ./rules
 pub type UserName = Text
   where not it.is_blank() and it.char_count() <= 100, "Enter a name of up to 100 characters."
 
-pub data GameIndexes { player: store.Index<Text>, rematch_of: store.Index<Text> }
+pub data GameIndexes {
+  player: store.Index<Text>,
+  rematch_of: store.Index<Text>,
+  computer_acts: store.Due,
+}
 
 pub GameIndexes is store.Indexes<Text, Game> {
   fn add_keys(edit self, _id: Text, game: Game) {
@@ -24,6 +28,7 @@ pub GameIndexes is store.Indexes<Text, Game> {
       if player.is_person() { @player.add(player.user_id) }
     }
 
+    @computer_acts.add(game.computer_acts_at())
     if game.rematch_of is some(earlier) { @rematch_of.add_unique(earlier) }
   }
 }
@@ -243,6 +248,16 @@ pub State is saved_state.Stored {
     heard = all_edits(before, after, rules.disputes_only_among_people)
     kept_heard = tx.keeps_rule("no word is put forward if the host is the only person", heard)
     proved require kept_heard
+
+    // Computers
+    its_part = all_edits(
+      before,
+      after,
+      (was, now) => rules.keeps_a_computer_to_its_turn(was, now, user_id, time),
+    )
+    kept_its_part =
+      tx.keeps_rule("a computer only guesses, moves or passes, two seconds into its turn", its_part)
+    proved require kept_its_part
 
     // Endings
     caused = all_edits(before, after, (was, now) => rules.ends_only_for_cause(was, now, user_id))

@@ -13,8 +13,9 @@ const all_warm: List<Word> = ["WARM", "WARM", "WARM"]
 // - "lobby", "started", "disputed" and "close" begin at COLD. Once they've started it's Bo's turn.
 //   In one he has put WOLD forward, and in another he could play WARM.
 // - "barring" is "lobby" once Ann has removed Di.
-// - "mixed" is "lobby" once Ann has added a computer, whose id is "ember". "finished" is that
-//   game once she has started it and called it off.
+// - "mixed" is "lobby" once Ann has added a computer, whose id is "ember". Once that has
+//   started, Bo has put WOLD forward in "watched", it's Ember's turn at BOLT in "reached", and Ann
+//   has called it off in "finished".
 // - "backed" is "disputed" once Cy has backed WOLD, and "rejected" is once Ann has rejected it.
 //   "lapsed" is "disputed" once WOLD has lapsed, two minutes on.
 // - In "grown", Ann rejected BOLD before it was added to the list.
@@ -36,6 +37,11 @@ fn sample_state() -> State {
   mixed.add_computer("ember", noon)
   add_game(edit sample, "mixed", mixed)
   mixed.begin(noon)
+  var watched = copy mixed, reached = copy mixed
+  watched.open_dispute("WOLD", noon)
+  add_game(edit sample, "watched", watched)
+  for word in ["COLT", "BOLT"] { reached.climb(word, all_warm + ["WARM"], noon) }
+  add_game(edit sample, "reached", reached)
   mixed.call_off(noon)
   add_game(edit sample, "finished", mixed)
   game.begin(noon)
@@ -705,4 +711,42 @@ test "a game with computers is deserted only once no person is in the race" {
   expect broken_by_edit("ann", each("embers", "alone"), game => game.bow_out(0, noon)) == ""
   expect broken_by_edit("ann", "alone", game => force_phase(edit game, :over(:deserted)))
     .contains("five causes")
+}
+
+test "a computer only guesses, moves or passes, two seconds into its turn" {
+  (rule, due, late) = ("a computer only", noon + 2s, noon + 2m)
+  expect broken_by_edit("ember", "embers", at: due, game => game.climb("CORD", all_warm, due)) == ""
+  early = due - 1ms
+  expect broken_by_edit("ember", "embers", at: early, game => game.climb("CORD", all_warm, early))
+    .starts_with(rule)
+  expect broken_by_edit("flint", "embers", at: late, game => game.skip(2, 1, late))
+    .starts_with(rule)
+  expect broken_by_edit("flint", "embers", at: due, game => {
+    game.record_guess(2, Guess { rival: 0, is_right: false }, due)
+  }).starts_with(rule)
+
+  expect broken_by_edit(
+    "ember",
+    "watched",
+    at: due,
+    game => game.give_opinion("WOLD", backing(3), due),
+  ).starts_with(rule)
+  expect broken_by_edit("ember", "watched", at: late, game => game.let_lapse("WOLD", late))
+    .starts_with(rule)
+  expect broken_by_edit("ember", "reached", at: due, game => game.open_dispute("WOLT", due))
+    .starts_with(rule)
+}
+
+test "nobody moves for a computer, and it's held to the truth like anyone" {
+  due = noon + 2s
+  (user_id, rule) =
+    each(("ann", "whose turn it is"), ("flint", "whose turn it is"), ("", "a stranger"))
+  expect broken_by_edit(user_id, "embers", at: due, game => game.climb("CORD", all_warm, due))
+    .contains(rule)
+
+  expect broken_by_edit("ember", "embers", at: due, game => game.climb("WOLD", all_warm, due))
+    .contains("needs the host")
+  expect broken_by_edit("ember", "embers", at: due, game => {
+    game.climb("CORD", ["WARM", "BAKE", "WARM"], due)
+  }).starts_with("every announcement")
 }
