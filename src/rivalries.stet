@@ -1,8 +1,9 @@
-// How the user has done against each person that they've played.
+// How the user has done against each person that they've played, and against the computer.
 import fields
 import server/backend { User }
 import ./access
 import ./account
+import ./game { Player }
 import ./state { State }
 
 // Both of them may have won the same game, or neither.
@@ -17,15 +18,23 @@ export query list(user: User, db: State) -> List<Rivalry> {
     game = seated.game
     if game.phase is not :over(_) or game.phase is :over(:called_off) { continue }
     winners = game.winners()
-    for seat, player in game.players {
-      if seat == seated.seat { continue }
-      id = player.user_id
-      edit rivalry = rivalries.get_or_insert(id, Rivalry { id, name: account.name_of(db, id) })
+    row_ids = game.players.map(row_id)
+    for id in Set.of(row_ids) {
+      if id == user.id { continue }
+      name: Text = if id == computers_id { "The computer" } else { account.name_of(db, id) }
+      edit rivalry = rivalries.get_or_insert(id, Rivalry { id, name })
       rivalry.games += 1
       if winners.has(seated.seat) { rivalry.my_wins += 1 }
-      if winners.has(seat) { rivalry.their_wins += 1 }
+      if winners.any(seat => row_ids[seat] == id) { rivalry.their_wins += 1 }
     }
   }
 
   rivalries.values()
+}
+
+// All computers share one row.
+const computers_id = "computers"
+
+fn row_id(player: Player) -> Text {
+  if player.is_person() { player.user_id } else { computers_id }
 }

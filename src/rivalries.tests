@@ -1,8 +1,10 @@
 import test_tabs { css }
-import server/scenarios
-import ./account { joined }
-import ./friends { playing }
+import server/scenarios { wait }
+import ./account { joined, joined_as }
+import ./computer_games { add_computer, against_computers }
+import ./friends { playing, seen_by }
 import ./guesses
+import ./lobby
 import ./main { play }
 import ./turns
 
@@ -27,5 +29,36 @@ test "the record counts shared wins and wins by guessing, but no unfinished game
 
     expect shared.cy.open_tab("/").texts(css("tbody td")).join(" ") == "Ann 3 2 1 Bo 3 2 0"
     expect not joined("Di").open_tab("/").is_visible("Head to head")
+  })
+}
+
+test "computers share one row, and come back for the rematch" with scenarios, test_tabs {
+  play(() => {
+    solo = against_computers()
+    solo.climb(["BAND", "CANE", "MADE", "BALM", "WALK"])
+    expect solo.ann.open_tab("/").texts(css("tbody td")) == ["The computer", "1", "0", "1"]
+
+    id = solo.ann.send(Server.lobby.rematch(solo.id, "BAKE", :quick))
+    expect seen_by(solo.ann, id).players.map(it => (it.name, it.is_ready))
+      == [("Ann", false), ("Ember", true), ("Flint", true)]
+  })
+}
+
+test "a win that computers share counts once, and people's rows count as ever"
+    with scenarios, test_tabs {
+  play(() => {
+    (ann, bo) = (joined("Ann"), joined_as("bo", "The computer"))
+    id = ann.send(Server.lobby.create("COLD", :quick))
+    for _ in 0..2 { add_computer(ann, id, "BAKE") }
+    bo.send(Server.lobby.join(id))
+    ann.send(Server.lobby.pick(id, "BAKE"))
+    bo.send(Server.lobby.pick(id, "MINT"))
+    ann.send(Server.lobby.start(id))
+    wait(10s)
+    bo.send(Server.turns.move(id, "BALD", "BALE"))
+    ann.send(Server.turns.move(id, "BALE", "BAKE"))
+    expect ann.open_tab("/").texts(css("tbody td")).join(" ")
+      == "The computer 1 1 1 The computer 1 1 0"
+    expect bo.open_tab("/").texts(css("tbody td")).join(" ") == "Ann 1 0 1 The computer 1 0 1"
   })
 }
