@@ -52,8 +52,15 @@ pub Rematch is backend.Change {
   }
 }
 
-// `players` has their names, with the host's first.
-pub data Invitation { start: Word, pace: Pace, players: List<Text>, is_full: Bool, is_barred: Bool }
+// `players` has their names, with the host's first, and `are_computers` is in the same order.
+pub data Invitation {
+  start: Word,
+  pace: Pace,
+  players: List<Text>,
+  are_computers: List<Bool>,
+  is_full: Bool,
+  is_barred: Bool,
+}
 
 // Gives none once the game has started.
 export query invitation(user: User, db: State, game_id: Text) -> Invitation? {
@@ -66,6 +73,7 @@ export query invitation(user: User, db: State, game_id: Text) -> Invitation? {
     start: game.start,
     pace: game.pace,
     players: seat_names.of(db, game),
+    are_computers: game.players.map(player => not player.is_person()),
     is_full: game.players.size == max_players,
     is_barred: access.is_barred(user, game),
   }

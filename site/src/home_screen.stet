@@ -31,7 +31,7 @@ view HomeScreen() at "/" in Shell {
       <div class="stack">
         if @games.is_empty() {
           <p class="empty">
-            "No games yet. Host one and send its link to at least two friends, or open a link that you've been sent."
+            "No games yet. Host one to play with friends or computers, or open a link that you've been sent."
           </p>
         }
         <GameList heading="Waiting for you" games={@to_do}/>

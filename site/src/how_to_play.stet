@@ -24,6 +24,10 @@ pub view HowToPlay() {
         "when anyone plays your word, or by naming two rivals' words. You have three guesses, to use whenever you like."
       </li>
     </ol>
+    <p>
+      <b>"Short of players? "</b>
+      "The host can add computers. They play by the same rules, and know only what you would in their seat."
+    </p>
   </div>
 }
 

@@ -1,5 +1,6 @@
 // What someone sees who has been sent a game's link.
 import ../../src/lobby { Invitation }
+import ./computer_mark { ComputerMark }
 import ./how_to_play { HowToPlay }
 import ./tiles { Tiles }
 import ./wording
@@ -11,7 +12,14 @@ pub view InvitationCard(game_id: Text, invitation: Invitation) {
       <h1>"{invitation.players.first() else "A friend"} invites you to play"</h1>
       <p class="muted">"The ladder starts from"</p>
       <Tiles word={invitation.start} size={:large}/>
-      <p>"With {wording.listed(invitation.players)}. {invitation.pace.label}."</p>
+      <p>
+        "With "
+        for seat, name in invitation.players key seat {
+          "{wording.separator(seat, invitation.players.size)}{name}"
+          if invitation.are_computers[seat] { " " <ComputerMark/> }
+        }
+        ". {invitation.pace.label}."
+      </p>
       if invitation.is_full {
         <p class="alert warning">"Every seat is taken."</p>
       } else {

@@ -10,6 +10,7 @@ import ../../share/word_list
 import ../../share/words { Word }
 import ../../src/game_view { GameView, PlayerView }
 import ../../src/lobby
+import ./computer_mark { ComputerMark }
 import ./secret { OwnWord }
 import ./seats
 import ./tiles { Tiles, WordField }
@@ -130,11 +131,19 @@ view PlayersCard(game: GameView) {
         <button on.click={await copy_link(game.id)}>
           <Icon name={icons.link}/>"Copy the invitation"
         </button>
+        if seats.is_host(game) {
+          <button on.click={await Server.lobby.add_computer(game.id)}>
+            <Icon name={icons.bot}/>"Add a computer"
+          </button>
+        }
       }
     </div>
     <p class="muted" role="status">
       {@holdup else "Everyone is ready for {seats.host_name(game)} to start the game."}
     </p>
+    if seats.is_host(game) and game.players.size < min_players {
+      <p class="muted">"Or let computers fill the empty seats. They play by the same rules."</p>
+    }
   </div>
 }
 
@@ -163,6 +172,7 @@ view PlayerRow(game: GameView, player: PlayerView) {
     <div>
       <span class="name">{player.name}</span>
       if player.seat == host_seat { <span class="muted">" (host)"</span> }
+      if player.is_computer { " " <ComputerMark/> }
     </div>
     if player.is_ready {
       <span class="badge success">"Ready"</span>

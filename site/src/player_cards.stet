@@ -5,6 +5,7 @@ import ../../share/clues { Clue }
 import ../../share/setup { max_guesses }
 import ../../share/words { word_size }
 import ../../src/game_view { GameView, PlayerView }
+import ./computer_mark { ComputerMark }
 import ./guess_dialog { GuessDialog }
 import ./secret { OwnWord }
 import ./seats
@@ -89,7 +90,10 @@ view Guesses(game: GameView, player: PlayerView) {
 view CardHeading(game: GameView, player: PlayerView) {
   <div class="heading">
     <Avatar name={seats.avatar_name(player)}/>
-    <h2 class="name">{seats.you_or_name(game, player.seat)}</h2>
+    <div class="who">
+      <h2 class="name">{seats.you_or_name(game, player.seat)}</h2>
+      if player.is_computer { <ComputerMark/> }
+    </div>
     <Thermometer warmth={clues.warmth(game.rungs, player.seat)}/>
   </div>
 }

@@ -1,0 +1,79 @@
+// What the page shows of computers.
+import test_tabs { css }
+import server/scenarios { becomes_true, wait }
+import ./account { joined, joined_as }
+import ./computer_games { add_computer }
+import ./friends { refusal, seen_by }
+import ./lobby
+import ./main { play }
+import ./turns
+
+with scenarios, test_tabs
+
+const offer = "Or let computers fill the empty seats. They play by the same rules."
+
+test "a lobby that's short of players offers computers to its host, who can play them at once" {
+  play(() => {
+    ann = joined("Ann")
+    id = ann.send(Server.lobby.create("COLD", :quick))
+    tab = ann.open_tab("/games/{id}")
+    expect tab.is_visible(offer)
+    for _ in 0..3 { tab.click("Add a computer") }
+    tab.click("Remove Spark")
+    expect tab.texts(css(".players li > div")) == ["Ann (host)", "Ember Computer", "Flint Computer"]
+    expect tab.count(css(".players .badge", text: "Ready")) == 2 and not tab.is_visible(offer)
+
+    tab.type("Your secret destination", "quiz")
+    tab.click("Pick this word")
+    tab.click("Start the game")
+    expect tab.is_visible("Ember's turn")
+    expect tab.texts(css(".player .who")) == ["You", "Ember Computer", "Flint Computer"]
+    expect becomes_true(5s, () => tab.is_visible("Flint's turn"))
+    expect becomes_true(5s, () => tab.is_visible("Your turn"))
+  })
+}
+
+test "a guest is offered no computers, and nor is the host of a full lobby" {
+  play(() => {
+    (ann, bo) = (joined("Ann"), joined("Bo"))
+    id = ann.send(Server.lobby.create("COLD", :quick))
+    bo.send(Server.lobby.join(id))
+    guest = bo.open_tab("/games/{id}")
+    expect not guest.is_visible("Add a computer") and not guest.is_visible(offer)
+    for _ in 0..6 { ann.send(Server.lobby.add_computer(id)) }
+    expect not ann.open_tab("/games/{id}").is_visible("Add a computer")
+
+    guest.click("How to play")
+    expect guest.screen().contains("The host can add computers.")
+  })
+}
+
+test "a person called Ember is told apart from the computer, and can't move for it or see its word" {
+  play(() => {
+    (ann, namesake) = (joined("Ann"), joined_as("ember", "Ember"))
+    id = ann.send(Server.lobby.create("COLD", :quick))
+    add_computer(ann, id, "BAKE")
+    (host, tab) = (ann.open_tab("/games/{id}"), namesake.open_tab("/games/{id}"))
+    expect tab.texts(css(".card p:has(.badge)"))
+      == ["With Ann and Ember Computer. Two minutes a turn."]
+    tab.click("Take a seat")
+    expect tab.texts(css(".players li > div")) == ["Ann (host)", "Ember #2 Computer", "Ember #3"]
+    invited = joined("Cy").open_tab("/games/{id}")
+    expect invited.texts(css(".card p:has(.badge)"))
+      == ["With Ann, Ember #2 Computer and Ember #3. Two minutes a turn."]
+    expect invited.count(css(".badge.computer")) == 1
+
+    ann.send(Server.lobby.pick(id, "WARM"))
+    namesake.send(Server.lobby.pick(id, "MINT"))
+    ann.send(Server.lobby.start(id))
+    expect refusal(namesake, Server.turns.move(id, "COLD", "CORD")) == "It isn't your turn."
+    wait(5s)
+    expect host.texts(css(".player .who")) == ["You", "Ember #2 Computer", "Ember #3"]
+    expect tab.texts(css(".latest")) == ["Ember #2 played BOLD. Ember #2 got warmer"]
+    expect seen_by(namesake, id).players[1].destination is none
+    for browser in [host, tab, invited] {
+      expect browser.received_text().contains("COLD")
+        and not browser.received_text().contains("BAKE")
+    }
+  })
+}
