@@ -2,7 +2,7 @@
 import test_tabs { css }
 import server/scenarios { becomes_true, wait }
 import ./account { joined, joined_as }
-import ./computer_games { add_computer }
+import ./computer_games { add_computer, against_computers }
 import ./friends { refusal, seen_by }
 import ./lobby
 import ./main { play }
@@ -75,5 +75,46 @@ test "a person called Ember is told apart from the computer, and can't move for 
       expect browser.received_text().contains("COLD")
         and not browser.received_text().contains("BAKE")
     }
+  })
+}
+
+test "a lone host is told why her unlisted word can't be played, and that bowing out ends the game" {
+  play(() => {
+    solo = against_computers()
+    solo.wait_for_computers()
+    tab = solo.ann.open_tab("/games/{solo.id}")
+    tab.click("Letter 4")
+    tab.click("X")
+    expect tab.is_visible("BONX isn't in our list, and there's no other person here to back it.")
+    expect tab.is_disabled("Play BONX") and tab.is_visible("Your turn")
+
+    tab.click("Bow out")
+    expect tab.is_visible(
+      "You're the last person in the race, so the game will end with no winner."
+    )
+    tab.click("Leave the race")
+    expect tab.is_visible("Nobody wins") and tab.is_visible("No person was left in the race.")
+  })
+}
+
+test "at a dead end, a lone host isn't told to try a word on herself" {
+  play(() => {
+    solo = against_computers(start: "ENVY")
+    solo.wait_for_computers()
+    tab = solo.ann.open_tab("/games/{solo.id}")
+    expect tab.is_visible("Our list has no way on from ENVY.") and tab.is_visible("Flint passed.")
+    tab.click("Pass")
+    expect tab.is_visible("Nobody could find a way on from ENVY.")
+  })
+}
+
+test "a computer's guess is announced without its word" {
+  play(() => {
+    solo = against_computers()
+    solo.climb(["BAND", "CANE"])
+    tab = solo.ann.open_tab("/games/{solo.id}")
+    expect tab.texts(css(".remark")) == ["Flint named Ember's word."]
+    expect tab.texts(css(".guesses .badge")) == ["Named Ember's word"]
+    expect not tab.received_text().contains("BAKE")
   })
 }

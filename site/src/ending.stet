@@ -44,6 +44,8 @@ fn explanation(game: GameView, ending: Ending) -> Text {
     :reached(_) => "The ladder reached {seats.current_word(game)} in {game.rungs.size} moves."
     :named(seat) => "{seats.you_or_name(game, seat)} named two rivals' words."
     :dead_end => "Nobody could find a way on from {seats.current_word(game)}."
+    :deserted if game.players.all(player => player.is_computer or player.has_bowed_out) =>
+      "No person was left in the race."
     :deserted => "Too few players were left to go on."
     :called_off => "{seats.host_name(game)} called the game off."
   }

@@ -39,7 +39,7 @@ pub view MoveForm(game: GameView, is_listed_only: Bool) {
       if event.key == "Backspace" { @draft = none } else { choose_letter(event.key) }
     }
   >
-    if is_listed_only {
+    if is_listed_only and not seats.is_only_person(game) {
       <p class="warning" role="status">
         "You can put no more words to the host this turn. You can still play a listed word, or pass at a dead end."
       </p>
@@ -67,7 +67,9 @@ pub view MoveForm(game: GameView, is_listed_only: Bool) {
     if @choices.is_empty() {
       <p class="muted">
         "Our list has no way on from {@from}."
-        if not is_listed_only { " Try a word on the host, or pass." }
+        if not is_listed_only and not seats.is_only_person(game) {
+          " Try a word on the host, or pass."
+        }
       </p>
       <button type="button" on.click={await Server.turns.pass(game.id, @from)}>"Pass"</button>
     } else {
@@ -84,6 +86,10 @@ fn obstacle(game: GameView, word: Word, is_listed_only: Bool) -> Text? {
 
   if game.remarks.any(remark => remark.event == :rejected(word)) {
     return "The host has already rejected {word}."
+  }
+
+  if seats.is_only_person(game) and not word_list.is_listed(word) {
+    return "{word} isn't in our list, and there's no other person here to back it."
   }
 
   if is_listed_only and not word_list.is_listed(word) {
