@@ -14,6 +14,7 @@
 
 .how-to-play h2 { margin: 0 0 .75rem }
 .how-to-play ol { display: grid; gap: .75rem; margin: 0; padding-inline-start: 1.25rem }
+.how-to-play p { margin: .75rem 0 0 }
 .how-to-play li::marker { color: var(--warm); font-weight: 700 }
 .example { display: grid; grid-template-columns: auto 1fr; align-items: center; justify-items: start; gap: .3rem .75rem; margin-top: .6rem }
 

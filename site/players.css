@@ -4,7 +4,7 @@
 .player { display: grid; grid-template-columns: minmax(0, 1fr); gap: .65rem; padding: .9rem 1rem }
 .player.has-turn { border-color: var(--warm) }
 .player .heading { display: flex; align-items: center; gap: .6rem }
-.player .who { display: flex; flex: 1; flex-wrap: wrap; align-items: center; gap: .1rem .5rem; min-width: 0 }
+.player .heading h2 { flex: 1; min-width: 0 }
 .pattern { color: var(--foreground); letter-spacing: .25em }
 
 .suspect { align-items: start }

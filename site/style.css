@@ -33,6 +33,7 @@
 .row.bottom { align-items: end }
 :is(form, .card) > p { margin: 0 }
 .name { overflow-wrap: anywhere }
+.unbroken { white-space: nowrap }
 
 /* Tiles */
 

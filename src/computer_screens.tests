@@ -27,7 +27,7 @@ test "a lobby that's short of players offers computers to its host, who can play
     tab.click("Pick this word")
     tab.click("Start the game")
     expect tab.is_visible("Ember's turn")
-    expect tab.texts(css(".player .who")) == ["You", "Ember Computer", "Flint Computer"]
+    expect tab.texts(css(".player:has(.computer) h2")) == ["Ember", "Flint"]
     expect becomes_true(5s, () => tab.is_visible("Flint's turn"))
     expect becomes_true(5s, () => tab.is_visible("Your turn"))
   })
@@ -68,7 +68,8 @@ test "a person called Ember is told apart from the computer, and can't move for 
     ann.send(Server.lobby.start(id))
     expect refusal(namesake, Server.turns.move(id, "COLD", "CORD")) == "It isn't your turn."
     wait(5s)
-    expect host.texts(css(".player .who")) == ["You", "Ember #2 Computer", "Ember #3"]
+    expect host.texts(css(".player h2")) == ["You", "Ember #2", "Ember #3"]
+    expect host.texts(css(".player:has(.computer) h2")) == ["Ember #2"]
     expect tab.texts(css(".latest")) == ["Ember #2 played BOLD. Ember #2 got warmer"]
     expect seen_by(namesake, id).players[1].destination is none
     for browser in [host, tab, invited] {
@@ -114,7 +115,7 @@ test "a computer's guess is announced without its word" {
     solo.climb(["BAND", "CANE"])
     tab = solo.ann.open_tab("/games/{solo.id}")
     expect tab.texts(css(".remark")) == ["Flint named Ember's word."]
-    expect tab.texts(css(".guesses .badge")) == ["Named Ember's word"]
+    expect tab.texts(css(".guesses .success")) == ["Named Ember's word"]
     expect not tab.received_text().contains("BAKE")
   })
 }

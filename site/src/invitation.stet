@@ -15,8 +15,12 @@ pub view InvitationCard(game_id: Text, invitation: Invitation) {
       <p>
         "With "
         for seat, name in invitation.players key seat {
-          "{wording.separator(seat, invitation.players.size)}{name}"
-          if invitation.are_computers[seat] { " " <ComputerMark/> }
+          {wording.separator(seat, invitation.players.size)}
+          if invitation.are_computers[seat] {
+            <span class="unbroken">"{name} " <ComputerMark/></span>
+          } else {
+            {name}
+          }
         }
         ". {invitation.pace.label}."
       </p>

@@ -72,6 +72,7 @@ view Guesses(game: GameView, player: PlayerView) {
   live shows_words = game.phase is :over(_) or not secret.is_covered
 
   <div class="guesses">
+    if player.is_computer { <ComputerMark/> }
     for index, guess in player.guesses key index {
       <span class="badge" class.success={guess.is_right}>
         <Icon name={if guess.is_right { icons.check } else { icons.x }}/>
@@ -90,10 +91,7 @@ view Guesses(game: GameView, player: PlayerView) {
 view CardHeading(game: GameView, player: PlayerView) {
   <div class="heading">
     <Avatar name={seats.avatar_name(player)}/>
-    <div class="who">
-      <h2 class="name">{seats.you_or_name(game, player.seat)}</h2>
-      if player.is_computer { <ComputerMark/> }
-    </div>
+    <h2 class="name">{seats.you_or_name(game, player.seat)}</h2>
     <Thermometer warmth={clues.warmth(game.rungs, player.seat)}/>
   </div>
 }
