@@ -84,8 +84,7 @@ pub fn guessed_words(db: State, user: User, game_id: Str, owner_id: Str) -> List
 
 // A computer sees its own secrets, and nobody else's.
 pub fn computers_secrets(db: State, seated: Seated) -> Secrets {
-  proved require seated.seat < seated.game.players.size
-    and not seated.game.players[seated.seat].is_person()
+  require not seated.game.players[seated.seat].is_person()
 
   own_id = seated.game.players[seated.seat].user_id
   reader = private_rows.read_as(own_id)

@@ -3,7 +3,7 @@ import ../share/clues
 import ../share/ladder
 import ../share/word_list
 import ../share/words { Word }
-import ./game { Game, Guess, Seat }
+import ./game { Game, Guess, Seat, has_no_way_on }
 import ./word_graph
 
 // `guessed` has the word of each of its guesses.
@@ -14,6 +14,14 @@ pub type Action = guess(rival: Seat, word: Word) | move(Word) | pass
 
 pub fn choose(game: Game, seat: Seat, own: Secrets) -> Action {
   require seat < game.players.size
+
+  // The rules allow whatever it chooses.
+  claim match result {
+    :guess(rival, word) =>
+      may_guess(game, seat, rival) and agrees(word, rival, game.players[seat].guesses, own.guessed)
+    :move(word) => word_list.is_listed(word) and game.may_follow(word)
+    :pass => has_no_way_on(game.start, game.rungs, game.remarks)
+  }
 
   var winning_words = List<Word>()
   for rival, player in game.players {
@@ -42,15 +50,20 @@ fn may_guess(game: Game, seat: Seat, rival: Seat) -> Bool {
 // A rival's word, if just one listed word fits. An earlier release may have saved an unlisted one,
 // so that can miss, and then no longer fits.
 fn sure_word(game: Game, rival: Seat, guesses: [Guess], guessed: [Word]) -> Word? {
-  known = clues.about(game.start, game.rungs, rival)
-  var fitting = word_list.common_words.filter(word => clues.allow(known, word))
-  for index, guess in guesses {
-    if guess.rival == rival {
-      fitting.retain(word => (word == guessed[index]) == guess.is_right)
-    }
-  }
+  claim if result is some(word) { agrees(word, rival, guesses, guessed) }
 
+  known = clues.about(game.start, game.rungs, rival)
+  fitting = word_list.common_words.filter(
+    word => clues.allow(known, word) and agrees(word, rival, guesses, guessed)
+  )
   if fitting.size == 1 { fitting[0] } else { none }
+}
+
+// Whether the verdict on each of its own guesses at a rival allows this to be their word.
+fn agrees(word: Word, rival: Seat, guesses: [Guess], guessed: [Word]) -> Bool {
+  every index, guess in guesses {
+    guess.rival != rival or (word == guessed[index]) == guess.is_right
+  }
 }
 
 // The fewest moves from each word that has a way to `destination`, through listed words that could

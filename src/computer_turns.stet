@@ -17,12 +17,15 @@ pub fn run(operator: Operator) {
     (db, tx, game_id) => {
       seated = access.computer_in_turn(db, game_id, tx.now) else fail error.conflict()
       tx.act_for(operator, seated.game.players[seated.seat].user_id)
+      prove tx.user_id == seated.game.players[seated.seat].user_id
+      prove seated.game.seat_of(tx.user_id) == seated.seat
       act(edit db, seated, tx.now) catch _ { panic("a computer chooses only what the rules allow") }
     },
   )
 }
 
-pub fn act(edit db: State, seated: Seated, now: Moment) {
+// `seated` is the computer whose turn it is.
+pub inline fn act(edit db: State, seated: Seated, now: Moment) {
   own = access.computers_secrets(db, seated)
   var game = seated.game
   match computer.choose(game, seated.seat, own) {
@@ -33,4 +36,20 @@ pub fn act(edit db: State, seated: Seated, now: Moment) {
       db.games.put(seated.id, game)
     }
   }
+}
+
+// No game is left waiting on a computer. Once its time has come it's never refused, and it either
+// ends its turn or spends one of its three guesses. Nothing calls this proof.
+pub fn a_computer_always_acts(edit db: State, game_id: Text, now: Moment) -> Bool fails nothing {
+  claim result
+
+  game = db.games.get(game_id) else return true
+  :playing(turn) = game.phase else return true
+  player = game.players[turn.seat]
+  if player.is_person() or now < turn.began + 3s { return true }
+  seated = access.computer_in_turn(db, game_id, now) else return false
+  act(edit db, seated, now) catch _ { return false }
+  saved = db.games.get(game_id) else return false
+  has_turn = saved.phase is :playing(next) and next.seat == turn.seat
+  not has_turn or saved.players[turn.seat].guesses.size == player.guesses.size + 1
 }

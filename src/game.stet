@@ -119,9 +119,10 @@ pub type Game {
       and (every seat, player in @players { not names_two_rivals(player.guesses, seat) })
       and are_stuck_in_a_row(@players, turn)
   }
-  // Computers never play on by themselves.
-  claim if @phase is :playing(_) {
+  // Computers never play on by themselves, and never wait for a ruling.
+  claim if @phase is :playing(turn) {
     @players.any(player => player.is_person() and not player.has_bowed_out)
+      and (@players[turn.seat].is_person() or turn.dispute is none)
   }
   // A win by guessing takes the words of two different rivals.
   claim if @phase is :over(:named(winner)) {

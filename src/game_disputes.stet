@@ -5,8 +5,10 @@ part of game
 // A word that's waiting keeps its turn from being skipped, so these limits stop a player stalling.
 pub fn Game.open_dispute(edit self, word: Word, now: Moment) {
   turn = @turn()
+  if not @players[turn.seat].is_person() { panic("a computer plays only listed words") }
   @check_next_word(word)
-  if @players.count(player => player.is_person()) == 1 {
+  is_host_alone = every seat, player in @players { seat == host_seat or not player.is_person() }
+  if is_host_alone {
     fail calls.invalid("{word} isn't in our list, and there's no other person here to back it.")
   }
 

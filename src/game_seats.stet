@@ -18,7 +18,11 @@ pub fn Game.rematch(self, own_id: Str, host_id: Str, start: Word, pace: Pace, no
   var next = Game(host_id, start, pace, now)
   next.rematch_of = own_id
   for player in @players {
-    invariant next.players.all(it => it.user_id == host_id or @seat_of(it.user_id) is not none)
+    invariant next.players.all(it => {
+      (it.user_id == host_id and it.is_person())
+        or @players.any(same => same.user_id == it.user_id and same.computer == it.computer)
+    })
+
     invariant next.players.all(it => it.is_ready != it.is_person())
 
     if player.computer is some(computer) {

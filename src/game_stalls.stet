@@ -1,11 +1,18 @@
 // The ways past a dead end or an absent player, so that no game is stuck for good.
 part of game
 
-// Whether every listed word that's one change away is on the ladder, or has been rejected. Only the
-// claims and the rules use this.
-pub fn has_no_way_on(start: Word, rungs: [Rung], remarks: [Remark]) -> Bool {
+// Whether every listed word that's one change away is on the ladder, or has been rejected. Most
+// proofs get lost in the word list if they look inside this.
+pub spec fn has_no_way_on(start: Word, rungs: [Rung], remarks: [Remark]) -> Bool {
+  opaque
+
+  has_no_way_among(word_list.common_words, start, rungs, remarks)
+}
+
+// Only the claims and the rules use this.
+pub fn has_no_way_among(listed: [Word], start: Word, rungs: [Rung], remarks: [Remark]) -> Bool {
   last = rungs.last()?.word else start
-  word_list.common_words.all(word => {
+  listed.all(word => {
     not differs_in_one_position(last, word)
       or word == start
       or rungs.any(rung => rung.word == word)
@@ -15,17 +22,43 @@ pub fn has_no_way_on(start: Word, rungs: [Rung], remarks: [Remark]) -> Bool {
 
 // The listed words that could be played next.
 pub fn Game.ways_on(self) -> List<Word> {
-  unused = word_list.next_words(@current_word(), ladder.used_words(@start, @rungs))
-  unused.filter(word => not @has_rejected(word))
+  claim every word: Word {
+    result.has(word) == (word_list.is_listed(word) and @may_follow(word))
+  }
+
+  claim result.is_empty() == has_no_way_on(@start, @rungs, @remarks)
+
+  used = ladder.used_words(@start, @rungs)
+  unused = word_list.next_words(@current_word(), used)
+  prove every word: Word {
+    words.is_one_change(@current_word(), word) == differs_in_one_position(@current_word(), word)
+  }
+
+  prove every word: Word {
+    @may_follow(word)
+      == (words.is_one_change(@current_word(), word)
+        and not used.has(word)
+        and not @has_rejected(word))
+  }
+
+  open = unused.filter(word => not @has_rejected(word))
+  proof is_empty_if_none_may_follow(self, word_list.common_words, open)
+  open
+}
+
+proof fn is_empty_if_none_may_follow(game: Game, listed: [Word], open: [Word]) {
+  require every word: Word {
+    open.has(word) == (listed.has(word) and game.may_follow(word))
+  }
+
+  claim open.is_empty() == has_no_way_among(listed, game.start, game.rungs, game.remarks)
+
+  prove (game.rungs.last()?.word else game.start) == game.current_word()
+  prove open.is_empty() or open.has(open[0])
 }
 
 fn Game.is_at_dead_end(self) -> Bool {
   claim result == has_no_way_on(@start, @rungs, @remarks)
-
-  prove (@rungs.last()?.word else @start) == @current_word()
-  prove every word: Word {
-    words.is_one_change(@current_word(), word) == differs_in_one_position(@current_word(), word)
-  }
 
   @ways_on().is_empty()
 }
@@ -104,9 +137,11 @@ pub fn Game.bow_out(edit self, seat: Seat, now: Moment) {
 
   turn = @turn()
   if @players[seat].has_bowed_out { fail calls.invalid("You've already bowed out.") }
-  racers = @players.count(player => not player.has_bowed_out)
-  people = @players.count(player => not player.has_bowed_out and player.is_person())
-  if racers <= 2 or people == 1 {
+  is_last_person = every other, player in @players {
+    other == seat or player.has_bowed_out or not player.is_person()
+  }
+
+  if is_last_person or @players.count(player => not player.has_bowed_out) <= 2 {
     @phase = :over(:deserted)
   } else if turn.seat == seat {
     @end_turn_unplayed(now)

@@ -19,6 +19,12 @@ fn Game.is_late(self, turn: Turn, now: Moment) -> Bool { now >= turn.began + @pa
 // When a computer next acts, if it has the turn. A guess leaves it the turn, so each one moves that
 // time on, or the store wouldn't know that there's more to do.
 pub fn Game.computer_acts_at(self) -> Moment? {
+  claim (result is not none)
+    == (@phase is :playing(current) and not @players[current.seat].is_person())
+  claim if result is some(time) and @phase is :playing(current) {
+    current.began + 2s <= time <= current.began + 3s
+  }
+
   :playing(turn) = @phase else return none
   player = @players[turn.seat]
   if player.is_person() { none } else { turn.began + thinking_time + 1ms * player.guesses.size }
@@ -43,12 +49,15 @@ pub fn Game.check_free_to_move(self, seat: Seat, from: Str) {
   }
 }
 
+pub spec fn Game.may_follow(self, word: Word) -> Bool {
+  differs_in_one_position(@current_word(), word)
+    and word != @start
+    and @rungs.all(rung => rung.word != word)
+    and @remarks.all(remark => remark.event != :rejected(word))
+}
+
 fn Game.check_next_word(self, word: Word) {
-  claim succeeds
-    == (differs_in_one_position(@current_word(), word)
-      and word != @start
-      and @rungs.all(rung => rung.word != word)
-      and @remarks.all(remark => remark.event != :rejected(word)))
+  claim succeeds == @may_follow(word)
 
   if not words.is_one_change(@current_word(), word) {
     fail calls.invalid("Change exactly one letter of {@current_word()}.")
@@ -64,6 +73,7 @@ fn Game.check_next_word(self, word: Word) {
 // Plays a word for whoever has the turn. `destinations` has one for each seat.
 pub fn Game.climb(edit self, word: Word, destinations: [Word], now: Moment) {
   require destinations.size == @players.size
+  claim succeeds == (old @phase is :playing(_) and (old self).may_follow(word))
   claim if succeeds { @is_one_move_on(old self, word, now) }
   claim if succeeds {
     @rungs.size == old @rungs.size + 1 and @current_word() == word

@@ -53,6 +53,9 @@ pub fn spend(
 
 // `tried` has the word of each guess.
 fn check_untried(guesses: [Guess], tried: [Word], rival: Seat, word: Word) {
+  claim succeeds
+    == every index, earlier in guesses { earlier.rival != rival or tried.get(index) != word }
+
   for index, earlier in guesses {
     if earlier.rival == rival and tried[index] == word {
       fail calls.invalid("You've already tried {word} on them.", field: "guess")

@@ -2,14 +2,18 @@
 import calls
 import server/backend { After, Tx, User }
 import server/private_rows { Private }
+import server/store
 import ../share/setup { Pace, max_players }
 import ../share/words { Word }
 import ./access
 import ./draws
-import ./game { Game }
+import ./game { Game, Seat }
 import ./referee
+import ./rules
 import ./seat_names
 import ./state { Destination, State }
+
+type Destinations = store.Table<(Text, Text), Private<Destination>>
 
 // Reads the word that was typed in a form's field.
 pub fn read_word(typed: Str, field: Str) -> Word {
@@ -41,14 +45,79 @@ pub Rematch is backend.Change {
 
     rematch_id = tx.new_id()
     game = seated.game.rematch(@game_id, user.id, read_word(@start, "start"), @pace, tx.now)
-    for seat, player in game.players {
-      if player.is_person() { continue }
-      word = draws.destination(game.start, @rolls[seat])
-      save_destination(edit db, rematch_id, player.user_id, word)
+    drawn = draws.destinations(game.start, @rolls)
+    save_computers_words(edit db.destinations, rematch_id, game, 0, drawn)
+    prove every player in game.players {
+      key = (rematch_id, player.user_id)
+      if player.is_ready {
+        db.destinations.row(key)?.owner == player.user_id
+      } else {
+        identical(db.destinations.row(key), (old db).destinations.row(key))
+      }
     }
 
     db.games.insert(rematch_id, game)
     rematch_id
+  }
+}
+
+// Saves the destinations of the computers that have just been seated, which are those from `first`
+// on. `drawn` has a word for each of those seats.
+fn save_computers_words(
+  edit destinations: Destinations,
+  game_id: Str,
+  game: Game,
+  first: Seat,
+  drawn: [Word],
+) {
+  require first <= game.players.size <= first + drawn.size
+  claim has_saved(old destinations, destinations, game_id, game, first, game.players.size, drawn)
+  claim gains_only(old destinations, destinations, game_id, drawn)
+
+  spec before = destinations
+  for seat in first..game.players.size {
+    invariant has_saved(before, destinations, game_id, game, first, seat, drawn)
+
+    player = game.players[seat]
+    if player.is_person() { continue }
+    picked = Destination { word: drawn[seat - first] }
+    destinations.put((game_id, player.user_id), Private(player.user_id, picked))
+  }
+}
+
+// Whether each computer in the seats `first..end` has been given its word, and nothing else has
+// changed.
+spec fn has_saved(
+  before: Destinations,
+  after: Destinations,
+  game_id: Str,
+  game: Game,
+  first: Seat,
+  end: Int,
+  drawn: [Word],
+) -> Bool {
+  require end <= first + drawn.size
+
+  every key: (Text, Text) {
+    if key.0 == game_id
+        and game.seat_of(key.1) is some(seat)
+        and first <= seat < end
+        and not game.players[seat].is_person() {
+      identical(after.row(key), some(Private(key.1, Destination { word: drawn[seat - first] })))
+    } else {
+      identical(after.row(key), before.row(key))
+    }
+  }
+}
+
+// Whether each row that has changed is one of this game's, and has one of these words.
+spec fn gains_only(before: Destinations, after: Destinations, game_id: Str, drawn: [Word]) -> Bool {
+  every key: (Text, Text) {
+    identical(after.row(key), before.row(key))
+      or (key.0 == game_id
+        and after.row(key) is some(row)
+        and row.read(private_rows.read_as(row.owner)) is some(picked)
+        and drawn.has(picked.word))
   }
 }
 
@@ -95,15 +164,14 @@ pub data NewComputer { game_id: Text, roll: Int }
 pub NewComputer is backend.Change {
   fn save(self, user: User, edit db: State, edit tx: Tx) {
     var game = access.as_host(db, user, @game_id).game
-    computer_id = tx.new_id()
-    game.add_computer(computer_id, tx.now)
-    save_destination(edit db, @game_id, computer_id, draws.destination(game.start, @roll))
+    spec was = game
+    game.add_computer(tx.new_id(), tx.now)
+    prove was.phase is :lobby and game.players.all(player => player.guesses.is_empty())
+    prove rules.spends_only_own_guesses(was, game, user.id)
+    drawn = draws.destinations(game.start, [@roll])
+    save_computers_words(edit db.destinations, @game_id, game, game.players.size - 1, drawn)
     db.games.put(@game_id, game)
   }
-}
-
-fn save_destination(edit db: State, game_id: Str, owner_id: Str, word: Word) {
-  db.destinations.put((game_id, owner_id), Private(owner_id, Destination { word }))
 }
 
 export mutation pick(user: User, edit db: State, edit tx: Tx, game_id: Text, destination: Text) {
@@ -118,7 +186,7 @@ export mutation pick(user: User, edit db: State, edit tx: Tx, game_id: Text, des
   var game = seated.game
   game.accept_destination(seated.seat, word, tx.now)
   db.games.put(game_id, game)
-  save_destination(edit db, game_id, user.id, word)
+  db.destinations.put((game_id, user.id), Private(user.id, Destination { word }))
 }
 
 export mutation leave(user: User, edit db: State, edit tx: Tx, game_id: Text) {
@@ -130,7 +198,9 @@ export mutation leave(user: User, edit db: State, edit tx: Tx, game_id: Text) {
 
 export mutation remove(user: User, edit db: State, edit tx: Tx, game_id: Text, player_id: Text) {
   var game = access.as_host(db, user, game_id).game
+  spec was = game
   game.remove(player_id, tx.now)
+  prove rules.bars_whoever_is_removed(was, game, user.id)
   db.games.put(game_id, game)
   db.destinations.remove((game_id, player_id))
 }

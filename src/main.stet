@@ -36,13 +36,13 @@ claim never uses private_rows.read_as except [
 ]
 
 // Any other code could wrap a guess as a row, and compare that with the saved one for free.
-claim never uses private_rows.Private.new except [guesses.spend, lobby.save_destination]
-
-claim never uses lobby.save_destination except [
-  lobby.NewComputer.save,
-  lobby.Rematch.save,
+claim never uses private_rows.Private.new except [
+  guesses.spend,
   lobby.pick,
+  lobby.save_computers_words,
 ]
+
+claim never uses lobby.save_computers_words except [lobby.NewComputer.save, lobby.Rematch.save]
 
 // Any other caller could put questions to the referee for free, on a copy of the rows. These have
 // their proofs in secrecy_changes.stet.

@@ -9,6 +9,8 @@ import ./state { State }
 
 // Plays a word for whoever has the turn, and saves the game.
 pub fn play_word(edit db: State, game_id: Str, take game: Game, word: Word, now: Moment) {
+  claim succeeds == (old game.phase is :playing(_) and (old game).may_follow(word))
+
   // It saves the move and nothing else, so a secret shows only in what the next claim announces.
   claim identical(db.names, old db.names)
     and identical(db.destinations, old db.destinations)

@@ -8,7 +8,9 @@ part rules_endings
 import ../share/ladder { Rung }
 import ../share/word_list
 import ../share/words { Word }
-import ./game { Dispute, Game, Remark, Seat, Turn, follows, has_no_way_on }
+import ./game {
+  Computer, Dispute, Game, Remark, Seat, Turn, follows, has_no_way_among, has_no_way_on,
+}
 
 fn player_ids(game: Game) -> List<Text> { game.players.map(player => player.user_id) }
 

@@ -2,14 +2,17 @@
 part of rules
 
 pub fn is_computer(game: Game, id: Str) -> Bool {
-  game.players.any(player => player.user_id == id and not player.is_person())
+  game.seat_of(id) is some(seat) and not game.players[seat].is_person()
 }
+
+fn computers(game: Game) -> List<Computer?> { game.players.map(player => player.computer) }
 
 // Nor does anyone become a computer, stop being one or change its name.
 pub fn lets_only_the_host_add_computers(was: Game, now: Game, user_id: Str) -> Bool {
-  now.players.all(player => match was.seat_of(player.user_id) {
-    some(seat) => player.computer == was.players[seat].computer
-    none => player.is_person() or user_id == was.host_id()
+  if player_ids(now) == player_ids(was) { return computers(now) == computers(was) }
+  now.players.all(player => {
+    was.players.any(it => it.user_id == player.user_id and it.computer == player.computer)
+      or (was.seat_of(player.user_id) is none and (player.is_person() or user_id == was.host_id()))
   })
 }
 
@@ -21,8 +24,8 @@ pub fn disputes_only_among_people(was: Game, now: Game) -> Bool {
 
 // So it never skips anyone, lets a word lapse, puts one forward or has a say on one.
 pub fn keeps_a_computer_to_its_turn(was: Game, now: Game, user_id: Str, time: Moment) -> Bool {
-  if not is_computer(was, user_id) or now == was { return true }
-  :playing(turn) = was.phase else return false
+  :playing(turn) = was.phase else return true
+  if not is_computer(was, user_id) { return true }
   was.seat_of(user_id) == turn.seat
     and time - turn.began >= 2s
     and dispute_in(now) is none

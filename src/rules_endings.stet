@@ -11,7 +11,7 @@ pub fn ends_only_for_cause(was: Game, now: Game, user_id: Str) -> Bool {
     :deserted => now.players.count(player => not player.has_bowed_out) < 2
       or now.players.all(player => player.has_bowed_out or not player.is_person())
     :dead_end => {
-      has_no_way_on(was.start, was.rungs, was.remarks)
+      is_at_a_dead_end(was)
         and new_rungs(was, now).is_empty()
         and every seat, player in now.players {
           player.has_bowed_out or seat == turn.seat or turn.stuck.has(seat)
@@ -25,7 +25,7 @@ pub fn counts_only_the_stuck(was: Game, now: Game) -> Bool {
   :playing(next) = now.phase else return true
   :playing(turn) = was.phase else return next.stuck.is_empty()
   if next.seat == turn.seat { return next.stuck == turn.stuck }
-  if lost_turn(was, now) is not none and has_no_way_on(was.start, was.rungs, was.remarks) {
+  if lost_turn(was, now) is not none and is_at_a_dead_end(was) {
     next.stuck == turn.stuck + [turn.seat]
   } else {
     next.stuck.is_empty()
@@ -37,5 +37,11 @@ pub fn passes_only_at_a_dead_end(was: Game, now: Game, user_id: Str) -> Bool {
   turn = lost_turn(was, now) else return true
   was.seat_of(user_id) != turn.seat
     or now.players.get(turn.seat)?.has_bowed_out == true
-    or has_no_way_on(was.start, was.rungs, was.remarks)
+    or is_at_a_dead_end(was)
+}
+
+fn is_at_a_dead_end(game: Game) -> Bool {
+  claim result == has_no_way_on(game.start, game.rungs, game.remarks)
+
+  has_no_way_among(word_list.common_words, game.start, game.rungs, game.remarks)
 }

@@ -1,12 +1,15 @@
 // Proofs that the queries give no secret away. Each runs a query, changes one of someone
 // else's secrets, and runs it again. Nothing calls them. The parts do the same for mutations.
 part secrecy_changes
+part secrecy_computers
 part secrecy_steps
 
 import server/backend { Tx, User }
 import server/private_rows { Private }
 import ../share/setup { Pace }
 import ../share/words { Word }
+import ./access
+import ./computer_turns
 import ./disputes
 import ./game { Seat }
 import ./game_view

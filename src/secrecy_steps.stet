@@ -11,7 +11,6 @@ inline fn tells_nothing<E>(
   if rival.id == user.id { return proof_only(true) }
   (in_one, one) = call_in_world(db, edit tx, rival, rival.one, call)
   (in_other, other) = call_in_world(db, edit tx, rival, rival.other, call)
-  prove identical(in_one, in_other)
   proof_only(identical(in_one, in_other) and look_alike(one, other, rival))
 }
 

@@ -116,14 +116,6 @@ pub State is saved_state.Stored {
       tx.keeps_rule("you seat only yourself or a computer, and nobody changes places", seating)
     proved require kept_seating
 
-    added = all_edits(
-      before,
-      after,
-      (was, now) => rules.lets_only_the_host_add_computers(was, now, user_id),
-    )
-    kept_added = tx.keeps_rule("only the host adds a computer, and no seat changes its kind", added)
-    proved require kept_added
-
     bars = opens_with_nobody_barred(before, after)
       and all_edits(before, after, (was, now) => rules.bars_whoever_is_removed(was, now, user_id))
     kept_bars = tx.keeps_rule("a lobby bars just those who were removed from it", bars)
@@ -245,20 +237,6 @@ pub State is saved_state.Stored {
     kept_remembered = tx.keeps_rule("a lapse counts for the rest of its turn alone", remembered)
     proved require kept_remembered
 
-    heard = all_edits(before, after, rules.disputes_only_among_people)
-    kept_heard = tx.keeps_rule("no word is put forward if the host is the only person", heard)
-    proved require kept_heard
-
-    // Computers
-    its_part = all_edits(
-      before,
-      after,
-      (was, now) => rules.keeps_a_computer_to_its_turn(was, now, user_id, time),
-    )
-    kept_its_part =
-      tx.keeps_rule("a computer only guesses, moves or passes, two seconds into its turn", its_part)
-    proved require kept_its_part
-
     // Endings
     caused = all_edits(before, after, (was, now) => rules.ends_only_for_cause(was, now, user_id))
     kept_caused = tx.keeps_rule("a game ends only for one of its five causes", caused)
@@ -278,7 +256,7 @@ pub State is saved_state.Stored {
     kept_recorded = tx.keeps_rule("the record of a game says what happened", recorded)
     proved require kept_recorded
 
-    // The rest look inside private rows, so they stay here, where no query can call them.
+    // These look inside private rows, so they stay here, where no query can call them.
     start_cold = after.destinations.all_changes(before.destinations, ((game_id, _), _, row) => {
       stored = row else return true
       picked = stored.read(private_rows.read_as(stored.owner)) else return false
@@ -328,6 +306,28 @@ pub State is saved_state.Stored {
     })
 
     tx.guard_rule("every announcement is true, and so is every win", is_fair)
+
+    // Computers
+    added = all_edits(
+      before,
+      after,
+      (was, now) => rules.lets_only_the_host_add_computers(was, now, user_id),
+    )
+    kept_added = tx.keeps_rule("only the host adds a computer, and no seat changes its kind", added)
+    proved require kept_added
+
+    heard = all_edits(before, after, rules.disputes_only_among_people)
+    kept_heard = tx.keeps_rule("no word is put forward if the host is the only person", heard)
+    proved require kept_heard
+
+    its_part = all_edits(
+      before,
+      after,
+      (was, now) => rules.keeps_a_computer_to_its_turn(was, now, user_id, time),
+    )
+    kept_its_part =
+      tx.keeps_rule("a computer only guesses, moves or passes, two seconds into its turn", its_part)
+    proved require kept_its_part
   }
 
   // This also runs at a start, on the rows that an earlier release saved.

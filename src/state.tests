@@ -721,8 +721,13 @@ test "a computer only guesses, moves or passes, two seconds into its turn" {
     .starts_with(rule)
   expect broken_by_edit("flint", "embers", at: late, game => game.skip(2, 1, late))
     .starts_with(rule)
-  expect broken_by_edit("flint", "embers", at: due, game => {
-    game.record_guess(2, Guess { rival: 0, is_right: false }, due)
+  expect broken_rule("flint", at: due, current => {
+    edit_game(
+      edit current,
+      "embers",
+      game => game.record_guess(2, Guess { rival: 0, is_right: false }, due),
+    )
+    set_guessed_words(edit current, "embers", "flint", ["HEAT"])
   }).starts_with(rule)
 
   expect broken_by_edit(
@@ -733,7 +738,7 @@ test "a computer only guesses, moves or passes, two seconds into its turn" {
   ).starts_with(rule)
   expect broken_by_edit("ember", "watched", at: late, game => game.let_lapse("WOLD", late))
     .starts_with(rule)
-  expect broken_by_edit("ember", "reached", at: due, game => game.open_dispute("WOLT", due))
+  expect broken_by_edit("ember", "reached", at: due, game => force_dispute(edit game, "WOLT"))
     .starts_with(rule)
 }
 
