@@ -1,22 +1,23 @@
 # Getting Warmer
 
-A word ladder for three to eight rivals. Each picks a secret four-letter destination, and they take turns to change one letter of a common word. Every move announces who got warmer or colder, and the board keeps track of what that has given away. You win when your word is played, or by naming two rivals' words with your three guesses. NOTES.md has the rules in full.
+A word ladder for three to eight rivals, people or computers. Each picks a secret four-letter destination, and they take turns to change one letter of a common word. Every move announces who got warmer or colder, and the board keeps track of what that has given away. You win when your word is played, or by naming two rivals' words with your three guesses. NOTES.md has the rules in full.
 
     stet run --watch    # serves it at http://127.0.0.1:8081, and prints the mail that it would send
     stet test           # checks the code and runs its tests
     stet prove          # proves its claims
 
-Create an account with the code that's printed, host a game, and send its link to two friends. To try it alone, use a separate browser profile for each player. Those commands need Node 22.15 or later.
+Create an account with the code that's printed, host a game, and send its link to friends, or add two computers to try it alone. Those commands need Node 22.15 or later.
 
 ## What's proved
 For every mutation, including any that's added later:
-- **Seats.** Only the host starts a game, calls it off or removes someone. You seat only yourself, unless you host a rematch, and nobody changes places. Whoever the host removes never gets a seat in that lobby again, and nobody else is barred from it. A stranger can't change a game without joining its lobby. The starting word and the pace never change.
-- **Destinations.** Only you choose yours. You can pick only a listed word that shares no position with the starting word. You're ready just if it's saved, and nobody else removes it while you keep your seat. A game starts with at least three players, who all have one. After that, no destination changes and nobody joins.
+- **Seats.** Only the host starts a game, calls it off, adds a computer or removes someone. You seat no person but yourself, unless you host a rematch, and nobody changes places. A person whom the host removes never gets a seat in that lobby again, and nobody else is barred from it. A stranger can't change a game without joining its lobby. The starting word and the pace never change.
+- **Destinations.** Only you choose yours, and a computer's is saved once, as it's seated. Either can only be a listed word that shares no position with the starting word. You're ready just if it's saved, and nobody else removes it while you keep your seat. A game starts with at least three players, who all have one. After that, no destination changes and nobody joins.
 - **Moves.** Every move changes exactly one letter, and no word comes twice. Only the player whose turn it is plays a word or puts one forward. Turns go round the table in order, leaving out whoever has bowed out.
 - **The clock.** Nobody is skipped while they still have time, and nobody loses a turn while their word waits for a ruling, unless they bow out. A turn's clock starts with the turn, and starts again only if its word is rejected or lapses. You can pass only when no listed word can be played, and nobody else can bow you out.
-- **Disputes.** An unlisted word is played only by the host's ruling. Only the host allows or rejects a word. They reject their own only after a rival's say, and allow it only while someone backs it, which only a rival can do. Nobody gives or removes another's opinion. A dispute lasts until it's ruled on, lapses or is dropped by its player, or the game is over. A word lapses only once its turn's time is up, and then isn't played, and its player keeps the turn. No word is put forward once that time is up, or after a lapse in the same turn. A listed word isn't disputed. One that was rejected is never disputed or played again, even if it's added to the list.
+- **Disputes.** An unlisted word is played only by the host's ruling. Only the host allows or rejects a word. They reject their own only after a rival's say, and allow it only while someone backs it, which only a rival can do. Nobody gives or removes another's opinion. A dispute lasts until it's ruled on, lapses or is dropped by its player, or the game is over. A word lapses only once its turn's time is up, and then isn't played, and its player keeps the turn. No word is put forward once that time is up, after a lapse in the same turn, or if the host is the only person at the table. A listed word isn't disputed. One that was rejected is never disputed or played again, even if it's added to the list.
 - **Guesses.** Nobody has more than three, spends someone else's, or guesses after bowing out. Right guesses at two different rivals end the game, and a win by guessing takes those.
-- **Endings,** which reveal every word. A game ends with no winner only if the host calls it off, one player is left, or everyone left has lost a turn at a word with no listed way on. A win by arrival takes a new move. That it's the winner's word is under "checked on every save".
+- **Endings,** which reveal every word. A game ends with no winner only if the host calls it off, one player or no person is left, or everyone left has lost a turn at a word with no listed way on. A win by arrival takes a new move. That it's the winner's word is under "checked on every save".
+- **Computers.** Every rule in this list binds a computer too. It never hosts or bows out, and no game goes on without a person in the race. During play it only guesses, plays a listed word or passes, in its own turn and no sooner than two seconds into it.
 - **The past.** No move, guess, ruling, lapse, pass, skip or bowing out is erased or undone, and a finished game never changes. Each ruling, lapse, pass, skip and bowing out that's on record did happen.
 
 For the calls that exist today:
@@ -26,9 +27,11 @@ For the calls that exist today:
 - Until a game is over, its screen doesn't depend on a rival's destination or guessed words, beyond what's been announced. Invitations and the first screen's lists never do.
 - A guess tells only whether it's right, and only if it's spent. Its refusals don't depend on a rival's secrets, and all wrong guesses look alike.
 - The reply to a move or a ruling doesn't depend on them, and nor does what's saved unless the word is played. For one that is, the referee saves just the move, its announcement, and the next turn or the winners.
-- Nor does anything that's replied or saved for opening a game or a rematch, joining, picking, leaving, removing, deleting a lobby, starting, passing, skipping, bowing out, calling off, giving an opinion, taking a word back or letting one lapse.
+- Nor does anything that's replied or saved for opening a game or a rematch, joining, adding a computer, picking, leaving, removing, deleting a lobby, starting, passing, skipping, bowing out, calling off, giving an opinion, taking a word back or letting one lapse.
+- No caller is given a computer's seat, whatever their id, and only the job that takes its turns can act for one.
+- The word that a computer plays or guesses, whose word it guesses at, and whether it passes don't depend on any other player's destination or guessed words, beyond what's been announced.
 
-A server that refused everything would keep most of those. So it's also proved that a game accepts each fair destination, start, pass, lapse, skip and bowing out, and that one rival can end a late turn without the host, within another turn's time. That the calls go through from end to end is only tested.
+A server that refused everything would keep most of those. So it's also proved that a game accepts each fair destination, start, pass, lapse, skip and bowing out, and that one rival can end a late turn without the host, within another turn's time. Three seconds into its turn a computer's step is never refused, and it either ends that turn or spends one of its three guesses. That the calls go through from end to end is only tested, and so is that a computer's step is run in time and doesn't panic.
 
 Where the proofs stop:
 - The rules are about changes, and not about rows that an earlier release saved. Those may have unlisted destinations, which are tested to play on. A start tests that ready players have destinations, and each game is tested against `Game`'s claims as it's read.
@@ -40,13 +43,14 @@ Where the proofs stop:
 These look inside the secrets. They aren't proved for a new mutation, but a change that broke one wouldn't be saved: each announcement, each win by arrival and each verdict on a guess agrees with the saved destinations, and each guess has one saved word, which is never rewritten.
 
 ## What's only tested
-That the same guess can't be made twice, that a game has one rematch, that players with the same name are told apart, the first screen's lists and totals, accounts, and everything on the page, including the clues that it works out and its countdown. The test of where ruled-out letters are drawn needs Chromium. src/state.tests breaks each of the store's rules on purpose. Other tests play whole games against a plain model, with disputes, lapses, passes, dead ends and steps out of turn. They also play scenes twice with different secrets, and try races, stale screens, wrong clocks, lost replies, crashes and strangers.
+Which guess or move a computer chooses, which is compared with a plain model. That its destination is drawn at random, from the words with five ways in, and the order of its names. That the same guess can't be made twice, that a game has one rematch, that players with the same name are told apart, the first screen's lists and totals, accounts, and everything on the page, including the clues that it works out and its countdown. The test of where ruled-out letters are drawn needs Chromium. src/state.tests breaks each of the store's rules on purpose. Other tests play whole games against a plain model, with disputes, lapses, passes, dead ends and steps out of turn. They also play scenes twice with different secrets, and try races, stale screens, wrong clocks, lost replies, crashes and strangers.
 
 Whoever runs the server can read the secrets on its disk. Nothing stops friends from telling each other their words, or one person from taking two seats with two accounts.
 
 ## Finding your way
 - src/game.stet and its parts, src/game_*.stet, are one game as all of its players know it. src/game_view.stet is the query that shows one.
 - src/state.stet has the tables and the rules for every change, which src/rules*.stet spell out. src/access.stet says who may see what, and src/referee.stet makes the two changes that need other people's secrets.
+- src/computer.stet chooses what a computer does, from a game and its own secrets. src/computer_turns.stet is the job that does it, one guess, move or pass to a change, and src/draws.stet draws its destination.
 - share/ has what both sides use. share/word_list.txt is about 2,200 common words, written for this app and not checked against a dictionary. You can add to it, in alphabetical order.
 - site/ is the page, which starts in site/src/app.stet. It uses Stet's look, dialogs, toasts, avatars, icons, relative times and data table. It leaves out widgets/shortcuts, since its only keys are letters for a tile and not commands, and widgets/tooltips, since the chart's bars need only a plain title.
 - Anyone can join, with a code that's mailed to their address, so a server with no mail settings starts but can't take new accounts. Admins give roles, and can demote or disable each other. Staff can invite members and disable them. Neither has any power in a game.
@@ -55,7 +59,7 @@ Whoever runs the server can read the secrets on its disk. Nothing stops friends 
 ## Putting it online
 Stet's pages are experimental, and `stet doc KNOWN.pages` lists their known bugs.
 
-**There's no quota.** Anyone with an email address can join, one account can open about 100,000 lobbies a day, which is about 50 MB, and finished games are kept for good, in memory and on disk. If strangers can reach the server, set `anyone_may_join` to false in share/joining.stet, so that staff invite everyone.
+**There's no quota.** Anyone with an email address can join, one account can open about 100,000 lobbies a day, which is about 50 MB, and finished games are kept for good, in memory and on disk. Each step of a computer's takes about 1.5 ms, while other changes wait, so with over 2,000 games waiting on computers at once, some would be late. If strangers can reach the server, set `anyone_may_join` to false in share/joining.stet, so that staff invite everyone.
 
 For a hosting service, run `stet release --verify --target x86_64-linux-gnu` and then `stet deploy docker`, which adds a Dockerfile and out/backup. Ship everything in out/, and give it these settings. `stet doc DEPLOY BACKUPS` has the rest.
 - HOST=0.0.0.0 serves other machines, and PORT is 8080 by default. HOSTS lists the names that people call it by, separated by commas, such as notes.example.com or a router's nas.lan or nas.fritz.box. The server refuses any other, apart from an address or a local name such as localhost.

@@ -24,7 +24,7 @@ pub fn run(operator: Operator) {
   )
 }
 
-// `seated` is the computer whose turn it is.
+// `seated` is the computer whose turn it is. This is inline so that proofs follow its edits.
 pub inline fn act(edit db: State, seated: Seated, now: Moment) {
   own = access.computers_secrets(db, seated)
   var game = seated.game

@@ -45,7 +45,7 @@ claim never uses private_rows.Private.new except [
 claim never uses lobby.save_computers_words except [lobby.NewComputer.save, lobby.Rematch.save]
 
 // Any other caller could put questions to the referee for free, on a copy of the rows. These have
-// their proofs in secrecy_changes.stet.
+// their proofs in secrecy_changes.stet and secrecy_computers.stet.
 claim never uses referee.judge_guess except [guesses.spend]
 claim never uses guesses.spend except [computer_turns.act, guesses.make]
 claim never uses referee.play_word except [computer_turns.act, disputes.allow, turns.move]
