@@ -1,20 +1,20 @@
 # Notes
 
 ## Open questions
-- A computer leaves out a word that it's sure would make a rival win. Should it also avoid counting on that word later, on its way to its destination? For now it doesn't: such a word could still be played, so it counts as part of a way there.
-- After an outage that outlasts a computer's turn, may a person skip it in the moment before it acts? For now they may, as with any late turn.
+- What should changing the starting word do once another player has a destination? The ticket allows a change in any lobby, but doesn't mention destinations, and every way to allow it there breaks a rule that always holds. Keeping them could leave one that shares a position with the new word. Clearing them removes a seated player's, and draws a computer's twice. Refusing or clearing only those that clash tells the host their letters. So for now it's refused while anyone but the host is ready, whatever their word. That includes a rematch with computers, until the host removes them. If the host may clear everyone's destination and have computers draw again, or a player may take a pick back, it could be allowed more often.
 
 ## Rules that always hold
 Who may see and do what:
 - A visitor sees only how to play, and the forms to sign in and join.
 - Anyone who is signed in can host a game. Whoever has its link can see the starting word and who has joined, and can join, until it starts. A person whom the host removed is barred from that lobby alone, and its link tells them so. Someone who left by choice can rejoin.
 - Once a game has started, only its players can see it or change it. Staff and admins look after accounts, and have no powers in a game.
-- Only the host starts a game, rules on a disputed word, adds a computer, removes someone from the lobby or calls the game off.
+- Only the host changes the starting word, starts a game, rules on a disputed word, adds a computer, removes someone from the lobby or calls the game off.
 
 Destinations:
 - Nobody else, not even the host, sees your destination or the words that you guessed until the game is over. They learn only what the announcements and their guesses tell them.
 - Only you choose your destination, and a computer's is drawn once, as it's seated. It's a listed word, and shares no position with the starting word. One that an earlier release saved may be unlisted, and stays good.
-- Once the game starts, no destination changes, and nobody joins. The starting word and the pace never change.
+- Once the game starts, neither the starting word nor any destination changes, and nobody joins. The pace never changes.
+- Changing the starting word costs nobody their seat or their place in the order of turns.
 - A player is ready just if their destination is saved. Nobody else removes it while they keep their seat.
 
 Play:
@@ -38,6 +38,9 @@ Computers:
 
 ## Other rules
 - A game has 3 to 8 players, counting computers, since each needs two rivals to name. It can start once all of them have picked a destination, which they can change until then.
+- The host can change the starting word in any lobby, as often as they like, while nobody else is ready. The link, the pace and who is barred stay as they were. Giving the word that it already is changes nothing, whoever is ready.
+- A change clears the host's own destination, even one that would still do, so that rivals learn nothing from whether the host stays ready.
+- Until the game starts, the lobby says what the starting word last was. An earlier one isn't on the ladder, and can be played like any other word.
 - The host plays too, and may call a game off, even one that they're losing.
 - Turns go in the order of joining. The host, who chose the starting word, goes last.
 - Players who share a name are shown with their place at the table, as in "Sam #2". So is a name that has a # or is "You". The head-to-head table has a row for each, with no number.
@@ -63,8 +66,8 @@ How computers join and play:
 - The host can add one until the game starts or its seats are full, and can remove one, which bars nothing. It takes the next seat, and the first of these names that no computer there has: Ember, Flint, Spark, Cinder, Blaze, Ash, Coal. A lobby that's short of players offers them to its host.
 - The lobby, the invitation and its card mark it as a computer. A person with its name is told apart as namesakes are, and never gets that mark.
 - It's ready at once. Its destination is drawn at random from the listed words that share no position with the starting word and have at least five listed words one change away.
-- It takes each turn once, two to five seconds after it begins, at either pace and even if nobody has the page open. If the server was stopped, it acts within five seconds of the restart.
+- It takes each turn once, two to five seconds after it begins, at either pace and even if nobody has the page open. If the server was stopped, it acts within five seconds of the restart. If its turn ran out meanwhile, a person may skip it until it does.
 - It's sure of a rival's word when exactly one listed word fits the starting word and all that has been announced about that rival. That includes the verdicts on its own guesses, so it's no longer sure of a word that missed, as one can at an unlisted destination.
 - In its turn it first guesses each word that it's sure of, in order of joining and so the host's first, as far as the rules on guesses allow. Then it plays its own destination if it can, even if a rival shares it.
-- Otherwise it plays the listed word that leaves the fewest moves to its destination, through listed words that could still be played. It leaves out any word that it's sure would make a rival win, unless it has no other, and a rival who has bowed out can't win. Among equals, or if none has a way there, it takes the first in alphabetical order. At a dead end it passes.
+- Otherwise it plays the listed word that leaves the fewest moves to its destination, through listed words that could still be played. It leaves out any word that it's sure would make a rival win, unless it has no other, and a rival who has bowed out can't win. Such a word still counts as part of a way there. Among equals, or if none has a way there, it takes the first in alphabetical order. At a dead end it passes.
 - When the host is the only person at the table, their unlisted word is refused at once, and they keep the turn. Someone who has bowed out is still at the table, since they can back a word.
