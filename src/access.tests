@@ -54,6 +54,9 @@ test "nobody can tell which destination a rival has picked" with scenarios {
       () => bo.post_call(Server.lobby.pick(id, "warm")),
     )
 
+    // Each of these shares a position with Bo's word in just one world.
+    for word in ["bold", "wold"] { _ = ann.post_call(Server.lobby.change_start(id, word)) }
+
     // Ann's word is the same as Bo's in one world, and she mustn't be able to tell.
     ann.send(Server.lobby.pick(id, "warm"))
     cy.send(Server.lobby.pick(id, "mint"))
@@ -143,6 +146,7 @@ fn set_up_users(name: Str) -> Customer {
 fn set_up_games(friends: [TestClient]) {
   [ann, bo, cy] = friends else panic("there are three")
   _ = ready_lobby(friends)
+  ann.send(Server.lobby.change_start(ann.send(Server.lobby.create("bold", :quick)), "cold"))
   cy.send(Server.lobby.leave(ready_lobby(friends)))
   id = ready_lobby(friends)
   ann.send(Server.lobby.start(id))

@@ -2,6 +2,8 @@
 
 pub fn force_phase(edit game: Game, phase: Phase) { game.phase = phase }
 
+pub fn force_start(edit game: Game, word: Word) { game.start = word }
+
 pub fn force_pace(edit game: Game, pace: Pace) { game.pace = pace }
 
 pub fn force_rematch_of(edit game: Game, earlier_id: Text) { game.rematch_of = earlier_id }

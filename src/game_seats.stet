@@ -89,6 +89,28 @@ pub fn Game.remove(edit self, user_id: Str, now: Moment) {
   if is_barred { @barred.push(user_id) }
 }
 
+// Each destination was chosen to suit the starting word, and only its player may give it up. So
+// this is refused once anyone else is ready, and the caller removes the host's own. Doing either
+// just for a destination that clashes with `word` would give its letters away.
+pub fn Game.change_start(edit self, word: Word, now: Moment) {
+  @check_not_started()
+  if word == @start { return }
+  rivals = @players[host_seat + 1..]
+  if rivals.any(player => player.is_ready and player.is_person()) {
+    reason = "Another player has picked a destination to suit {@start}. You can change it only if they leave the lobby first."
+    fail calls.invalid(reason, field: "start")
+  }
+
+  if rivals.any(player => player.is_ready) {
+    reason = "A computer has drawn its destination to suit {@start}. Remove any computers first, and add them again afterward."
+    fail calls.invalid(reason, field: "start")
+  }
+
+  @start = word
+  @players[host_seat].is_ready = false
+  @updated = now
+}
+
 // Checks a destination without keeping it, and marks its player as ready.
 pub fn Game.accept_destination(edit self, seat: Seat, destination: Word, now: Moment) {
   claim succeeds

@@ -174,6 +174,15 @@ pub NewComputer is backend.Change {
   }
 }
 
+export mutation change_start(user: User, edit db: State, edit tx: Tx, game_id: Text, start: Text) {
+  var game = access.as_host(db, user, game_id).game
+  (earlier, word) = (copy game.start, read_word(start, "start"))
+  game.change_start(word, tx.now)
+  if word == earlier { return }
+  db.games.put(game_id, game)
+  db.destinations.remove((game_id, user.id))
+}
+
 export mutation pick(user: User, edit db: State, edit tx: Tx, game_id: Text, destination: Text) {
   claim if succeeds {
     identical(referee.saved_destination(db, game_id, user.id), words.parse(destination))

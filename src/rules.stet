@@ -30,10 +30,16 @@ pub fn seats_in_order_of_joining(was: Game, now: Game, user_id: Str) -> Bool {
 }
 
 pub fn keeps_its_setup(was: Game, now: Game) -> Bool {
+  now.pace == was.pace and now.host_id() == was.host_id() and now.rematch_of == was.rematch_of
+}
+
+pub fn lets_only_the_host_change_the_start(was: Game, now: Game, user_id: Str) -> Bool {
   now.start == was.start
-    and now.pace == was.pace
-    and now.host_id() == was.host_id()
-    and now.rematch_of == was.rematch_of
+    or (user_id == was.host_id() and was.phase is :lobby and now.phase is :lobby)
+}
+
+pub fn keeps_its_seats_for_a_new_start(was: Game, now: Game) -> Bool {
+  now.start == was.start or player_ids(now) == player_ids(was)
 }
 
 pub fn stays_closed(was: Game, now: Game) -> Bool {

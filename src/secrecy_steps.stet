@@ -160,6 +160,15 @@ pub fn creating(trial: Trial, tx: Tx, start: Text, pace: Pace) -> ProofOnly<Bool
   })
 }
 
+// The rival here may be the host, so what the others see doesn't depend on the host's word either.
+pub fn changing_the_start(trial: Trial, tx: Tx, start: Text) -> ProofOnly<Bool> fails nothing {
+  claim result
+
+  opening_tells_nothing(trial, tx, (world, change) => {
+    lobby.change_start(trial.user, edit world, edit change, trial.game_id, start)
+  })
+}
+
 pub fn rematching(trial: Trial, tx: Tx, start: Text, pace: Pace) -> ProofOnly<Bool> fails nothing {
   claim result
 

@@ -102,8 +102,21 @@ pub State is saved_state.Stored {
     proved require kept_by_host
 
     setup = all_edits(before, after, rules.keeps_its_setup)
-    kept_setup = tx.keeps_rule("the starting word, the pace and the host never change", setup)
+    kept_setup = tx.keeps_rule("the pace and the host never change", setup)
     proved require kept_setup
+
+    new_start = all_edits(
+      before,
+      after,
+      (was, now) => rules.lets_only_the_host_change_the_start(was, now, user_id),
+    )
+    kept_new_start =
+      tx.keeps_rule("only the host changes the starting word, and only in the lobby", new_start)
+    proved require kept_new_start
+
+    same_seats = all_edits(before, after, rules.keeps_its_seats_for_a_new_start)
+    kept_same_seats = tx.keeps_rule("a new starting word leaves the seats as they were", same_seats)
+    proved require kept_same_seats
 
     closed = all_edits(before, after, rules.stays_closed)
     kept_closed =
@@ -265,6 +278,20 @@ pub State is saved_state.Stored {
 
     kept_cold = tx.keeps_rule("a destination shares no position with the starting word", start_cold)
     proved require kept_cold
+
+    // That looks only at a destination that has changed, so this looks from the other side.
+    still_cold = after.games.all_changes(before.games, (game_id, old_game, new_game) => {
+      (some(was), some(now)) = (old_game, new_game) else return true
+      now.start == was.start or now.players.all(player => {
+        stored = after.destinations.get((game_id, player.user_id)) else return true
+        picked = stored.read(private_rows.read_as(stored.owner)) else return false
+        words.warmth(now.start, picked.word) == 0
+      })
+    })
+
+    kept_still_cold =
+      tx.keeps_rule("a new starting word shares no position with a destination", still_cold)
+    proved require kept_still_cold
 
     // One that an earlier release saved may be unlisted, so this can't be an invariant.
     listed = after.destinations.all_changes(before.destinations, (_, _, row) => {

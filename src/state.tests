@@ -2,7 +2,7 @@
 // would notice if a rule were weakened or removed.
 import ./game {
   Computer, Dispute, Ending, Event, Guess, Opinion, Remark, force_barred, force_pace, force_phase,
-  force_player, force_remark, force_remarks, force_rematch_of, force_turn, swap_seats,
+  force_player, force_remark, force_remarks, force_rematch_of, force_start, force_turn, swap_seats,
 }
 
 const noon = Moment.epoch()
@@ -194,10 +194,33 @@ test "only the host starts a game, calls it off or removes someone" {
   expect broken_by_edit("bo", "lobby", game => game.unseat("cy", noon)).starts_with("only the host")
 }
 
-test "the starting word never changes, and a game that has started never reopens" {
-  (other_word, reopened) = (Game("ann", "MILD", :quick, noon), Game("ann", "COLD", :quick, noon))
-  expect broken_rule("ann", current => current.games.put("lobby", other_word))
-    .contains("never change")
+test "only the host changes the starting word, and only in the lobby" {
+  rule = "only the host changes the starting word"
+  expect broken_by_edit("ann", "lobby", game => force_start(edit game, "MILD")) == ""
+  (user_id, game_id) =
+    each(("bo", "lobby"), ("ember", "mixed"), ("ann", "started"), ("ann", "finished"))
+  expect broken_by_edit(user_id, game_id, game => force_start(edit game, "MILD")).starts_with(rule)
+  expect broken_by_edit("ann", "lobby", game => {
+    force_start(edit game, "MILD")
+    game.begin(noon)
+  }).starts_with(rule)
+}
+
+test "a new starting word leaves the seats as they were" {
+  is_removing = each(false, true)
+  expect broken_by_edit("ann", "lobby", game => {
+    force_start(edit game, "MILD")
+    if is_removing { game.remove("cy", noon) } else { swap_seats(edit game, 1, 2) }
+  }).contains("leaves the seats")
+}
+
+test "a new starting word shares no position with a destination" {
+  expect broken_by_edit("ann", "lobby", game => force_start(edit game, "CORD"))
+    .starts_with("a new starting word shares no position")
+}
+
+test "a game that has started never reopens" {
+  reopened = Game("ann", "COLD", :quick, noon)
   expect broken_rule("ann", current => current.games.put("started", reopened)).contains("reopens")
 }
 
