@@ -84,6 +84,7 @@ pub type Game {
   pub readonly rematch_of: Text? = none,  // a game's id
   pub readonly updated: Moment,
   pub readonly barred: List<Text> = [],  // the ids of those whom the host removed from the lobby
+  pub readonly previous_start: Word? = none,  // what `start` last was, if the host has changed it
 }
   claim 1 <= @players.size <= max_players
   // Every move changes exactly one letter.

@@ -106,6 +106,7 @@ pub fn Game.change_start(edit self, word: Word, now: Moment) {
     fail calls.invalid(reason, field: "start")
   }
 
+  @previous_start = @start
   @start = word
   @players[host_seat].is_ready = false
   @updated = now

@@ -113,6 +113,7 @@ pub spec fn Game.is_one_move_on(self, was: Game, word: Word, now: Moment) -> Boo
   :playing(turn) = was.phase else return false
   rung = @rungs.last() else return false
   (@start, @pace, @rematch_of, @updated) == (was.start, was.pace, was.rematch_of, now)
+    and @previous_start == was.previous_start
     and @players == was.players
     and @barred == was.barred
     and @remarks == was.remarks

@@ -25,6 +25,7 @@ pub data PlayerView {
 pub data GameView {
   id: Text,
   start: Word,
+  previous_start: Word?,
   pace: Pace,
   phase: Phase,
   players: List<PlayerView>,
@@ -52,6 +53,7 @@ export query get(user: User, db: State, game_id: Text) -> GameView? {
   GameView {
     id: game_id,
     start: game.start,
+    previous_start: game.previous_start,
     pace: game.pace,
     phase: game.phase,
     players,

@@ -1,6 +1,7 @@
 // Changing a lobby's starting word.
 import tasks
-import server/scenarios { stored_rows, wait }
+import test_tabs { css }
+import server/scenarios { becomes_true, kill, start, stored_rows, wait }
 import ./account { joined, signed_in }
 import ./computer_games { Solo }
 import ./friends { Friends, in_lobby, refusal, seen_by }
@@ -65,6 +66,7 @@ test "a rematch's word is its own host's to change, and the finished game keeps 
     friends.climb(["BOLD"])
     ann.send(Server.turns.call_off(id))
     next_id = bo.send(Server.lobby.rematch(id, "SAND", :quick))
+    expect seen_by(ann, next_id).previous_start is none
     expect refusal(ann, Server.lobby.change_start(next_id, "PORT")) == "Only the host can do that."
     expect refusal(ann, Server.lobby.change_start(id, "PORT")) == "This game has already started."
     bo.send(Server.lobby.change_start(next_id, "PORT"))
@@ -142,5 +144,36 @@ test "if a change races a pick that clashes with it, just one goes through" {
 
     game = seen_by(bo, id)
     expect (game.start, game.players[1].destination) is ("COLD", none) | ("BOLD", some("CAKE"))
+  })
+}
+
+// ## Through the page
+
+test "open pages show the new word, and the lobby says what it was until the game starts"
+    with test_tabs {
+  play(() => {
+    (friends, di) = (in_lobby("BOLD"), joined("Di"))
+    Friends { id, ann, bo, cy } = friends
+    link = "/games/{id}"
+    (guest, invited, list) = (bo.open_tab(link), di.open_tab(link), cy.open_tab("/"))
+    expect not guest.screen().contains("changed it")
+    ann.send(Server.lobby.change_start(id, " cold "))
+    expect becomes_true(2s, () => {
+      [copy guest, copy invited, copy list].all(tab => tab.texts(css(".tiles"))[0] == "C O L D")
+    })
+
+    expect guest.is_visible("Ann changed it from BOLD.")
+    expect invited.is_visible("With Ann, Bo and Cy. Two minutes a turn.")
+
+    kill()
+    start([])
+    later = cy.open_tab(link)
+    expect later.texts(css(".tiles"))[0] == "C O L D"
+    expect later.is_visible("Ann changed it from BOLD.")
+    expect later.texts(css(".players .name")) == ["Ann", "Bo", "Cy"]
+
+    friends.pick_and_start("WARM", "BAKE", "MINT")
+    expect becomes_true(2s, () => later.is_visible("Bo's turn"))
+    expect not later.screen().contains("changed it") and not later.screen().contains("B O L D")
   })
 }

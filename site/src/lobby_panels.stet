@@ -57,6 +57,9 @@ view DestinationCard(game: GameView) {
   <div class="card stack">
     <h2>"The ladder starts from"</h2>
     <Tiles word={game.start} size={:large}/>
+    if game.previous_start is some(word) {
+      <p class="muted" role="status">"{seats.host_name(game)} changed it from {word}."</p>
+    }
     <h2>"Where do you want it to go?"</h2>
     if seats.my_word(game) is some(word) and not @is_changing {
       <OwnWord word={word}/>
