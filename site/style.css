@@ -61,6 +61,7 @@ label:has(.word-field) { display: grid; grid-template-columns: none; gap: .5rem 
 .word-field { position: relative; display: flex; width: fit-content }
 .word-field input { position: absolute; inset: 0; width: 100%; height: 100%; opacity: 0; font-size: 16px }
 .word-field .tile { border-color: var(--input) }
+.word-field .excess { align-self: center; margin-inline-start: .4rem; color: var(--destructive); font-weight: 750 }
 .word-field .tile.marked { border-color: var(--destructive); background: none; color: var(--destructive) }
 
 /* The tile that the next letter will go in stands in for the caret. */

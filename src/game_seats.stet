@@ -97,7 +97,7 @@ pub fn Game.change_start(edit self, word: Word, now: Moment) {
   if word == @start { return }
   rivals = @players[host_seat + 1..]
   if rivals.any(player => player.is_ready and player.is_person()) {
-    reason = "Another player has picked a destination to suit {@start}. You can change it only if they leave the lobby first."
+    reason = "Another player has picked a destination to suit {@start}. The starting word can change only if they leave the lobby first. They can then rejoin."
     fail calls.invalid(reason, field: "start")
   }
 

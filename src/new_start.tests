@@ -1,6 +1,6 @@
 // Changing a lobby's starting word.
 import tasks
-import test_tabs { css }
+import test_tabs { BrowserTab, css }
 import server/scenarios { becomes_true, kill, start, stored_rows, wait }
 import ./account { joined, signed_in }
 import ./computer_games { Solo }
@@ -98,7 +98,7 @@ test "it's refused in the same words once a rival has picked, whether or not the
     cy.send(Server.lobby.pick(id, each("CAKE", "MINT")))
     saved = (stored_rows("games"), stored_rows("destinations"))
     expect refusal(ann, Server.lobby.change_start(id, "COLD"))
-      == "Another player has picked a destination to suit BOLD. You can change it only if they leave the lobby first."
+      == "Another player has picked a destination to suit BOLD. The starting word can change only if they leave the lobby first. They can then rejoin."
     expect (stored_rows("games"), stored_rows("destinations")) == saved
 
     for call in [Server.lobby.leave(id), Server.lobby.join(id)] { cy.send(call) }
@@ -175,5 +175,92 @@ test "open pages show the new word, and the lobby says what it was until the gam
     friends.pick_and_start("WARM", "BAKE", "MINT")
     expect becomes_true(2s, () => later.is_visible("Bo's turn"))
     expect not later.screen().contains("changed it") and not later.screen().contains("B O L D")
+  })
+}
+
+const offer = "Change the starting word"
+
+fn give_word(tab: BrowserTab, typed: Str) {
+  wait(1s)
+  tab.type("Starting word", typed)
+  tab.click("Change it")
+}
+
+test "only the host is offered the form, which says why a word is refused" with test_tabs {
+  play(() => {
+    Friends { id, ann, bo, .. } = in_lobby("BOLD")
+    (host, guest) = (ann.open_tab("/games/{id}"), bo.open_tab("/games/{id}"))
+    expect not guest.is_visible(offer)
+    expect not joined("Di").open_tab("/games/{id}").is_visible(offer)
+    host.click(offer)
+    for typed in ["CO1D", "COLDS"] {
+      give_word(host, typed)
+      expect host.has_text(css("dialog form"), "Enter a word of four letters, from A to Z.")
+    }
+
+    expect host.texts(css(".excess")) == ["+1"]
+    give_word(host, "bold")
+    expect not host.is_visible("Starting word") and seen_by(bo, id).start == "BOLD"
+    wait(2s)
+    expect not host.screen().contains("changed it") and not guest.screen().contains("changed it")
+
+    host.click(offer)
+    host.type("Starting word", " cold ")
+    expect host.texts(css("dialog .tile")) == ["C", "O", "L", "D"]
+      and host.count(css(".excess")) == 0
+    host.click("Change it")
+    expect becomes_true(2s, () => guest.is_visible("Ann changed it from BOLD."))
+    expect seen_by(bo, id).start == "COLD"
+  })
+}
+
+test "the host is warned of a dead end, cancels, and then changes it twice" with test_tabs {
+  play(() => {
+    Friends { id, ann, cy, .. } = in_lobby("BOLD")
+    host = ann.open_tab("/games/{id}")
+    host.click("Remove Cy")
+    host.click(offer)
+    host.type("Starting word", "ENVY")
+    expect host.is_visible(
+      "No common word is one letter away from ENVY, so the game may not get far."
+    )
+    host.click("Cancel")
+    expect not host.is_visible("Starting word") and seen_by(ann, id).start == "BOLD"
+    for word in ["XQZJ", "SAND"] {
+      wait(1s)
+      host.click(offer)
+      expect host.value("Starting word") == ""
+      give_word(host, word)
+    }
+
+    expect host.is_visible("Ann changed it from XQZJ.")
+      and host.texts(css(".tiles"))[0] == "S A N D"
+    expect refusal(cy, Server.lobby.join(id)).starts_with("The host removed you")
+    expect refusal(joined("Di"), Server.lobby.join(id)) == ""
+  })
+}
+
+test "a surprise is a new word, and the form says what becomes of destinations" with test_tabs {
+  play(() => {
+    Friends { id, ann, bo, .. } = in_lobby("COLD")
+    for player in [copy ann, copy bo] { player.send(Server.lobby.pick(id, "WARM")) }
+    host = ann.open_tab("/games/{id}")
+    host.click(offer)
+    expect host.is_visible("If you change it, you'll need to pick your destination again.")
+    for _ in 0..30 {
+      host.click("Surprise me")
+      expect host.value("Starting word") != "COLD"
+    }
+
+    surprise = host.value("Starting word")
+    host.click("Change it")
+    expect host.has_text(
+      css("dialog form"),
+      "Another player has picked a destination to suit COLD.",
+    )
+    bo.send(Server.lobby.leave(id))
+    wait(1s)
+    host.click("Change it")
+    expect seen_by(ann, id).start == surprise and host.is_visible("Your secret destination")
   })
 }

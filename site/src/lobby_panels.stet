@@ -13,6 +13,7 @@ import ../../src/lobby
 import ./computer_mark { ComputerMark }
 import ./secret { OwnWord }
 import ./seats
+import ./start_field { StartField }
 import ./tiles { Tiles, WordField }
 import ./wording
 
@@ -53,12 +54,17 @@ fn leave(game_id: Text) {
 
 view DestinationCard(game: GameView) {
   var is_changing = false
+  var is_changing_start = false
 
   <div class="card stack">
     <h2>"The ladder starts from"</h2>
     <Tiles word={game.start} size={:large}/>
     if game.previous_start is some(word) {
       <p class="muted" role="status">"{seats.host_name(game)} changed it from {word}."</p>
+    }
+    if seats.is_host(game) {
+      <div><button on.click={@is_changing_start = true}>"Change the starting word"</button></div>
+      if @is_changing_start { <StartDialog game={game} on.close={@is_changing_start = false}/> }
     }
     <h2>"Where do you want it to go?"</h2>
     if seats.my_word(game) is some(word) and not @is_changing {
@@ -69,6 +75,30 @@ view DestinationCard(game: GameView) {
       <DestinationForm game={game} on.done={@is_changing = false}/>
     }
   </div>
+}
+
+view StartDialog(game: GameView, on.close) {
+  var typed = ""
+
+  <dialog.Dialog aria-label="A new starting word" on.close={on.close()}>
+    <form
+      on.submit={
+        await Server.lobby.change_start(game.id, @typed)
+        await on.close()
+      }
+    >
+      <h2>"A new starting word"</h2>
+      // A word that's too long has to be refused, and not cut down to another.
+      <StartField typed={edit @typed} current={game.start} is_capped={false}/>
+      if seats.me(game).is_ready {
+        <p class="muted">"If you change it, you'll need to pick your destination again."</p>
+      }
+      <footer>
+        <button type="button" on.click={on.close()}>"Cancel"</button>
+        <button class="primary">"Change it"</button>
+      </footer>
+    </form>
+  </dialog.Dialog>
 }
 
 view DestinationForm(game: GameView, on.done) {

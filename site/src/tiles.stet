@@ -17,16 +17,28 @@ pub view Tiles(word: Str, size: TileSize = :medium, marked: List<Int> = [], ...s
   </span>
 }
 
-// An ordinary text field lies unseen over the tiles, so that every keyboard works as usual.
-pub view WordField(label: Str, edit typed: Text, marked: List<Int> = [], ...input) {
+// An ordinary text field lies unseen over the tiles, so that every keyboard works as usual. Unless
+// it `is_capped` at four characters, it has room for spaces around a word, and shows any excess.
+pub view WordField(
+  label: Str,
+  edit typed: Text,
+  marked: List<Int> = [],
+  is_capped: Bool = true,
+  ...input,
+) {
+  live shown = if is_capped { @typed.upper_ascii() } else { @typed.trim().upper_ascii() }
+
   <div>
     <label>
       {label}
-      <span class="word-field typed-{min(@typed.char_count(), word_size - 1)}">
-        <Tiles word={@typed.upper_ascii()} size={:large} marked={marked} aria-hidden="true"/>
+      <span class="word-field typed-{min(@shown.char_count(), word_size - 1)}">
+        <Tiles word={@shown} size={:large} marked={marked} aria-hidden="true"/>
+        if @shown.char_count() > word_size {
+          <span class="excess" aria-hidden="true">"+{@shown.char_count() - word_size}"</span>
+        }
         <input
           value={edit @typed}
-          maxlength={word_size}
+          maxlength={if is_capped { word_size }}
           required
           autocomplete="off"
           autocapitalize="characters"
