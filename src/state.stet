@@ -289,9 +289,11 @@ pub State is saved_state.Stored {
       })
     })
 
-    kept_still_cold =
-      tx.keeps_rule("a new starting word shares no position with a destination", still_cold)
-    proved require kept_still_cold
+    // Its proof rests on the invariant that only a player who is ready has a destination.
+    tx.guard_rule("a new starting word shares no position with a destination", still_cold)
+    if not tx.skips_proof {
+      proved require if before.is_valid() { still_cold }
+    }
 
     // One that an earlier release saved may be unlisted, so this can't be an invariant.
     listed = after.destinations.all_changes(before.destinations, (_, _, row) => {

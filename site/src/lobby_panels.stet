@@ -64,7 +64,9 @@ view DestinationCard(game: GameView) {
     }
     if seats.is_host(game) {
       <div><button on.click={@is_changing_start = true}>"Change the starting word"</button></div>
-      if @is_changing_start { <StartDialog game={game} on.close={@is_changing_start = false}/> }
+      if @is_changing_start {
+        <StartDialog game={game} on.close={@is_changing_start = false}/>
+      }
     }
     <h2>"Where do you want it to go?"</h2>
     if seats.my_word(game) is some(word) and not @is_changing {

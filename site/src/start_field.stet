@@ -17,7 +17,13 @@ pub view StartField(edit typed: Text, current: Word? = none, is_capped: Bool = t
   }
 
   <div class="row bottom">
-    <WordField label="Starting word" typed={edit @typed} is_capped={is_capped} name="start" autofocus/>
+    <WordField
+      label="Starting word"
+      typed={edit @typed}
+      is_capped={is_capped}
+      name="start"
+      autofocus
+    />
     <button type="button" class="ghost" on.click={surprise()}>
       <Icon name={icons.dices}/>
       "Surprise me"
