@@ -10,7 +10,8 @@ Create an account with the code that's printed, host a game, and send its link t
 
 ## What's proved
 For every mutation, including any that's added later:
-- **Seats.** Only the host starts a game, calls it off, adds a computer or removes someone. You seat no person but yourself, unless you host a rematch, and nobody changes places. A person whom the host removes never gets a seat in that lobby again, and nobody else is barred from it. A stranger can't change a game without joining its lobby. The starting word and the pace never change.
+- **Seats.** Only the host starts a game, calls it off, adds a computer or removes someone. You seat no person but yourself, unless you host a rematch, and nobody changes places. A person whom the host removes never gets a seat in that lobby again, and nobody else is barred from it. A stranger can't change a game without joining its lobby. The pace never changes.
+- **The starting word.** Only the host changes it, and only in the lobby. That leaves everyone their seat and their place, and leaves nobody with a destination that shares a position with it.
 - **Destinations.** Only you choose yours, and a computer's is saved once, as it's seated. Either can only be a listed word that shares no position with the starting word. You're ready just if it's saved, and nobody else removes it while you keep your seat. A game starts with at least three players, who all have one. After that, no destination changes and nobody joins.
 - **Moves.** Every move changes exactly one letter, and no word comes twice. Only the player whose turn it is plays a word or puts one forward. Turns go round the table in order, leaving out whoever has bowed out.
 - **The clock.** Nobody is skipped while they still have time, and nobody loses a turn while their word waits for a ruling, unless they bow out. A turn's clock starts with the turn, and starts again only if its word is rejected or lapses. You can pass only when no listed word can be played, and nobody else can bow you out.
@@ -27,11 +28,11 @@ For the calls that exist today:
 - Until a game is over, its screen doesn't depend on a rival's destination or guessed words, beyond what's been announced. Invitations and the first screen's lists never do.
 - A guess tells only whether it's right, and only if it's spent. Its refusals don't depend on a rival's secrets, and all wrong guesses look alike.
 - The reply to a move or a ruling doesn't depend on them, and nor does what's saved unless the word is played. For one that is, the referee saves just the move, its announcement, and the next turn or the winners.
-- Nor does anything that's replied or saved for opening a game or a rematch, joining, adding a computer, picking, leaving, removing, deleting a lobby, starting, passing, skipping, bowing out, calling off, giving an opinion, taking a word back or letting one lapse.
+- Nor does anything that's replied or saved for opening a game or a rematch, joining, adding a computer, changing the starting word, picking, leaving, removing, deleting a lobby, starting, passing, skipping, bowing out, calling off, giving an opinion, taking a word back or letting one lapse.
 - No caller is given a computer's seat, whatever their id, and only the job that takes its turns can act for one.
 - The word that a computer plays or guesses, whose word it guesses at, and whether it passes don't depend on any other player's destination or guessed words, beyond what's been announced.
 
-A server that refused everything would keep most of those. So it's also proved that a game accepts each fair destination, start, pass, lapse, skip and bowing out, and that one rival can end a late turn without the host, within another turn's time. Three seconds into its turn a computer's step is never refused, and it either ends that turn or spends one of its three guesses. That the calls go through from end to end is only tested, and so is that a computer's step is run in time and doesn't panic.
+A server that refused everything would keep most of those. So it's also proved that a game accepts each fair destination, start, pass, lapse, skip and bowing out, and that one rival can end a late turn without the host, within another turn's time. A lobby accepts a different starting word just if nobody but its host is ready, and then remembers the last one. Giving it the same word changes nothing. Three seconds into its turn a computer's step is never refused, and it either ends that turn or spends one of its three guesses. That the calls go through from end to end is only tested, and so is that a computer's step is run in time and doesn't panic.
 
 Where the proofs stop:
 - The rules are about changes, and not about rows that an earlier release saved. Those may have unlisted destinations, which are tested to play on. A start tests that ready players have destinations, and each game is tested against `Game`'s claims as it's read.
@@ -43,7 +44,7 @@ Where the proofs stop:
 These look inside the secrets. They aren't proved for a new mutation, but a change that broke one wouldn't be saved: each announcement, each win by arrival and each verdict on a guess agrees with the saved destinations, and each guess has one saved word, which is never rewritten.
 
 ## What's only tested
-Which guess or move a computer chooses, which is compared with a plain model. That its destination is drawn at random, from the words with five ways in, and the order of its names. That the same guess can't be made twice, that a game has one rematch, that players with the same name are told apart, the first screen's lists and totals, accounts, and everything on the page, including the clues that it works out and its countdown. The test of where ruled-out letters are drawn needs Chromium. src/state.tests breaks each of the store's rules on purpose. Other tests play whole games against a plain model, with disputes, lapses, passes, dead ends and steps out of turn. They also play scenes twice with different secrets, and try races, stale screens, wrong clocks, lost replies, crashes and strangers.
+Which guess or move a computer chooses, which is compared with a plain model. That its destination is drawn at random, from the words with five ways in, and the order of its names. That the same guess can't be made twice, that a game has one rematch, that a new starting word clears the host's own destination, that players with the same name are told apart, the first screen's lists and totals, accounts, and everything on the page, including the clues that it works out and its countdown. The test of where ruled-out letters are drawn needs Chromium. src/state.tests breaks each of the store's rules on purpose. Other tests play whole games against a plain model, with disputes, lapses, passes, dead ends and steps out of turn. They also play scenes twice with different secrets, and try races, stale screens, wrong clocks, lost replies, crashes and strangers.
 
 Whoever runs the server can read the secrets on its disk. Nothing stops friends from telling each other their words, or one person from taking two seats with two accounts.
 
