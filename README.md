@@ -15,9 +15,10 @@ For every mutation, including any that's added later:
 - **Destinations.** Only you choose yours, and a computer's is saved once, as it's seated. Either can only be a listed word that shares no position with the starting word. You're ready just if it's saved, and nobody else removes it while you keep your seat. A game starts with at least three players, who all have one. After that, no destination changes and nobody joins.
 - **Moves.** Every move changes exactly one letter, and no word comes twice. Only the player whose turn it is plays a word or puts one forward. Turns go round the table in order, leaving out whoever has bowed out.
 - **The clock.** Nobody is skipped while they still have time, and nobody loses a turn while their word waits for a ruling, unless they bow out. A turn's clock starts with the turn, and starts again only if its word is rejected or lapses. You can pass only when no listed word can be played, and nobody else can bow you out.
-- **Disputes.** An unlisted word is played only by the host's ruling. Only the host allows or rejects a word. They reject their own only after a rival's say, and allow it only while someone backs it, which only a rival can do. Nobody gives or removes another's opinion. A dispute lasts until it's ruled on, lapses or is dropped by its player, or the game is over. A word lapses only once its turn's time is up, and then isn't played, and its player keeps the turn. No word is put forward once that time is up, after a lapse in the same turn, or if the host is the only person at the table. A listed word isn't disputed. One that was rejected is never disputed or played again, even if it's added to the list.
+- **Disputes.** An unlisted word is played only by the host's ruling. Only the host allows or rejects a word. They reject their own only after a rival's say, and allow it only while someone backs it, which only a rival can do. Nobody gives or removes another's opinion. A listed word isn't disputed. A rejected word is never disputed or played again in that game, even if it's added to the list.
+- **Waiting for a ruling.** A dispute lasts until it's ruled on, lapses or is dropped by its player, or the game is over. A word lapses only once its turn's time is up, and then isn't played, and its player keeps the turn. No word is put forward once that time is up, after a lapse in the same turn, or if the host is the only person at the table.
 - **Guesses.** Nobody has more than three, spends someone else's, or guesses after bowing out. Right guesses at two different rivals end the game, and a win by guessing takes those.
-- **Endings,** which reveal every word. A game ends with no winner only if the host calls it off, one player or no person is left, or everyone left has lost a turn at a word with no listed way on. A win by arrival takes a new move. That it's the winner's word is under "checked on every save".
+- **Endings.** A game ends with no winner only if the host calls it off, one player or no person is left, or everyone left has lost a turn at a word with no listed way on. Nobody wins by arrival except through a new move. That the move reached their word is checked on every save.
 - **Computers.** Every rule in this list binds a computer too. It never hosts or bows out, and no game goes on without a person in the race. During play it only guesses, plays a listed word or passes, in its own turn and no sooner than two seconds into it.
 - **The past.** No move, guess, ruling, lapse, pass, skip or bowing out is erased or undone, and a finished game never changes. Each ruling, lapse, pass, skip and bowing out that's on record did happen.
 
@@ -25,20 +26,28 @@ For the calls that exist today:
 - A move's announcements agree with the saved destinations, and its winners are just those whose word it is and who haven't bowed out. A guess's verdict agrees with its rival's saved destination.
 - A move or a pass counts only if it names the word that the ladder is at.
 - A game's screen is sent just to its players, and its invitation just until it starts.
-- Until a game is over, its screen doesn't depend on a rival's destination or guessed words, beyond what's been announced. Invitations and the first screen's lists never do.
-- A guess tells only whether it's right, and only if it's spent. Its refusals don't depend on a rival's secrets, and all wrong guesses look alike.
-- The reply to a move or a ruling doesn't depend on them, and nor does what's saved unless the word is played. For one that is, the referee saves just the move, its announcement, and the next turn or the winners.
-- Nor does anything that's replied or saved for opening a game or a rematch, joining, adding a computer, changing the starting word, picking, leaving, removing, deleting a lobby, starting, passing, skipping, bowing out, calling off, giving an opinion, taking a word back or letting one lapse.
+- Until a game is over, its screen takes nothing from a rival's saved secrets, which are their destination and the words that they've guessed. Invitations and the first screen's lists never do.
+- A guess tells you only whether it's right, and only if it's spent. A refusal or a near miss tells you nothing more about a rival's secrets.
+- The reply to a move or a ruling doesn't depend on a rival's secrets. Nor does what's saved, unless the word is played. Playing it saves just the move, its announcement, and the next turn or the winners.
+- Every other call that changes a game replies and saves the same, whatever a rival's secrets are.
 - No caller is given a computer's seat, whatever their id, and only the job that takes its turns can act for one.
 - The word that a computer plays or guesses, whose word it guesses at, and whether it passes don't depend on any other player's destination or guessed words, beyond what's been announced.
 
-A server that refused everything would keep most of those. So it's also proved that a game accepts each fair destination, start, pass, lapse, skip and bowing out, and that one rival can end a late turn without the host, within another turn's time. A lobby accepts a different starting word just if nobody but its host is ready, and then remembers the last one. Giving it the same word changes nothing. Three seconds into its turn a computer's step is never refused, and it either ends that turn or spends one of its three guesses. That the calls go through from end to end is only tested, and so is that a computer's step is run in time and doesn't panic.
+A server that refused everything would keep most of those rules. So it's also proved that:
+- A game accepts each fair destination, start, pass, lapse, skip and bowing out.
+- One rival can end a late turn without the host, within another turn's time.
+- A lobby accepts a different starting word just if nobody but its host is ready, and then remembers the last one. Giving it the same word changes nothing.
+- Three seconds into its turn a computer's step is never refused, and it either ends that turn or spends one of its three guesses.
 
 Where the proofs stop:
-- The rules are about changes, and not about rows that an earlier release saved. Those may have unlisted destinations, which are tested to play on. A start tests that ready players have destinations, and each game is tested against `Game`'s claims as it's read.
+- Secrecy is proved of words that are already saved. That your own pick or guess, or a computer's, doesn't also put the word where rivals can see it is only tested.
+- That a call goes through from end to end is only tested, including that it uses the very word that you typed. So is that a computer's step is run in time and doesn't panic.
+- That a game's screen matches the saved game, and reveals every word once it's over, is only tested.
+- The rules are about changes, and not about rows that an earlier release saved. Those may have unlisted destinations, which are tested to play on. When the server starts, it checks that ready players have destinations, and it checks each game against `Game`'s claims as it reads it.
 - "Listed" means in this build's word list.
-- The secrecy proofs, in src/secrecy*.stet, name each call, so a new call needs its own. src/secrecy.tests fails for any route that no such proof calls, and `stet check` refuses a call other than a pick or a guess that wraps a word to compare it with a saved one. But that test only reads the proofs' text, so someone has to check that a new proof compares the two worlds as the others do. It also lets off a list of routes that aren't about a game, such as those for accounts. One that's on that list, or is added to it, could still find a secret out, as by ending a game on a copy of the rows. The proofs also leave out timing, logs, and the 500 from a panic or a broken rule.
-- They all trust Stet's store and its sign-in, and take the server's clock to be right.
+- A new call needs a secrecy proof of its own, in src/secrecy*.stet. src/secrecy.tests fails if it has none, but someone has to check that the proof says as much as the others do. Routes that aren't about a game, such as those for accounts, are listed there and have no such proof.
+- The secrecy proofs leave out timing, logs, and the 500 from a panic or a broken rule.
+- All the proofs trust Stet's store and its sign-in, and take the server's clock to be right.
 
 ## What's checked on every save
 These look inside the secrets. They aren't proved for a new mutation, but a change that broke one wouldn't be saved: each announcement, each win by arrival and each verdict on a guess agrees with the saved destinations, and each guess has one saved word, which is never rewritten.
