@@ -28,7 +28,7 @@ For the calls that exist today:
 - A game's screen is sent just to its players, and its invitation just until it starts.
 - Until a game is over, its screen takes nothing from a rival's saved secrets, which are their destination and the words that they've guessed. Invitations and the first screen's lists never do.
 - A guess tells you only whether it's right, and only if it's spent. A refusal or a near miss tells you nothing more about a rival's secrets.
-- The reply to a move or a ruling doesn't depend on a rival's secrets. Nor does what's saved, unless the word is played. Playing it saves just the move, its announcement, and the next turn or the winners.
+- The reply to a move or a ruling doesn't depend on a rival's secrets. Nor does what's saved, unless the word is played. The referee, in src/referee.stet, then saves just the move, its announcement, and the next turn or the winners.
 - Every other call that changes a game replies and saves the same, whatever a rival's secrets are.
 - No caller is given a computer's seat, whatever their id, and only the job that takes its turns can act for one.
 - The word that a computer plays or guesses, whose word it guesses at, and whether it passes don't depend on any other player's destination or guessed words, beyond what's been announced.
