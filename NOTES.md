@@ -5,7 +5,7 @@
 
 ## Rules that always hold
 Who may see and do what:
-- A visitor sees only how to play, and the forms to sign in and join.
+- A visitor sees only how to play, and the forms to sign in and join. If the app is invitation-only, no page offers to create an account.
 - Anyone who is signed in can host a game. Whoever has its link can see the starting word and who has joined, and can join, until it starts. A person whom the host removed is barred from that lobby alone, and its link tells them so. Someone who left by choice can rejoin.
 - Once a game has started, only its players can see it or change it. Staff and admins look after accounts, and have no powers in a game.
 - Only the host changes the starting word, starts a game, rules on a disputed word, adds a computer, removes someone from the lobby or calls the game off.

@@ -69,7 +69,7 @@ Whoever runs the server can read the secrets on its disk. Nothing stops friends 
 ## Putting it online
 Stet's pages are experimental, and `stet doc KNOWN.pages` lists their known bugs.
 
-**There's no quota.** Anyone with an email address can join, one account can open about 100,000 lobbies a day, which is about 50 MB, and finished games are kept for good, in memory and on disk. Each step of a computer's takes about 1.5 ms, while other changes wait, so with over 2,000 games waiting on computers at once, some would be late. If strangers can reach the server, set `anyone_may_join` to false in share/joining.stet, so that staff invite everyone.
+**There's no quota.** Anyone with an email address can join, one account can open about 100,000 lobbies a day, which is about 50 MB, and finished games are kept for good, in memory and on disk. Each step of a computer's takes about 1.5 ms, while other changes wait, so with over 2,000 games waiting on computers at once, some would be late. If strangers can reach the server, set `anyone_may_join` to false in share/joining.stet, so that staff invite everyone. That needs no other change, and the release runs the same proofs and tests. Set ADMIN_EMAIL and ADMIN_PASSWORD, so that someone can send the first invitations.
 
 For a hosting service, run `stet release --verify --target x86_64-linux-gnu` and then `stet deploy docker`, which adds a Dockerfile and out/backup. Ship everything in out/, and give it these settings. `stet doc DEPLOY BACKUPS` has the rest.
 - HOST=0.0.0.0 serves other machines, and PORT is 8080 by default. HOSTS lists the names that people call it by, separated by commas, such as notes.example.com or a router's nas.lan or nas.fritz.box. The server refuses any other, apart from an address or a local name such as localhost.

@@ -1,7 +1,8 @@
 // Scenes get their users from `joined`, `signed_in` and `join_by_form`, and from people.tests.
 import test_tabs { BrowserTab, open_tab }
 import server/scenarios {
-  Checkpoint, Reply, TestClient, anonymous, as_user, becomes_true, checkpoint, last_as_reply,
+  Checkpoint, OutgoingCall, Reply, TestClient, anonymous, as_user, becomes_true, checkpoint,
+  last_as_reply,
 }
 import ./main { play }
 import ./people { invited }
@@ -25,10 +26,15 @@ fn post_join(mailbox: Str, name: Str, code: Text?) -> Reply {
 // Returns the code in the newest mail to them, which starts with that or with a link that ends in
 // it.
 pub fn mailed_code(name: Str, since: Checkpoint) -> Text {
-  to_them: Text = "MAIL {name.lower_ascii()}@example.com"
-  expect becomes_true(20s, () => not since.outgoing_calls(to_them).is_empty())
-  line = copy last_as_reply(since.outgoing_calls(to_them)).body.lines()[0]
+  expect becomes_true(20s, () => not mail_to(name, since).is_empty())
+  line = copy last_as_reply(mail_to(name, since)).body.lines()[0]
   Text(line.cut('#').1 else line)
+}
+
+// A code to join goes to their address in lower case, and an invitation to it as it was typed.
+fn mail_to(name: Str, since: Checkpoint) -> List<OutgoingCall> {
+  since.outgoing_calls("MAIL {name.lower_ascii()}@example.com")
+    + since.outgoing_calls("MAIL {name}@example.com")
 }
 
 // The settings in `play` add an admin, who is `signed_in("admin")`.

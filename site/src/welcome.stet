@@ -1,5 +1,6 @@
 // What a visitor sees at any address. Signing in brings them back to it, so invitations work.
 import router
+import ../../share/joining { anyone_may_join }
 import ./how_to_play { HowToPlay }
 import ./sign_in { SignInForm }
 import ./tiles { Tiles }
@@ -13,9 +14,8 @@ pub view Welcome() {
     </hgroup>
     <div class="stack">
       if router.segments().first() == "games" {
-        <p class="alert primary">
-          "Sign in or create an account, and you'll go straight to the game."
-        </p>
+        ways_in = if anyone_may_join { "Sign in or create an account" } else { "Sign in" }
+        <p class="alert primary">"{ways_in}, and you'll go straight to the game."</p>
       }
       <SignInForm/>
     </div>
