@@ -61,10 +61,16 @@ Whoever runs the server can read the secrets on its disk. Nothing stops friends 
 - src/game.stet and its parts, src/game_*.stet, are one game as all of its players know it. src/game_view.stet is the query that shows one.
 - src/state.stet has the tables and the rules for every change, which src/rules*.stet spell out. src/access.stet says who may see what, and src/referee.stet makes the two changes that need other people's secrets.
 - src/computer.stet chooses what a computer does, from a game and its own secrets. src/computer_turns.stet is the job that does it, one guess, move or pass to a change, and src/draws.stet draws its destination.
-- share/ has what both sides use. share/word_list.txt is about 2,200 common words, written for this app and not checked against a dictionary. You can add to it, in alphabetical order.
+- share/ has what both sides use. share/word_list.txt is about 2,200 common words, written for this app and not checked against a dictionary. You can add to it, in capitals and in alphabetical order, as "Adding words" says.
 - site/ is the page, which starts in site/src/app.stet. It uses Stet's look, dialogs, toasts, avatars, icons, relative times and data table. It leaves out widgets/shortcuts, since its only keys are letters for a tile and not commands, and widgets/tooltips, since the chart's bars need only a plain title.
 - Anyone can join, with a code that's mailed to their address, so a server with no mail settings starts but can't take new accounts. Admins give roles, and can demote or disable each other. Staff can invite members and disable them. Neither has any power in a game.
-- After you change a saved type, run `stet accept`. `stet release` writes a release to out/.
+- After you change a saved type, run `stet accept`. `stet release` writes a release to out/. slow/readme_edits.sh checks that it still does for an invitation-only app, and with a word added. That takes minutes, so run it by hand.
+
+## Adding words
+The app and its saved games need no other change, but the tests play with the real list, and a release needs them to pass. So run `stet test`. A word such as ORYX changes nothing, but with some you'll have to edit the tests that fail:
+- **One that a test uses as an unlisted word,** such as WOLD, WARK or ZARF. Give those tests another that's unlisted, and is one change from the same word.
+- **One that's a change away from a word whose neighbors a test counts,** as QUIN is from QUIZ, or from the dead end ENVY. Update the count or the list, or choose another dead end.
+- **One that gives a computer another move, or fits the clues that it was sure of,** as MILT does. Work the scene's moves out again, by the rules in NOTES.md.
 
 ## Putting it online
 Stet's pages are experimental, and `stet doc KNOWN.pages` lists their known bugs.

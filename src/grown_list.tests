@@ -39,7 +39,7 @@ fn refusal_of_move(take db: State, from: Str, to: Str) -> Text {
 
 fn refusal_of_pass(take db: State) -> Text {
   var tx = fake_tx("bo", noon)
-  turns.pass(fake_user("bo"), edit db, edit tx, "game", "ONYZ") catch error { return "{error}" }
+  turns.pass(fake_user("bo"), edit db, edit tx, "game", "ENVZ") catch error { return "{error}" }
   ""
 }
 
@@ -50,6 +50,6 @@ test "a rejected word stays rejected once it's in the list" {
 }
 
 test "a player can pass if the only listed word was rejected" {
-  expect refusal_of_pass(after_rejections("ONYZ", [])).contains("There's still a word to play")
-  expect refusal_of_pass(after_rejections("ONYZ", ["ONYX"])) == ""
+  expect refusal_of_pass(after_rejections("ENVZ", [])).contains("There's still a word to play")
+  expect refusal_of_pass(after_rejections("ENVZ", ["ENVY"])) == ""
 }

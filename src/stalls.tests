@@ -74,31 +74,31 @@ test "a round of skips doesn't end a game that could go on" {
 
 test "a player can pass only at a dead end, and nobody wins if everyone is stuck there" {
   play(() => {
-    // ONYX has no neighbor in the list.
-    friends = playing(start: "ONYZ")
+    // No English word is one letter away from ENVY, so it stays a dead end as the list grows.
+    friends = playing(start: "ENVZ")
     Friends { id, ann, bo, cy } = friends
-    expect refusal(bo, Server.turns.pass(id, "ONYZ")).starts_with("There's still a word to play")
-    friends.climb(["ONYX"])
-    expect refusal(ann, Server.turns.pass(id, "ONYX")) == "It isn't your turn."
-    cy.send(Server.turns.pass(id, "ONYX"))
+    expect refusal(bo, Server.turns.pass(id, "ENVZ")).starts_with("There's still a word to play")
+    friends.climb(["ENVY"])
+    expect refusal(ann, Server.turns.pass(id, "ENVY")) == "It isn't your turn."
+    cy.send(Server.turns.pass(id, "ENVY"))
     wait(2m)
     bo.send(Server.turns.skip(id, 0))
     expect friends.whose_turn() == 1
-    bo.send(Server.turns.pass(id, "ONYX"))
+    bo.send(Server.turns.pass(id, "ENVY"))
     expect seen_by(bo, id).phase == :over(:dead_end)
   })
 }
 
 test "a word that the host allows at a dead end gives everyone another chance" {
   play(() => {
-    friends = playing(start: "ONYX")
+    friends = playing(start: "ENVY")
     Friends { id, ann, bo, cy } = friends
-    bo.send(Server.turns.pass(id, "ONYX"))
-    friends.climb(["ORYX"])
-    ann.send(Server.disputes.allow(id, "ORYX"))
-    for player in [copy ann, copy bo] { player.send(Server.turns.pass(id, "ORYX")) }
+    bo.send(Server.turns.pass(id, "ENVY"))
+    friends.climb(["ENXY"])
+    ann.send(Server.disputes.allow(id, "ENXY"))
+    for player in [copy ann, copy bo] { player.send(Server.turns.pass(id, "ENXY")) }
     expect friends.whose_turn() == 2
-    cy.send(Server.turns.pass(id, "ORYX"))
+    cy.send(Server.turns.pass(id, "ENXY"))
     expect seen_by(bo, id).phase == :over(:dead_end)
   })
 }
@@ -157,15 +157,15 @@ test "the clock counts down, and then rivals may skip the turn" with test_tabs {
 
 test "Pass is offered only at a dead end" with test_tabs {
   play(() => {
-    friends = playing(start: "ONYZ")
+    friends = playing(start: "ENVZ")
     Friends { id, ann, bo, cy } = friends
     tab = bo.open_tab("/games/{id}")
     expect not tab.is_visible("Pass")
-    friends.climb(["ONYX"])
-    for player in [cy, ann] { player.send(Server.turns.pass(id, "ONYX")) }
+    friends.climb(["ENVY"])
+    for player in [cy, ann] { player.send(Server.turns.pass(id, "ENVY")) }
     wait(2s)
     tab.click("Pass")
-    expect tab.is_visible("Nobody wins") and tab.is_visible("Nobody could find a way on from ONYX.")
+    expect tab.is_visible("Nobody wins") and tab.is_visible("Nobody could find a way on from ENVY.")
   })
 }
 

@@ -5,4 +5,4 @@ test "each listed word has the neighbors that going through the whole list finds
   }
 }
 
-expect neighbors("ONYZ") == ["ONYX"] and neighbors("ENVY").is_empty()
+expect neighbors("ENVZ") == ["ENVY"] and neighbors("ENVY").is_empty()

@@ -2,12 +2,12 @@ import test_server { TestRequest, TestResponse }
 import test_tabs { open_tab }
 
 // A real server only has such a game if its word list has grown since the ruling. It's Bo's turn at
-// ONYZ, and Ann has rejected ONYX, which is the one listed word that could follow.
+// ENVZ, and Ann has rejected ENVY, which is the one listed word that could follow.
 const game_json = `
   {
-    "id": "g", "start": "ONYZ", "pace": "quick", "my_seat": 1, "rungs": [],
+    "id": "g", "start": "ENVZ", "pace": "quick", "my_seat": 1, "rungs": [],
     "phase": {"playing": {"seat": 1, "began": "2027-03-01T09:00:00Z", "stuck": []}},
-    "remarks": [{"seat": 0, "event": {"rejected": "ONYX"}, "after_rungs": 0}],
+    "remarks": [{"seat": 0, "event": {"rejected": "ENVY"}, "after_rungs": 0}],
     "players": [
       {"id": "a", "seat": 0, "name": "Ann", "is_ready": true, "has_bowed_out": false, "guesses": []},
       {"id": "b", "seat": 1, "name": "Bo", "is_ready": true, "has_bowed_out": false, "guesses": []},
