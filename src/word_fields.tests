@@ -1,8 +1,11 @@
 // The four fields in which a word is typed.
+import random { Rng }
 import test_tabs { BrowserTab, css }
+import unicode
 import server/scenarios { wait }
 import ./account { joined }
 import ./friends { Friends, in_lobby, playing, seen_by }
+import ./home
 import ./lobby
 import ./main { play }
 
@@ -107,5 +110,80 @@ test "a letter goes at the end and Backspace removes the last, after a press or 
     expect on_tiles(tab, field) == "MIND"
     press_keys(tab, "ctrl+a s a n d")
     expect on_tiles(tab, field) == "SAND"
+  })
+}
+
+// None of these changes what's typed, or where the next letter goes.
+const moves: List<Text> = ["left", "right", "up", "down", "home", "end", "ctrl+left"]
+
+// Takes one step toward `meant`, or makes a slip. `typed` is what the field should then hold.
+fn fumble(tab: BrowserTab, field: Field, edit typed: Text, meant: Str, edit rng: Rng) {
+  if rng.below(2) == 0 { tab.press(moves[rng.below(moves.size)]) }
+  if rng.below(4) == 0 { press_tile(tab, field, rng.below(4)) }
+  if rng.below(4) == 0 and typed.char_count() > 1 { tab.press("shift+left") }
+  rest = meant.strip_prefix(typed)?.chars.list()
+  match (rest, rng.below(10)) {
+    (_, 0) => {
+      press_keys(tab, "ctrl+a backspace")
+      typed = ""
+    }
+    (none, _) | (_, 1) => {
+      tab.press("backspace")
+      letters = typed.chars.list()
+      last_letter = letters.find_last_where(letter => not letter.is_space()) else 0
+      typed = letters[..last_letter].map(letter => "{letter}").join("")
+    }
+    (_, 2) => {
+      tab.press("x")
+      typed += "x"
+    }
+    (some(letters), roll) => {
+      next = "{letters[0]}"
+      if roll < 5 or next.size > 1 {
+        tab.paste(field.label, next)
+      } else {
+        tab.press(if next == " " { "space" } else { next })
+      }
+
+      typed += next
+    }
+  }
+}
+
+// The word that the server took from Ann's field, if it took one.
+fn word_taken(friends: Friends, field: Field) -> Text? {
+  game = seen_by(friends.ann, friends.id)
+  match field {
+    :hosting => friends.ann.send(Server.home.games()).first_where(it => it.id != friends.id)?.word
+    :changing => if game.previous_start is none { none } else { game.start }
+    :picking => game.players[0].destination
+    :guessing => game.players[0].guesses.first()?.word
+  }
+}
+
+test "however a word is typed, its tiles show it, and it's sent whole or not at all" {
+  set_time_limit(120s)
+  field = each(Field.all)
+  (meant, word) = each(
+    (" ship  ", some("SHIP")),
+    ("\u{a0}ship\u{a0}", some("SHIP")),
+    ("ships", none),
+    ("sh ip", none),
+  )
+  play(() => {
+    friends = in_lobby()
+    tab = open_field(friends, field)
+    var typed = "", rng = random.stream(Int(field), meant.size)
+    while typed != meant {
+      fumble(tab, field, edit typed, meant, edit rng)
+      letters = unicode.trim(typed).upper_ascii()
+      expect on_tiles(tab, field) == letters.first_bytes(4).replace(" ", "")
+      expect tab.texts(css(".excess")).join("")
+        == if letters.size > 4 { "+{letters.size - 4}" } else { "" }
+    }
+
+    tab.press("enter")
+    expect word_taken(friends, field) == word
+    expect tab.screen().contains(not_four_letters) == (word is none)
   })
 }
