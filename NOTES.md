@@ -24,7 +24,7 @@ Play:
 - Nobody is skipped while they still have time. Nobody loses a turn while their word waits for a ruling, and an absent host can't stop a game.
 - A disputed word reveals nothing unless the host allows it, so one that lapses reveals nothing. A rejected one is never played. Nobody gives another's opinion on one.
 - The host can allow their own word only while at least one rival backs it, and can reject it only once a rival has had their say.
-- Nobody gets more than three guesses, or spends someone else's.
+- Nobody gets more than three guesses, or spends someone else's. A guess is never spent on a word other than the one that was typed.
 - You win when your word is reached, whoever played it, or when you've named two different rivals' words. There's no other way to win.
 - A game ends with no winner only if it's called off, deserted, or everyone is stuck at a dead end.
 - What's been played is never rewritten, including rulings, lapses, passes, skips and bowing out. A finished game never changes.
@@ -45,7 +45,8 @@ Computers:
 - Turns go in the order of joining. The host, who chose the starting word, goes last.
 - Players who share a name are shown with their place at the table, as in "Sam #2". So is a name that has a # or is "You". The head-to-head table has a row for each, with no number.
 - A pick that's refused leaves the earlier one as it was. A starting word or a guess needn't be listed.
-- A word has only the letters A to Z. Case, and spaces around it, don't matter.
+- A word has only the letters A to Z. Case, and spaces around it, don't matter, typed or pasted. One that's too long, or has a space inside, is refused and costs nothing.
+- In a word field a letter goes at the end, and Backspace removes the last along with any spaces after it, wherever the field was pressed. If the whole word is selected, as by Ctrl+A or a double click, every tile is outlined and typing replaces it.
 - Two players may pick the same destination, since a refusal would give it away. If it's reached, they both win.
 - Only a word that isn't in the app's list is disputed. It waits for the host before anything is announced.
 - Rivals can back a disputed word or object to it, but the host has the last word on a rival's. Its player can take it back until the host rules.

@@ -1,4 +1,5 @@
 // Four-letter words, and how near one is to another.
+import unicode
 
 pub const word_size = 4
 
@@ -9,8 +10,11 @@ pub fn is_word(text: Str) -> Bool {
   text.size == word_size and text.bytes.all(letter => letter is 'A'..='Z')
 }
 
+// Case and surrounding spaces don't matter. A pasted word may come with any kind of space.
+pub fn tidy(typed: Str) -> Text { unicode.trim(typed).upper_ascii() }
+
 // Reads a word as someone might type it.
-pub fn parse(typed: Str) -> Word? { Word.of(typed.trim().upper_ascii()) }
+pub fn parse(typed: Str) -> Word? { Word.of(tidy(typed)) }
 
 // How many letters match in the same position.
 pub fn warmth(word: Word, destination: Word) -> Int {

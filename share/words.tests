@@ -1,5 +1,5 @@
 test "a word is four letters from A to Z, in any case" {
-  expect parse(each("cold", " Cold ", "COLD")) == some("COLD")
+  expect parse(each("cold", " Cold ", "COLD", "\u{a0}cold\n")) == some("COLD")
   expect parse(each("", "col", "colds", "c0ld", "c ld", "café", "éé")) is none
 }
 

@@ -70,6 +70,9 @@ label:has(.word-field) { display: grid; grid-template-columns: none; gap: .5rem 
 .word-field:focus-within.typed-2 .tile:nth-child(3),
 .word-field:focus-within.typed-3 .tile:nth-child(4) { outline: 2px solid var(--ring); outline-offset: 1px }
 
+/* If it's all selected, the next letter replaces it. */
+.word-field:focus-within.selected .tiles .tile { outline: 2px solid var(--ring); outline-offset: 1px }
+
 /* Signing in */
 
 .sign-in { width: 100%; max-width: 24rem; margin-inline: auto }

@@ -108,8 +108,22 @@ test "a letter goes at the end and Backspace removes the last, after a press or 
     expect on_tiles(tab, field) == "MIN"
     press_keys(tab, "left d")
     expect on_tiles(tab, field) == "MIND"
-    press_keys(tab, "ctrl+a s a n d")
-    expect on_tiles(tab, field) == "SAND"
+    tab.press("ctrl+a")
+    expect tab.count(css(".word-field.selected")) == 1
+    press_keys(tab, "s a n d")
+    expect on_tiles(tab, field) == "SAND" and tab.count(css(".word-field.selected")) == 0
+  })
+}
+
+test "spaces before a word don't shift its marked tiles, or get into the verdict on a guess" {
+  play(() => {
+    friends = in_lobby()
+    tab = open_field(friends, :picking)
+    tab.type("Your secret destination", " milk ")
+    expect tab.texts(css(".word-field .marked")) == ["L"]
+    guesser = open_field(friends, :guessing)
+    send(guesser, :guessing, " bare ")
+    expect guesser.is_visible("No, Bo's word isn't BARE.")
   })
 }
 

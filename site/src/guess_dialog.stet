@@ -19,7 +19,7 @@ pub view GuessDialog(game: GameView, rival: PlayerView, on.close) {
     <form
       data-never-store=""
       on.submit={
-        guess = @typed.upper_ascii()
+        guess = words.tidy(@typed)
         if await Server.guesses.make(game.id, rival.seat, guess) {
           toasts.show("That's right!", kind: :success)
         } else {

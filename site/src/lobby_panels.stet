@@ -90,8 +90,7 @@ view StartDialog(game: GameView, on.close) {
       }
     >
       <h2>"A new starting word"</h2>
-      // A word that's too long has to be refused, and not cut down to another.
-      <StartField typed={edit @typed} current={game.start} is_capped={false}/>
+      <StartField typed={edit @typed} current={game.start}/>
       if seats.me(game).is_ready {
         <p class="muted">"If you change it, you'll need to pick your destination again."</p>
       }
@@ -117,7 +116,7 @@ view DestinationForm(game: GameView, on.done) {
       label="Your secret destination"
       typed={edit @typed}
       name="destination"
-      marked={words.shared_positions(@typed.upper_ascii(), game.start)}
+      marked={words.shared_positions(words.tidy(@typed), game.start)}
       autofocus
     />
     <p class="muted" role="status">{advice_on(@typed, game.start)}</p>

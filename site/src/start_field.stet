@@ -10,20 +10,14 @@ const good_starts: List<Word> = [
 ]
 
 // A surprise is never `current`, the word that a lobby already has.
-pub view StartField(edit typed: Text, current: Word? = none, is_capped: Bool = true) {
+pub view StartField(edit typed: Text, current: Word? = none) {
   fn surprise() {
     others = good_starts.filter(word => word != @typed and word != current)
     @typed = others[Random.below(others.size)]
   }
 
   <div class="row bottom">
-    <WordField
-      label="Starting word"
-      typed={edit @typed}
-      is_capped={is_capped}
-      name="start"
-      autofocus
-    />
+    <WordField label="Starting word" typed={edit @typed} name="start" autofocus/>
     <button type="button" class="ghost" on.click={surprise()}>
       <Icon name={icons.dices}/>
       "Surprise me"

@@ -1,5 +1,7 @@
 // Words, drawn as a tile for each letter.
+import browser
 import ../../share/words { word_size }
+import ./caret
 
 pub type TileSize = small | medium | large | huge
 
@@ -17,32 +19,40 @@ pub view Tiles(word: Str, size: TileSize = :medium, marked: List<Int> = [], ...s
   </span>
 }
 
-// An ordinary text field lies unseen over the tiles, so that every keyboard works as usual. Unless
-// it `is_capped` at four characters, it has room for spaces around a word, and shows any excess.
-pub view WordField(
-  label: Str,
-  edit typed: Text,
-  marked: List<Int> = [],
-  is_capped: Bool = true,
-  ...input,
-) {
-  live shown = if is_capped { @typed.upper_ascii() } else { @typed.trim().upper_ascii() }
+// An ordinary text field lies unseen over the tiles, so that every keyboard works as usual. It
+// shows any excess and never cuts it off, since that would leave a word that nobody typed.
+pub view WordField(label: Str, edit typed: Text, marked: List<Int> = [], ...input) {
+  live shown = words.tidy(@typed)
+  var is_selected = false
+
+  fn watch_selection(field: HTMLInputElement) {
+    field.on_click(_ => @is_selected = caret.is_all_selected(field))
+    field.on_keyup(_ => @is_selected = caret.is_all_selected(field))
+    field.on_input(_ => @is_selected = false)
+  }
 
   <div>
     <label>
       {label}
-      <span class="word-field typed-{min(@shown.char_count(), word_size - 1)}">
+      <span
+        class="word-field typed-{min(@shown.char_count(), word_size - 1)}"
+        class.selected={@is_selected}
+      >
         <Tiles word={@shown} size={:large} marked={marked} aria-hidden="true"/>
         if @shown.char_count() > word_size {
           <span class="excess" aria-hidden="true">"+{@shown.char_count() - word_size}"</span>
         }
         <input
           value={edit @typed}
-          maxlength={if is_capped { word_size }}
           required
           autocomplete="off"
           autocapitalize="characters"
+          autocorrect="off"
           spellcheck="false"
+          on.mount={
+            caret.keep_at_end(element)
+            watch_selection(element)
+          }
           ...
         />
       </span>
