@@ -1,14 +1,17 @@
 // Changing a lobby's starting word.
 import tasks
 import test_tabs { BrowserTab, css }
-import server/scenarios { becomes_true, kill, start, stored_rows, wait }
+import server/scenarios { TestClient, becomes_true, kill, start, stored_rows, wait }
 import ./account { joined, signed_in }
-import ./computer_games { Solo }
+import ./computer_games { add_computer }
+import ./draws
 import ./friends { Friends, in_lobby, refusal, seen_by }
 import ./lobby
 import ./main { play }
 import ./turns
+import ../share/setup
 import ../share/word_list
+import ../share/words { Word }
 
 with scenarios
 
@@ -28,10 +31,10 @@ test "the ladder starts from the new word, and the earlier one can be played" {
 
 test "only the host changes it, and only to four letters" {
   play(() => {
-    Friends { id, ann, bo, .. } = in_lobby("BOLD")
-    saved = stored_rows("games")
+    Friends { id, ann, bo, .. } = all_ready()
+    saved = (stored_rows("games"), stored_rows("destinations"))
     wait(1m)
-    changing = Server.lobby.change_start(id, "COLD")
+    changing = Server.lobby.change_start(id, "BOLD")
     expect refusal(bo, changing) == "Only the host can do that."
     for stranger in [joined("Di"), signed_in("admin")] {
       expect refusal(stranger, changing) == "You aren't in that game."
@@ -42,7 +45,7 @@ test "only the host changes it, and only to four letters" {
         == "Enter a word of four letters, from A to Z."
     }
 
-    expect stored_rows("games") == saved
+    expect (stored_rows("games"), stored_rows("destinations")) == saved
   })
 }
 
@@ -50,6 +53,7 @@ test "giving the word that it already is changes nothing, whoever is ready" {
   play(() => {
     Friends { id, ann, bo, .. } = in_lobby("BOLD")
     for player in [copy ann, bo] { player.send(Server.lobby.pick(id, "WARM")) }
+    ann.send(Server.lobby.add_computer(id))
     saved = (stored_rows("games"), stored_rows("destinations"))
     wait(1m)
     ann.send(Server.lobby.change_start(id, " bold"))
@@ -91,33 +95,55 @@ test "computers that are added after a change play from the new word" {
 
 // ## Once there are destinations
 
-test "it's refused in the same words once a rival has picked, whether or not their word clashes" {
-  play(() => {
-    Friends { id, ann, cy, .. } = in_lobby("BOLD")
-    ann.send(Server.lobby.pick(id, "WARM"))
-    cy.send(Server.lobby.pick(id, each("CAKE", "MINT")))
-    saved = (stored_rows("games"), stored_rows("destinations"))
-    expect refusal(ann, Server.lobby.change_start(id, "COLD"))
-      == "Another player has picked a destination to suit BOLD. The starting word can change only if they leave the lobby first. They can then rejoin."
-    expect (stored_rows("games"), stored_rows("destinations")) == saved
+// Ann has added Ember, whose word is BAKE, and everyone is ready to start from COLD.
+fn all_ready() -> Friends {
+  friends = in_lobby()
+  Friends { id, ann, bo, cy } = friends
+  add_computer(ann, id, "BAKE")
+  for (player, word) in [(copy ann, "WARM"), (copy bo, "MINT"), (copy cy, "BAKE")] {
+    player.send(Server.lobby.pick(id, word))
+  }
 
-    for call in [Server.lobby.leave(id), Server.lobby.join(id)] { cy.send(call) }
-    expect refusal(ann, Server.lobby.change_start(id, "COLD")) == ""
+  friends
+}
+
+// Plays a lobby's game to its end, and returns the word of its last player, a computer.
+fn revealed_word(host: TestClient, people: [TestClient], id: Str) -> Word {
+  for person in people { person.send(Server.lobby.pick(id, "SHIP")) }
+  host.send(Server.lobby.start(id))
+  host.send(Server.turns.call_off(id))
+  seen_by(host, id).players.last()?.destination else panic("the end reveals every word")
+}
+
+test "a change keeps the seats, has each person pick again, and has a computer draw again" {
+  play(() => {
+    Friends { id, ann, bo, cy } = all_ready()
+    ann.send(Server.lobby.change_start(id, " cold "))
+    expect seen_by(ann, id).players.all(player => player.is_ready)
+    ann.send(Server.lobby.change_start(id, "BOLD"))
+    kill()
+    start([])
+    expect seen_by(bo, id).players.map(player => "{player.name} {player.is_ready}")
+      == ["Ann false", "Bo false", "Cy false", "Ember true"]
+    expect refusal(ann, Server.lobby.start(id)) == "Someone still has to pick a destination."
+    expect refusal(cy, Server.lobby.pick(id, "BAKE")).contains("same position as BOLD")
+    expect words.warmth(revealed_word(ann, [copy ann, copy bo, copy cy], id), "BOLD") == 0
+
+    next_id = bo.send(Server.lobby.rematch(id, "SAND", :quick))
+    bo.send(Server.lobby.change_start(next_id, "PORT"))
+    expect seen_by(ann, next_id).players.map(player => "{player.name} {player.is_ready}")
+      == ["Bo false", "Ann false", "Cy false", "Ember true"]
+    expect words.warmth(revealed_word(bo, [ann, copy bo, cy], next_id), "PORT") == 0
   })
 }
 
-test "it's refused while a computer is seated, as one is when a rematch opens" {
+test "a computer draws again even if its word would still do" {
   play(() => {
-    Solo { id, ann } = computer_games.against_computers()
-    ann.send(Server.turns.call_off(id))
-    next_id = ann.send(Server.lobby.rematch(id, "BOLD", :quick))
-    changing = Server.lobby.change_start(next_id, "COLD")
-    for computer in seen_by(ann, next_id).players[1..] {
-      expect refusal(ann, changing).contains("Remove any computers first")
-      ann.send(Server.lobby.remove(next_id, computer.id))
-    }
-
-    expect refusal(ann, changing) == "" and seen_by(ann, next_id).start == "COLD"
+    Friends { id, ann, bo, cy } = all_ready()
+    roll = draws.choices("FOLD").find("MINT") else panic("it can draw that")
+    for _ in 0..setup.max_players { Random.below.answer_next(roll) }
+    ann.send(Server.lobby.change_start(id, "FOLD"))
+    expect revealed_word(ann, [copy ann, bo, cy], id) == "MINT"
   })
 }
 
@@ -131,7 +157,7 @@ test "the host's own destination is cleared, whether or not it clashes" {
   })
 }
 
-test "if a change races a pick that clashes with it, just one goes through" {
+test "if a change races a pick that clashes with it, the change stands and the pick doesn't" {
   play(() => {
     Friends { id, ann, bo, .. } = in_lobby("BOLD")
     _ = simulate(only: [], () => {
@@ -143,7 +169,7 @@ test "if a change races a pick that clashes with it, just one goes through" {
     })
 
     game = seen_by(bo, id)
-    expect (game.start, game.players[1].destination) is ("COLD", none) | ("BOLD", some("CAKE"))
+    expect (game.start, game.players[1].destination) is ("COLD", none)
   })
 }
 
@@ -240,13 +266,11 @@ test "the host is warned of a dead end, cancels, and then changes it twice" with
   })
 }
 
-test "a surprise is a new word, and the form says what becomes of destinations" with test_tabs {
+test "a surprise is a new word" with test_tabs {
   play(() => {
-    Friends { id, ann, bo, .. } = in_lobby("COLD")
-    for player in [copy ann, copy bo] { player.send(Server.lobby.pick(id, "WARM")) }
+    Friends { id, ann, .. } = all_ready()
     host = ann.open_tab("/games/{id}")
     host.click(offer)
-    expect host.is_visible("If you change it, you'll need to pick your destination again.")
     for _ in 0..30 {
       host.click("Surprise me")
       expect host.value("Starting word") != "COLD"
@@ -254,13 +278,40 @@ test "a surprise is a new word, and the form says what becomes of destinations" 
 
     surprise = host.value("Starting word")
     host.click("Change it")
-    expect host.has_text(
-      css("dialog form"),
-      "Another player has picked a destination to suit COLD.",
-    )
-    bo.send(Server.lobby.leave(id))
-    wait(1s)
-    host.click("Change it")
     expect seen_by(ann, id).start == surprise and host.is_visible("Your secret destination")
+  })
+}
+
+const warning = "If you change it, everyone will have to pick their destination again."
+
+test "the form warns the host just if a person has picked" with test_tabs {
+  play(() => {
+    Friends { id, ann, cy, .. } = in_lobby()
+    ann.send(Server.lobby.add_computer(id))
+    host = ann.open_tab("/games/{id}")
+    host.click(offer)
+    expect not host.is_visible(warning)
+    each(ann, cy).send(Server.lobby.pick(id, "WARM"))
+    expect becomes_true(2s, () => host.is_visible(warning))
+  })
+}
+
+test "an open page drops its destination, and asks for one to suit the new word" with test_tabs {
+  play(() => {
+    Friends { id, ann, bo, .. } = all_ready()
+    (host, guest) = (ann.open_tab("/games/{id}"), bo.open_tab("/games/{id}"))
+    expect guest.texts(css(".own-word .tiles")) == ["M I N T"]
+    host.click(offer)
+    expect host.is_visible(warning)
+    give_word(host, "bold")
+    request = "The starting word has changed, so pick a destination for BOLD."
+    expect host.is_visible(request) and becomes_true(2s, () => guest.is_visible(request))
+    expect guest.count(css(".own-word")) == 0 and guest.value("Your secret destination") == ""
+    expect host.texts(css(".players li > .badge")) == ["Choosing", "Choosing", "Choosing", "Ready"]
+    expect host.is_disabled("Start the game")
+
+    guest.type("Your secret destination", "mint")
+    guest.click("Pick this word")
+    expect guest.texts(css(".own-word .tiles")) == ["M I N T"] and not guest.is_visible(request)
   })
 }
