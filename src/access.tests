@@ -54,8 +54,7 @@ test "nobody can tell which destination a rival has picked" with scenarios {
       () => bo.post_call(Server.lobby.pick(id, "warm")),
     )
 
-    // Each of these shares a position with Bo's word in just one world.
-    for word in ["bold", "wold"] { _ = ann.post_call(Server.lobby.change_start(id, word)) }
+    ann.send(Server.lobby.change_start(id, "cold"))  // A different word would clear the secret.
 
     // Ann's word is the same as Bo's in one world, and she mustn't be able to tell.
     ann.send(Server.lobby.pick(id, "warm"))
@@ -99,6 +98,23 @@ test "nobody can tell which destination a rival has picked" with scenarios {
     ann.send(Server.turns.move(id, "MELZ", "MELD"))
     bo.send(Server.turns.move(id, "MELD", "MERD"))
     cy.send(Server.disputes.give_opinion(id, "MERD", false))
+  })
+}
+
+test "a new starting word goes through alike, whether or not a rival's destination clashes with it"
+    with scenarios {
+  set_time_limit(5m)
+  two_worlds.run(play, worlds => {
+    Friends { id, ann, bo, cy } = in_lobby()
+    ann.send(Server.lobby.add_computer(id))
+    _ = worlds.secretly_either(
+      owner: bo,
+      outsiders: [ann, cy],
+      () => bo.post_call(Server.lobby.pick(id, "bake")),
+      () => bo.post_call(Server.lobby.pick(id, "mint")),
+    )
+
+    ann.send(Server.lobby.change_start(id, "bold"))
   })
 }
 

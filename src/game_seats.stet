@@ -93,14 +93,13 @@ pub fn Game.remove(edit self, user_id: Str, now: Moment) {
 // this is refused once anyone else is ready, and the caller removes the host's own. Doing either
 // just for a destination that clashes with `word` would give its letters away.
 pub fn Game.change_start(edit self, word: Word, now: Moment) {
-  claim succeeds
-    == (old @phase is :lobby
-      and (word == old @start
-        or every seat, player in old @players { seat == 0 or not player.is_ready }))
+  claim succeeds == (old @phase is :lobby)
   claim if fails or word == old @start {
     identical(self, old self)
   } else {
-    @start == word and @previous_start == some(old @start)
+    @start == word
+      and @previous_start == some(old @start)
+      and @players.all(player => player.is_ready != player.is_person())
   }
 
   @check_not_started()
