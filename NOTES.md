@@ -1,7 +1,7 @@
 # Notes
 
 ## Open questions
-- What should changing the starting word do once another player has a destination? The ticket allows a change in any lobby, but doesn't mention destinations, and every way to allow it there breaks a rule that always holds. Keeping them could leave one that shares a position with the new word. Clearing them removes a seated player's, and draws a computer's twice. Refusing or clearing only those that clash tells the host their letters. So for now it's refused while anyone but the host is ready, whatever their word. That includes a rematch with computers, until the host removes them. If the host may clear everyone's destination and have computers draw again, or a player may take a pick back, it could be allowed more often.
+There are none.
 
 ## Rules that always hold
 Who may see and do what:
@@ -12,10 +12,10 @@ Who may see and do what:
 
 Destinations:
 - Nobody else, not even the host, sees your destination or the words that you guessed until the game is over. They learn only what the announcements and their guesses tell them.
-- Only you choose your destination, and a computer's is drawn once, as it's seated. It's a listed word, and shares no position with the starting word. One that an earlier release saved may be unlisted, and stays good.
+- Only you choose your destination, and a computer's is drawn as it's seated, and again only for a new starting word. It's a listed word, and shares no position with the starting word. One that an earlier release saved may be unlisted, and stays good.
 - Once the game starts, neither the starting word nor any destination changes, and nobody joins. The pace never changes.
-- Changing the starting word costs nobody their seat or their place in the order of turns.
-- A player is ready just if their destination is saved. Nobody else removes it while they keep their seat.
+- Changing the starting word costs nobody their seat or their place in the order of turns, tells nobody anything about another's destination, and leaves none that shares a position with the new word.
+- A player is ready just if their destination is saved. Nobody else removes it while they keep their seat, except by changing the starting word.
 
 Play:
 - Only the player whose turn it is can put a word forward.
@@ -38,8 +38,8 @@ Computers:
 
 ## Other rules
 - A game has 3 to 8 players, counting computers, since each needs two rivals to name. It can start once all of them have picked a destination, which they can change until then.
-- The host can change the starting word in any lobby, as often as they like, while nobody else is ready. The link, the pace and who is barred stay as they were. Giving the word that it already is changes nothing, whoever is ready.
-- A change clears the host's own destination, even one that would still do, so that rivals learn nothing from whether the host stays ready.
+- The host can change the starting word in any lobby, as often as they like. The link, the pace and who is barred stay as they were. A refused change, or giving the word that it already is, changes nothing.
+- A change clears every person's destination, even one that would still do, and every computer draws again and stays ready. If any person has picked, the form warns the host first. Afterwards the lobby asks whoever isn't ready, even someone who joined since, to pick for the new word.
 - Until the game starts, the lobby says what the starting word last was. An earlier one isn't on the ladder, and can be played like any other word.
 - The host plays too, and may call a game off, even one that they're losing.
 - Turns go in the order of joining. The host, who chose the starting word, goes last.

@@ -2,7 +2,7 @@ import server/access_test { Customer }
 import server/scenarios { TestClient, anonymous, wait }
 import server/two_worlds
 import ./account { joined, signed_in }
-import ./friends { Friends, in_lobby, playing }
+import ./friends { Friends, in_lobby, playing, seen_by }
 import ./main { play }
 import ./people { invited }
 import ./lobby
@@ -114,6 +114,7 @@ test "a new starting word goes through alike, whether or not a rival's destinati
       () => bo.post_call(Server.lobby.pick(id, "mint")),
     )
 
+    expect seen_by(bo, id).players[1].destination is not none
     ann.send(Server.lobby.change_start(id, "bold"))
   })
 }

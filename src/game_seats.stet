@@ -89,9 +89,9 @@ pub fn Game.remove(edit self, user_id: Str, now: Moment) {
   if is_barred { @barred.push(user_id) }
 }
 
-// Each destination was chosen to suit the starting word, and only its player may give it up. So
-// this is refused once anyone else is ready, and the caller removes the host's own. Doing either
-// just for a destination that clashes with `word` would give its letters away.
+// Each destination was chosen to suit the starting word, so the caller removes them all and has
+// each computer draw again. Doing that just for one that clashes with `word` would give its letters
+// away.
 pub fn Game.change_start(edit self, word: Word, now: Moment) {
   claim succeeds == (old @phase is :lobby)
   claim if fails or word == old @start {
@@ -104,20 +104,9 @@ pub fn Game.change_start(edit self, word: Word, now: Moment) {
 
   @check_not_started()
   if word == @start { return }
-  rivals = @players[host_seat + 1..]
-  if rivals.any(player => player.is_ready and player.is_person()) {
-    reason = "Another player has picked a destination to suit {@start}. The starting word can change only if they leave the lobby first. They can then rejoin."
-    fail calls.invalid(reason, field: "start")
-  }
-
-  if rivals.any(player => player.is_ready) {
-    reason = "A computer has drawn its destination to suit {@start}. Remove any computers first, and add them again afterward."
-    fail calls.invalid(reason, field: "start")
-  }
-
   @previous_start = @start
   @start = word
-  @players[host_seat].is_ready = false
+  @players = @players.map(player => Player { ..player, is_ready: not player.is_person() })
   @updated = now
 }
 

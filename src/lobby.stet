@@ -7,7 +7,7 @@ import ../share/setup { Pace, max_players }
 import ../share/words { Word }
 import ./access
 import ./draws
-import ./game { Game, Seat }
+import ./game { Game, Player, Seat }
 import ./referee
 import ./rules
 import ./seat_names
@@ -30,10 +30,12 @@ export mutation create(user: User, edit db: State, edit tx: Tx, start: Text, pac
 
 // Opens a lobby for the players of a finished game, and returns its id.
 export mutation rematch(_: User, game_id: Text, start: Text, pace: Pace) -> After<Rematch, Text> {
-  After(Rematch { game_id, start, pace, rolls: List.filled_by(max_players, _ => draws.roll()) })
+  After(Rematch { game_id, start, pace, rolls: roll_for_each_seat() })
 }
 
-// `rolls` has one for each seat, in case a computer has it.
+// A computer may have any of them.
+fn roll_for_each_seat() -> List<Int> { List.filled_by(max_players, _ => draws.roll()) }
+
 pub data Rematch { game_id: Text, start: Text, pace: Pace, rolls: List<Int> }
 
 pub Rematch is backend.Change {
@@ -61,8 +63,8 @@ pub Rematch is backend.Change {
   }
 }
 
-// Saves the destinations of the computers that have just been seated, which are those from `first`
-// on. `drawn` has a word for each of those seats.
+// Saves a destination for each computer from the seat `first` on. `drawn` has a word for each of
+// those seats.
 fn save_computers_words(
   edit destinations: Destinations,
   game_id: Str,
@@ -174,13 +176,26 @@ pub NewComputer is backend.Change {
   }
 }
 
-export mutation change_start(user: User, edit db: State, edit tx: Tx, game_id: Text, start: Text) {
-  var game = access.as_host(db, user, game_id).game
-  (earlier, word) = (copy game.start, read_word(start, "start"))
-  game.change_start(word, tx.now)
-  if word == earlier { return }
-  db.games.put(game_id, game)
-  db.destinations.remove((game_id, user.id))
+export mutation change_start(_: User, game_id: Text, start: Text) -> After<NewStart, ()> {
+  After(NewStart { game_id, start, rolls: roll_for_each_seat() })
+}
+
+pub data NewStart { game_id: Text, start: Text, rolls: List<Int> }
+
+pub NewStart is backend.Change {
+  fn save(self, user: User, edit db: State, edit tx: Tx) {
+    claim if fails or words.parse(@start) == (old db).games.row(@game_id)?.start {
+      identical(db, old db)
+    }
+
+    var game = access.as_host(db, user, @game_id).game
+    (earlier, word) = (copy game.start, read_word(@start, "start"))
+    game.change_start(word, tx.now)
+    if word == earlier { return }
+    remove_destinations(edit db.destinations, @game_id, game)
+    save_computers_words(edit db.destinations, @game_id, game, 0, draws.destinations(word, @rolls))
+    db.games.put(@game_id, game)
+  }
 }
 
 export mutation pick(user: User, edit db: State, edit tx: Tx, game_id: Text, destination: Text) {
@@ -218,21 +233,35 @@ export mutation remove(user: User, edit db: State, edit tx: Tx, game_id: Text, p
 export mutation cancel(user: User, edit db: State, game_id: Text) {
   game = access.as_host(db, user, game_id).game
   game.check_not_started()
-  spec before = db.destinations
-  for done, player in game.players {
-    invariant every key: (Text, Text) {
-      is_removed = key.0 == game_id and game.players[..done].any(it => it.user_id == key.1)
-      if is_removed {
-        db.destinations.row(key) is none
-      } else {
-        identical(db.destinations.row(key), before.row(key))
-      }
-    }
-
-    db.destinations.remove((game_id, player.user_id))
-  }
-
+  remove_destinations(edit db.destinations, game_id, game)
   db.games.remove(game_id)
+}
+
+fn remove_destinations(edit destinations: Destinations, game_id: Str, game: Game) {
+  claim has_removed(old destinations, destinations, game_id, game.players)
+
+  spec before = destinations
+  for done, player in game.players {
+    invariant has_removed(before, destinations, game_id, game.players[..done])
+
+    destinations.remove((game_id, player.user_id))
+  }
+}
+
+// Whether these players' destinations have gone, and nothing else has changed.
+spec fn has_removed(
+  before: Destinations,
+  after: Destinations,
+  game_id: Str,
+  players: [Player],
+) -> Bool {
+  every key: (Text, Text) {
+    if key.0 == game_id and players.any(it => it.user_id == key.1) {
+      after.row(key) is none
+    } else {
+      identical(after.row(key), before.row(key))
+    }
+  }
 }
 
 export mutation start(user: User, edit db: State, edit tx: Tx, game_id: Text) {

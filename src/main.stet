@@ -42,7 +42,11 @@ claim never uses private_rows.Private.new except [
   lobby.save_computers_words,
 ]
 
-claim never uses lobby.save_computers_words except [lobby.NewComputer.save, lobby.Rematch.save]
+claim never uses lobby.save_computers_words except [
+  lobby.NewComputer.save,
+  lobby.NewStart.save,
+  lobby.Rematch.save,
+]
 
 // Any other caller could put questions to the referee for free, on a copy of the rows. These have
 // their proofs in secrecy_changes.stet and secrecy_computers.stet.

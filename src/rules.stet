@@ -42,6 +42,11 @@ pub fn keeps_its_seats_for_a_new_start(was: Game, now: Game) -> Bool {
   now.start == was.start or player_ids(now) == player_ids(was)
 }
 
+// Clearing only those that clash with it would tell the host their letters.
+pub fn clears_all_for_a_new_start(was: Game, now: Game) -> Bool {
+  now.start == was.start or now.players.all(player => not (player.is_person() and player.is_ready))
+}
+
 pub fn stays_closed(was: Game, now: Game) -> Bool {
   was.phase is :lobby or (now.phase is not :lobby and player_ids(now) == player_ids(was))
 }

@@ -164,8 +164,12 @@ pub fn creating(trial: Trial, tx: Tx, start: Text, pace: Pace) -> ProofOnly<Bool
 pub fn changing_the_start(trial: Trial, tx: Tx, start: Text) -> ProofOnly<Bool> fails nothing {
   claim result
 
+  changed = lobby.change_start(trial.user, trial.game_id, start) catch _ {
+    return proof_only(false)
+  }
+
   opening_tells_nothing(trial, tx, (world, change) => {
-    lobby.change_start(trial.user, edit world, edit change, trial.game_id, start)
+    changed.value.save(trial.user, edit world, edit change)
   })
 }
 

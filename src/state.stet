@@ -295,6 +295,10 @@ pub State is saved_state.Stored {
       proved require if before.is_valid() { still_cold }
     }
 
+    cleared = all_edits(before, after, rules.clears_all_for_a_new_start)
+    kept_cleared = tx.keeps_rule("a new starting word clears every person's destination", cleared)
+    proved require kept_cleared
+
     // One that an earlier release saved may be unlisted, so this can't be an invariant.
     listed = after.destinations.all_changes(before.destinations, (_, _, row) => {
       stored = row else return true

@@ -194,9 +194,41 @@ test "only the host starts a game, calls it off or removes someone" {
   expect broken_by_edit("bo", "lobby", game => game.unseat("cy", noon)).starts_with("only the host")
 }
 
+// Changes the word of the lobby "mixed" to MILD, and clears the destinations of these people.
+fn change_start(edit current: State, cleared: [Str]) {
+  edit_game(edit current, "mixed", game => {
+    force_start(edit game, "MILD")
+    for seat, id in ["ann", "bo", "cy"] {
+      force_player(edit game, seat, player => { player.is_ready = not cleared.has(id) })
+    }
+  })
+
+  for id in cleared { current.destinations.remove(("mixed", id)) }
+  set_destination(edit current, "mixed", "ember", "HEAT")
+}
+
+test "a new starting word clears every person's destination, and lets a computer draw again" {
+  expect broken_rule("ann", current => change_start(edit current, ["ann", "bo", "cy"])) == ""
+  expect broken_rule(
+    "ann",
+    current => change_start(edit current, each(["ann", "bo"], ["bo", "cy"])),
+  ).contains("clears every person's")
+
+  // It doesn't let the host choose for a person, or reach into another lobby.
+  (game_id, owner_id) = each(("mixed", "bo"), ("lobby", "bo"))
+  expect broken_rule("ann", current => {
+    change_start(edit current, ["ann", "bo", "cy"])
+    set_destination(edit current, game_id, owner_id, "HEAT")
+  }).starts_with("only you choose")
+
+  expect broken_rule("ann", current => {
+    change_start(edit current, ["ann", "bo", "cy"])
+    current.destinations.remove(("lobby", "bo"))
+  }).contains("destination away")
+}
+
 test "only the host changes the starting word, and only in the lobby" {
   rule = "only the host changes the starting word"
-  expect broken_by_edit("ann", "lobby", game => force_start(edit game, "MILD")) == ""
   (user_id, game_id) =
     each(("bo", "lobby"), ("ember", "mixed"), ("ann", "started"), ("ann", "finished"))
   expect broken_by_edit(user_id, game_id, game => force_start(edit game, "MILD")).starts_with(rule)

@@ -36,22 +36,30 @@ fn opens_with_nobody_barred(before: State, after: State) -> Bool {
   })
 }
 
-// A computer gets its destination along with its seat, and never another.
+fn has_new_start(before: State, after: State, game_id: Str) -> Bool {
+  before.games.get(game_id) is some(was)
+    and after.games.get(game_id) is some(now)
+    and now.start != was.start
+}
+
+// A computer gets its destination along with its seat, and another only with a new starting word.
 fn picks_only_own_destination(before: State, after: State, user_id: Str) -> Bool {
   after.destinations.all_changes(before.destinations, ((game_id, owner_id), _, row) => {
     stored = row else return true
     is_computer = after.games.get(game_id) is some(game) and rules.is_computer(game, owner_id)
     was_seated = before.games.get(game_id)?.seat_of(owner_id) is not none
-    stored.owner == owner_id and if is_computer { not was_seated } else { owner_id == user_id }
+    may_draw = not was_seated or has_new_start(before, after, game_id)
+    stored.owner == owner_id and if is_computer { may_draw } else { owner_id == user_id }
   })
 }
 
-// The host removes another's only along with their seat.
+// The host removes another's only along with their seat, or with a new starting word.
 fn removes_only_own_destination(before: State, after: State, user_id: Str) -> Bool {
   after.destinations.all_changes(before.destinations, ((game_id, owner_id), _, row) => {
     if row is not none or owner_id == user_id { return true }
     game = before.games.get(game_id) else return false
-    game.host_id() == user_id and after.games.get(game_id)?.seat_of(owner_id) is none
+    is_unseated = after.games.get(game_id)?.seat_of(owner_id) is none
+    game.host_id() == user_id and (is_unseated or has_new_start(before, after, game_id))
   })
 }
 

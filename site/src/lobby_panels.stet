@@ -69,6 +69,11 @@ view DestinationCard(game: GameView) {
       }
     }
     <h2>"Where do you want it to go?"</h2>
+    if game.previous_start is not none and not seats.me(game).is_ready {
+      <p class="alert primary" role="status">
+        "The starting word has changed, so pick a destination for {game.start}."
+      </p>
+    }
     if seats.my_word(game) is some(word) and not @is_changing {
       <OwnWord word={word}/>
       <p class="muted">"Only you can see this. It's locked when the game starts."</p>
@@ -91,8 +96,10 @@ view StartDialog(game: GameView, on.close) {
     >
       <h2>"A new starting word"</h2>
       <StartField typed={edit @typed} current={game.start}/>
-      if seats.me(game).is_ready {
-        <p class="muted">"If you change it, you'll need to pick your destination again."</p>
+      if game.players.any(player => player.is_ready and not player.is_computer) {
+        <p class="alert warning" role="alert">
+          "If you change it, everyone will have to pick their destination again."
+        </p>
       }
       <footer>
         <button type="button" on.click={on.close()}>"Cancel"</button>
