@@ -1,0 +1,49 @@
+// The host removes someone from the lobby's page.
+import test_tabs { css }
+import server/scenarios { becomes_true, wait }
+import ./friends { Friends, in_lobby, refusal, seen_by }
+import ./lobby
+import ./main { play }
+
+with scenarios, test_tabs
+
+fn Friends.seated(self) -> List<Text> { seen_by(@ann, @id).players.map(player => player.name) }
+
+test "the host is asked before a person is removed, and not before a computer is" {
+  play(() => {
+    friends = in_lobby()
+    Friends { id, ann, cy, .. } = friends
+    host = ann.open_tab("/games/{id}")
+    host.click("Remove Cy")
+    expect friends.seated() == ["Ann", "Bo", "Cy"]
+    expect host.has_text(css("dialog"), "Remove Cy?")
+    expect host.has_text(css("dialog"), "They won't be able to rejoin this lobby.")
+    host.click("Cancel")
+    expect friends.seated() == ["Ann", "Bo", "Cy"] and host.count(css("dialog")) == 0
+
+    wait(1s)
+    host.click("Remove Cy")
+    host.click("Remove")
+    expect friends.seated() == ["Ann", "Bo"]
+    expect refusal(cy, Server.lobby.join(id)).starts_with("The host removed you")
+
+    wait(1s)
+    host.click("Add a computer")
+    host.click("Remove Ember")
+    expect friends.seated() == ["Ann", "Bo"] and host.count(css("dialog")) == 0
+  })
+}
+
+test "if someone leaves while the host is asked about them, no answer removes or bars anyone" {
+  play(() => {
+    friends = in_lobby()
+    Friends { id, ann, bo, .. } = friends
+    host = ann.open_tab("/games/{id}")
+    host.click("Remove Bo")
+    expect host.has_text(css("dialog"), "Remove Bo?")
+    bo.send(Server.lobby.leave(id))
+    expect becomes_true(2s, () => host.count(css(".players li")) == 2)
+    host.click(each("Remove", "Cancel"))
+    expect friends.seated() == ["Ann", "Cy"] and refusal(bo, Server.lobby.join(id)) == ""
+  })
+}
