@@ -3,10 +3,13 @@
 import calls { CallError }
 import site
 import widgets/relative_time
+import ../../src/game_view { PlayerView }
+import ../../src/lobby
 import ./layout { Layout }
 import ./account_screen
 import ./game_screen
 import ./home_screen
+import ./lobby_panels
 import ./new_game_screen
 import ./people_screen
 import ./reset_screens
@@ -14,6 +17,13 @@ import ./welcome { Welcome }
 
 // A device's clock may be wrong, so it's only trusted to say how long ago a game changed.
 claim never uses Clock.now except [relative_time.RelativeTime]
+
+// The page removes only the player whose removal was confirmed, however the rows have moved.
+claim before Server.lobby.remove(_, player_id) {
+  any player: PlayerView {
+    player.id == player_id and lobby_panels.may_remove(player) returned true
+  }
+}
 
 const config = site.Config {}
 

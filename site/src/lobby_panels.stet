@@ -207,6 +207,19 @@ fn copy_link(game_id: Text) {
   }
 }
 
+// A computer can be added again, but a person is barred for good.
+pub fn may_remove(player: PlayerView) -> Bool {
+  claim if result and not player.is_computer { dialog.confirm returned true }
+
+  player.is_computer
+    or await dialog.confirm(
+      "Remove {player.name}?",
+      detail: "They won't be able to rejoin this lobby.",
+      accept: "Remove",
+      is_destructive: true,
+    )
+}
+
 view PlayerRow(game: GameView, player: PlayerView) {
   <li>
     <Avatar name={seats.avatar_name(player)}/>
