@@ -7,6 +7,7 @@ There are none.
 Who may see and do what:
 - A visitor sees only how to play, and the forms to sign in and join. If the app is invitation-only, no page offers to create an account.
 - Anyone who is signed in can host a game. Whoever has its link can see the starting word and who has joined, and can join, until it starts. A person whom the host removed is barred from that lobby alone, and its link tells them so. Someone who left by choice can rejoin.
+- The page removes no person but the one whose removal the host confirmed.
 - Once a game has started, only its players can see it or change it. Staff and admins look after accounts, and have no powers in a game.
 - Only the host changes the starting word, starts a game, rules on a disputed word, adds a computer, removes someone from the lobby or calls the game off.
 
@@ -41,6 +42,7 @@ Computers:
 - The host can change the starting word in any lobby, as often as they like. The link, the pace and who is barred stay as they were. A refused change, or giving the word that it already is, changes nothing.
 - A change clears every person's destination, even one that would still do, and every computer draws again and stays ready. If any person has picked, the form warns the host first. Afterwards the lobby asks whoever isn't ready, even someone who joined since, to pick for the new word.
 - Until the game starts, the lobby says what the starting word last was. An earlier one isn't on the ladder, and can be played like any other word.
+- Before removing a person, the page asks the host about them by name, and says that they won't be able to rejoin. If they leave meanwhile, the question goes, and they aren't barred. A computer is removed at once.
 - The host plays too, and may call a game off, even one that they're losing.
 - Turns go in the order of joining. The host, who chose the starting word, goes last.
 - Players who share a name are shown with their place at the table, as in "Sam #2". So is a name that has a # or is "You". The head-to-head table has a row for each, with no number.

@@ -32,7 +32,7 @@
 .players > li { align-items: center; gap: .6rem }
 .row.bottom { align-items: end }
 :is(form, .card) > p { margin: 0 }
-.name { overflow-wrap: anywhere }
+.name, dialog h2 { overflow-wrap: anywhere }
 .unbroken { white-space: nowrap }
 
 /* Tiles */

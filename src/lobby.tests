@@ -213,6 +213,7 @@ test "someone who is removed is told so, and then that the lobby has gone" with 
     Friends { id, ann, bo, cy } = in_lobby()
     (host, guest) = (ann.open_tab("/games/{id}"), cy.open_tab("/games/{id}"))
     host.click("Remove Cy")
+    host.click("Remove")
     expect becomes_true(2s, () => guest.is_visible("You can't join this game"))
     guest.reload()
     expect guest.is_visible("The host removed you from this lobby. You can still join other games.")

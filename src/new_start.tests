@@ -245,6 +245,8 @@ test "the host is warned of a dead end, cancels, and then changes it twice" with
     Friends { id, ann, cy, .. } = in_lobby("BOLD")
     host = ann.open_tab("/games/{id}")
     host.click("Remove Cy")
+    host.click("Remove")
+    wait(1s)
     host.click(offer)
     host.type("Starting word", "ENVY")
     expect host.is_visible(

@@ -1,6 +1,7 @@
 // The host removes someone from the lobby's page.
 import test_tabs { css }
 import server/scenarios { becomes_true, wait }
+import ./account { joined, joined_as }
 import ./friends { Friends, in_lobby, refusal, seen_by }
 import ./lobby
 import ./main { play }
@@ -41,9 +42,46 @@ test "if someone leaves while the host is asked about them, no answer removes or
     host = ann.open_tab("/games/{id}")
     host.click("Remove Bo")
     expect host.has_text(css("dialog"), "Remove Bo?")
+
+    // She may answer before her page has heard. Once it has, the question goes.
+    answer = each("Remove", "Cancel", "")
+    host.set_network(:offline)
     bo.send(Server.lobby.leave(id))
-    expect becomes_true(2s, () => host.count(css(".players li")) == 2)
-    host.click(each("Remove", "Cancel"))
+    if answer != "" { host.click(answer) }
+    host.set_network(:ok)
+    wait(30s)
+    expect host.texts(css(".players .name")) == ["Ann", "Cy"] and host.count(css("dialog")) == 0
     expect friends.seated() == ["Ann", "Cy"] and refusal(bo, Server.lobby.join(id)) == ""
+  })
+}
+
+test "if a row moves up while the host is asked, the person who was named is the one removed" {
+  play(() => {
+    friends = in_lobby()
+    Friends { id, ann, bo, .. } = friends
+    joined("Di").send(Server.lobby.join(id))
+    host = ann.open_tab("/games/{id}")
+    host.click("Remove Cy")
+    bo.send(Server.lobby.leave(id))
+    expect becomes_true(2s, () => host.count(css(".players li")) == 3)
+    expect host.has_text(css("dialog"), "Remove Cy?")
+    host.click("Remove")
+    expect friends.seated() == ["Ann", "Di"]
+  })
+}
+
+test "a double click asks once, and a long name fits the question on a phone" {
+  set_time_limit(120s)
+  play(() => {
+    friends = in_lobby()
+    name = "christopher.featherstonehaugh@example.com"
+    joined_as("di", name).send(Server.lobby.join(friends.id))
+    host = friends.ann.open_tab("/games/{friends.id}")
+    host.resize(360, 700)
+    host.double_click("Remove {name}")
+    expect not host.overflows_horizontally(css("html, dialog"))
+    wait(1s)
+    host.click("Cancel")
+    expect friends.seated().size == 4 and host.count(css("dialog")) == 0
   })
 }

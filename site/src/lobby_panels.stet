@@ -237,7 +237,7 @@ view PlayerRow(game: GameView, player: PlayerView) {
       <button
         class="ghost icon small"
         aria-label="Remove {player.name}"
-        on.click={await Server.lobby.remove(game.id, player.id)}
+        on.click={if await may_remove(player) { await Server.lobby.remove(game.id, player.id) }}
       >
         <Icon name={icons.x}/>
       </button>
