@@ -1,11 +1,13 @@
 import test_tabs { css }
 import unicode
-import server/scenarios
-import ./account { joined_as }
-import ./friends { Friends, seen_by }
+import server/scenarios { anonymous }
+import ../share/joining { anyone_may_join }
+import ./account { joined_as, signed_in }
+import ./friends { Friends, refusal, seen_by }
 import ./home
 import ./lobby
 import ./main { play }
+import ./people
 
 // The three friends are in a lobby, under these names.
 fn called(ann_name: Str, bo_name: Str, cy_name: Str) -> Friends {
@@ -39,5 +41,38 @@ test "whatever people are called, a game's screens tell them apart, and from the
 
     expect ann.send(Server.lobby.invitation(id))?.players == shown
     expect cy.send(Server.home.games())[0].rivals == shown[..2]
+  })
+}
+
+// What Cy is told of the last of four moves.
+fn announcement(ann_name: Str, bo_name: Str) -> List<Text> {
+  friends = called(ann_name, bo_name, "Cy")
+  friends.pick_and_start("WARM", "BAKE", "MINT")
+  friends.climb(["BOLD", "BALD", "BALL", "WALL"])
+  friends.cy.open_tab("/games/{friends.id}").texts(css(".latest .muted, .latest .shift"))
+}
+
+test "repeated spaces and invisible characters neither tell names apart nor affect an announcement"
+    with scenarios, test_tabs {
+  (ann_name, bo_name, ann, bo) = each(
+    ("Sam Lee", "Sam  Lee", "Sam Lee #1", "Sam Lee #2"),
+    ("Sam", "Sam\u{200e}", "Sam #1", "Sam #2"),
+    ("Sam", "You\u{ad}", "Sam", "You #2"),
+    ("Sam", "\u{202e}Bo", "Sam", "Bo"),
+  )
+  play(() => {
+    expect announcement(ann_name, bo_name)
+      == ["{bo} played WALL.", "{ann} got warmer", "{bo} got colder"]
+  })
+}
+
+test "a new name with nothing visible is refused, whether they join or are invited" with scenarios {
+  name = each("\u{200e}", " \u{200b} \u{3164}", "\u{2800}")
+  play(() => {
+    refused = "Enter a name that people can see."
+    inviting = Server.people.invite(name, "di@example.com", :member)
+    expect refusal(signed_in("admin"), inviting) == refused
+    expect refusal(anonymous(), Server.account.join(name, "di@example.com", "a-password", none))
+      == if anyone_may_join { refused } else { "You need an invitation to join." }
   })
 }
