@@ -46,6 +46,7 @@ Computers:
 - The host plays too, and may call a game off, even one that they're losing.
 - Turns go in the order of joining. The host, who chose the starting word, goes last.
 - Players who share a name are shown with their place at the table, as in "Sam #2". So is a name that has a # or is "You". The head-to-head table has a row for each, with no number.
+- Case, repeated spaces and invisible characters count for nothing when names are compared. Every screen shows a name with single spaces, and without the invisible characters that could affect the words around it. A new name with nothing visible is refused. One that's already saved is shown in a game as its place alone, as in "#2", and is blank elsewhere.
 - A pick that's refused leaves the earlier one as it was. A starting word or a guess needn't be listed.
 - A word has only the letters A to Z. Case, and spaces around it, don't matter, typed or pasted. One that's too long, or has a space inside, is refused and costs nothing.
 - In a word field a letter goes at the end, and Backspace removes the last along with any spaces after it, wherever the field was pressed. If the whole word is selected, as by Ctrl+A or a double click, every tile is outlined and typing replaces it.

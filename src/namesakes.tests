@@ -37,7 +37,7 @@ test "whatever people are called, a game's screens tell them apart, and from the
     Friends { id, ann, cy, .. } = called("Sam", bo_name, cy_name)
     shown = seen_by(ann, id).players.map(player => player.name)
     expect Set.of((shown + ["You"]).map(name => unicode.name_key(name))).size == 4
-    for seat, name in ["Sam", bo_name, cy_name] { expect shown[seat].starts_with(name) }
+    for seat, name in ["Sam", bo_name, cy_name] { expect shown[seat].starts_with(name.trim()) }
 
     expect ann.send(Server.lobby.invitation(id))?.players == shown
     expect cy.send(Server.home.games())[0].rivals == shown[..2]

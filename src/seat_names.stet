@@ -1,7 +1,7 @@
 // What a game's players are called on its screens. A clue is no use unless it says whom it's about.
-import unicode
 import ./account
 import ./game { Game, Player }
+import ./legible
 import ./state { State }
 
 // Gives a name for each seat, and no two are alike.
@@ -18,11 +18,12 @@ fn name_of(db: State, player: Player) -> Text {
 }
 
 // A name gets its seat's number if it could be taken for another's, for one that has been given a
-// number, or for the page's "You".
+// number, or for the page's "You". An earlier release may have saved one with nothing visible.
 fn told_apart(names: [Text]) -> List<Text> {
-  keys = names.map(name => unicode.name_key(name))
+  keys = names.map(name => legible.key(name))
   List.filled_by(names.size, seat => {
     key = keys[seat]
+    if key.is_empty() { return "#{seat + 1}" }
     is_clear = keys.count(other => other == key) == 1 and not key.has('#') and key != "you"
     if is_clear { names[seat] } else { "{names[seat]} #{seat + 1}" }
   })

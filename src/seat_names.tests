@@ -1,5 +1,7 @@
 // These save names directly, since an earlier release took some that are now refused.
 
+import unicode
+
 const noon = Moment.epoch()
 
 // `looks` is what a reader sees of it.
@@ -65,7 +67,7 @@ test "no invisible character hides a namesake, passes for a name or reorders wha
   for code in 0..0xe1000 {
     mark = Char.of(code) else continue
     if not unicode.is_default_ignorable(mark) and not can_reorder(mark) { continue }
-    shown = shown_for(["Sam", "{mark}Sa{mark}m {mark}", "You{mark}", "{mark}"])
+    shown = shown_for(["Sam", "{mark}Sa{mark}m {mark}", "You{mark}", "{mark}\u{200e}"])
     expect every seat, name in shown { name.ends_with("#{seat + 1}") }
     expect shown[3] == "#4" and not shown.join("").chars.list().any(can_reorder)
   }

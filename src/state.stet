@@ -9,6 +9,7 @@ import server/store
 import ../share/word_list
 import ../share/words { Word }
 import ./game { Game }
+import ./legible
 import ./roles { Role }
 import ./rules
 
@@ -39,7 +40,7 @@ pub data Destination { word: Word }
 pub data GuessedWords { words: List<Word> }
 
 pub type State {
-  // By user id. Show these to others, and not email addresses.
+  // By user id. Show these to others, by `account.name_of`, and not email addresses.
   pub names: store.Table<Text, UserName> = store.Table(),
   pub games: store.Table<Text, Game, store.InMemory, GameIndexes> = store.Table(),  // by id
 
@@ -80,6 +81,12 @@ pub State is saved_state.Stored {
       "only staff can set someone else's name",
       only_own_name or tx.role >= Role.staff.rank(),
     )
+
+    visible = names.all_changes(
+      before.names,
+      (_, _, name) => name.map(it => legible.is_visible(it)) != false,
+    )
+    tx.guard_rule("a new name has something visible", visible)
 
     // Setting up
     own_lobby = adds_or_removes_only_own_lobbies(before, after, user_id)

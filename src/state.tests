@@ -152,6 +152,10 @@ test "only staff can set someone else's name" {
   expect broken_rule("bo", Role.staff.rank(), current => current.names.put("ann", "Ann")) == ""
 }
 
+test "a new name has something visible" {
+  expect broken_rule("ann", current => current.names.put("ann", "\u{200e}")).contains("visible")
+}
+
 test "only its host opens or deletes a game, and only as a lobby" {
   (anns_game, rule) = (Game("ann", "COLD", :quick, noon), "only its host opens or deletes")
   expect broken_rule("ann", current => current.games.put("new", anns_game)) == ""
