@@ -186,6 +186,18 @@ pub NewStart is backend.Change {
   fn save(self, user: User, edit db: State, edit tx: Tx) {
     claim if fails or words.parse(@start) == (old db).games.row(@game_id)?.start {
       identical(db, old db)
+    } else {
+      db.games.row(@game_id) is some(saved)
+        and words.parse(@start) is some(new_start)
+        and saved.start == new_start
+        and every seat, player in saved.players {
+          destination = referee.saved_destination(db, @game_id, player.user_id)
+          if player.is_person() {
+            destination is none
+          } else {
+            destination == draws.destinations(new_start, @rolls)[seat]
+          }
+        }
     }
 
     var game = access.as_host(db, user, @game_id).game
@@ -193,7 +205,23 @@ pub NewStart is backend.Change {
     game.change_start(word, tx.now)
     if word == earlier { return }
     remove_destinations(edit db.destinations, @game_id, game)
-    save_computers_words(edit db.destinations, @game_id, game, 0, draws.destinations(word, @rolls))
+    drawn = draws.destinations(word, @rolls)
+    save_computers_words(edit db.destinations, @game_id, game, 0, drawn)
+    prove every seat, player in game.players { game.seat_of(player.user_id) == seat }
+    prove every seat, player in game.players {
+      player.is_person() or referee.saved_destination(db, @game_id, player.user_id) == drawn[seat]
+    }
+
+    prove every player in game.players {
+      row = db.destinations.row((@game_id, player.user_id))
+      if player.is_ready { row?.owner == player.user_id } else { row is none }
+    }
+
+    prove every key: (Text, Text) {
+      (key.0 == @game_id and game.players.any(it => it.user_id == key.1))
+        or identical(db.destinations.row(key), (old db).destinations.row(key))
+    }
+
     db.games.put(@game_id, game)
   }
 }
