@@ -11,8 +11,8 @@ Create an account with the code that's printed, host a game, and send its link t
 ## What's proved
 For every mutation, including any that's added later:
 - **Seats.** Only the host starts a game, calls it off, adds a computer or removes someone. You seat no person but yourself, unless you host a rematch, and nobody changes places. A person whom the host removes never gets a seat in that lobby again, and nobody else is barred from it. A stranger can't change a game without joining its lobby. The pace never changes.
-- **The starting word.** Only the host changes it, and only in the lobby. That leaves everyone their seat and their place, and leaves nobody with a destination that shares a position with it.
-- **Destinations.** Only you choose yours, and a computer's is saved once, as it's seated. Either can only be a listed word that shares no position with the starting word. You're ready just if it's saved, and nobody else removes it while you keep your seat. A game starts with at least three players, who all have one. After that, no destination changes and nobody joins.
+- **The starting word.** Only the host changes it, and only in the lobby. That leaves everyone their seat and their place, clears every person's destination, and leaves no computer with one that shares a position with it.
+- **Destinations.** Only you choose yours, and a computer's is saved as it's seated, and again only with a new starting word. Either can only be a listed word that shares no position with the starting word. You're ready just if it's saved, and nobody else removes it while you keep your seat, except with a new starting word. A game starts with at least three players, who all have one. After that, no destination changes and nobody joins.
 - **Moves.** Every move changes exactly one letter, and no word comes twice. Only the player whose turn it is plays a word or puts one forward. Turns go round the table in order, leaving out whoever has bowed out.
 - **The clock.** Nobody is skipped while they still have time, and nobody loses a turn while their word waits for a ruling, unless they bow out. A turn's clock starts with the turn, and starts again only if its word is rejected or lapses. You can pass only when no listed word can be played, and nobody else can bow you out.
 - **Disputes.** An unlisted word is played only by the host's ruling. Only the host allows or rejects a word. They reject their own only after a rival's say, and allow it only while someone backs it, which only a rival can do. Nobody gives or removes another's opinion. A listed word isn't disputed. A rejected word is never disputed or played again in that game, even if it's added to the list.
@@ -25,6 +25,8 @@ For every mutation, including any that's added later:
 For the calls that exist today:
 - A move's announcements agree with the saved destinations, and its winners are just those whose word it is and who haven't bowed out. A guess's verdict agrees with its rival's saved destination.
 - A move or a pass counts only if it names the word that the ladder is at.
+- A new starting word gives each computer a fresh draw, which doesn't depend on its last word. A refused change, or giving the word that it already is, changes nothing.
+- The page sends a person's removal only after the host has said yes to a question that was asked for that player. That the question names them is only tested.
 - A game's screen is sent just to its players, and its invitation just until it starts.
 - Until a game is over, its screen takes nothing from a rival's saved secrets, which are their destination and the words that they've guessed. Invitations and the first screen's lists never do.
 - A guess tells you only whether it's right, and only if it's spent. A refusal or a near miss tells you nothing more about a rival's secrets.
@@ -36,7 +38,7 @@ For the calls that exist today:
 A server that refused everything would keep most of those rules. So it's also proved that:
 - A game accepts each fair destination, start, pass, lapse, skip and bowing out.
 - One rival can end a late turn without the host, within another turn's time.
-- A lobby accepts a different starting word just if nobody but its host is ready, and then remembers the last one. Giving it the same word changes nothing.
+- A lobby accepts a different starting word whoever is ready, and remembers the last one.
 - Three seconds into its turn a computer's step is never refused, and it either ends that turn or spends one of its three guesses.
 
 Where the proofs stop:
@@ -50,17 +52,25 @@ Where the proofs stop:
 - All the proofs trust Stet's store and its sign-in, and take the server's clock to be right.
 
 ## What's checked on every save
-These look inside the secrets. They aren't proved for a new mutation, but a change that broke one wouldn't be saved: each announcement, each win by arrival and each verdict on a guess agrees with the saved destinations, and each guess has one saved word, which is never rewritten.
+The first of these look inside the secrets. They aren't proved for a new mutation, but a change that broke one wouldn't be saved: each announcement, each win by arrival and each verdict on a guess agrees with the saved destinations, and each guess has one saved word, which is never rewritten. It's also checked that a new name has something visible.
 
 ## What's only tested
-Which guess or move a computer chooses, which is compared with a plain model. That its destination is drawn at random, from the words with five ways in, and the order of its names. That the same guess can't be made twice, that a game has one rematch, that a new starting word clears the host's own destination, that players with the same name are told apart, the first screen's lists and totals, accounts, and everything on the page, including the clues that it works out and its countdown. The test of where ruled-out letters are drawn needs Chromium. src/state.tests breaks each of the store's rules on purpose. Other tests play whole games against a plain model, with disputes, lapses, passes, dead ends and steps out of turn. They also play scenes twice with different secrets, and try races, stale screens, wrong clocks, lost replies, crashes and strangers.
+Which guess or move a computer chooses, which is compared with a plain model. That its destination is drawn at random, from the words with five ways in, and the order of its names. That the same guess can't be made twice, that a game has one rematch, that players whose names look the same are told apart, the first screen's lists and totals, accounts, and everything else on the page, including the clues that it works out, its countdown, and that a word field sends just what was typed. The tests of layout and of a word field's caret need Chromium. src/state.tests breaks each of the store's rules on purpose. Other tests play whole games against a plain model, with disputes, lapses, passes, dead ends and steps out of turn. They also play scenes twice with different secrets, and try races, stale screens, wrong clocks, lost replies, crashes and strangers.
 
 Whoever runs the server can read the secrets on its disk. Nothing stops friends from telling each other their words, or one person from taking two seats with two accounts.
+
+## Names that can still confuse
+Players are numbered if their names differ only in case, repeated spaces or invisible characters. That doesn't catch:
+- Different characters that look alike, such as a Latin and a Cyrillic "a", "I" and "l", or full-width letters. Nor names that differ by an accent, a full stop or a single space, as "Sam Lee" and "SamLee" do.
+- A name that reads as part of a sentence, such as "Nobody" or "Bo and Cy", or a rival called "The computer" in the head-to-head table, which numbers nobody.
+- A name in a right-to-left script, which can change places with its number or with a neighbor in the same script.
+- A character that Unicode counts as visible, but that a font draws as a blank or a box.
 
 ## Finding your way
 - src/game.stet and its parts, src/game_*.stet, are one game as all of its players know it. src/game_view.stet is the query that shows one.
 - src/state.stet has the tables and the rules for every change, which src/rules*.stet spell out. src/access.stet says who may see what, and src/referee.stet makes the two changes that need other people's secrets.
 - src/computer.stet chooses what a computer does, from a game and its own secrets. src/computer_turns.stet is the job that does it, one guess, move or pass to a change, and src/draws.stet draws its destination.
+- src/legible.stet says how a name is shown and compared, and src/seat_names.stet numbers namesakes.
 - share/ has what both sides use. share/word_list.txt is about 2,200 common words, written for this app and not checked against a dictionary. You can add to it, in capitals and in alphabetical order, as "Adding words" says.
 - site/ is the page, which starts in site/src/app.stet. It uses Stet's look, dialogs, toasts, avatars, icons, relative times and data table. It leaves out widgets/shortcuts, since its only keys are letters for a tile and not commands, and widgets/tooltips, since the chart's bars need only a plain title.
 - Anyone can join, with a code that's mailed to their address, so a server with no mail settings starts but can't take new accounts. Admins give roles, and can demote or disable each other. Staff can invite members and disable them. Neither has any power in a game.
