@@ -201,6 +201,7 @@ pub NewStart is backend.Change {
     }
 
     var game = access.as_host(db, user, @game_id).game
+    spec was = game
     (earlier, word) = (copy game.start, read_word(@start, "start"))
     game.change_start(word, tx.now)
     if word == earlier { return }
@@ -212,14 +213,16 @@ pub NewStart is backend.Change {
       player.is_person() or referee.saved_destination(db, @game_id, player.user_id) == drawn[seat]
     }
 
-    prove every player in game.players {
-      row = db.destinations.row((@game_id, player.user_id))
-      if player.is_ready { row?.owner == player.user_id } else { row is none }
-    }
-
+    // So each of its players is ready just if their destination is saved.
+    prove every player in was.players { game.players.any(it => it.user_id == player.user_id) }
     prove every key: (Text, Text) {
-      (key.0 == @game_id and game.players.any(it => it.user_id == key.1))
-        or identical(db.destinations.row(key), (old db).destinations.row(key))
+      if key.0 != @game_id or game.players.all(it => it.user_id != key.1) {
+        identical(db.destinations.row(key), (old db).destinations.row(key))
+      } else if game.players.any(it => it.user_id == key.1 and it.is_ready) {
+        db.destinations.row(key)?.owner == key.1
+      } else {
+        db.destinations.row(key) is none
+      }
     }
 
     db.games.put(@game_id, game)
