@@ -52,7 +52,7 @@ Where the proofs stop:
 - All the proofs trust Stet's store and its sign-in, and take the server's clock to be right.
 
 ## What's checked on every save
-The first of these look inside the secrets. They aren't proved for a new mutation, but a change that broke one wouldn't be saved: each announcement, each win by arrival and each verdict on a guess agrees with the saved destinations, and each guess has one saved word, which is never rewritten. It's also checked that a new name has something visible.
+These look inside the secrets. They aren't proved for a new mutation, but a change that broke one wouldn't be saved: each announcement, each win by arrival and each verdict on a guess agrees with the saved destinations, and each guess has one saved word, which is never rewritten. Nor would a new name with nothing visible be saved.
 
 ## What's only tested
 Which guess or move a computer chooses, which is compared with a plain model. That its destination is drawn at random, from the words with five ways in, and the order of its names. That the same guess can't be made twice, that a game has one rematch, that players whose names look the same are told apart, the first screen's lists and totals, accounts, and everything else on the page, including the clues that it works out, its countdown, and that a word field sends just what was typed. The tests of layout and of a word field's caret need Chromium. src/state.tests breaks each of the store's rules on purpose. Other tests play whole games against a plain model, with disputes, lapses, passes, dead ends and steps out of turn. They also play scenes twice with different secrets, and try races, stale screens, wrong clocks, lost replies, crashes and strangers.
