@@ -1,19 +1,15 @@
 // Adding computers to a lobby, and removing them.
 import tasks
-import server/scenarios { TestClient }
+import server/scenarios
 import ./account { joined, signed_in }
 import ./draws
-import ./friends { Friends, playing, refusal, seen_by }
+import ./friends { Friends, names_seen_by, playing, refusal, seen_by }
 import ./lobby
 import ./main { play }
 import ./people
 import ./turns
 
 with scenarios
-
-fn names(player: TestClient, game_id: Str) -> List<Text> {
-  seen_by(player, game_id).players.map(it => it.name)
-}
 
 test "the host alone adds and removes computers, until the seats are full" {
   play(() => {
@@ -31,12 +27,13 @@ test "the host alone adds and removes computers, until the seats are full" {
     expect refusal(cy, adding) == "You aren't in that game."
     ann.send(Server.lobby.remove(id, ember.id))
     ann.send(adding)
-    expect names(ann, id) == ["Ann", "Flint", "Bo", "Ember"]
+    expect names_seen_by(ann, id) == ["Ann", "Flint", "Bo", "Ember"]
 
     // A screen that still shows the first Ember can't remove the second.
     ann.send(Server.lobby.remove(id, ember.id))
     for _ in 0..4 { ann.send(adding) }
-    expect names(ann, id) == ["Ann", "Flint", "Bo", "Ember", "Spark", "Cinder", "Blaze", "Ash"]
+    expect names_seen_by(ann, id)
+      == ["Ann", "Flint", "Bo", "Ember", "Spark", "Cinder", "Blaze", "Ash"]
     expect refusal(ann, adding) == "All 8 seats are taken."
     expect refusal(cy, Server.lobby.join(id)) == "All 8 seats are taken."
 
@@ -50,7 +47,8 @@ test "seven computers have the seven names, and each draws a fair word of its ow
     ann = joined("Ann")
     id = ann.send(Server.lobby.create("COLD", :quick))
     for _ in 0..7 { ann.send(Server.lobby.add_computer(id)) }
-    expect names(ann, id)[1..] == ["Ember", "Flint", "Spark", "Cinder", "Blaze", "Ash", "Coal"]
+    expect names_seen_by(ann, id)[1..]
+      == ["Ember", "Flint", "Spark", "Cinder", "Blaze", "Ash", "Coal"]
     ann.send(Server.lobby.pick(id, "WARM"))
     ann.send(Server.lobby.start(id))
     ann.send(Server.turns.call_off(id))
@@ -81,7 +79,7 @@ test "if computers and a person race for the last seat, one gets it" {
     })
 
     expect replies.count(reply => reply.contains("seats are taken")) == 2
-    expect names(ann, id).size == 8
+    expect names_seen_by(ann, id).size == 8
   })
 }
 

@@ -3,7 +3,7 @@ import calls { ExportCall }
 import server/scenarios { TestClient }
 import ../share/ladder
 import ../share/setup { Pace }
-import ./account { joined }
+import ./account { joined_as }
 import ./game_view { GameView }
 import ./lobby
 import ./turns
@@ -12,8 +12,14 @@ import ./turns
 pub data Friends { id: Text, ann: TestClient, bo: TestClient, cy: TestClient }
 
 // Everyone has joined, and nobody has picked a destination.
-pub fn in_lobby(start: Str = "COLD", pace: Pace = :quick) -> Friends {
-  (ann, bo, cy) = (joined("Ann"), joined("Bo"), joined("Cy"))
+pub fn in_lobby(
+  start: Str = "COLD",
+  pace: Pace = :quick,
+  called: [Str] = ["Ann", "Bo", "Cy"],
+) -> Friends {
+  ann = joined_as("Ann", called[0])
+  bo = joined_as("Bo", called[1])
+  cy = joined_as("Cy", called[2])
   id = ann.send(Server.lobby.create(start, pace))
   bo.send(Server.lobby.join(id))
   cy.send(Server.lobby.join(id))
@@ -48,6 +54,11 @@ pub fn Friends.pick_and_start(self, ann: Str, bo: Str, cy: Str) {
 
 pub fn seen_by(player: TestClient, game_id: Str) -> GameView {
   player.send(Server.game_view.get(game_id)) else panic("they aren't in that game")
+}
+
+// The names that this player is shown, in the order of the seats.
+pub fn names_seen_by(player: TestClient, game_id: Str) -> List<Text> {
+  seen_by(player, game_id).players.map(it => it.name)
 }
 
 // Sends a call, and returns what its sender is told is wrong, or "" if it worked.

@@ -3,7 +3,7 @@ import test_tabs { open_tab }
 import server/scenarios { anonymous, checkpoint }
 import ../share/joining { anyone_may_join }
 import ./account { mailed_code, sign_in_by_form }
-import ./friends { Friends, in_lobby, refusal, seen_by }
+import ./friends { Friends, in_lobby, names_seen_by, refusal }
 import ./main { play }
 import ./people { invited }
 
@@ -31,6 +31,6 @@ test "someone whom staff invite chooses a password, signs in and takes a seat" {
     tab.visit("/games/{id}")
     sign_in_by_form(tab, "Di", "her-own-password")
     tab.click("Take a seat")
-    expect seen_by(ann, id).players.map(player => player.name) == ["Ann", "Bo", "Cy", "Di"]
+    expect names_seen_by(ann, id) == ["Ann", "Bo", "Cy", "Di"]
   })
 }

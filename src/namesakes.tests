@@ -2,24 +2,16 @@ import test_tabs { css }
 import unicode
 import server/scenarios { anonymous }
 import ../share/joining { anyone_may_join }
-import ./account { joined_as, signed_in }
-import ./friends { Friends, refusal, seen_by }
+import ./account { signed_in }
+import ./friends { Friends, in_lobby, names_seen_by, refusal }
 import ./home
 import ./lobby
 import ./main { play }
 import ./people
 
-// The three friends are in a lobby, under these names.
-fn called(ann_name: Str, bo_name: Str, cy_name: Str) -> Friends {
-  (ann, bo, cy) = (joined_as("ann", ann_name), joined_as("bo", bo_name), joined_as("cy", cy_name))
-  id = ann.send(Server.lobby.create("COLD", :quick))
-  for guest in [copy bo, copy cy] { guest.send(Server.lobby.join(id)) }
-  Friends { id, ann, bo, cy }
-}
-
 test "an announcement says which of two namesakes got warmer" with scenarios, test_tabs {
   play(() => {
-    friends = called("Sam", "Sam", "Cy")
+    friends = in_lobby(called: ["Sam", "Sam", "Cy"])
     friends.pick_and_start("WARM", "BAKE", "MINT")
     friends.climb(["BOLD", "BALD", "BALL", "WALL"])
     tab = friends.cy.open_tab("/games/{friends.id}")
@@ -34,8 +26,8 @@ test "whatever people are called, a game's screens tell them apart, and from the
   set_time_limit(120s)
   (bo_name, cy_name) = (each("Sam", " sam", "You", "Bo"), each("SAM", "Sam #1", "Sam #2", "Bo"))
   play(() => {
-    Friends { id, ann, cy, .. } = called("Sam", bo_name, cy_name)
-    shown = seen_by(ann, id).players.map(player => player.name)
+    Friends { id, ann, cy, .. } = in_lobby(called: ["Sam", bo_name, cy_name])
+    shown = names_seen_by(ann, id)
     expect Set.of((shown + ["You"]).map(name => unicode.name_key(name))).size == 4
     for seat, name in ["Sam", bo_name, cy_name] { expect shown[seat].starts_with(name.trim()) }
 
@@ -46,7 +38,7 @@ test "whatever people are called, a game's screens tell them apart, and from the
 
 // What Cy is told of the last of four moves.
 fn announcement(ann_name: Str, bo_name: Str) -> List<Text> {
-  friends = called(ann_name, bo_name, "Cy")
+  friends = in_lobby(called: [ann_name, bo_name, "Cy"])
   friends.pick_and_start("WARM", "BAKE", "MINT")
   friends.climb(["BOLD", "BALD", "BALL", "WALL"])
   friends.cy.open_tab("/games/{friends.id}").texts(css(".latest .muted, .latest .shift"))

@@ -4,7 +4,7 @@ import server/scenarios { TestClient, becomes_true }
 import ../share/words { Word }
 import ./account { joined }
 import ./draws
-import ./friends { Friends, in_lobby, playing, refusal, seen_by }
+import ./friends { Friends, in_lobby, names_seen_by, playing, refusal, seen_by }
 import ./lobby
 import ./main { play }
 import ./turns
@@ -18,9 +18,10 @@ test "only a player can open a rematch, and only once the game is over" {
     expect refusal(cy, opening) == "Finish this game before a rematch."
     ann.send(Server.turns.call_off(id))
     expect refusal(joined("Di"), opening) == "You aren't in that game."
-    rematch = seen_by(ann, cy.send(opening))
-    expect rematch.players.map(player => player.name) == ["Cy", "Ann", "Bo"]
-    expect rematch.players.all(player => not player.is_ready and player.destination is none)
+    next_id = cy.send(opening)
+    expect names_seen_by(ann, next_id) == ["Cy", "Ann", "Bo"]
+    expect seen_by(ann, next_id).players
+      .all(player => not player.is_ready and player.destination is none)
   })
 }
 
@@ -84,7 +85,7 @@ test "a rematch seats the same computers, ready, with fresh words for its own st
     start = each("COLD", "BAKE")
     next_id = bo.send(Server.lobby.rematch(id, start, :quick))
     players = seen_by(bo, next_id).players
-    expect players.map(it => it.name) == ["Bo", "Ann", "Cy", "Flint", "Spark", "Cinder", "Blaze"]
+    expect names_seen_by(bo, next_id) == ["Bo", "Ann", "Cy", "Flint", "Spark", "Cinder", "Blaze"]
     expect players.all(it => it.is_computer == (it.seat >= 3) and it.is_ready == it.is_computer)
     expect players.all(it => it.destination is none)
 

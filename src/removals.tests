@@ -2,43 +2,39 @@
 import test_tabs { css }
 import server/scenarios { becomes_true, wait }
 import ./account { joined, joined_as }
-import ./friends { Friends, in_lobby, refusal, seen_by }
+import ./friends { Friends, in_lobby, names_seen_by, refusal }
 import ./lobby
 import ./main { play }
 
 with scenarios, test_tabs
 
-fn Friends.seated(self) -> List<Text> { seen_by(@ann, @id).players.map(player => player.name) }
-
 test "the host is asked before a person is removed, and not before a computer is" {
   play(() => {
-    friends = in_lobby()
-    Friends { id, ann, cy, .. } = friends
+    Friends { id, ann, cy, .. } = in_lobby()
     host = ann.open_tab("/games/{id}")
     host.click("Remove Cy")
-    expect friends.seated() == ["Ann", "Bo", "Cy"]
+    expect names_seen_by(ann, id) == ["Ann", "Bo", "Cy"]
     expect host.has_text(css("dialog"), "Remove Cy?")
     expect host.has_text(css("dialog"), "They won't be able to rejoin this lobby.")
     host.click("Cancel")
-    expect friends.seated() == ["Ann", "Bo", "Cy"] and host.count(css("dialog")) == 0
+    expect names_seen_by(ann, id) == ["Ann", "Bo", "Cy"] and host.count(css("dialog")) == 0
 
     wait(1s)
     host.click("Remove Cy")
     host.click("Remove")
-    expect friends.seated() == ["Ann", "Bo"]
+    expect names_seen_by(ann, id) == ["Ann", "Bo"]
     expect refusal(cy, Server.lobby.join(id)).starts_with("The host removed you")
 
     wait(1s)
     host.click("Add a computer")
     host.click("Remove Ember")
-    expect friends.seated() == ["Ann", "Bo"] and host.count(css("dialog")) == 0
+    expect names_seen_by(ann, id) == ["Ann", "Bo"] and host.count(css("dialog")) == 0
   })
 }
 
 test "if someone leaves while the host is asked about them, no answer removes or bars anyone" {
   play(() => {
-    friends = in_lobby()
-    Friends { id, ann, bo, .. } = friends
+    Friends { id, ann, bo, .. } = in_lobby()
     host = ann.open_tab("/games/{id}")
     host.click("Remove Bo")
     expect host.has_text(css("dialog"), "Remove Bo?")
@@ -51,14 +47,13 @@ test "if someone leaves while the host is asked about them, no answer removes or
     host.set_network(:ok)
     wait(30s)
     expect host.texts(css(".players .name")) == ["Ann", "Cy"] and host.count(css("dialog")) == 0
-    expect friends.seated() == ["Ann", "Cy"] and refusal(bo, Server.lobby.join(id)) == ""
+    expect names_seen_by(ann, id) == ["Ann", "Cy"] and refusal(bo, Server.lobby.join(id)) == ""
   })
 }
 
 test "if a row moves up while the host is asked, the person who was named is the one removed" {
   play(() => {
-    friends = in_lobby()
-    Friends { id, ann, bo, .. } = friends
+    Friends { id, ann, bo, .. } = in_lobby()
     joined("Di").send(Server.lobby.join(id))
     host = ann.open_tab("/games/{id}")
     host.click("Remove Cy")
@@ -66,22 +61,22 @@ test "if a row moves up while the host is asked, the person who was named is the
     expect becomes_true(2s, () => host.count(css(".players li")) == 3)
     expect host.has_text(css("dialog"), "Remove Cy?")
     host.click("Remove")
-    expect friends.seated() == ["Ann", "Di"]
+    expect names_seen_by(ann, id) == ["Ann", "Di"]
   })
 }
 
 test "a double click asks once, and a long name fits the question on a phone" {
   set_time_limit(120s)
   play(() => {
-    friends = in_lobby()
+    Friends { id, ann, .. } = in_lobby()
     name = "christopher.featherstonehaugh@example.com"
-    joined_as("di", name).send(Server.lobby.join(friends.id))
-    host = friends.ann.open_tab("/games/{friends.id}")
+    joined_as("di", name).send(Server.lobby.join(id))
+    host = ann.open_tab("/games/{id}")
     host.resize(360, 700)
     host.double_click("Remove {name}")
     expect not host.overflows_horizontally(css("html, dialog"))
     wait(1s)
     host.click("Cancel")
-    expect friends.seated().size == 4 and host.count(css("dialog")) == 0
+    expect names_seen_by(ann, id).size == 4 and host.count(css("dialog")) == 0
   })
 }
