@@ -98,6 +98,22 @@ test "a lone host is told why her unlisted word can't be played, and that bowing
   })
 }
 
+test "a lone host whose time is up is still told that there's nobody to back her word" {
+  play(() => {
+    solo = against_computers()
+    solo.wait_for_computers()
+    expect solo.ladder() == "BOLD BOND"
+    wait(3m)
+    tab = solo.ann.open_tab("/games/{solo.id}")
+    expect tab.is_visible("Your time is up, but you can play until someone skips you.")
+    expect not tab.screen().contains("You can put no more words to the host this turn")
+    tab.click("Z")
+    reason = "ZOND isn't in our list, and there's no other person here to back it."
+    expect tab.is_disabled("Play ZOND") and tab.is_visible(reason)
+    expect refusal(solo.ann, Server.turns.move(solo.id, "BOND", "ZOND")) == reason
+  })
+}
+
 test "at a dead end, a lone host isn't told to try a word on herself" {
   play(() => {
     solo = against_computers(start: "ENVY")

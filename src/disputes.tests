@@ -2,6 +2,7 @@ import tasks
 import test_tabs { css }
 import server/scenarios { becomes_true, wait }
 import ./friends { Friends, playing, refusal, seen_by }
+import ./guesses
 import ./main { play }
 import ./turns
 
@@ -96,6 +97,18 @@ test "the host can't sit on a word until its turn is late, and then skip it" {
     expect refusal(ann, Server.turns.skip(id, 1)) == "WARK is waiting for a ruling."
     ann.send(Server.disputes.reject(id, "WARK"))
     expect friends.whose_turn() == 1
+  })
+}
+
+test "a word waits through a guess, and can't be allowed once a guess has won" {
+  play(() => {
+    Friends { id, ann, cy, .. } = over_wold()
+    expect cy.send(Server.guesses.make(id, 1, "BAKE"))
+    expect seen_by(ann, id).phase is :playing(turn) and turn.dispute?.word == "WOLD"
+    expect cy.send(Server.guesses.make(id, 0, "WARM"))
+    expect refusal(ann, Server.disputes.allow(id, "WOLD")) == "This game is over."
+    game = seen_by(ann, id)
+    expect game.phase == :over(:named(2)) and game.start == "COLD" and game.rungs.is_empty()
   })
 }
 

@@ -21,6 +21,16 @@ test "an announcement says which of two namesakes got warmer" with scenarios, te
   })
 }
 
+test "namesakes are numbered by the seats as they are now" with scenarios {
+  play(() => {
+    Friends { id, bo: second_sam, cy, .. } = in_lobby(called: ["Sam", "Sam", "Cy"])
+    second_sam.send(Server.lobby.leave(id))
+    expect names_seen_by(cy, id) == ["Sam", "Cy"]
+    second_sam.send(Server.lobby.join(id))
+    expect names_seen_by(cy, id) == ["Sam #1", "Cy", "Sam #3"]
+  })
+}
+
 test "whatever people are called, a game's screens tell them apart, and from the user"
     with scenarios {
   set_time_limit(120s)

@@ -317,3 +317,24 @@ test "an open page drops its destination, and asks for one to suit the new word"
     expect guest.texts(css(".own-word .tiles")) == ["M I N T"] and not guest.is_visible(request)
   })
 }
+
+test "changing the word back restores no pick, and someone who joins later is asked for one too"
+    with test_tabs {
+  play(() => {
+    Friends { id, ann, bo, .. } = in_lobby()
+    bo.send(Server.lobby.pick(id, "MINT"))
+    for word in ["BOLD", "COLD"] { ann.send(Server.lobby.change_start(id, word)) }
+    expect seen_by(bo, id).players[1].destination is none
+    list = bo.open_tab("/")
+    expect list.texts(css(".home .stack > h2")) == ["Waiting for you"]
+    expect list.texts(css(".games strong")) == ["Pick your destination"]
+
+    di = joined("Di")
+    di.send(Server.lobby.join(id))
+    for player in [di, bo] {
+      tab = player.open_tab("/games/{id}")
+      expect tab.is_visible("Ann changed it from BOLD.")
+      expect tab.is_visible("The starting word has changed, so pick a destination for COLD.")
+    }
+  })
+}

@@ -73,6 +73,36 @@ test "a finished game shows its winners and everyone's warmth, and leads to the 
   })
 }
 
+test "once a rematch's lobby is deleted, another can be hosted" with test_tabs {
+  play(() => {
+    Friends { id, ann, bo, cy } = playing()
+    ann.send(Server.turns.call_off(id))
+    bo.send(Server.lobby.cancel(bo.send(Server.lobby.rematch(id, "SAND", :quick))))
+    tab = cy.open_tab("/games/{id}")
+    tab.click("Host a rematch")
+    tab.type("Starting word", "PORT")
+    tab.click("Open the lobby")
+    expect tab.texts(css(".tiles"))[0] == "P O R T"
+    expect tab.texts(css(".players .name")) == ["Cy", "Ann", "Bo"]
+  })
+}
+
+test "someone who left a rematch comes back to its last seat, and picks again" with test_tabs {
+  play(() => {
+    Friends { id, ann, bo, .. } = playing()
+    ann.send(Server.turns.call_off(id))
+    next_id = bo.send(Server.lobby.rematch(id, "SAND", :quick))
+    ann.send(Server.lobby.pick(next_id, "MILK"))
+    ann.send(Server.lobby.leave(next_id))
+    tab = ann.open_tab("/games/{id}")
+    tab.click("Go to the rematch")
+    tab.click("Take a seat")
+    expect tab.texts(css(".players .name")) == ["Bo", "Cy", "Ann"]
+    expect tab.texts(css(".players .badge")) == ["Choosing", "Choosing", "Choosing"]
+    expect tab.is_visible("Your secret destination")
+  })
+}
+
 test "a rematch seats the same computers, ready, with fresh words for its own start" {
   play(() => {
     friends = in_lobby()

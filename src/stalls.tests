@@ -204,3 +204,18 @@ test "one player bows out, and the host calls the game off" with test_tabs {
     expect becomes_true(2s, () => tab.is_visible("Ann called the game off."))
   })
 }
+
+test "a host who has bowed out still rules, and reaching her word wins nothing" with test_tabs {
+  play(() => {
+    friends = playing()
+    Friends { id, ann, .. } = friends
+    ann.send(Server.turns.bow_out(id))
+    friends.climb(["WOLD"])
+    ann.send(Server.disputes.allow(id, "WOLD"))
+    friends.climb(["WORD", "WORM", "WARM"])
+    tab = ann.open_tab("/games/{id}")
+    expect tab.texts(css(".latest .shift")) == ["You and Bo got warmer"]
+    expect tab.texts(css(".own .thermometer")) == ["Arrived"]
+    expect tab.is_visible("Bo's turn") and friends.whose_turn() == 1
+  })
+}
