@@ -1,6 +1,6 @@
-// What `State.rules` asks of each change to a game. `was` and `now` are the game before and after
-// it, and `user_id` is who made it. These work out their answers afresh, so don't merge one with
-// the change that it judges.
+// What `State.rules` asks of each change to a game. `was` and `became` are the game before and
+// after it, `user_id` is who made it, and `now` is when. These work out their answers afresh, so
+// don't merge one with the change that it judges.
 part rules_computers
 part rules_disputes
 part rules_endings
@@ -14,86 +14,86 @@ import ./game {
 
 fn player_ids(game: Game) -> List<Text> { game.players.map(player => player.user_id) }
 
-pub fn is_made_by_a_player(was: Game, now: Game, user_id: Str) -> Bool {
-  was.seat_of(user_id) is not none or player_ids(now) == player_ids(was) + [user_id]
+pub fn is_made_by_a_player(was: Game, became: Game, user_id: Str) -> Bool {
+  was.seat_of(user_id) is not none or player_ids(became) == player_ids(was) + [user_id]
 }
 
 // You seat only yourself or a computer, and at the end, so the turns go in the order of joining.
-pub fn seats_in_order_of_joining(was: Game, now: Game, user_id: Str) -> Bool {
-  (earlier, ids) = (player_ids(was), player_ids(now))
+pub fn seats_in_order_of_joining(was: Game, became: Game, user_id: Str) -> Bool {
+  (earlier, ids) = (player_ids(was), player_ids(became))
   ids == earlier
     or ids == earlier + [user_id]
-    or (now.players.last() is some(last)
+    or (became.players.last() is some(last)
       and not last.is_person()
       and ids == earlier + [last.user_id])
     or any gone in 0..earlier.size { ids == earlier[..gone] + earlier[gone + 1..] }
 }
 
-pub fn keeps_its_setup(was: Game, now: Game) -> Bool {
-  now.pace == was.pace and now.host_id() == was.host_id() and now.rematch_of == was.rematch_of
+pub fn keeps_its_setup(was: Game, became: Game) -> Bool {
+  became.pace == was.pace and became.host_id() == was.host_id() and became.rematch_of == was.rematch_of
 }
 
-pub fn lets_only_the_host_change_the_start(was: Game, now: Game, user_id: Str) -> Bool {
-  now.start == was.start
-    or (user_id == was.host_id() and was.phase is :lobby and now.phase is :lobby)
+pub fn lets_only_the_host_change_the_start(was: Game, became: Game, user_id: Str) -> Bool {
+  became.start == was.start
+    or (user_id == was.host_id() and was.phase is :lobby and became.phase is :lobby)
 }
 
-pub fn keeps_its_seats_for_a_new_start(was: Game, now: Game) -> Bool {
-  now.start == was.start or player_ids(now) == player_ids(was)
+pub fn keeps_its_seats_for_a_new_start(was: Game, became: Game) -> Bool {
+  became.start == was.start or player_ids(became) == player_ids(was)
 }
 
 // Clearing only those that clash with it would tell the host their letters.
-pub fn clears_all_for_a_new_start(was: Game, now: Game) -> Bool {
-  now.start == was.start or now.players.all(player => not (player.is_person() and player.is_ready))
+pub fn clears_all_for_a_new_start(was: Game, became: Game) -> Bool {
+  became.start == was.start or became.players.all(player => not (player.is_person() and player.is_ready))
 }
 
-pub fn stays_closed(was: Game, now: Game) -> Bool {
-  was.phase is :lobby or (now.phase is not :lobby and player_ids(now) == player_ids(was))
+pub fn stays_closed(was: Game, became: Game) -> Bool {
+  was.phase is :lobby or (became.phase is not :lobby and player_ids(became) == player_ids(was))
 }
 
-pub fn is_run_by_its_host(was: Game, now: Game, user_id: Str) -> Bool {
-  is_started = was.phase is :lobby and now.phase is not :lobby
-  removes_another = player_ids(was).any(id => id != user_id and now.seat_of(id) is none)
-  is_called_off = was.phase is :playing(_) and now.phase is :over(:called_off)
+pub fn is_run_by_its_host(was: Game, became: Game, user_id: Str) -> Bool {
+  is_started = was.phase is :lobby and became.phase is not :lobby
+  removes_another = player_ids(was).any(id => id != user_id and became.seat_of(id) is none)
+  is_called_off = was.phase is :playing(_) and became.phase is :over(:called_off)
   user_id == was.host_id() or not (is_started or removes_another or is_called_off)
 }
 
 // Just the people who lose their seat at another's hand are barred, and for good.
-pub fn bars_whoever_is_removed(was: Game, now: Game, user_id: Str) -> Bool {
+pub fn bars_whoever_is_removed(was: Game, became: Game, user_id: Str) -> Bool {
   removed = player_ids(was)
-    .filter(id => id != user_id and now.seat_of(id) is none and not is_computer(was, id))
-  removed.all(id => now.barred.has(id))
-    and was.barred.all(id => now.barred.has(id))
-    and now.barred.all(id => was.barred.has(id) or removed.has(id))
+    .filter(id => id != user_id and became.seat_of(id) is none and not is_computer(was, id))
+  removed.all(id => became.barred.has(id))
+    and was.barred.all(id => became.barred.has(id))
+    and became.barred.all(id => was.barred.has(id) or removed.has(id))
 }
 
-pub fn seats_nobody_who_is_barred(was: Game, now: Game) -> Bool {
-  player_ids(now).all(id => was.seat_of(id) is not none or not was.barred.has(id))
+pub fn seats_nobody_who_is_barred(was: Game, became: Game) -> Bool {
+  player_ids(became).all(id => was.seat_of(id) is not none or not was.barred.has(id))
 }
 
-pub fn keeps_its_past(was: Game, now: Game) -> Bool {
-  if was.phase is :over(_) { return now == was }
-  was.rungs.size <= now.rungs.size
-    and now.rungs[..was.rungs.size] == was.rungs
-    and was.remarks.size <= now.remarks.size
-    and now.remarks[..was.remarks.size] == was.remarks
+pub fn keeps_its_past(was: Game, became: Game) -> Bool {
+  if was.phase is :over(_) { return became == was }
+  was.rungs.size <= became.rungs.size
+    and became.rungs[..was.rungs.size] == was.rungs
+    and was.remarks.size <= became.remarks.size
+    and became.remarks[..was.remarks.size] == was.remarks
     and every seat, player in was.players {
-      not player.has_bowed_out or now.players.get(seat)?.has_bowed_out == true
+      not player.has_bowed_out or became.players.get(seat)?.has_bowed_out == true
     }
 }
 
 // Each new remark is true, and no turn is lost without one.
-pub fn records_what_happened(was: Game, now: Game, user_id: Str) -> Bool {
-  remarks = new_remarks(was, now)
-  if remarks.is_empty() { return lost_turn(was, now) is none }
-  remarks.all(remark => is_true(remark, was, now, user_id))
+pub fn records_what_happened(was: Game, became: Game, user_id: Str) -> Bool {
+  remarks = new_remarks(was, became)
+  if remarks.is_empty() { return lost_turn(was, became) is none }
+  remarks.all(remark => is_true(remark, was, became, user_id))
 }
 
-fn is_true(remark: Remark, was: Game, now: Game, user_id: Str) -> Bool {
+fn is_true(remark: Remark, was: Game, became: Game, user_id: Str) -> Bool {
   earlier = was.players.get(remark.seat) else return false
-  player = now.players.get(remark.seat) else return false
+  player = became.players.get(remark.seat) else return false
   is_own = was.seat_of(user_id) == remark.seat
-  has_lost_turn = lost_turn(was, now)?.seat == remark.seat
+  has_lost_turn = lost_turn(was, became)?.seat == remark.seat
   remark.after_rungs == was.rungs.size and match remark.event {
     :guessed(guess) => is_own and player.guesses == earlier.guesses + [guess]
     :allowed(_) | :rejected(_) => is_own  // A ruling has a rule of its own.
@@ -104,14 +104,14 @@ fn is_true(remark: Remark, was: Game, now: Game, user_id: Str) -> Bool {
   }
 }
 
-fn new_rungs(was: Game, now: Game) -> [Rung] { now.rungs[min(was.rungs.size, now.rungs.size)..] }
+fn new_rungs(was: Game, became: Game) -> [Rung] { became.rungs[min(was.rungs.size, became.rungs.size)..] }
 
-fn new_remarks(was: Game, now: Game) -> [Remark] {
-  now.remarks[min(was.remarks.size, now.remarks.size)..]
+fn new_remarks(was: Game, became: Game) -> [Remark] {
+  became.remarks[min(was.remarks.size, became.remarks.size)..]
 }
 
-pub fn is_played_in_turn(was: Game, now: Game, user_id: Str) -> Bool {
-  added = new_rungs(was, now)
+pub fn is_played_in_turn(was: Game, became: Game, user_id: Str) -> Bool {
+  added = new_rungs(was, became)
   rung = added.first() else return true
   :playing(turn) = was.phase else return false
   may_play = if turn.dispute is some(dispute) {
@@ -125,48 +125,48 @@ pub fn is_played_in_turn(was: Game, now: Game, user_id: Str) -> Bool {
 
 // A move ends a turn. The next goes to the next seat round the table, apart from those who have
 // bowed out, and the host's first comes last.
-pub fn takes_turns_in_order(was: Game, now: Game) -> Bool {
-  :playing(next) = now.phase else return true
+pub fn takes_turns_in_order(was: Game, became: Game) -> Bool {
+  :playing(next) = became.phase else return true
   :playing(turn) = was.phase else return next.seat == 1
-  if next.seat == turn.seat { return new_rungs(was, now).is_empty() }
-  follows(now.players, turn.seat, next.seat)
+  if next.seat == turn.seat { return new_rungs(was, became).is_empty() }
+  follows(became.players, turn.seat, next.seat)
 }
 
 // The turn that this change ended with no word played, by a pass, a skip or bowing out.
-fn lost_turn(was: Game, now: Game) -> Turn? {
+fn lost_turn(was: Game, became: Game) -> Turn? {
   :playing(turn) = was.phase else return none
-  is_ended = match now.phase {
+  is_ended = match became.phase {
     :playing(next) => next.seat != turn.seat
-    else => now.phase is :over(:dead_end)
+    else => became.phase is :over(:dead_end)
   }
 
-  if is_ended and new_rungs(was, now).is_empty() { turn } else { none }
+  if is_ended and new_rungs(was, became).is_empty() { turn } else { none }
 }
 
-pub fn takes_no_turn_early(was: Game, now: Game, user_id: Str, time: Moment) -> Bool {
-  turn = lost_turn(was, now) else return true
-  was.seat_of(user_id) == turn.seat or has_run_out(was, turn, time)
+pub fn takes_no_turn_early(was: Game, became: Game, user_id: Str, now: Moment) -> Bool {
+  turn = lost_turn(was, became) else return true
+  was.seat_of(user_id) == turn.seat or has_run_out(was, turn, now)
 }
 
-fn has_run_out(game: Game, turn: Turn, time: Moment) -> Bool {
+fn has_run_out(game: Game, turn: Turn, now: Moment) -> Bool {
   allowed = match game.pace {
     :quick => 2m
     :relaxed => 24h
   }
 
-  time - turn.began >= allowed
+  now - turn.began >= allowed
 }
 
 // A turn's clock starts with the turn, and starts again only when its word is rejected or lapses.
-pub fn keeps_the_clock(was: Game, now: Game, time: Moment) -> Bool {
-  :playing(next) = now.phase else return true
-  :playing(turn) = was.phase else return next.began == time
-  is_restarted = new_remarks(was, now).any(remark => remark.event is :rejected(_) | :lapsed(_))
-  next.began == if next.seat != turn.seat or is_restarted { time } else { turn.began }
+pub fn keeps_the_clock(was: Game, became: Game, now: Moment) -> Bool {
+  :playing(next) = became.phase else return true
+  :playing(turn) = was.phase else return next.began == now
+  is_restarted = new_remarks(was, became).any(remark => remark.event is :rejected(_) | :lapsed(_))
+  next.began == if next.seat != turn.seat or is_restarted { now } else { turn.began }
 }
 
-pub fn bows_out_nobody_else(was: Game, now: Game, user_id: Str) -> Bool {
-  now.players.all(player => {
+pub fn bows_out_nobody_else(was: Game, became: Game, user_id: Str) -> Bool {
+  became.players.all(player => {
     not player.has_bowed_out
       or player.user_id == user_id
       or was.players.any(earlier => earlier.user_id == player.user_id and earlier.has_bowed_out)
@@ -174,8 +174,8 @@ pub fn bows_out_nobody_else(was: Game, now: Game, user_id: Str) -> Bool {
 }
 
 // `destinations` has one for each seat, once the game has started.
-pub fn announces_the_truth(was: Game, now: Game, destinations: [Word]) -> Bool {
-  new_rungs(was, now).all(rung => {
+pub fn announces_the_truth(was: Game, became: Game, destinations: [Word]) -> Bool {
+  new_rungs(was, became).all(rung => {
     rung.shifts
       == destinations.map(destination => true_shift(was.current_word(), rung.word, destination))
   })
@@ -192,24 +192,24 @@ fn true_shift(from: Word, to: Word, destination: Word) -> ladder.Shift {
   :same
 }
 
-pub fn has_the_right_winners(now: Game, destinations: [Word]) -> Bool {
-  if now.phase is :lobby { return true }
+pub fn has_the_right_winners(became: Game, destinations: [Word]) -> Bool {
+  if became.phase is :lobby { return true }
   var arrived = List<Seat>()
   for seat, destination in destinations {
-    if destination == now.current_word() and not now.players[seat].has_bowed_out {
+    if destination == became.current_word() and not became.players[seat].has_bowed_out {
       arrived.push(seat)
     }
   }
 
-  match now.phase {
+  match became.phase {
     :over(:reached(winners)) => winners == arrived and not arrived.is_empty()
     else => arrived.is_empty()
   }
 }
 
-pub fn spends_only_own_guesses(was: Game, now: Game, user_id: Str) -> Bool {
-  if was.phase is :lobby { return now.players.all(player => player.guesses.is_empty()) }
-  for seat, player in now.players {
+pub fn spends_only_own_guesses(was: Game, became: Game, user_id: Str) -> Bool {
+  if was.phase is :lobby { return became.players.all(player => player.guesses.is_empty()) }
+  for seat, player in became.players {
     earlier = was.players.get(seat)?.guesses else return false
     is_kept = earlier.size <= player.guesses.size and player.guesses[..earlier.size] == earlier
     if not is_kept or (player.user_id != user_id and player.guesses.size > earlier.size) {
@@ -220,16 +220,16 @@ pub fn spends_only_own_guesses(was: Game, now: Game, user_id: Str) -> Bool {
   true
 }
 
-pub fn takes_no_guess_after_bowing_out(was: Game, now: Game) -> Bool {
+pub fn takes_no_guess_after_bowing_out(was: Game, became: Game) -> Bool {
   every seat, player in was.players {
-    not player.has_bowed_out or now.players.get(seat)?.guesses == player.guesses
+    not player.has_bowed_out or became.players.get(seat)?.guesses == player.guesses
   }
 }
 
 // `tried` is the words that this user has guessed.
-pub fn judges_guesses_truly(now: Game, user_id: Str, tried: [Word], destinations: [Word]) -> Bool {
-  seat = now.seat_of(user_id) else return true
-  for index, guess in now.players[seat].guesses {
+pub fn judges_guesses_truly(became: Game, user_id: Str, tried: [Word], destinations: [Word]) -> Bool {
+  seat = became.seat_of(user_id) else return true
+  for index, guess in became.players[seat].guesses {
     (some(word), some(destination)) =
       (tried.get(index), destinations.get(guess.rival)) else return false
     if guess.is_right != (word == destination) { return false }

@@ -74,7 +74,7 @@ pub State is saved_state.Stored {
   fn rules(before: State, after: State, edit tx: saved_state.Tx) {
     State { names, games: _, destinations: _, guessed_words } = after
     user_id = copy tx.user_id
-    time: Moment = tx.now
+    now: Moment = tx.now
 
     only_own_name = names.all_changes(before.names, (member_id, _, _) => member_id == tx.user_id)
     tx.guard_rule(
@@ -99,11 +99,12 @@ pub State is saved_state.Stored {
     proved require kept_friends
 
     by_players =
-      all_edits(before, after, (was, now) => rules.is_made_by_a_player(was, now, user_id))
+      all_edits(before, after, (was, became) => rules.is_made_by_a_player(was, became, user_id))
     kept_by_players = tx.keeps_rule("all that a stranger can do to a game is join it", by_players)
     proved require kept_by_players
 
-    by_host = all_edits(before, after, (was, now) => rules.is_run_by_its_host(was, now, user_id))
+    by_host =
+      all_edits(before, after, (was, became) => rules.is_run_by_its_host(was, became, user_id))
     kept_by_host =
       tx.keeps_rule("only the host starts a game, calls it off or removes someone", by_host)
     proved require kept_by_host
@@ -115,7 +116,7 @@ pub State is saved_state.Stored {
     new_start = all_edits(
       before,
       after,
-      (was, now) => rules.lets_only_the_host_change_the_start(was, now, user_id),
+      (was, became) => rules.lets_only_the_host_change_the_start(was, became, user_id),
     )
     kept_new_start =
       tx.keeps_rule("only the host changes the starting word, and only in the lobby", new_start)
@@ -130,14 +131,21 @@ pub State is saved_state.Stored {
       tx.keeps_rule("once a game has started, nobody joins and it never reopens", closed)
     proved require kept_closed
 
-    seating =
-      all_edits(before, after, (was, now) => rules.seats_in_order_of_joining(was, now, user_id))
+    seating = all_edits(
+      before,
+      after,
+      (was, became) => rules.seats_in_order_of_joining(was, became, user_id),
+    )
     kept_seating =
       tx.keeps_rule("you seat only yourself or a computer, and nobody changes places", seating)
     proved require kept_seating
 
     bars = opens_with_nobody_barred(before, after)
-      and all_edits(before, after, (was, now) => rules.bars_whoever_is_removed(was, now, user_id))
+      and all_edits(
+        before,
+        after,
+        (was, became) => rules.bars_whoever_is_removed(was, became, user_id),
+      )
     kept_bars = tx.keeps_rule("a lobby bars just those who were removed from it", bars)
     proved require kept_bars
 
@@ -168,7 +176,8 @@ pub State is saved_state.Stored {
     kept_past = tx.keeps_rule("what's been played is never rewritten", past)
     proved require kept_past
 
-    in_turn = all_edits(before, after, (was, now) => rules.is_played_in_turn(was, now, user_id))
+    in_turn =
+      all_edits(before, after, (was, became) => rules.is_played_in_turn(was, became, user_id))
     kept_in_turn = tx.keeps_rule(
       "only the player whose turn it is can move, and an unlisted word needs the host",
       in_turn,
@@ -179,21 +188,25 @@ pub State is saved_state.Stored {
     kept_in_order = tx.keeps_rule("turns go round the table in order", in_order)
     proved require kept_in_order
 
-    in_time =
-      all_edits(before, after, (was, now) => rules.takes_no_turn_early(was, now, user_id, time))
+    in_time = all_edits(
+      before,
+      after,
+      (was, became) => rules.takes_no_turn_early(was, became, user_id, now),
+    )
     kept_in_time = tx.keeps_rule("nobody is skipped while they still have time", in_time)
     proved require kept_in_time
 
-    clock = all_edits(before, after, (was, now) => rules.keeps_the_clock(was, now, time))
+    clock = all_edits(before, after, (was, became) => rules.keeps_the_clock(was, became, now))
     kept_clock = tx.keeps_rule("a turn's clock starts with the turn, a rejection or a lapse", clock)
     proved require kept_clock
 
-    willing = all_edits(before, after, (was, now) => rules.bows_out_nobody_else(was, now, user_id))
+    willing =
+      all_edits(before, after, (was, became) => rules.bows_out_nobody_else(was, became, user_id))
     kept_willing = tx.keeps_rule("only you can bow yourself out", willing)
     proved require kept_willing
 
     guesses =
-      all_edits(before, after, (was, now) => rules.spends_only_own_guesses(was, now, user_id))
+      all_edits(before, after, (was, became) => rules.spends_only_own_guesses(was, became, user_id))
     kept_guesses = tx.keeps_rule("nobody spends someone else's guess, or gets one back", guesses)
     proved require kept_guesses
 
@@ -203,7 +216,7 @@ pub State is saved_state.Stored {
 
     // Disputes
     own_try =
-      all_edits(before, after, (was, now) => rules.is_put_forward_in_turn(was, now, user_id))
+      all_edits(before, after, (was, became) => rules.is_put_forward_in_turn(was, became, user_id))
     kept_own_try = tx.keeps_rule("only the player whose turn it is can put a word forward", own_try)
     proved require kept_own_try
 
@@ -216,11 +229,12 @@ pub State is saved_state.Stored {
     proved require kept_stands
 
     own_say =
-      all_edits(before, after, (was, now) => rules.gives_only_own_opinion(was, now, user_id))
+      all_edits(before, after, (was, became) => rules.gives_only_own_opinion(was, became, user_id))
     kept_own_say = tx.keeps_rule("a rival gives their own opinion, and nobody else's", own_say)
     proved require kept_own_say
 
-    ruled = all_edits(before, after, (was, now) => rules.is_ruled_on_by_the_host(was, now, user_id))
+    ruled =
+      all_edits(before, after, (was, became) => rules.is_ruled_on_by_the_host(was, became, user_id))
     kept_ruled =
       tx.keeps_rule("only the host rules, and on their own word after a rival's say", ruled)
     proved require kept_ruled
@@ -228,13 +242,16 @@ pub State is saved_state.Stored {
     waits = all_edits(
       before,
       after,
-      (was, now) => rules.takes_no_turn_whose_word_waits(was, now, user_id),
+      (was, became) => rules.takes_no_turn_whose_word_waits(was, became, user_id),
     )
     kept_waits = tx.keeps_rule("nobody loses a turn while their word waits for a ruling", waits)
     proved require kept_waits
 
-    lasts =
-      all_edits(before, after, (was, now) => rules.clears_no_dispute_of_another(was, now, user_id))
+    lasts = all_edits(
+      before,
+      after,
+      (was, became) => rules.clears_no_dispute_of_another(was, became, user_id),
+    )
     kept_lasts = tx.keeps_rule(
       "it takes a ruling to play a disputed word, and that or a lapse to clear another's",
       lasts,
@@ -245,11 +262,13 @@ pub State is saved_state.Stored {
     kept_backed = tx.keeps_rule("the host's disputed word is played only if it's backed", backed)
     proved require kept_backed
 
-    prompt = all_edits(before, after, (was, now) => rules.is_put_forward_in_time(was, now, time))
+    prompt =
+      all_edits(before, after, (was, became) => rules.is_put_forward_in_time(was, became, now))
     kept_prompt = tx.keeps_rule("a word is put forward only in time, and not after a lapse", prompt)
     proved require kept_prompt
 
-    overdue = all_edits(before, after, (was, now) => rules.lapses_only_when_late(was, now, time))
+    overdue =
+      all_edits(before, after, (was, became) => rules.lapses_only_when_late(was, became, now))
     kept_overdue = tx.keeps_rule("a word lapses only when time is up, and isn't played", overdue)
     proved require kept_overdue
 
@@ -258,7 +277,8 @@ pub State is saved_state.Stored {
     proved require kept_remembered
 
     // Endings
-    caused = all_edits(before, after, (was, now) => rules.ends_only_for_cause(was, now, user_id))
+    caused =
+      all_edits(before, after, (was, became) => rules.ends_only_for_cause(was, became, user_id))
     kept_caused = tx.keeps_rule("a game ends only for one of its five causes", caused)
     proved require kept_caused
 
@@ -266,13 +286,16 @@ pub State is saved_state.Stored {
     kept_stuck = tx.keeps_rule("you're stuck only once you've lost a turn at a dead end", stuck)
     proved require kept_stuck
 
-    no_free_pass =
-      all_edits(before, after, (was, now) => rules.passes_only_at_a_dead_end(was, now, user_id))
+    no_free_pass = all_edits(
+      before,
+      after,
+      (was, became) => rules.passes_only_at_a_dead_end(was, became, user_id),
+    )
     kept_no_free_pass = tx.keeps_rule("you can pass only at a dead end", no_free_pass)
     proved require kept_no_free_pass
 
     recorded =
-      all_edits(before, after, (was, now) => rules.records_what_happened(was, now, user_id))
+      all_edits(before, after, (was, became) => rules.records_what_happened(was, became, user_id))
     kept_recorded = tx.keeps_rule("the record of a game says what happened", recorded)
     proved require kept_recorded
 
@@ -288,11 +311,11 @@ pub State is saved_state.Stored {
 
     // That looks only at a destination that has changed, so this looks from the other side.
     still_cold = after.games.all_changes(before.games, (game_id, old_game, new_game) => {
-      (some(was), some(now)) = (old_game, new_game) else return true
-      now.start == was.start or now.players.all(player => {
+      (some(was), some(became)) = (old_game, new_game) else return true
+      became.start == was.start or became.players.all(player => {
         stored = after.destinations.get((game_id, player.user_id)) else return true
         picked = stored.read(private_rows.read_as(stored.owner)) else return false
-        words.warmth(now.start, picked.word) == 0
+        words.warmth(became.start, picked.word) == 0
       })
     })
 
@@ -332,17 +355,17 @@ pub State is saved_state.Stored {
     tx.guard_rule("each guess has one word, which is never rewritten", words_kept)
 
     is_fair = after.games.all_changes(before.games, (game_id, old_game, new_game) => {
-      (some(was), some(now)) = (old_game, new_game) else return true
-      destinations = now.players.filter_map(player => {
+      (some(was), some(became)) = (old_game, new_game) else return true
+      destinations = became.players.filter_map(player => {
         stored = try after.destinations.get((game_id, player.user_id))
         stored.read(private_rows.read_as(player.user_id))?.word
       })
 
       own_row = guessed_words.get((game_id, tx.user_id))
       tried = own_row?.read(private_rows.read_as(tx.user_id))?.words else []
-      rules.announces_the_truth(was, now, destinations)
-        and rules.judges_guesses_truly(now, tx.user_id, tried, destinations)
-        and rules.has_the_right_winners(now, destinations)
+      rules.announces_the_truth(was, became, destinations)
+        and rules.judges_guesses_truly(became, tx.user_id, tried, destinations)
+        and rules.has_the_right_winners(became, destinations)
     })
 
     tx.guard_rule("every announcement is true, and so is every win", is_fair)
@@ -351,7 +374,7 @@ pub State is saved_state.Stored {
     added = all_edits(
       before,
       after,
-      (was, now) => rules.lets_only_the_host_add_computers(was, now, user_id),
+      (was, became) => rules.lets_only_the_host_add_computers(was, became, user_id),
     )
     kept_added = tx.keeps_rule("only the host adds a computer, and no seat changes its kind", added)
     proved require kept_added
@@ -363,7 +386,7 @@ pub State is saved_state.Stored {
     its_part = all_edits(
       before,
       after,
-      (was, now) => rules.keeps_a_computer_to_its_turn(was, now, user_id, time),
+      (was, became) => rules.keeps_a_computer_to_its_turn(was, became, user_id, now),
     )
     kept_its_part =
       tx.keeps_rule("a computer only guesses, moves or passes, two seconds into its turn", its_part)

@@ -4,8 +4,8 @@ part of state
 // Whether `holds` is true of each game that was edited, given it as it was and as it is.
 fn all_edits(before: State, after: State, holds: fn(Game, Game) -> Bool) -> Bool {
   after.games.all_changes(before.games, (_, old_game, new_game) => {
-    (some(was), some(now)) = (old_game, new_game) else return true
-    holds(was, now)
+    (some(was), some(became)) = (old_game, new_game) else return true
+    holds(was, became)
   })
 }
 
@@ -38,8 +38,8 @@ fn opens_with_nobody_barred(before: State, after: State) -> Bool {
 
 fn has_new_start(before: State, after: State, game_id: Str) -> Bool {
   before.games.get(game_id) is some(was)
-    and after.games.get(game_id) is some(now)
-    and now.start != was.start
+    and after.games.get(game_id) is some(became)
+    and became.start != was.start
 }
 
 // A computer gets its destination along with its seat, and another only with a new starting word.
