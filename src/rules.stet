@@ -1,7 +1,7 @@
 // What `State.rules` asks of each change to a game. `was` and `became` are the game before and
 // after it, `user_id` is who made it, and `now` is when. These work out their answers afresh, so
-// don't merge one with the change that it judges. Each subject has a part, and this file has the
-// questions that several of them ask.
+// don't merge one with the change that it judges. Each subject has a part, and this file has what
+// several of them share.
 part rules_computers
 part rules_disputes
 part rules_endings
@@ -18,9 +18,22 @@ import ./game {
   Computer, Dispute, Game, Remark, Seat, Turn, follows, has_no_way_among, has_no_way_on,
 }
 
+pub fn keeps_its_past(was: Game, became: Game) -> Bool {
+  if was.phase is :over(_) { return became == was }
+  was.rungs.size <= became.rungs.size
+    and became.rungs[..was.rungs.size] == was.rungs
+    and was.remarks.size <= became.remarks.size
+    and became.remarks[..was.remarks.size] == was.remarks
+    and every seat, player in was.players {
+      not player.has_bowed_out or became.players.get(seat)?.has_bowed_out == true
+    }
+}
+
 fn player_ids(game: Game) -> List<Text> { game.players.map(player => player.user_id) }
 
-fn new_rungs(was: Game, became: Game) -> [Rung] { became.rungs[min(was.rungs.size, became.rungs.size)..] }
+fn new_rungs(was: Game, became: Game) -> [Rung] {
+  became.rungs[min(was.rungs.size, became.rungs.size)..]
+}
 
 fn new_remarks(was: Game, became: Game) -> [Remark] {
   became.remarks[min(was.remarks.size, became.remarks.size)..]

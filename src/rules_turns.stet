@@ -1,17 +1,6 @@
 // How play goes on: who moves, in what order, and by what clock.
 part of rules
 
-pub fn keeps_its_past(was: Game, became: Game) -> Bool {
-  if was.phase is :over(_) { return became == was }
-  was.rungs.size <= became.rungs.size
-    and became.rungs[..was.rungs.size] == was.rungs
-    and was.remarks.size <= became.remarks.size
-    and became.remarks[..was.remarks.size] == was.remarks
-    and every seat, player in was.players {
-      not player.has_bowed_out or became.players.get(seat)?.has_bowed_out == true
-    }
-}
-
 pub fn is_played_in_turn(was: Game, became: Game, user_id: Str) -> Bool {
   added = new_rungs(was, became)
   rung = added.first() else return true

@@ -651,7 +651,7 @@ test "each guess has one word, which is never rewritten" {
     .contains("has one word")
 }
 
-test "nobody takes a seated rival's destination away" {
+test "only a new starting word takes a seated rival's destination away" {
   expect broken_rule(each("ann", "bo"), current => current.destinations.remove(("lobby", "cy")))
     .contains("destination away")
 }
@@ -726,10 +726,10 @@ test "only the host adds a computer, and no seat changes its kind" {
   }
 }
 
-test "a computer's destination is drawn once, by the same rules as a person's" {
+test "a computer draws just for a new seat or starting word, by the same rules as a person" {
   expect broken_rule(each("ann", "ember"), current => {
     set_destination(edit current, "mixed", "ember", "HEAT")
-  }).contains("drawn once")
+  }).contains("a computer draws just")
 
   (word, rule) = each(("HEAD", "shares no position"), ("QXZJ", "only a listed word"))
   expect broken_rule("ann", current => {

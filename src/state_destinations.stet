@@ -1,39 +1,43 @@
-// The rules that go through a change's rows, and that don't look inside a secret.
+// The store's rules on destinations, and the invariant that ties them to who is ready.
 part of state
 
-// Whether `holds` is true of each game that was edited, given it as it was and as it is.
-fn all_edits(before: State, after: State, holds: fn(Game, Game) -> Bool) -> Bool {
-  after.games.all_changes(before.games, (_, old_game, new_game) => {
-    (some(was), some(became)) = (old_game, new_game) else return true
-    holds(was, became)
-  })
-}
+fn guard_destinations(before: State, after: State, edit tx: saved_state.Tx) {
+  user_id = copy tx.user_id
 
-fn adds_or_removes_only_own_lobbies(before: State, after: State, user_id: Str) -> Bool {
-  after.games.all_changes(before.games, (_, old_game, new_game) => {
-    match (old_game, new_game) {
-      (none, some(game)) | (some(game), none) => game.phase is :lobby and game.host_id() == user_id
-      else => true
-    }
-  })
-}
+  own_pick = picks_only_own_destination(before, after, user_id)
+  kept_own_pick = tx.keeps_rule(
+    "only you choose your destination, and a computer draws just for a new seat or starting word",
+    own_pick,
+  )
+  proved require kept_own_pick
 
-fn seats_no_stranger(before: State, after: State) -> Bool {
-  after.games.all_changes(before.games, (_, old_game, new_game) => {
-    (none, some(lobby)) = (old_game, new_game) else return true
-    earlier_id = lobby.rematch_of else return lobby.players.size == 1
-    earlier = before.games.get(earlier_id) else return false
-    earlier.phase is :over(_) and lobby.players.all(player => {
-      earlier.players.any(it => it.user_id == player.user_id and it.computer == player.computer)
-    })
-  })
-}
+  own_removal = removes_only_own_destination(before, after, user_id)
+  kept_own_removal =
+    tx.keeps_rule("only a new starting word takes a seated rival's destination away", own_removal)
+  proved require kept_own_removal
 
-fn opens_with_nobody_barred(before: State, after: State) -> Bool {
-  after.games.all_changes(before.games, (_, old_game, new_game) => {
-    (none, some(lobby)) = (old_game, new_game) else return true
-    lobby.barred.is_empty()
+  locked = changes_destinations_only_in_lobbies(before, after)
+  kept_locked = tx.keeps_rule("destinations are locked once the game starts", locked)
+  proved require kept_locked
+
+  start_cold = after.destinations.all_changes(before.destinations, ((game_id, _), _, row) => {
+    stored = row else return true
+    picked = stored.read(private_rows.read_as(stored.owner)) else return false
+    after.games.get(game_id) is some(game) and words.warmth(game.start, picked.word) == 0
   })
+
+  kept_cold = tx.keeps_rule("a destination shares no position with the starting word", start_cold)
+  proved require kept_cold
+
+  // One that an earlier release saved may be unlisted, so this can't be an invariant.
+  listed = after.destinations.all_changes(before.destinations, (_, _, row) => {
+    stored = row else return true
+    picked = stored.read(private_rows.read_as(stored.owner)) else return false
+    word_list.is_listed(picked.word)
+  })
+
+  kept_listed = tx.keeps_rule("only a listed word is picked as a destination", listed)
+  proved require kept_listed
 }
 
 fn has_new_start(before: State, after: State, game_id: Str) -> Bool {
@@ -70,12 +74,6 @@ fn changes_destinations_only_in_lobbies(before: State, after: State) -> Bool {
       some(game) => game.phase is :lobby
       none => after.games.get(game_id)?.phase is some(:lobby)
     }
-  })
-}
-
-fn saves_only_own_guessed_words(before: State, after: State, user_id: Str) -> Bool {
-  after.guessed_words.all_changes(before.guessed_words, ((_, owner_id), _, row) => {
-    owner_id == user_id and row?.owner == owner_id
   })
 }
 
