@@ -4,7 +4,7 @@ import unicode
 pub const word_size = 4
 
 // Words are kept in capitals, so that each has just one spelling.
-pub type Word = Text where is_word(it), "Enter a word of four letters, from A to Z."
+pub type Word = Text where is_word(it)
 
 pub fn is_word(text: Str) -> Bool {
   text.size == word_size and text.bytes.all(letter => letter is 'A'..='Z')

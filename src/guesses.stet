@@ -5,9 +5,9 @@ import server/private_rows { Private }
 import ../share/words { Word }
 import ./access { Seated }
 import ./game { Guess, Seat }
-import ./lobby { read_word }
 import ./referee
 import ./state { GuessedWords, State }
+import ./typed_words { read_word }
 
 // Returns whether the guess was right.
 export mutation make(

@@ -12,14 +12,9 @@ import ./referee
 import ./rules
 import ./seat_names
 import ./state { Destination, State }
+import ./typed_words { read_word }
 
 type Destinations = store.Table<(Text, Text), Private<Destination>>
-
-// Reads the word that was typed in a form's field.
-pub fn read_word(typed: Str, field: Str) -> Word {
-  words.parse(typed)
-    else fail calls.invalid("Enter a word of four letters, from A to Z.", field: field)
-}
 
 // Returns the new game's id.
 export mutation create(user: User, edit db: State, edit tx: Tx, start: Text, pace: Pace) -> Text {

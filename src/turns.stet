@@ -4,9 +4,9 @@ import server/backend { Now, Tx, User }
 import ../share/word_list
 import ./access
 import ./game { Seat }
-import ./lobby { read_word }
 import ./referee
 import ./state { State }
+import ./typed_words { read_word }
 
 // In a move or a pass, `from` is the word that the player was looking at.
 export mutation move(user: User, edit db: State, edit tx: Tx, game_id: Text, from: Text, to: Text) {

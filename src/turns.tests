@@ -5,6 +5,7 @@ import ./account { joined }
 import ./friends { Friends, in_lobby, playing, refusal, seen_by }
 import ./main { play }
 import ./game_view
+import ./lobby
 
 with scenarios
 

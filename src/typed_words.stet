@@ -1,0 +1,10 @@
+// Reading a word that a call was sent, such as a starting word, a pick, a move or a guess.
+import calls
+import ../share/words { Word }
+
+// Calls take a word as text, since its case and spaces have to be tidied before it's a Word. A
+// refusal is shown at the form's field of this name.
+pub fn read_word(typed: Str, field: Str) -> Word {
+  words.parse(typed)
+    else fail calls.invalid("Enter a word of four letters, from A to Z.", field: field)
+}
