@@ -11,6 +11,12 @@ pub const roll_limit = 1 << 62
 // A transaction can't use a port, so a mutation rolls first, and its change turns that into a word.
 pub fn roll() -> Int { Random.below(roll_limit) }
 
+pub fn destination(start: Word, rolled: Int) -> Word {
+  claim is_fair(start, result)
+
+  destinations(start, [rolled])[0]
+}
+
 // Gives a word for each roll.
 pub fn destinations(start: Word, rolls: [Int]) -> List<Word> {
   claim result.size == rolls.size

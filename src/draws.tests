@@ -1,5 +1,3 @@
-pub fn destination(start: Word, rolled: Int) -> Word { destinations(start, [rolled])[0] }
-
 test "a draw is from the words that share no position and have five ways in" {
   set_time_limit(120s)
   expected = word_list.common_words.filter(word => {

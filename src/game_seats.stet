@@ -7,12 +7,15 @@ pub fn Game.check_not_started(self) {
   if @phase is not :lobby { fail calls.invalid("This game has already started.") }
 }
 
+// A computer draws its destination at once, while each person has yet to pick.
+spec fn are_just_computers_ready(players: [Player]) -> Bool {
+  players.all(player => if player.is_person() { not player.is_ready } else { player.is_ready })
+}
+
 // A new lobby for the same players, in which `host_id` has moved to the host's seat. The caller
 // saves a destination for each computer.
 pub fn Game.rematch(self, own_id: Str, host_id: Str, start: Word, pace: Pace, now: Moment) -> Game {
-  claim if succeeds {
-    result.players.all(player => player.is_ready != player.is_person())
-  }
+  claim if succeeds { are_just_computers_ready(result.players) }
 
   if @phase is not :over(_) { fail calls.invalid("Finish this game before a rematch.") }
   var next = Game(host_id, start, pace, now)
@@ -23,7 +26,7 @@ pub fn Game.rematch(self, own_id: Str, host_id: Str, start: Word, pace: Pace, no
         or @players.any(same => same.user_id == it.user_id and same.computer == it.computer)
     })
 
-    invariant next.players.all(it => it.is_ready != it.is_person())
+    invariant are_just_computers_ready(next.players)
 
     if player.computer is some(computer) {
       next.seat_computer(player.user_id, computer, now)
@@ -89,25 +92,28 @@ pub fn Game.remove(edit self, user_id: Str, now: Moment) {
   if is_barred { @barred.push(user_id) }
 }
 
-// Each destination was chosen to suit the starting word, so the caller removes them all and has
-// each computer draw again. Doing that just for one that clashes with `word` would give its letters
-// away.
-pub fn Game.change_start(edit self, word: Word, now: Moment) {
+// Returns whether the word changed. Each destination was chosen to suit the old one, so the caller
+// then removes them all and has each computer draw again. Doing that just for one that clashes with
+// `word` would give its letters away.
+pub fn Game.change_start(edit self, word: Word, now: Moment) -> Bool {
   claim succeeds == (old @phase is :lobby)
+  claim if succeeds { result == (word != old @start) }
+  claim every player in old @players { @players.any(it => it.user_id == player.user_id) }
   claim if fails or word == old @start {
     identical(self, old self)
   } else {
     @start == word
       and @previous_start == some(old @start)
-      and @players.all(player => player.is_ready != player.is_person())
+      and are_just_computers_ready(@players)
   }
 
   @check_not_started()
-  if word == @start { return }
+  if word == @start { return false }
   @previous_start = @start
   @start = word
   @players = @players.map(player => Player { ..player, is_ready: not player.is_person() })
   @updated = now
+  true
 }
 
 // Checks a destination without keeping it, and marks its player as ready.

@@ -1,4 +1,6 @@
 // Setting a game up, from its invitation to its start.
+part lobby_destinations
+
 import calls
 import server/backend { After, Tx, User }
 import server/private_rows { Private }
@@ -7,14 +9,12 @@ import ../share/setup { Pace, max_players }
 import ../share/words { Word }
 import ./access
 import ./draws
-import ./game { Game, Player, Seat }
+import ./game { Game, Player }
 import ./referee
 import ./rules
 import ./seat_names
 import ./state { Destination, State }
 import ./typed_words { read_word }
-
-type Destinations = store.Table<(Text, Text), Private<Destination>>
 
 // Returns the new game's id.
 export mutation create(user: User, edit db: State, edit tx: Tx, start: Text, pace: Pace) -> Text {
@@ -28,9 +28,6 @@ export mutation rematch(_: User, game_id: Text, start: Text, pace: Pace) -> Afte
   After(Rematch { game_id, start, pace, rolls: roll_for_each_seat() })
 }
 
-// A computer may have any of them.
-fn roll_for_each_seat() -> List<Int> { List.filled_by(max_players, _ => draws.roll()) }
-
 pub data Rematch { game_id: Text, start: Text, pace: Pace, rolls: List<Int> }
 
 pub Rematch is backend.Change {
@@ -42,79 +39,9 @@ pub Rematch is backend.Change {
 
     rematch_id = tx.new_id()
     game = seated.game.rematch(@game_id, user.id, read_word(@start, "start"), @pace, tx.now)
-    drawn = draws.destinations(game.start, @rolls)
-    save_computers_words(edit db.destinations, rematch_id, game, 0, drawn)
-    prove every player in game.players {
-      key = (rematch_id, player.user_id)
-      if player.is_ready {
-        db.destinations.row(key)?.owner == player.user_id
-      } else {
-        identical(db.destinations.row(key), (old db).destinations.row(key))
-      }
-    }
-
+    draw_for_computers(edit db.destinations, rematch_id, game, @rolls)
     db.games.insert(rematch_id, game)
     rematch_id
-  }
-}
-
-// Saves a destination for each computer from the seat `first` on. `drawn` has a word for each of
-// those seats.
-fn save_computers_words(
-  edit destinations: Destinations,
-  game_id: Str,
-  game: Game,
-  first: Seat,
-  drawn: [Word],
-) {
-  require first <= game.players.size <= first + drawn.size
-  claim has_saved(old destinations, destinations, game_id, game, first, game.players.size, drawn)
-  claim gains_only(old destinations, destinations, game_id, drawn)
-
-  spec before = destinations
-  for seat in first..game.players.size {
-    invariant has_saved(before, destinations, game_id, game, first, seat, drawn)
-
-    player = game.players[seat]
-    if player.is_person() { continue }
-    picked = Destination { word: drawn[seat - first] }
-    destinations.put((game_id, player.user_id), Private(player.user_id, picked))
-  }
-}
-
-// Whether each computer in the seats `first..end` has been given its word, and nothing else has
-// changed.
-spec fn has_saved(
-  before: Destinations,
-  after: Destinations,
-  game_id: Str,
-  game: Game,
-  first: Seat,
-  end: Int,
-  drawn: [Word],
-) -> Bool {
-  require end <= first + drawn.size
-
-  every key: (Text, Text) {
-    if key.0 == game_id
-        and game.seat_of(key.1) is some(seat)
-        and first <= seat < end
-        and not game.players[seat].is_person() {
-      identical(after.row(key), some(Private(key.1, Destination { word: drawn[seat - first] })))
-    } else {
-      identical(after.row(key), before.row(key))
-    }
-  }
-}
-
-// Whether each row that has changed is one of this game's, and has one of these words.
-spec fn gains_only(before: Destinations, after: Destinations, game_id: Str, drawn: [Word]) -> Bool {
-  every key: (Text, Text) {
-    identical(after.row(key), before.row(key))
-      or (key.0 == game_id
-        and after.row(key) is some(row)
-        and row.read(private_rows.read_as(row.owner)) is some(picked)
-        and drawn.has(picked.word))
   }
 }
 
@@ -162,11 +89,12 @@ pub NewComputer is backend.Change {
   fn save(self, user: User, edit db: State, edit tx: Tx) {
     var game = access.as_host(db, user, @game_id).game
     spec was = game
-    game.add_computer(tx.new_id(), tx.now)
+    computer_id = tx.new_id()
+    game.add_computer(computer_id, tx.now)
     prove was.phase is :lobby and game.players.all(player => player.guesses.is_empty())
     prove rules.spends_only_own_guesses(was, game, user.id)
-    drawn = draws.destinations(game.start, [@roll])
-    save_computers_words(edit db.destinations, @game_id, game, game.players.size - 1, drawn)
+    drawn = draws.destination(game.start, @roll)
+    save_destination(edit db.destinations, @game_id, computer_id, drawn)
     db.games.put(@game_id, game)
   }
 }
@@ -196,30 +124,9 @@ pub NewStart is backend.Change {
     }
 
     var game = access.as_host(db, user, @game_id).game
-    spec was = game
-    (earlier, word) = (copy game.start, read_word(@start, "start"))
-    game.change_start(word, tx.now)
-    if word == earlier { return }
-    remove_destinations(edit db.destinations, @game_id, game)
-    drawn = draws.destinations(word, @rolls)
-    save_computers_words(edit db.destinations, @game_id, game, 0, drawn)
-    prove every seat, player in game.players { game.seat_of(player.user_id) == seat }
-    prove every seat, player in game.players {
-      player.is_person() or referee.saved_destination(db, @game_id, player.user_id) == drawn[seat]
-    }
-
-    // So each of its players is ready just if their destination is saved.
-    prove every player in was.players { game.players.any(it => it.user_id == player.user_id) }
-    prove every key: (Text, Text) {
-      if key.0 != @game_id or game.players.all(it => it.user_id != key.1) {
-        identical(db.destinations.row(key), (old db).destinations.row(key))
-      } else if game.players.any(it => it.user_id == key.1 and it.is_ready) {
-        db.destinations.row(key)?.owner == key.1
-      } else {
-        db.destinations.row(key) is none
-      }
-    }
-
+    is_changed = game.change_start(read_word(@start, "start"), tx.now)
+    if not is_changed { return }
+    reset_destinations(edit db.destinations, @game_id, game, @rolls)
     db.games.put(@game_id, game)
   }
 }
@@ -236,7 +143,7 @@ export mutation pick(user: User, edit db: State, edit tx: Tx, game_id: Text, des
   var game = seated.game
   game.accept_destination(seated.seat, word, tx.now)
   db.games.put(game_id, game)
-  db.destinations.put((game_id, user.id), Private(user.id, Destination { word }))
+  save_destination(edit db.destinations, game_id, user.id, word)
 }
 
 export mutation leave(user: User, edit db: State, edit tx: Tx, game_id: Text) {
@@ -261,33 +168,6 @@ export mutation cancel(user: User, edit db: State, game_id: Text) {
   game.check_not_started()
   remove_destinations(edit db.destinations, game_id, game)
   db.games.remove(game_id)
-}
-
-fn remove_destinations(edit destinations: Destinations, game_id: Str, game: Game) {
-  claim has_removed(old destinations, destinations, game_id, game.players)
-
-  spec before = destinations
-  for done, player in game.players {
-    invariant has_removed(before, destinations, game_id, game.players[..done])
-
-    destinations.remove((game_id, player.user_id))
-  }
-}
-
-// Whether these players' destinations have gone, and nothing else has changed.
-spec fn has_removed(
-  before: Destinations,
-  after: Destinations,
-  game_id: Str,
-  players: [Player],
-) -> Bool {
-  every key: (Text, Text) {
-    if key.0 == game_id and players.any(it => it.user_id == key.1) {
-      after.row(key) is none
-    } else {
-      identical(after.row(key), before.row(key))
-    }
-  }
 }
 
 export mutation start(user: User, edit db: State, edit tx: Tx, game_id: Text) {

@@ -36,17 +36,14 @@ claim never uses private_rows.read_as except [
 ]
 
 // Any other code could wrap a guess as a row, and compare that with the saved one for free.
-claim never uses private_rows.Private.new except [
-  guesses.spend,
+claim never uses private_rows.Private.new except [guesses.spend, lobby.save_destination]
+claim never uses lobby.save_destination except [
+  lobby.NewComputer.save,
+  lobby.draw_for_computers,
   lobby.pick,
-  lobby.save_computers_words,
 ]
 
-claim never uses lobby.save_computers_words except [
-  lobby.NewComputer.save,
-  lobby.NewStart.save,
-  lobby.Rematch.save,
-]
+claim never uses lobby.draw_for_computers except [lobby.NewStart.save, lobby.Rematch.save]
 
 // Any other caller could put questions to the referee for free, on a copy of the rows. These have
 // their proofs in secrecy_changes.stet and secrecy_computers.stet.
