@@ -46,7 +46,7 @@ claim never uses lobby.save_destination except [
 claim never uses lobby.draw_for_computers except [lobby.NewStart.save, lobby.Rematch.save]
 
 // Any other caller could put questions to the referee for free, on a copy of the rows. These have
-// their proofs in secrecy_changes.stet and secrecy_computers.stet.
+// their proofs in secrecy_refereed.stet and secrecy_computers.stet.
 claim never uses referee.judge_guess except [guesses.spend]
 claim never uses guesses.spend except [computer_turns.act, guesses.make]
 claim never uses referee.play_word except [computer_turns.act, disputes.allow, turns.move]

@@ -1,8 +1,9 @@
-// Proofs that the queries give no secret away. Each runs a query, changes one of someone
-// else's secrets, and runs it again. Nothing calls them. The parts do the same for mutations.
-part secrecy_changes
+// Proofs that no call gives a secret away. Nothing calls them. Those here are for the queries, and
+// the parts have those for the mutations and for a computer's turn.
 part secrecy_computers
-part secrecy_steps
+part secrecy_refereed
+part secrecy_silent
+part secrecy_worlds
 
 import server/backend { Tx, User }
 import server/private_rows { Private }
@@ -29,36 +30,27 @@ fn outcome<T, E>(ask: fn() -> T fails E) -> Outcome<T, E> {
 
 fn is_over(db: State, game_id: Str) -> Bool { db.games.get(game_id)?.phase is some(:over(_)) }
 
-pub fn hides_destinations(
+// A row of either private table.
+pub type SecretRow = destination(Private<Destination>) | guessed_words(Private<GuessedWords>)
+
+// Until a game is over, any game's screen is the same after one of a rival's rows is replaced.
+pub fn a_screen_hides_secrets(
   edit db: State,
   user: User,
   asked_id: Text,
   game_id: Text,
   rival_id: Text,
-  other: Private<Destination>,
+  other: SecretRow,
 ) -> ProofOnly<Bool> fails nothing {
   claim result
 
   if rival_id == user.id or is_over(db, game_id) { return proof_only(true) }
   before = outcome(() => game_view.get(user, db, asked_id))
-  db.destinations.put((game_id, rival_id), other)
-  after = outcome(() => game_view.get(user, db, asked_id))
-  proof_only(identical(before, after))
-}
+  match other {
+    :destination(row) => db.destinations.put((game_id, rival_id), row)
+    :guessed_words(row) => db.guessed_words.put((game_id, rival_id), row)
+  }
 
-pub fn hides_guessed_words(
-  edit db: State,
-  user: User,
-  asked_id: Text,
-  game_id: Text,
-  rival_id: Text,
-  other: Private<GuessedWords>,
-) -> ProofOnly<Bool> fails nothing {
-  claim result
-
-  if rival_id == user.id or is_over(db, game_id) { return proof_only(true) }
-  before = outcome(() => game_view.get(user, db, asked_id))
-  db.guessed_words.put((game_id, rival_id), other)
   after = outcome(() => game_view.get(user, db, asked_id))
   proof_only(identical(before, after))
 }

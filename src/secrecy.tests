@@ -4,8 +4,8 @@ import server/scenarios { served_routes }
 import ./main { play }
 
 const queries_source: Str = embed "secrecy.stet"
-const changes_source: Str = embed "secrecy_changes.stet"
-const steps_source: Str = embed "secrecy_steps.stet"
+const refereed_source: Str = embed "secrecy_refereed.stet"
+const silent_source: Str = embed "secrecy_silent.stet"
 
 // None of these is about a game. Name each in full, so that a new one beside it isn't let off.
 const needing_no_proof = """
@@ -34,7 +34,7 @@ fn has_proof(source: Str, path: Str) -> Bool {
 
 test "every call about a game has a secrecy proof" with scenarios {
   play(() => {
-    source = queries_source + changes_source + steps_source
+    source = queries_source + refereed_source + silent_source
     paths = served_routes().map(route => route.1)
     let_off = needing_no_proof.words().list()
     without_a_proof = paths.filter(path => not has_proof(source, path) and not let_off.has(path))
