@@ -3,6 +3,7 @@ import icons { Icon }
 import ../../share/ladder
 import ../../share/word_list
 import ../../share/words { Word, word_size }
+import ../../src/game { Turn }
 import ../../src/game_view { GameView }
 import ../../src/turns
 import ./secret
@@ -11,14 +12,23 @@ import ./tiles { letter_at }
 
 const keyboard_rows: List<Text> = ["QWERTYUIOP", "ASDFGHJKL", "ZXCVBNM"]
 
-// `is_listed_only` says that the player can't put a word to the host in this turn.
-pub view MoveForm(game: GameView, is_listed_only: Bool) {
+// Whether the player can put an unlisted word to the host, or else why only a listed one will do.
+type UnlistedWords = allowed | nobody_to_back_one | no_more_this_turn
+
+// Having nobody to back a word comes first, as it does on the server, since it holds in every turn.
+fn unlisted_words(game: GameView, turn: Turn, is_late: Bool) -> UnlistedWords {
+  if game.players.count(player => not player.is_computer) == 1 { return :nobody_to_back_one }
+  if turn.has_had_lapse or is_late { :no_more_this_turn } else { :allowed }
+}
+
+pub view MoveForm(game: GameView, turn: Turn, is_late: Bool) {
+  live unlisted = unlisted_words(game, turn, is_late)
   live from = seats.current_word(game)
   live choices =
-    word_list.next_words(@from, []).filter(word => obstacle(game, word, is_listed_only) is none)
+    word_list.next_words(@from, []).filter(word => obstacle(game, word, @unlisted) is none)
   var position: Size = 0
   var draft: Word? = none
-  live objection = if @draft is some(word) { obstacle(game, word, is_listed_only) } else { none }
+  live objection = if @draft is some(word) { obstacle(game, word, @unlisted) } else { none }
 
   fn choose_tile(at: Size) { (@position, @draft) = (at, none) }
 
@@ -39,7 +49,7 @@ pub view MoveForm(game: GameView, is_listed_only: Bool) {
       if event.key == "Backspace" { @draft = none } else { choose_letter(event.key) }
     }
   >
-    if is_listed_only and not seats.is_only_person(game) {
+    if @unlisted is :no_more_this_turn {
       <p class="warning" role="status">
         "You can put no more words to the host this turn. You can still play a listed word, or pass at a dead end."
       </p>
@@ -67,9 +77,7 @@ pub view MoveForm(game: GameView, is_listed_only: Bool) {
     if @choices.is_empty() {
       <p class="muted">
         "Our list has no way on from {@from}."
-        if not is_listed_only and not seats.is_only_person(game) {
-          " Try a word on the host, or pass."
-        }
+        if @unlisted is :allowed { " Try a word on the host, or pass." }
       </p>
       <button type="button" on.click={await Server.turns.pass(game.id, @from)}>"Pass"</button>
     } else {
@@ -79,7 +87,7 @@ pub view MoveForm(game: GameView, is_listed_only: Bool) {
 }
 
 // Why the server would refuse a word, if it would.
-fn obstacle(game: GameView, word: Word, is_listed_only: Bool) -> Text? {
+fn obstacle(game: GameView, word: Word, unlisted: UnlistedWords) -> Text? {
   if ladder.used_words(game.start, game.rungs).has(word) {
     return "{word} is already on the ladder."
   }
@@ -88,15 +96,12 @@ fn obstacle(game: GameView, word: Word, is_listed_only: Bool) -> Text? {
     return "The host has already rejected {word}."
   }
 
-  if seats.is_only_person(game) and not word_list.is_listed(word) {
-    return "{word} isn't in our list, and there's no other person here to back it."
+  if word_list.is_listed(word) { return none }
+  match unlisted {
+    :allowed => none
+    :nobody_to_back_one => "{word} isn't in our list, and there's no other person here to back it."
+    :no_more_this_turn => "{word} isn't in our list, so you can't play it this turn."
   }
-
-  if is_listed_only and not word_list.is_listed(word) {
-    return "{word} isn't in our list, so you can't play it this turn."
-  }
-
-  none
 }
 
 fn advice_on(game: GameView, draft: Word?) -> Text {

@@ -13,9 +13,6 @@ pub fn me(game: GameView) -> PlayerView { game.players[game.my_seat] }
 pub fn my_word(game: GameView) -> Word? { me(game).destination }
 pub fn current_word(game: GameView) -> Word { ladder.current_word(game.start, game.rungs) }
 
-// Then nobody could back the user's unlisted word.
-pub fn is_only_person(game: GameView) -> Bool { game.players.count(it => not it.is_computer) == 1 }
-
 // So that the initials of "Sam #2" are S2.
 pub fn avatar_name(player: PlayerView) -> Text { player.name.replace(" #", " ") }
 

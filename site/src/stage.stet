@@ -22,7 +22,7 @@ pub view Stage(game: GameView, turn: Turn) {
     if turn.dispute is some(dispute) {
       <DisputePanel game={game} mover={turn.seat} dispute={dispute} key={dispute.word}/>
     } else if @is_my_turn {
-      <MoveForm game={game} is_listed_only={turn.has_had_lapse or @is_late} key={game.rungs.size}/>
+      <MoveForm game={game} turn={turn} is_late={@is_late} key={game.rungs.size}/>
     } else {
       <Tiles word={seats.current_word(game)} size={:huge} key={game.rungs.size}/>
     }
