@@ -9,7 +9,7 @@ import ./layout { Layout }
 import ./account_screen
 import ./game_screen
 import ./home_screen
-import ./lobby_panels
+import ./lobby_players
 import ./new_game_screen
 import ./people_screen
 import ./reset_screens
@@ -21,7 +21,7 @@ claim never uses Clock.now except [relative_time.RelativeTime]
 // The page removes only the player whose removal was confirmed, however the rows have moved.
 claim before Server.lobby.remove(_, player_id) {
   any player: PlayerView {
-    player.id == player_id and lobby_panels.may_remove(player) returned true
+    player.id == player_id and lobby_players.may_remove(player) returned true
   }
 }
 
