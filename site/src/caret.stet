@@ -1,18 +1,16 @@
-// A word field's caret can't be seen, so it's kept at the end, where the outlined tile is.
+// A word field's caret can't be seen, so it's kept at the end, where the outlined tile is. The
+// whole text can still be selected, so as to replace it. `WordField` has all the listeners, and
+// calls these.
 import browser
 import unicode
 
-// The whole text can still be selected, so as to replace it.
-pub fn keep_at_end(field: HTMLInputElement) {
-  // A phone's keyboard edits wherever the caret was left, so these don't wait for an edit.
-  field.on_click(_ => select_from(field, field.value.size))
-  field.on_keyup(_ => select_from(field, field.value.size))
+pub fn move_to_end(field: HTMLInputElement) { select_from(field, field.value.size) }
 
-  field.on_beforeinput(change => {
-    if change.is_composing { return }  // The keyboard has selected the part that it's rewriting.
-    is_backspace = change.input_type == "deleteContentBackward"
-    select_from(field, if is_backspace { last_letter_at(field.value) } else { field.value.size })
-  })
+// Sees that the edit that's about to be made falls at the end.
+pub fn place_for(field: HTMLInputElement, change: InputEvent) {
+  if change.is_composing { return }  // The keyboard has selected the part that it's rewriting.
+  is_backspace = change.input_type == "deleteContentBackward"
+  select_from(field, if is_backspace { last_letter_at(field.value) } else { field.value.size })
 }
 
 pub fn is_all_selected(field: HTMLInputElement) -> Bool {

@@ -7,7 +7,7 @@ import ../../src/game_view { GameView, PlayerView }
 import ../../src/guesses
 import ./player_cards { ClueTiles }
 import ./seats
-import ./tiles { WordField }
+import ./word_field { WordField }
 import ../../share/words
 
 pub view GuessDialog(game: GameView, rival: PlayerView, on.close) {

@@ -5,7 +5,7 @@ import ../../src/game_view { GameView }
 import ../../src/lobby
 import ./secret { OwnWord }
 import ./seats
-import ./tiles { WordField }
+import ./word_field { WordField }
 
 pub view DestinationPanel(game: GameView) {
   var is_changing = false

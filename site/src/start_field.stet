@@ -2,7 +2,7 @@
 import icons { Icon }
 import ../../share/word_list
 import ../../share/words { Word }
-import ./tiles { WordField }
+import ./word_field { WordField }
 
 // These each have many ways to go on.
 const good_starts: List<Word> = [
