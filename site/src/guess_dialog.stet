@@ -3,12 +3,12 @@ import widgets/dialog
 import widgets/toasts
 import ../../share/clues
 import ../../share/setup { guesses_to_win, max_guesses }
+import ../../share/words
 import ../../src/game_view { GameView, PlayerView }
 import ../../src/guesses
-import ./player_cards { ClueTiles }
+import ./clue_tiles { ClueTiles }
 import ./seats
 import ./word_field { WordField }
-import ../../share/words
 
 pub view GuessDialog(game: GameView, rival: PlayerView, on.close) {
   var typed = ""

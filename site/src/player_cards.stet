@@ -1,10 +1,11 @@
 // A card for each player, with how warm they are and what's known of their word.
 import avatar { Avatar }
 import icons { Icon }
-import ../../share/clues { Clue }
+import ../../share/clues
 import ../../share/setup { max_guesses }
 import ../../share/words { word_size }
 import ../../src/game_view { GameView, PlayerView }
+import ./clue_tiles { ClueTiles }
 import ./computer_mark { ComputerMark }
 import ./guess_dialog { GuessDialog }
 import ./secret { OwnWord }
@@ -111,29 +112,4 @@ view Thermometer(warmth: Int) {
       for degree in 0..word_size { <span class.lit={degree < warmth}></span> }
     </span>
   </span>
-}
-
-// A letter that's known is on its tile, and is lit while the common word has it. Under any other
-// tile are the letters that it can't be.
-pub view ClueTiles(game: GameView, seat: Size) {
-  live word = seats.current_word(game)
-
-  <div class="tiles clues">
-    for at, clue in seats.clues_about(game, seat) key at {
-      <div role="group" aria-label="Tile {at + 1}">
-        match clue {
-          :known(letter) => <span class="tile" class.marked={@word[at] == letter}>
-            "{Char(letter)}"
-          </span>
-          :ruled_out(letters) => {
-            <span class="tile unknown">"?"</span>
-            <div class="ruled-out">
-              <span>"not"</span>
-              for letter in letters { <b>"{Char(letter)}"</b> }
-            </div>
-          }
-        }
-      </div>
-    }
-  </div>
 }
