@@ -1,32 +1,15 @@
 // An earlier release let a destination be any four letters, and its games have to play on. No call
 // saves such a word now, so these tests set the rows up directly.
 import server/backend { Tx, User, fake_user }
-import server/private_rows { Private }
 import server/saved_state { fake_tx }
 import ../share/words { Word }
 import ./disputes
-import ./game { Game }
 import ./game_view { GameView }
 import ./guesses
 import ./lobby
-import ./state { Destination, State }
+import ./sample_games { noon, ready_lobby, saved, set_destination }
+import ./state { State }
 import ./turns
-
-const noon = Moment.epoch()
-
-// Ann's destination is WARM and Cy's is MINT, and everyone is ready.
-fn saved_lobby(bos_word: Word) -> State {
-  var db = State {}, game = Game("ann", "COLD", :quick, noon)
-  picks: List<Word> = ["WARM", bos_word, "MINT"]
-  for seat, id in ["ann", "bo", "cy"] {
-    game.join(id, noon)
-    game.accept_destination(seat, "WARM", noon)  // This only marks them as ready.
-    db.destinations.put(("game", id), Private(id, Destination { word: picks[seat] }))
-  }
-
-  db.games.insert("game", game)
-  db
-}
 
 // Makes a call, which has to keep the store's rules.
 fn call_as<E>(user_id: Str, edit db: State, call: fn(User, edit State, edit Tx) fails E) {
@@ -37,8 +20,11 @@ fn call_as<E>(user_id: Str, edit db: State, call: fn(User, edit State, edit Tx) 
   expect tx.broken_rule is none
 }
 
+// Ann's destination is WARM and Cy's is MINT.
 fn started(bos_word: Word, moves: [Str]) -> State {
-  var db = saved_lobby(bos_word)
+  var db = saved(ready_lobby())
+  set_destination(edit db, "game", "bo", bos_word)
+  set_destination(edit db, "game", "cy", "MINT")
   call_as("ann", edit db, (user, rows, tx) => lobby.start(user, edit rows, edit tx, "game"))
   for index, word in moves {
     from: Str = if index == 0 { "COLD" } else { moves[index - 1] }
