@@ -8,7 +8,7 @@ pub fn Game.check_not_started(self) {
 }
 
 // A computer draws its destination at once, while each person has yet to pick.
-spec fn are_just_computers_ready(players: [Player]) -> Bool {
+pub spec fn are_just_computers_ready(players: [Player]) -> Bool {
   players.all(player => if player.is_person() { not player.is_ready } else { player.is_ready })
 }
 
@@ -102,9 +102,7 @@ pub fn Game.change_start(edit self, word: Word, now: Moment) -> Bool {
   claim if fails or word == old @start {
     identical(self, old self)
   } else {
-    @start == word
-      and @previous_start == some(old @start)
-      and are_just_computers_ready(@players)
+    @start == word and @previous_start == some(old @start) and are_just_computers_ready(@players)
   }
 
   @check_not_started()

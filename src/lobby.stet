@@ -9,7 +9,7 @@ import ../share/setup { Pace, max_players }
 import ../share/words { Word }
 import ./access
 import ./draws
-import ./game { Game, Player }
+import ./game { Game, Player, are_just_computers_ready }
 import ./referee
 import ./rules
 import ./seat_names

@@ -1,15 +1,22 @@
-// Saving and removing a lobby's destinations. The claims are for the proofs of the store's rules.
+// Saving and removing a lobby's destinations. The claims and steps are for the proofs of the
+// store's rules, which follow an inline function's edits as if they were its caller's.
 part of lobby
 
 type Destinations = store.Table<(Text, Text), Private<Destination>>
 
-// This and `reset_destinations` are inline so that the prover follows the word that each row has.
-inline fn save_destination(
-  edit destinations: Destinations,
-  game_id: Str,
-  owner_id: Str,
-  word: Word,
-) {
+fn save_destination(edit destinations: Destinations, game_id: Str, owner_id: Str, word: Word) {
+  claim destinations.differs_only_at(old destinations, (game_id, owner_id))
+  claim identical(
+    destinations.row((game_id, owner_id)),
+    some(Private(owner_id, Destination { word })),
+  )
+
+  // The store's rules read the row back, and their proofs don't find this for themselves.
+  claim destinations.row((game_id, owner_id)) is some(row)
+    and row.owner == owner_id
+    and row.read(private_rows.read_as(row.owner)) is some(picked)
+    and identical(picked.word, word)
+
   destinations.put((game_id, owner_id), Private(owner_id, Destination { word }))
 }
 
@@ -17,21 +24,55 @@ inline fn save_destination(
 fn roll_for_each_seat() -> List<Int> { List.filled_by(max_players, _ => draws.roll()) }
 
 // Gives each computer the word that its seat's roll draws.
-fn draw_for_computers(edit destinations: Destinations, game_id: Str, game: Game, rolls: [Int]) {
-  require game.players.size <= rolls.size
-  spec seats_words = draws.destinations(game.start, rolls)
-  claim has_saved(old destinations, destinations, game_id, game, game.players.size, seats_words)
-  claim gains_only(old destinations, destinations, game_id, seats_words)
-  claim every player in game.players {
-    key = (game_id, player.user_id)
-    if player.is_person() {
-      identical(destinations.row(key), (old destinations).row(key))
+inline fn draw_for_computers(
+  edit destinations: Destinations,
+  game_id: Str,
+  game: Game,
+  rolls: [Int],
+) {
+  save_computers_words(edit destinations, game_id, game, draws.destinations(game.start, rolls))
+}
+
+// For a new starting word. Each person is left with no destination, and each computer draws again.
+inline fn reset_destinations(
+  edit destinations: Destinations,
+  game_id: Str,
+  game: Game,
+  rolls: [Int],
+) {
+  proved require are_just_computers_ready(game.players)
+
+  spec before = destinations
+  remove_destinations(edit destinations, game_id, game)
+  draw_for_computers(edit destinations, game_id, game, rolls)
+
+  // So each of its players is ready just if their destination is saved.
+  prove every key: (Text, Text) {
+    if key.0 != game_id or game.players.all(it => it.user_id != key.1) {
+      identical(destinations.row(key), before.row(key))
+    } else if game.players.any(it => it.user_id == key.1 and it.is_ready) {
+      destinations.row(key)?.owner == key.1
     } else {
-      destinations.row(key)?.owner == player.user_id
+      destinations.row(key) is none
+    }
+  }
+}
+
+// `drawn` has a word for each seat.
+fn save_computers_words(edit destinations: Destinations, game_id: Str, game: Game, drawn: [Word]) {
+  require game.players.size <= drawn.size
+  claim has_saved(old destinations, destinations, game_id, game, game.players.size, drawn)
+  claim gains_only(old destinations, destinations, game_id, drawn)
+  claim every seat, player in game.players {
+    row = destinations.row((game_id, player.user_id))
+    if player.is_person() {
+      identical(row, (old destinations).row((game_id, player.user_id)))
+    } else {
+      row?.owner == player.user_id
+        and row?.read(private_rows.read_as(player.user_id))?.word == drawn[seat]
     }
   }
 
-  drawn = draws.destinations(game.start, rolls)
   spec before = destinations
   for seat, player in game.players {
     invariant has_saved(before, destinations, game_id, game, seat, drawn)
@@ -39,6 +80,8 @@ fn draw_for_computers(edit destinations: Destinations, game_id: Str, game: Game,
     if player.is_person() { continue }
     save_destination(edit destinations, game_id, player.user_id, drawn[seat])
   }
+
+  prove every seat, player in game.players { game.seat_of(player.user_id) == seat }
 }
 
 // Whether each computer before the seat `end` has been given its word, and nothing else has
@@ -101,38 +144,4 @@ spec fn has_removed(
       identical(after.row(key), before.row(key))
     }
   }
-}
-
-// For a new starting word. Each person is left with no destination, and each computer draws again.
-inline fn reset_destinations(
-  edit destinations: Destinations,
-  game_id: Str,
-  game: Game,
-  rolls: [Int],
-) {
-  require game.players.size <= rolls.size
-  spec drawn = draws.destinations(game.start, rolls)
-  claim every seat, player in game.players {
-    row = destinations.row((game_id, player.user_id))
-    if player.is_person() {
-      row is none
-    } else {
-      identical(row, some(Private(player.user_id, Destination { word: drawn[seat] })))
-    }
-  }
-
-  // The invariant on who is ready goes by the table's keys, and not by the game's seats.
-  claim every key: (Text, Text) {
-    if key.0 != game_id or game.players.all(it => it.user_id != key.1) {
-      identical(destinations.row(key), (old destinations).row(key))
-    } else if game.players.any(it => it.user_id == key.1 and not it.is_person()) {
-      destinations.row(key)?.owner == key.1
-    } else {
-      destinations.row(key) is none
-    }
-  }
-
-  remove_destinations(edit destinations, game_id, game)
-  draw_for_computers(edit destinations, game_id, game, rolls)
-  prove every seat, player in game.players { game.seat_of(player.user_id) == seat }
 }

@@ -37,6 +37,7 @@ claim never uses private_rows.read_as except [
 
 // Any other code could wrap a guess as a row, and compare that with the saved one for free.
 claim never uses private_rows.Private.new except [guesses.spend, lobby.save_destination]
+
 claim never uses lobby.save_destination except [
   lobby.NewComputer.save,
   lobby.draw_for_computers,

@@ -19,7 +19,8 @@ pub fn lets_only_the_host_add_computers(was: Game, became: Game, user_id: Str) -
 // Nobody could back a lone host's word, so it could only hold the game up.
 pub fn disputes_only_among_people(was: Game, became: Game) -> Bool {
   word = disputed_word(became) else return true
-  disputed_word(was) == word or any seat in 1..became.players.size { became.players[seat].is_person() }
+  disputed_word(was) == word
+    or any seat in 1..became.players.size { became.players[seat].is_person() }
 }
 
 // So it never skips anyone, lets a word lapse, puts one forward or has a say on one.

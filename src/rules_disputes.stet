@@ -17,12 +17,14 @@ pub fn is_put_forward_in_turn(was: Game, became: Game, user_id: Str) -> Bool {
 pub fn disputes_only_an_open_question(was: Game, became: Game) -> Bool {
   word = disputed_word(became) else return true
   disputed_word(was) == word
-    or not (word_list.is_listed(word) or became.remarks.any(remark => remark.event == :rejected(word)))
+    or not (word_list.is_listed(word)
+      or became.remarks.any(remark => remark.event == :rejected(word)))
 }
 
 // The ruling stands even if the word has been added to the list since.
 pub fn plays_no_rejected_word(was: Game, became: Game) -> Bool {
-  new_rungs(was, became).all(rung => was.remarks.all(remark => remark.event != :rejected(rung.word)))
+  new_rungs(was, became)
+    .all(rung => was.remarks.all(remark => remark.event != :rejected(rung.word)))
 }
 
 // Only a rival other than the host has a say, and a new dispute starts with none.

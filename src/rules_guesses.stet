@@ -2,7 +2,10 @@
 part of rules
 
 pub fn spends_only_own_guesses(was: Game, became: Game, user_id: Str) -> Bool {
-  if was.phase is :lobby { return became.players.all(player => player.guesses.is_empty()) }
+  if was.phase is :lobby {
+    return became.players.all(player => player.guesses.is_empty())
+  }
+
   for seat, player in became.players {
     earlier = was.players.get(seat)?.guesses else return false
     is_kept = earlier.size <= player.guesses.size and player.guesses[..earlier.size] == earlier

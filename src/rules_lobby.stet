@@ -13,7 +13,9 @@ pub fn is_run_by_its_host(was: Game, became: Game, user_id: Str) -> Bool {
 }
 
 pub fn keeps_its_setup(was: Game, became: Game) -> Bool {
-  became.pace == was.pace and became.host_id() == was.host_id() and became.rematch_of == was.rematch_of
+  became.pace == was.pace
+    and became.host_id() == was.host_id()
+    and became.rematch_of == was.rematch_of
 }
 
 pub fn stays_closed(was: Game, became: Game) -> Bool {

@@ -12,5 +12,6 @@ pub fn keeps_its_seats_for_a_new_start(was: Game, became: Game) -> Bool {
 
 // Clearing only those that clash with it would tell the host their letters.
 pub fn clears_all_for_a_new_start(was: Game, became: Game) -> Bool {
-  became.start == was.start or became.players.all(player => not (player.is_person() and player.is_ready))
+  became.start == was.start
+    or became.players.all(player => not (player.is_person() and player.is_ready))
 }

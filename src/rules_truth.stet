@@ -43,7 +43,12 @@ fn true_shift(from: Word, to: Word, destination: Word) -> ladder.Shift {
 }
 
 // `tried` is the words that this user has guessed.
-pub fn judges_guesses_truly(became: Game, user_id: Str, tried: [Word], destinations: [Word]) -> Bool {
+pub fn judges_guesses_truly(
+  became: Game,
+  user_id: Str,
+  tried: [Word],
+  destinations: [Word],
+) -> Bool {
   seat = became.seat_of(user_id) else return true
   for index, guess in became.players[seat].guesses {
     (some(word), some(destination)) =

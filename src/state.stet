@@ -79,8 +79,10 @@ pub State is saved_state.Stored {
 
   // This runs after every change, whichever mutation, job or sign-up made it. If a rule is broken,
   // nothing is saved. Where a `proved require` follows, it's also proved that no change breaks it.
-  // Each subject's guard is in the part that's named for it. Some look inside private rows, so
-  // main.stet lets nothing else call them. The log names the first rule that's broken.
+  // The log names the first rule that's broken.
+  //
+  // Each subject's guard is in the part that's named for it. Some look inside private rows, and
+  // main.stet's claim on `read_as` keeps any other code from calling those.
   fn rules(before: State, after: State, edit tx: saved_state.Tx) {
     // A new table has to be listed here, as a reminder to give it rules.
     State { names: _, games: _, destinations: _, guessed_words: _ } = after

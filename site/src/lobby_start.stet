@@ -16,7 +16,9 @@ pub view StartPanel(game: GameView) {
   }
   if seats.is_host(game) {
     <div><button on.click={@is_changing = true}>"Change the starting word"</button></div>
-    if @is_changing { <StartDialog game={game} on.close={@is_changing = false}/> }
+    if @is_changing {
+      <StartDialog game={game} on.close={@is_changing = false}/>
+    }
   }
 }
 
