@@ -1,4 +1,5 @@
-// Setting a game up, from its invitation to its start.
+// Setting a game up, from its invitation to its start. The `prove` steps are for the proofs of the
+// store's rules.
 part lobby_destinations
 
 import calls

@@ -58,7 +58,8 @@ inline fn reset_destinations(
   }
 }
 
-// `drawn` has a word for each seat.
+// `drawn` has a word for each seat. This is given the words, since a claim on how it draws them too
+// is much slower to prove.
 fn save_computers_words(edit destinations: Destinations, game_id: Str, game: Game, drawn: [Word]) {
   require game.players.size <= drawn.size
   claim has_saved(old destinations, destinations, game_id, game, game.players.size, drawn)
